@@ -1,0 +1,42 @@
+# Notes
+
+## Open questions
+
+- **Whose midnight ends a day?** For now it's the reader's: a past date is read in their browser's time zone, which the page names. A laboratory with sites in several zones may want one fixed zone.
+- **May the admin also review?** For now, yes. "Their own correction" goes by account, so an admin who invited a second address of their own could approve their own work under another name.
+- **Does a new dilution make a waiting proposal out of date?** For now, no, since the bottle itself hasn't changed. The reviewer is shown the new dilution, and the approval reaches it too.
+
+## Rules that always hold
+
+Who may do what:
+
+- A visitor sees nothing of the register. People join only by invitation.
+- An **analyst** reads the whole register, for today or any past date, records bottles, proposes a correction to any bottle, and withdraws their own proposals.
+- A **reviewer** also approves or rejects other people's proposals.
+- An **admin** also invites people, gives out roles, disables accounts and loads the sample laboratory. Only admins see email addresses.
+
+The register:
+
+- Nobody types a concentration. It always follows from the bottle's weighing, or from the bottle that it was diluted from.
+- Nobody approves their own correction.
+- History is never edited or erased. That covers a bottle's entries, every proposal and every decision.
+- Nobody signs in another's name, or for another time.
+- A bottle changes only when a correction is approved. A proposal, a rejection or a withdrawal changes no concentration.
+- An approval gives the bottle just what was proposed, and updates every descendant together with it.
+- If the bottle has changed since the proposal was made, approval is refused and the difference is shown.
+- No bottle descends from itself.
+- The sample laboratory goes only into an empty register. It's the one thing that is written with past dates, and with the names of people who have no account.
+
+## Other rules that you'd notice
+
+- Masses are in mg, volumes in mL and purity in percent. The analyst chooses the unit that a bottle's concentration is shown in.
+- A concentration is kept to 10⁻¹² mg/L, and shown to five significant figures, with halves rounded up. One below 0.1 ng/L is shown as "< 0.1 ng/L".
+- An aliquot has to be smaller than the final volume, and a weighing can't be over 2,000 mg for each mL.
+- A correction may change anything that was typed, including which bottle a dilution came from. That source has to have a lower number than the dilution.
+- A correction has to change something. A rejection needs a reason, as a proposal does.
+- A descendant gets a new entry only if its concentration or its substance changes, so correcting a name reaches no other bottle.
+- A bottle counts as changed when a correction reaches it from an ancestor, and also if it was changed and then changed back.
+- Several proposals may wait on one bottle. Approving one puts the rest out of date, and they stay listed until they're rejected or withdrawn.
+- If the bottles that an approval would reach have changed since the reviewer's screen showed them, the first press is refused, and the reviewer may press again.
+- A past date means the end of that day. With a time, it means the end of that minute.
+- Two people can't have the same name, since entries are signed by name.
