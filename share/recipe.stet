@@ -1,0 +1,39 @@
+// What an analyst writes down about a bottle. A form shows the message that follows each `where`.
+
+pub type Name = Text
+  where not it.is_blank() and it.char_count() <= 80, "Enter a name of up to 80 characters."
+
+pub type Reference = Text where it.char_count() <= 80, "Keep this to 80 characters."
+
+pub type Milligrams = Decimal(3)
+pub type Milliliters = Decimal(4)
+pub type Percent = Decimal(3)
+
+pub type Mass = Milligrams where 0 < it <= 1_000_000, "Enter a mass above 0, up to 1,000,000 mg."
+pub type Volume = Milliliters where 0 < it <= 100_000, "Enter a volume above 0, up to 100,000 mL."
+pub type Purity = Percent where 0 < it <= 100, "Enter a purity above 0, up to 100 %."
+
+// The unit that a bottle's concentration is shown in. One of it is 10 to this `power` of mg/L.
+pub table Unit | symbol: Str | power: Int {
+  g_per_l      | "g/L"       | 3
+  mg_per_l     | "mg/L"      | 0
+  ug_per_l     | "µg/L"      | -3
+  ng_per_l     | "ng/L"      | -6
+  mg_per_ml    | "mg/mL"     | 3
+  ug_per_ml    | "µg/mL"     | 0
+  ng_per_ml    | "ng/mL"     | -3
+}
+
+pub data Weighing { substance: Name, lot: Reference = "", mass: Mass, purity: Purity }
+
+pub type Method = | weighing(Weighing)
+
+// `volume` is what the flask was made up to, and `notebook` says where the work is written up.
+pub data Recipe {
+  name: Name,
+  method: Method,
+  volume: Volume,
+  solvent: Name,
+  unit: Unit = :mg_per_l,
+  notebook: Reference = "",
+}

@@ -1,0 +1,21 @@
+import server/scenarios { anonymous }
+import ./account { joined }
+import ./fixtures { stock }
+import ./main { play }
+
+with scenarios
+
+test "bottles are numbered in the order that they're recorded" {
+  play(() => {
+    expect joined("ann").send(Server.bottles.record(stock())) == 1
+    expect joined("bo").send(Server.bottles.record(stock())) == 2
+    expect anonymous().send(Server.bottles.record(stock())) fails e and e.kind is :signed_out
+  })
+}
+
+test "a weighing that no flask could hold is refused" {
+  play(() => {
+    expect joined("ann").send(Server.bottles.record(stock(mass: 200_001))) fails e
+      and e.message == "That's over 2,000 mg in each mL. Check the mass and the volume."
+  })
+}

@@ -1,0 +1,54 @@
+// Working out a concentration, and writing it down. The arithmetic is on whole numbers, so a figure
+// that comes out exactly by hand comes out exactly here.
+import ../share/recipe { Mass, Purity, Unit, Volume }
+
+pub type MilligramsPerLiter = Decimal(12)
+pub type Concentration = MilligramsPerLiter where 0 <= it <= 2_000_000
+
+const significant_figures = 5
+
+// Below this, too few digits are kept to show five that can be trusted.
+const least_shown: Concentration = 0.000_000_1
+
+// No flask holds more than 2,000 mg for each mL, so that much is a slip in the units.
+pub fn fits_flask(mass: Mass, volume: Volume) -> Bool { mass.units <= 200 * volume.units }
+
+pub fn of_weighing(mass: Mass, purity: Purity, volume: Volume) -> Concentration {
+  require fits_flask(mass, volume)
+
+  // The power of ten makes up for the units and the decimal places of all four figures.
+  amount = i128(mass.units) * i128(purity.units) * 100_000_000_000
+  MilligramsPerLiter.units(Int(nearest_quotient(amount, i128(volume.units))))
+}
+
+// Halves are rounded up.
+fn nearest_quotient(dividend: i128, divisor: i128) -> i128 {
+  (2 * dividend + divisor) / (2 * divisor)
+}
+
+// Gives five significant figures, as in "996.99 mg/L".
+pub fn text(value: Concentration, unit: Unit) -> Text {
+  if value < least_shown { return "< 0.1 ng/L" }
+  (figures, dropped) = leading_figures(value.units)
+  places = MilligramsPerLiter.places + unit.power - dropped
+  "{with_places(figures, places)} {unit.symbol}"
+}
+
+// Rounds a number to its leading figures, and also returns how many digits that dropped.
+fn leading_figures(number: Int) -> (Int, Int) {
+  dropped = "{number}".size - significant_figures
+  figures = Int(nearest_quotient(i128(number), i128(Int(10).pow(dropped))))
+
+  // Rounding 99,999.5 up gives one figure too many.
+  if "{figures}".size > significant_figures {
+    (figures / 10, dropped + 1)
+  } else {
+    (figures, dropped)
+  }
+}
+
+fn with_places(figures: Int, places: Int) -> Text {
+  scale = Int(10).pow(places.abs())
+  if places <= 0 { return "{figures * scale}" }
+  "{figures / scale}.{(figures % scale).zero_pad(places)}"
+}
