@@ -12,7 +12,7 @@ fn laboratory() -> State {
 }
 
 // Returns the name of the first rule that `user_id` would break by making this edit, if any.
-fn broken_by(user_id: Str, role: Role = :member, make_edit: fn(edit State)) -> Text? {
+fn broken_by(user_id: Str, role: Role = :analyst, make_edit: fn(edit State)) -> Text? {
   before = laboratory()
   var after = copy before, tx = saved_state.fake_tx(user_id, noon, role.rank())
   make_edit(edit after)
@@ -20,7 +20,7 @@ fn broken_by(user_id: Str, role: Role = :member, make_edit: fn(edit State)) -> T
   tx.broken_rule.map(rule => "{rule.text()}")
 }
 
-test "only staff can set someone else's name" {
+test "only an admin can set someone else's name" {
   expect broken_by("ann", db => db.names.put("ann", "Ann")) is none
   expect broken_by("bo", db => db.names.put("ann", "Ann")) is not none
   expect broken_by("bo", :admin, db => db.names.put("ann", "Ann")) is none

@@ -1,13 +1,4 @@
 // The first screen.
-import ../../src/account
-import ./layout { Layout }
+import ./layout { Shell }
 
-view RegisterScreen() at "/" in Layout {
-  live name = await Server.account.my_name()
-
-  <header>
-    <h1>"Register"</h1>
-    <a href="/account">{@name}</a>
-    <button on.click={Server.sign_out("/")}>"Sign out"</button>
-  </header>
-}
+view RegisterScreen() at "/" in Shell { <h1>"Register"</h1> }
