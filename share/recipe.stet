@@ -26,7 +26,10 @@ pub table Unit | symbol: Str | power: Int {
 
 pub data Weighing { substance: Name, lot: Reference = "", mass: Mass, purity: Purity }
 
-pub type Method = | weighing(Weighing)
+// `source` is the number of the bottle that the aliquot was taken from.
+pub data Dilution { source: Int, aliquot: Volume }
+
+pub type Method = weighing(Weighing) | dilution(Dilution)
 
 // `volume` is what the flask was made up to, and `notebook` says where the work is written up.
 pub data Recipe {
@@ -36,4 +39,8 @@ pub data Recipe {
   solvent: Name,
   unit: Unit = :mg_per_l,
   notebook: Reference = "",
+}
+
+pub fn Recipe.source(self) -> Int? {
+  if @method is :dilution(dilution) { dilution.source } else { none }
 }

@@ -21,6 +21,13 @@ pub fn of_weighing(mass: Mass, purity: Purity, volume: Volume) -> Concentration 
   MilligramsPerLiter.units(Int(nearest_quotient(amount, i128(volume.units))))
 }
 
+pub fn of_dilution(source: Concentration, aliquot: Volume, volume: Volume) -> Concentration {
+  require aliquot < volume
+
+  amount = i128(source.units) * i128(aliquot.units)
+  MilligramsPerLiter.units(Int(nearest_quotient(amount, i128(volume.units))))
+}
+
 // Halves are rounded up.
 fn nearest_quotient(dividend: i128, divisor: i128) -> i128 {
   (2 * dividend + divisor) / (2 * divisor)

@@ -12,6 +12,12 @@ test "the strongest and the weakest weighings are in range" {
   expect fits_flask(2_000, 1) and not fits_flask(2_000.001, 1)
 }
 
+test "a dilution gives its source's concentration times its aliquot, over its volume" {
+  expect of_dilution(996.99, 2.5, 50) == 49.8495
+  expect of_dilution(1, 2, 3) == 0.666_666_666_667
+  expect of_dilution(2_000_000, 99_999.9999, 100_000) == 1_999_999.998
+}
+
 test "a concentration is shown to five figures, with halves rounded up" {
   expect text(996.99, :mg_per_l) == "996.99 mg/L"
   expect text(10, :mg_per_l) == "10.000 mg/L"

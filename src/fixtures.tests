@@ -1,5 +1,5 @@
 // Recipes and signatures that the tests share.
-import ../share/recipe { Mass, Purity, Recipe, Weighing }
+import ../share/recipe { Dilution, Mass, Name, Purity, Recipe, Volume, Weighing }
 import ./register { Signature }
 
 pub const noon = Moment.epoch() + 36h
@@ -16,4 +16,8 @@ pub fn stock(purity: Purity = 99.5, mass: Mass = 100.2) -> Recipe {
     volume: 100,
     solvent: "Methanol",
   }
+}
+
+pub fn dilution(source: Int, aliquot: Volume, volume: Volume, name: Name = "Dilution") -> Recipe {
+  Recipe { name, method: :dilution(Dilution { source, aliquot }), volume, solvent: "Water" }
 }

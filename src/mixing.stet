@@ -1,21 +1,53 @@
 // What a recipe puts in a bottle.
 import calls
-import ../share/recipe { Recipe }
+import ../share/codes
+import ../share/recipe { Recipe, Volume, Weighing }
 import ./concentration
-import ./register { Contents }
+import ./register { Contents, Register }
 
-// Fails, in words for the analyst, if the recipe can't be right.
-pub fn contents_of(recipe: Recipe) -> Contents {
+// Works out what bottle `number` holds if this is its recipe. It fails, in words for the analyst,
+// if the recipe can't be right.
+pub fn contents_of(book: Register, number: Int, recipe: Recipe) -> Contents {
   match recipe.method {
-    :weighing(weighing) => {
-      if not concentration.fits_flask(weighing.mass, recipe.volume) {
-        fail calls.invalid("That's over 2,000 mg in each mL. Check the mass and the volume.")
-      }
-
-      Contents {
-        substance: weighing.substance,
-        concentration: concentration.of_weighing(weighing.mass, weighing.purity, recipe.volume),
-      }
+    :weighing(weighing) => dissolved(weighing, recipe.volume)
+    :dilution(dilution) => {
+      diluted(source_contents(book, number, dilution.source), dilution.aliquot, recipe.volume)
     }
+  }
+}
+
+fn source_contents(book: Register, number: Int, source: Int) -> Contents {
+  entry = book.latest(source)
+    else fail calls.invalid("There's no bottle {codes.bottle(source)} to dilute.")
+
+  // Since every source has a lower number than its dilutions, no bottle descends from itself.
+  if source >= number {
+    fail calls.invalid(
+      "{codes.bottle(number)} has to come from a bottle that was recorded before it."
+    )
+  }
+
+  entry.contents
+}
+
+fn dissolved(weighing: Weighing, volume: Volume) -> Contents {
+  if not concentration.fits_flask(weighing.mass, volume) {
+    fail calls.invalid("That's over 2,000 mg in each mL. Check the mass and the volume.")
+  }
+
+  Contents {
+    substance: weighing.substance,
+    concentration: concentration.of_weighing(weighing.mass, weighing.purity, volume),
+  }
+}
+
+pub fn diluted(source: Contents, aliquot: Volume, volume: Volume) -> Contents {
+  if aliquot >= volume {
+    fail calls.invalid("The aliquot has to be less than the final volume.")
+  }
+
+  Contents {
+    substance: source.substance,
+    concentration: concentration.of_dilution(source.concentration, aliquot, volume),
   }
 }

@@ -21,7 +21,22 @@ pub data Bottle { history: List<Entry> } where history.size >= 1
 
 pub fn Bottle.latest(self) -> read Entry { @history[@history.size - 1] }
 
+pub data BottleIndexes { source: store.Index<Int> }
+
+pub BottleIndexes is store.Indexes<Int, Bottle> {
+  fn add_keys(edit self, _number: Int, bottle: Bottle) {
+    if bottle.latest().recipe.source() is some(number) { @source.add(number) }
+  }
+}
+
 // Bottles are numbered from 1, in the order that they were recorded.
-pub data Register { bottles: store.Table<Int, Bottle> = store.Table() }
+pub data Register {
+  bottles: store.Table<Int, Bottle, store.InMemory, BottleIndexes> = store.Table(),
+}
 
 pub Register is store.Tables
+
+pub fn Register.latest(self, number: Int) -> Entry? {
+  bottle = try @bottles.get(number)
+  bottle.latest()
+}

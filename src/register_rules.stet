@@ -1,4 +1,5 @@
-// The tests behind `State.rules`. Each compares the register before a change with the one after.
+// The tests behind State's rules. Each compares the register before a change with the one after.
+import ./mixing
 import ./register { Bottle, Register, Signature }
 
 pub fn keeps_history(before: Register, after: Register) -> Bool {
@@ -18,4 +19,18 @@ pub fn is_signed_with(before: Register, after: Register, signed: Signature) -> B
     bottle = now else return true
     bottle.history.size == (was?.history.size else 0) + 1 and bottle.latest().signed == signed
   })
+}
+
+// A bottle can be made wrong by a change to itself, or by one to its source that leaves it behind.
+pub fn contents_follow(before: Register, after: Register) -> Bool {
+  after.bottles.all_changes(before.bottles, (number, _, _) => {
+    dilutions = after.bottles.all_with_key(it => it.source, number).keys()
+    is_worked_out(after, number) and dilutions.all(dilution => is_worked_out(after, dilution))
+  })
+}
+
+fn is_worked_out(book: Register, number: Int) -> Bool {
+  entry = book.latest(number) else return true
+  expected = mixing.contents_of(book, number, entry.recipe) catch _ { return false }
+  entry.contents == expected
 }

@@ -62,4 +62,12 @@ pub State is saved_state.Stored {
       register_rules.is_signed_with(before.register, book, before.signature(tx)),
     )
   }
+
+  // This runs after every change too, and a new release tests it on all of the saved rows.
+  fn invariants(before: State, after: State, edit checks: saved_state.Checks) {
+    checks.guard_rule(
+      "every concentration follows from its weighing or its source",
+      register_rules.contents_follow(before.register, after.register),
+    )
+  }
 }

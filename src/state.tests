@@ -1,13 +1,14 @@
 // These tests break each rule on purpose. The mutations never do, so nothing else would notice if a
 // rule were weakened or removed.
-import ./fixtures { noon, signed_by, stock }
+import ./fixtures { dilution, noon, signed_by, stock }
 import ./ledger
 
-// Ann has recorded one stock.
+// Ann has recorded a stock and a dilution of it.
 fn laboratory() -> State {
   var db = State {}
   for name in ["ann", "bo"] { db.names.put(name, name) }
   _ = ledger.record(edit db.register, stock(), signed_by("ann"))
+  _ = ledger.record(edit db.register, dilution(1, 10, 100), signed_by("ann"))
   db
 }
 
@@ -45,4 +46,13 @@ test "nobody signs in another's name, or for another time" {
   )
   expect broken_by("bo", db => { _ = ledger.record(edit db.register, stock(), forged) })
     == "nobody signs in another's name, or for another time"
+}
+
+test "nobody types a concentration" {
+  expect broken_by("ann", db => {
+    number = ledger.record(edit db.register, each(stock(), dilution(2, 1, 10)), signed_by("ann"))
+    _ = db.register.bottles.update(number, bottle => {
+      bottle.history[0].contents.concentration = 5
+    })
+  }) == "every concentration follows from its weighing or its source"
 }
