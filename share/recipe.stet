@@ -44,3 +44,20 @@ pub data Recipe {
 pub fn Recipe.source(self) -> Int? {
   if @method is :dilution(dilution) { dilution.source } else { none }
 }
+
+// Without this, a stray space would count as a difference that nobody could see.
+pub fn Recipe.trimmed(self) -> Recipe {
+  method: Method = match @method {
+    :weighing(it) =>
+      :weighing(Weighing { ..it, substance: it.substance.trim(), lot: it.lot.trim() })
+    :dilution(it) => :dilution(it)
+  }
+
+  Recipe {
+    ..self,
+    method,
+    name: @name.trim(),
+    solvent: @solvent.trim(),
+    notebook: @notebook.trim(),
+  }
+}

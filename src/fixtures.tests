@@ -1,6 +1,7 @@
 // Recipes and signatures that the tests share.
 import ../share/recipe { Dilution, Mass, Name, Purity, Recipe, Volume, Weighing }
-import ./register { Signature }
+import ./ledger
+import ./register { Register, Signature }
 
 pub const noon = Moment.epoch() + 36h
 
@@ -20,4 +21,28 @@ pub fn stock(purity: Purity = 99.5, mass: Mass = 100.2) -> Recipe {
 
 pub fn dilution(source: Int, aliquot: Volume, volume: Volume, name: Name = "Dilution") -> Recipe {
   Recipe { name, method: :dilution(Dilution { source, aliquot }), volume, solvent: "Water" }
+}
+
+// Two families whose numbers are interleaved:
+//
+//     1 Caffeine stock, 996.99 mg/L          2 Quinine stock, 500 mg/L
+//       3 Intermediate, 99.699 mg/L            4 Quinine check, 5 mg/L
+//         5 Working standard, 4.98495 mg/L
+//       6 Spike, 19.9398 mg/L
+pub fn six_recipes() -> List<Recipe> {
+  quinine = Weighing { substance: "Quinine", mass: 25, purity: 100 }
+  [
+    stock(),
+    Recipe { name: "Quinine stock", method: :weighing(quinine), volume: 50, solvent: "Ethanol" },
+    dilution(1, 10, 100, name: "Intermediate"),
+    Recipe { ..dilution(2, 1, 100, name: "Quinine check"), unit: :ug_per_l },
+    dilution(3, 2.5, 50, name: "Working standard"),
+    dilution(1, 0.5, 25, name: "Spike"),
+  ]
+}
+
+pub fn two_families() -> Register {
+  var book = Register {}
+  for recipe in six_recipes() { _ = ledger.record(edit book, recipe, signed_by("ann")) }
+  book
 }

@@ -1,6 +1,8 @@
 // The register, as it's saved. Nothing in it is ever replaced: a bottle is the list of all that has
 // been entered for it.
+import calls
 import server/store
+import ../share/codes
 import ../share/recipe { Recipe }
 import ./concentration { Concentration }
 
@@ -21,6 +23,9 @@ pub data Bottle { history: List<Entry> } where history.size >= 1
 
 pub fn Bottle.latest(self) -> read Entry { @history[@history.size - 1] }
 
+// A bottle starts at version 1, and each new entry adds one.
+pub fn Bottle.version(self) -> Int { @history.size }
+
 pub data BottleIndexes { source: store.Index<Int> }
 
 pub BottleIndexes is store.Indexes<Int, Bottle> {
@@ -29,9 +34,16 @@ pub BottleIndexes is store.Indexes<Int, Bottle> {
   }
 }
 
-// Bottles are numbered from 1, in the order that they were recorded.
+pub type Reason = Text
+  where not it.is_blank() and it.char_count() <= 1_000, "Give a reason, in up to 1,000 characters."
+
+// A proposal to give a bottle another recipe. `version` is the bottle's when it was proposed.
+pub data Correction { bottle: Int, version: Int, recipe: Recipe, reason: Reason, signed: Signature }
+
+// Bottles and corrections are each numbered from 1, in the order that they were written.
 pub data Register {
   bottles: store.Table<Int, Bottle, store.InMemory, BottleIndexes> = store.Table(),
+  corrections: store.Table<Int, Correction> = store.Table(),
 }
 
 pub Register is store.Tables
@@ -39,4 +51,8 @@ pub Register is store.Tables
 pub fn Register.latest(self, number: Int) -> Entry? {
   bottle = try @bottles.get(number)
   bottle.latest()
+}
+
+pub fn Register.bottle(self, number: Int) -> Bottle {
+  @bottles.get(number) else fail calls.not_found("There's no bottle {codes.bottle(number)}.")
 }

@@ -4,6 +4,7 @@ import ./register { Bottle, Register, Signature }
 
 pub fn keeps_history(before: Register, after: Register) -> Bool {
   after.bottles.all_changes(before.bottles, (_, was, now) => only_grows(was, now))
+    and after.corrections.all_old_rows(before.corrections, _ => false)
 }
 
 fn only_grows(was: Bottle?, now: Bottle?) -> Bool {
@@ -15,10 +16,13 @@ fn only_grows(was: Bottle?, now: Bottle?) -> Bool {
 
 // Whether all that the change adds has this signature.
 pub fn is_signed_with(before: Register, after: Register, signed: Signature) -> Bool {
-  after.bottles.all_changes(before.bottles, (_, was, now) => {
+  are_entries_signed = after.bottles.all_changes(before.bottles, (_, was, now) => {
     bottle = now else return true
     bottle.history.size == (was?.history.size else 0) + 1 and bottle.latest().signed == signed
   })
+
+  are_entries_signed
+    and after.corrections.all_new_values(before.corrections, it => it.signed, it => it == signed)
 }
 
 // A bottle can be made wrong by a change to itself, or by one to its source that leaves it behind.

@@ -1,15 +1,18 @@
 // These tests break each rule on purpose. The mutations never do, so nothing else would notice if a
 // rule were weakened or removed.
-import ./fixtures { dilution, noon, signed_by, stock }
+import ./fixtures { dilution, noon, signed_by, stock, two_families }
 import ./ledger
 
-// Ann has recorded a stock and a dilution of it.
+// Ann has recorded six bottles, and has proposed a new purity for the first.
 fn laboratory() -> State {
-  var db = State {}
+  var db = State { register: two_families() }
   for name in ["ann", "bo"] { db.names.put(name, name) }
-  _ = ledger.record(edit db.register, stock(), signed_by("ann"))
-  _ = ledger.record(edit db.register, dilution(1, 10, 100), signed_by("ann"))
+  propose(edit db, signed_by("ann"))
   db
+}
+
+fn propose(edit db: State, signed: Signature) {
+  _ = ledger.propose(edit db.register, 1, stock(purity: 95), "Misread", signed)
 }
 
 // Returns the name of the first rule that `user_id` would break by making this edit, if any.
@@ -29,23 +32,30 @@ test "only an admin can set someone else's name" {
 
 test "history is never edited or erased" {
   rule = "history is never edited or erased"
-  expect broken_by("ann", db => db.register.bottles.remove(1)) == rule
+  expect broken_by("ann", db => db.register.bottles.remove(6)) == rule
+  expect broken_by("ann", db => db.register.corrections.remove(1)) == rule
+  expect broken_by("ann", db => {
+    _ = db.register.corrections.update(1, correction => { correction.reason = "Another" })
+  }) == rule
+
   expect broken_by("ann", db => {
     _ = db.register.bottles.update(1, bottle => { bottle.history[0].recipe.name = "Another" })
   }) == rule
 }
 
 test "nobody signs in another's name, or for another time" {
+  rule = "nobody signs in another's name, or for another time"
   honest = signed_by("bo")
   expect broken_by("bo", db => { _ = ledger.record(edit db.register, stock(), honest) }) is none
+  expect broken_by("bo", db => propose(edit db, honest)) is none
 
   forged = each(
     Signature { ..honest, user_id: "ann" },
     Signature { ..honest, name: "ann" },
     Signature { ..honest, at: honest.at - 24h },
   )
-  expect broken_by("bo", db => { _ = ledger.record(edit db.register, stock(), forged) })
-    == "nobody signs in another's name, or for another time"
+  expect broken_by("bo", db => { _ = ledger.record(edit db.register, stock(), forged) }) == rule
+  expect broken_by("bo", db => propose(edit db, forged)) == rule
 }
 
 test "nobody types a concentration" {
