@@ -1,8 +1,11 @@
 // Every way of writing in the register.
 import calls
+import ../share/codes
 import ../share/recipe { Recipe }
+import ./cascade
 import ./mixing
-import ./register { Bottle, Correction, Entry, Reason, Register, Signature }
+import ./register { Bottle, Correction, Decision, Entry, Reason, Register, Signature }
+import ./wording
 
 // Returns the new bottle's number.
 pub fn record(edit book: Register, typed: Recipe, signed: Signature) -> Int {
@@ -35,4 +38,43 @@ pub fn check_proposal(book: Register, bottle: Int, recipe: Recipe) {
   }
 
   _ = mixing.contents_of(book, bottle, recipe)
+}
+
+// Approves, rejects or withdraws a correction. access.stet says who may.
+pub fn decide(edit book: Register, number: Int, decision: Decision) {
+  check_decision(book, number, decision)
+  book.decisions.insert(number, decision)
+  if decision.verdict is :approved { apply(edit book, number, decision.signed) }
+}
+
+pub fn check_decision(book: Register, number: Int, decision: Decision) {
+  correction = book.correction(number)
+  if book.decisions.get(number) is some(earlier) {
+    fail calls.invalid("This has already been {earlier.verdict.name} by {earlier.signed.name}.")
+  }
+
+  if decision.verdict is :rejected and decision.comment.is_blank() {
+    fail calls.invalid("Say why you're rejecting it.", field: "comment")
+  }
+
+  if decision.verdict is :approved and book.is_out_of_date(correction) {
+    fail calls.invalid(why_out_of_date(book.bottle(correction.bottle), correction))
+  }
+}
+
+fn why_out_of_date(bottle: Bottle, correction: Correction) -> Text {
+  changes = wording.changes_since(bottle, correction.version)
+  detail = if changes.is_empty() { "It was then changed back." } else { wording.sentences(changes) }
+  "Not approved: {codes.bottle(correction.bottle)} has changed since this was proposed. {detail}"
+}
+
+// Adds an entry to the corrected bottle, and to each descendant that it changes.
+fn apply(edit book: Register, number: Int, signed: Signature) {
+  correction = book.correction(number)
+  for reached, contents in cascade.plan(book, correction.bottle, correction.recipe) {
+    var bottle = book.bottle(reached)
+    recipe = if reached == correction.bottle { correction.recipe } else { bottle.latest().recipe }
+    bottle.history.push(Entry { recipe, contents, signed, correction: number })
+    book.bottles.put(reached, bottle)
+  }
 }

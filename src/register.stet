@@ -12,7 +12,9 @@ pub data Signature { user_id: Text, name: Text, at: Moment }
 // What's in a bottle. This is worked out, and never typed.
 pub data Contents { substance: Text, concentration: Concentration }
 
-pub data Entry { recipe: Recipe, contents: Contents, signed: Signature }
+// A bottle's first entry is signed by whoever recorded it. Each later one names the correction that
+// brought it, and is signed by the reviewer who approved that.
+pub data Entry { recipe: Recipe, contents: Contents, signed: Signature, correction: Int? = none }
 
 pub fn Entry.concentration_text(self) -> Text {
   concentration.text(@contents.concentration, @recipe.unit)
@@ -25,6 +27,8 @@ pub fn Bottle.latest(self) -> read Entry { @history[@history.size - 1] }
 
 // A bottle starts at version 1, and each new entry adds one.
 pub fn Bottle.version(self) -> Int { @history.size }
+
+pub fn Bottle.at_version(self, version: Int) -> read Entry { @history[version - 1] }
 
 pub data BottleIndexes { source: store.Index<Int> }
 
@@ -40,10 +44,16 @@ pub type Reason = Text
 // A proposal to give a bottle another recipe. `version` is the bottle's when it was proposed.
 pub data Correction { bottle: Int, version: Int, recipe: Recipe, reason: Reason, signed: Signature }
 
+pub type Verdict = approved | rejected | withdrawn
+pub type Comment = Text where it.char_count() <= 1_000, "Keep the comment to 1,000 characters."
+
+pub data Decision { verdict: Verdict, comment: Comment = "", signed: Signature }
+
 // Bottles and corrections are each numbered from 1, in the order that they were written.
 pub data Register {
   bottles: store.Table<Int, Bottle, store.InMemory, BottleIndexes> = store.Table(),
   corrections: store.Table<Int, Correction> = store.Table(),
+  decisions: store.Table<Int, Decision> = store.Table(),  // by the correction's number
 }
 
 pub Register is store.Tables
@@ -55,4 +65,13 @@ pub fn Register.latest(self, number: Int) -> Entry? {
 
 pub fn Register.bottle(self, number: Int) -> Bottle {
   @bottles.get(number) else fail calls.not_found("There's no bottle {codes.bottle(number)}.")
+}
+
+pub fn Register.correction(self, number: Int) -> Correction {
+  @corrections.get(number)
+    else fail calls.not_found("There's no correction {codes.correction(number)}.")
+}
+
+pub fn Register.is_out_of_date(self, correction: Correction) -> Bool {
+  @bottles.get(correction.bottle)?.version() != correction.version
 }

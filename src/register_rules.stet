@@ -5,6 +5,7 @@ import ./register { Bottle, Register, Signature }
 pub fn keeps_history(before: Register, after: Register) -> Bool {
   after.bottles.all_changes(before.bottles, (_, was, now) => only_grows(was, now))
     and after.corrections.all_old_rows(before.corrections, _ => false)
+    and after.decisions.all_old_rows(before.decisions, _ => false)
 }
 
 fn only_grows(was: Bottle?, now: Bottle?) -> Bool {
@@ -23,6 +24,7 @@ pub fn is_signed_with(before: Register, after: Register, signed: Signature) -> B
 
   are_entries_signed
     and after.corrections.all_new_values(before.corrections, it => it.signed, it => it == signed)
+    and after.decisions.all_new_values(before.decisions, it => it.signed, it => it == signed)
 }
 
 // A bottle can be made wrong by a change to itself, or by one to its source that leaves it behind.

@@ -1,0 +1,89 @@
+// How the register writes a recipe, and the difference between two entries.
+import fields
+import ../share/codes
+import ../share/recipe { Recipe }
+import ./concentration
+import ./register { Bottle, Contents, Entry }
+
+pub data Fact { key label: Text, value: Text }
+pub data Difference { key label: Text, was: Text, now: Text }
+
+pub Difference is fields.Fields
+
+const blank = "—"
+
+// Writes a Decimal without the zeros at its end.
+fn amount<D: Decimal>(value: D, unit: Str) -> Text {
+  var digits = value.text()
+  while digits.has('.') and (digits.ends_with("0") or digits.ends_with(".")) {
+    digits.truncate(digits.size - 1)
+  }
+
+  "{digits} {unit}"
+}
+
+// Lists all that was typed for a bottle, leaving out what was left empty.
+pub fn facts(recipe: Recipe) -> List<Fact> {
+  var listed: List<Fact> = [fact("Name", recipe.name)]
+  match recipe.method {
+    :weighing(weighing) => listed += [
+      fact("Substance", weighing.substance),
+      fact("Lot", weighing.lot),
+      fact("Mass", amount(weighing.mass, "mg")),
+      fact("Purity", amount(weighing.purity, "%")),
+    ]
+    :dilution(dilution) => listed += [
+      fact("Diluted from", codes.bottle(dilution.source)),
+      fact("Aliquot", amount(dilution.aliquot, "mL")),
+    ]
+  }
+
+  listed += [
+    fact("Final volume", amount(recipe.volume, "mL")),
+    fact("Solvent", recipe.solvent),
+    fact("Shown in", recipe.unit.symbol),
+    fact("Notebook", recipe.notebook),
+  ]
+  listed.filter(it => not it.value.is_empty())
+}
+
+fn fact(label: Str, value: Str) -> Fact { Fact { label, value } }
+
+// Compares an entry with what follows it, or would. What was typed comes first, and then what was
+// worked out from it.
+pub fn differences(earlier: Entry, recipe: Recipe, contents: Contents) -> List<Difference> {
+  var found = compare(
+    facts(earlier.recipe) + [fact("Substance", earlier.contents.substance)],
+    facts(recipe) + [fact("Substance", contents.substance)],
+  )
+
+  // This goes by value, since a small change may not show in five figures.
+  if contents.concentration != earlier.contents.concentration {
+    now = concentration.text(contents.concentration, recipe.unit)
+    found.push(Difference { label: "Concentration", was: earlier.concentration_text(), now })
+  }
+
+  found
+}
+
+pub fn changes_since(bottle: Bottle, version: Int) -> List<Difference> {
+  differences(bottle.at_version(version), bottle.latest().recipe, bottle.latest().contents)
+}
+
+fn compare(earlier: [Fact], later: [Fact]) -> List<Difference> {
+  var found = List<Difference>()
+  for label in Set.of((earlier + later).map(it => it.label)) {
+    (was, now) = (value_of(earlier, label), value_of(later, label))
+    if was != now { found.push(Difference { label, was, now }) }
+  }
+
+  found
+}
+
+fn value_of(listed: [Fact], label: Str) -> Text {
+  listed.first_where(it => it.label == label)?.value else blank
+}
+
+pub fn sentences(found: [Difference]) -> Text {
+  found.map(it => "{it.label} was {it.was}, and is now {it.now}.").join(" ")
+}
