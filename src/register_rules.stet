@@ -1,6 +1,7 @@
 // The tests behind State's rules. Each compares the register before a change with the one after.
 import ./mixing
-import ./register { Bottle, Register, Signature }
+import ./register { Bottle, Correction, Decision, Register, Signature }
+import ./roles { Role }
 
 pub fn keeps_history(before: Register, after: Register) -> Bool {
   after.bottles.all_changes(before.bottles, (_, was, now) => only_grows(was, now))
@@ -25,6 +26,56 @@ pub fn is_signed_with(before: Register, after: Register, signed: Signature) -> B
   are_entries_signed
     and after.corrections.all_new_values(before.corrections, it => it.signed, it => it == signed)
     and after.decisions.all_new_values(before.decisions, it => it.signed, it => it == signed)
+}
+
+// Whether `rule` holds for each decision that the change adds, and the correction that it's about.
+fn all_new_decisions(
+  before: Register,
+  after: Register,
+  rule: fn(Correction, Decision) -> Bool,
+) -> Bool {
+  after.decisions.all_changes(before.decisions, (number, _, now) => {
+    decision = now else return true
+    before.corrections.get(number) is some(correction) and rule(correction, decision)
+  })
+}
+
+pub fn has_no_own_approval(before: Register, after: Register) -> Bool {
+  all_new_decisions(before, after, (correction, decision) => {
+    decision.verdict != :approved or decision.signed.user_id != correction.signed.user_id
+  })
+}
+
+pub fn has_right_deciders(before: Register, after: Register, rank: Int) -> Bool {
+  all_new_decisions(before, after, (correction, decision) => match decision.verdict {
+    :approved | :rejected => rank >= Role.reviewer.rank()
+    :withdrawn => decision.signed.user_id == correction.signed.user_id
+  })
+}
+
+pub fn approves_only_unchanged(before: Register, after: Register) -> Bool {
+  all_new_decisions(before, after, (correction, decision) => {
+    decision.verdict != :approved
+      or before.bottles.get(correction.bottle)?.history.size == correction.version
+  })
+}
+
+pub fn applies_approvals(before: Register, after: Register) -> Bool {
+  all_new_decisions(before, after, (correction, decision) => {
+    decision.verdict != :approved or after.latest(correction.bottle)?.recipe == correction.recipe
+  })
+}
+
+// A descendant's contents follow its source's, but only the corrected bottle gets another recipe.
+pub fn changes_only_by_approval(before: Register, after: Register) -> Bool {
+  after.bottles.all_changes(before.bottles, (number, was, now) => {
+    (some(earlier), some(later)) = (was, now) else return true
+    cause = later.latest().correction else return false
+    is_just_approved =
+      not before.decisions.has(cause) and after.decisions.get(cause)?.verdict == :approved
+    is_corrected = before.corrections.get(cause)?.bottle == number
+    is_just_approved and (is_corrected or later.latest().recipe == earlier.latest().recipe)
+  })
 }
 
 // A bottle can be made wrong by a change to itself, or by one to its source that leaves it behind.

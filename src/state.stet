@@ -43,23 +43,38 @@ pub State is saved_state.Stored {
   // This runs after every change, whichever mutation, job or sign-up made it. If a rule is broken,
   // nothing is saved. state.tests breaks each one on purpose.
   fn rules(before: State, after: State, edit tx: saved_state.Tx) {
-    // A new table won't compile until it's listed here. Give it a rule, or write `name: _`.
-    State { names, register: book } = after
+    // A new table won't compile until it's listed here.
+    State { names, register: now } = after
+    was = before.register
 
     only_own_name = names.all_changes(before.names, (member_id, _, _) => member_id == tx.user_id)
-    tx.guard_rule(
-      "only an admin can set someone else's name",
-      only_own_name or tx.role >= Role.admin.rank(),
-    )
+    is_admin = tx.role >= Role.admin.rank()
+    tx.guard_rule("only an admin can set someone else's name", only_own_name or is_admin)
 
-    tx.guard_rule(
-      "history is never edited or erased",
-      register_rules.keeps_history(before.register, book),
-    )
-
+    tx.guard_rule("history is never edited or erased", register_rules.keeps_history(was, now))
     tx.guard_rule(
       "nobody signs in another's name, or for another time",
-      register_rules.is_signed_with(before.register, book, before.signature(tx)),
+      register_rules.is_signed_with(was, now, before.signature(tx)),
+    )
+    tx.guard_rule(
+      "nobody approves their own correction",
+      register_rules.has_no_own_approval(was, now),
+    )
+    tx.guard_rule(
+      "only a reviewer approves or rejects, and only the proposer withdraws",
+      register_rules.has_right_deciders(was, now, tx.role),
+    )
+    tx.guard_rule(
+      "a correction isn't approved if its bottle has changed",
+      register_rules.approves_only_unchanged(was, now),
+    )
+    tx.guard_rule(
+      "an approval gives the bottle what was proposed",
+      register_rules.applies_approvals(was, now),
+    )
+    tx.guard_rule(
+      "a bottle changes only when a correction is approved",
+      register_rules.changes_only_by_approval(was, now),
     )
   }
 

@@ -2,6 +2,7 @@
 // rule were weakened or removed.
 import ./fixtures { dilution, noon, signed_by, stock, two_families }
 import ./ledger
+import ./register { Decision, Verdict }
 
 // Ann has recorded six bottles, and has proposed a new purity for the first.
 fn laboratory() -> State {
@@ -16,8 +17,12 @@ fn propose(edit db: State, signed: Signature) {
 }
 
 // Returns the name of the first rule that `user_id` would break by making this edit, if any.
-fn broken_by(user_id: Str, role: Role = :analyst, make_edit: fn(edit State)) -> Text? {
-  before = laboratory()
+fn broken_by(
+  user_id: Str,
+  role: Role = :analyst,
+  make_edit: fn(edit State),
+  before: State = laboratory(),
+) -> Text? {
   var after = copy before, tx = saved_state.fake_tx(user_id, noon, role.rank())
   make_edit(edit after)
   saved_state.run_rules(before, after, edit tx)
@@ -65,4 +70,71 @@ test "nobody types a concentration" {
       bottle.history[0].contents.concentration = 5
     })
   }) == "every concentration follows from its weighing or its source"
+}
+
+// Decides on Ann's proposal, without asking who may.
+fn decide(edit db: State, name: Str, verdict: Verdict) {
+  ledger.decide(edit db.register, 1, Decision {
+    verdict,
+    comment: "Checked",
+    signed: signed_by(name),
+  })
+}
+
+test "nobody approves their own correction" {
+  expect broken_by("bo", :reviewer, db => decide(edit db, "bo", :approved)) is none
+  expect broken_by("ann", each(:reviewer, :admin), db => decide(edit db, "ann", :approved))
+    == "nobody approves their own correction"
+  expect broken_by("ann", :reviewer, db => decide(edit db, "bo", each(:approved, :rejected)))
+    == "nobody signs in another's name, or for another time"
+}
+
+test "only a reviewer approves or rejects, and only the proposer withdraws" (verdict: Verdict) {
+  rule = "only a reviewer approves or rejects, and only the proposer withdraws"
+  expect broken_by("bo", :analyst, db => decide(edit db, "bo", verdict)) == rule
+  expect broken_by("bo", :admin, db => decide(edit db, "bo", :withdrawn)) == rule
+  expect broken_by("ann", :analyst, db => decide(edit db, "ann", :withdrawn)) is none
+}
+
+test "a decision is never changed or erased" {
+  var rejected = laboratory()
+  decide(edit rejected, "bo", :rejected)
+  expect broken_by("bo", :admin, db => db.register.decisions.remove(1), before: rejected)
+    == "history is never edited or erased"
+}
+
+test "a correction isn't approved if its bottle has changed" {
+  var changed = laboratory()
+  propose(edit changed, signed_by("ann"))
+  decide(edit changed, "bo", :approved)
+  approval = Decision { verdict: :approved, signed: signed_by("bo") }
+  expect broken_by("bo", :reviewer, db => db.register.decisions.put(2, approval), before: changed)
+    == "a correction isn't approved if its bottle has changed"
+}
+
+test "an approval gives the bottle what was proposed" {
+  approval = Decision { verdict: :approved, signed: signed_by("bo") }
+  expect broken_by("bo", :reviewer, db => db.register.decisions.put(1, approval))
+    == "an approval gives the bottle what was proposed"
+}
+
+test "an approval leaves no descendant behind" {
+  left_behind = each(3, 5, 6)
+  expect broken_by("bo", :reviewer, db => {
+    decide(edit db, "bo", :approved)
+    db.register.bottles.put(left_behind, two_families().bottle(left_behind))
+  }) == "every concentration follows from its weighing or its source"
+}
+
+test "a bottle changes only when a correction is approved" {
+  rule = "a bottle changes only when a correction is approved"
+  expect broken_by("bo", :reviewer, db => {
+    decide(edit db, "bo", :approved)
+    _ = db.register.decisions.update(1, decision => { decision.verdict = :rejected })
+  }) == rule
+
+  expect broken_by("bo", :reviewer, db => {
+    decide(edit db, "bo", :approved)
+    _ = db.register.bottles.update(3, bottle => { bottle.history[1].recipe.name = "Slipped in" })
+  }) == rule
 }
