@@ -6,6 +6,7 @@
 :root {
   --radius: 4px;
   --font-heading: "Iowan Old Style", Charter, Georgia, "Liberation Serif", serif;
+  --font-figures: ui-monospace, "SF Mono", Consolas, "Liberation Mono", monospace;
   --desk: light-dark(#efebe1, #131211);
   --paper: light-dark(#fffefa, #1d1c1a);
   --rule: light-dark(#cfdcea, #323c49);
@@ -15,12 +16,13 @@
 
 body { background: var(--desk) }
 h1 { font-size: 2rem; letter-spacing: 0; overflow-wrap: anywhere }
-h2 { font-size: 1.3rem; letter-spacing: 0 }
+h2 { font-family: var(--font-heading); font-size: 1.35rem; letter-spacing: 0 }
 .brand { font-family: var(--font-heading); font-size: 1.2rem }
 
 .ruled-page {
   position: relative;
   max-width: 78rem;
+  min-height: calc(100dvh - var(--look-bars));
   background: var(--paper);
 }
 
@@ -37,6 +39,16 @@ h2 { font-size: 1.3rem; letter-spacing: 0 }
     border-left: 4px double var(--margin-rule);
   }
 }
+
+.ruled-page section { border-top: 1px solid var(--primary-text) }
+
+tr { --row-background: var(--paper) }
+tbody tr:has(.row-link):hover { --row-background: color-mix(in srgb, var(--rule) 25%, var(--paper)) }
+td { border-color: var(--rule) }
+td small { display: block; color: var(--muted-foreground) }
+
+.code, .figure { font-family: var(--font-figures); white-space: nowrap }
+.figure { font-weight: 600 }
 
 .short-form { max-width: 26rem }
 

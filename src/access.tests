@@ -29,6 +29,18 @@ test "only admins can tell what someone's email address is" with scenarios {
   })
 }
 
+test "a visitor can't tell what's in the register" with scenarios {
+  set_time_limit(5m)
+  two_worlds.run(play, worlds => {
+    ann = joined("ann")
+    _ = worlds.secretly(
+      owner: ann,
+      outsiders: [anonymous()],
+      () => ann.post_call(Server.bottles.record(stock())),
+    )
+  })
+}
+
 // What's allowed is listed after `except`, so that a route that's added later is refused too.
 const closed_to_visitors = """
   /_calls/* except /_calls/account/join /_calls/account/sign_in /_calls/account/is_set_up

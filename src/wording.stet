@@ -22,6 +22,15 @@ fn amount<D: Decimal>(value: D, unit: Str) -> Text {
   "{digits} {unit}"
 }
 
+pub fn made_from(recipe: Recipe) -> Text {
+  taken = match recipe.method {
+    :weighing(weighing) => "{amount(weighing.mass, "mg")} at {amount(weighing.purity, "%")}"
+    :dilution(dilution) => "{amount(dilution.aliquot, "mL")} of {codes.bottle(dilution.source)}"
+  }
+
+  "{taken}, to {amount(recipe.volume, "mL")}"
+}
+
 // Lists all that was typed for a bottle, leaving out what was left empty.
 pub fn facts(recipe: Recipe) -> List<Fact> {
   var listed: List<Fact> = [fact("Name", recipe.name)]

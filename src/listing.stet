@@ -1,0 +1,88 @@
+// The register as a list, with a line for each bottle.
+import fields
+import text_search
+import extra/data_table { Query, ServerPage }
+import server/backend { User }
+import ../share/codes
+import ./register { Entry, Register, Signature }
+import ./state { State }
+import ./wording
+
+pub type Kind = weighing | dilution
+
+pub data Line {
+  key number: Int,
+  name: Text,
+  substance: Text,
+  solvent: Text,
+  kind: Kind,
+  made_from: Text,
+  concentration: Text,
+  recorded_by: Text,
+  recorded_at: Moment,
+}
+
+pub Line is fields.Fields
+
+data Listed { number: Int, entry: Entry, recorded: Signature }
+
+export query page(user: User, db: State, query: Query) -> ServerPage<Line> {
+  found = query.page_of(matching(db.book(user), query))
+  ServerPage { rows: found.rows.map(line), total: found.total, query: found.query }
+}
+
+fn matching(book: Register, query: Query) -> List<Listed> {
+  (words, kinds) = (query.search_words(), query.filter_values("kind"))
+  var found = List<Listed>()
+  for row in book.bottles.all() {
+    bottle = row.value()
+    listed = Listed {
+      number: row.key(),
+      entry: bottle.latest(),
+      recorded: bottle.history[0].signed,
+    }
+
+    if not kinds.is_empty() and not kinds.has(listed.kind().name) { continue }
+    if listed.has_words(words) { found.push(listed) }
+  }
+
+  sort(edit found, query.order("-number"))
+  found
+}
+
+fn Listed.kind(self) -> Kind {
+  if @entry.recipe.source() is none { :weighing } else { :dilution }
+}
+
+fn Listed.has_words(self, words: [Text]) -> Bool {
+  if words.is_empty() { return true }
+  typed = wording.facts(@entry.recipe).map(fact => fact.value).join(" ")
+  text = "{codes.bottle(@number)} {typed} {@entry.contents.substance} {@recorded.name}"
+  words.all(word => text_search.contains(text, word))
+}
+
+// The bottles start out in the order of their numbers, which is also that of their dates.
+fn sort(edit found: List<Listed>, order: data_table.Sort) {
+  match order.field {
+    "name" => found.sort_by(it => text_search.fold(it.entry.recipe.name))
+    "concentration" => found.sort_by(it => it.entry.contents.concentration)
+    else => {}
+  }
+
+  if order.is_descending { found.reverse() }
+}
+
+fn line(listed: Listed) -> Line {
+  recipe = listed.entry.recipe
+  Line {
+    number: listed.number,
+    name: recipe.name,
+    substance: listed.entry.contents.substance,
+    solvent: recipe.solvent,
+    kind: listed.kind(),
+    made_from: wording.made_from(recipe),
+    concentration: listed.entry.concentration_text(),
+    recorded_by: listed.recorded.name,
+    recorded_at: listed.recorded.at,
+  }
+}

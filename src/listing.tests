@@ -1,0 +1,55 @@
+import test_tabs { BrowserTab, css, wait }
+import server/scenarios
+import ./account { joined }
+import ./bottles
+import ./fixtures { stock }
+import ./main { play }
+import ./scenes { analyst_with_bottles, rows }
+
+with scenarios, test_tabs
+
+fn listed_codes(tab: BrowserTab) -> Text {
+  wait(1s)  // A search waits for a pause in the typing.
+  tab.texts(css("tbody .code")).join(" ")
+}
+
+test "the register lists each bottle and its concentration, newest first" {
+  play(() => {
+    expect rows(analyst_with_bottles().open_tab("/"), "Bottles") == [
+      "B-006 Spike Caffeine in Water 0.5 mL of B-001, to 25 mL 19.940 mg/L Mar 1, 2027 ann",
+      "B-005 Working standard Caffeine in Water 2.5 mL of B-003, to 50 mL 4.9850 mg/L Mar 1, 2027 ann",
+      "B-004 Quinine check Quinine in Water 1 mL of B-002, to 100 mL 5000.0 µg/L Mar 1, 2027 ann",
+      "B-003 Intermediate Caffeine in Water 10 mL of B-001, to 100 mL 99.699 mg/L Mar 1, 2027 ann",
+      "B-002 Quinine stock Quinine in Ethanol 25 mg at 100 %, to 50 mL 500.00 mg/L Mar 1, 2027 ann",
+      "B-001 Caffeine stock Caffeine in Methanol 100.2 mg at 99.5 %, to 100 mL 996.99 mg/L Mar 1, 2027 ann",
+    ]
+  })
+}
+
+test "bottles are found by substance, lot or kind, and sorted by strength whatever their unit" {
+  play(() => {
+    tab = analyst_with_bottles().open_tab("/")
+    tab.type("Search", "CAFFEINE")
+    expect listed_codes(tab) == "B-006 B-005 B-003 B-001"
+    tab.type("Search", "k-77")
+    expect listed_codes(tab) == "B-001"
+    tab.visit("/?filter=kind:weighing")
+    expect listed_codes(tab) == "B-002 B-001"
+    tab.visit("/")
+    tab.click("Concentration")
+    expect listed_codes(tab) == "B-005 B-004 B-006 B-003 B-002 B-001"
+    tab.click("Solution")
+    expect listed_codes(tab) == "B-001 B-003 B-004 B-002 B-006 B-005"
+  })
+}
+
+test "an empty register says so, and a long one comes in pages" {
+  play(() => {
+    ann = joined("ann")
+    tab = ann.open_tab("/")
+    expect tab.is_visible("No bottles have been recorded yet.")
+    for _ in 0..27 { _ = ann.send(Server.bottles.record(stock())) }
+    tab.visit("/?page=2")
+    expect listed_codes(tab) == "B-002 B-001"
+  })
+}
