@@ -52,6 +52,35 @@ td small { display: block; color: var(--muted-foreground) }
 
 .short-form { max-width: 26rem }
 
+.two-columns { display: grid; gap: 2rem 3rem; align-items: start }
+.two-columns > * { min-width: 0 }
+
+@media (width >= 60rem) {
+  .two-columns { grid-template-columns: 2fr 3fr }
+}
+
+/* A bottle */
+.bottle-label {
+  padding: 1.25rem 1.5rem;
+  border: 4px double var(--primary-text);
+  border-radius: 8px;
+  text-align: center;
+  overflow-wrap: anywhere;
+}
+
+.bottle-label .contents { font-family: var(--font-heading); font-size: 1.15rem }
+.bottle-label .figure { font-size: 2.1rem; color: var(--primary-text); white-space: normal }
+.bottle-label .working { color: var(--muted-foreground) }
+
+.facts { display: block }
+.facts > div { display: flex; gap: 1rem; padding-block: .45rem; border-bottom: 1px solid var(--rule) }
+.facts dt { flex: 0 0 7rem; color: var(--muted-foreground); font-weight: normal }
+.facts dd { margin: 0; overflow-wrap: anywhere }
+
+@media screen {
+  .family { max-height: 26rem }
+}
+
 /* Signing in */
 .lobby { padding-top: 10vh }
 .emblem { width: 2.25rem; height: 2.25rem; color: var(--primary-text) }

@@ -1,8 +1,45 @@
-// Recording a bottle.
+// Reading one bottle, and recording a new one.
 import server/backend { Tx, User }
 import ../share/recipe { Recipe }
+import ./concentration
+import ./family { Relative }
 import ./ledger
+import ./register { Contents, Register }
 import ./state { State }
+import ./wording { Fact }
+
+// What would be written on the bottle, and the sum that gives its concentration.
+pub data Label { contents: Text, concentration: Text, working: Text }
+
+pub data BottlePage { recipe: Recipe, label: Label, facts: List<Fact>, family: List<Relative> }
+
+export query page(user: User, db: State, number: Int) -> BottlePage {
+  book = db.book(user)
+  bottle = book.bottle(number)
+  entry = bottle.latest()
+  BottlePage {
+    recipe: entry.recipe,
+    label: label(book, entry.recipe, entry.contents),
+    facts: wording.facts(entry.recipe),
+    family: family.of(book, number),
+  }
+}
+
+fn label(book: Register, recipe: Recipe, contents: Contents) -> Label {
+  taken = match recipe.method {
+    :weighing(it) => "{wording.amount(it.mass, "mg")} × {wording.amount(it.purity, "%")}"
+    :dilution(it) => {
+      source = book.latest(it.source) else panic("a source is recorded before its dilutions")
+      "{source.concentration_text()} × {wording.amount(it.aliquot, "mL")}"
+    }
+  }
+
+  Label {
+    contents: "{contents.substance} in {recipe.solvent}",
+    concentration: concentration.text(contents.concentration, recipe.unit),
+    working: "{taken} ÷ {wording.amount(recipe.volume, "mL")}",
+  }
+}
 
 // Returns the new bottle's number.
 export mutation record(user: User, edit db: State, edit tx: Tx, recipe: Recipe) -> Int {

@@ -1,7 +1,9 @@
+import test_tabs { css }
 import server/scenarios { anonymous }
 import ./account { joined }
 import ./fixtures { dilution, stock }
 import ./main { play }
+import ./scenes { analyst_with_bottles }
 
 with scenarios
 
@@ -29,5 +31,33 @@ test "a dilution needs a source that exists, and an aliquot that's less than its
     expect ann.send(Server.bottles.record(dilution(1, each(100, 250), 100))) fails e
       and e.message == "The aliquot has to be less than the final volume."
     expect ann.send(Server.bottles.record(dilution(1, 10, 100))) == 2
+  })
+}
+
+// ## Through the page
+
+test "a bottle's screen shows its sum, what was typed, and just its own family" with test_tabs {
+  play(() => {
+    tab = analyst_with_bottles().open_tab("/")
+    tab.click("B-005")
+    expect tab.texts(css(".bottle-label p"))
+      == ["Caffeine in Water", "4.9850 mg/L", "99.699 mg/L × 2.5 mL ÷ 50 mL"]
+    expect tab.texts(css("[role=treeitem]")) == [
+      "B-001 · Caffeine stock 996.99 mg/L",
+      "B-003 · Intermediate 99.699 mg/L",
+      "B-005 · Working standard 4.9850 mg/L",
+      "B-006 · Spike 19.940 mg/L",
+    ]
+    expect tab.texts(css("[aria-level='3']")) == ["B-005 · Working standard 4.9850 mg/L"]
+
+    tab.click(css("[aria-level='1']"))
+    expect tab.texts(css(".working")) == ["100.2 mg × 99.5 % ÷ 100 mL"]
+    expect tab.texts(css(".facts div")) == [
+      "Name Caffeine stock", "Substance Caffeine", "Lot K-77", "Mass 100.2 mg", "Purity 99.5 %",
+      "Final volume 100 mL", "Solvent Methanol", "Shown in mg/L",
+    ]
+
+    tab.visit("/bottles/7")
+    expect tab.is_visible("There's no bottle B-007.")
   })
 }

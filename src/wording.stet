@@ -13,7 +13,7 @@ pub Difference is fields.Fields
 const blank = "—"
 
 // Writes a Decimal without the zeros at its end.
-fn amount<D: Decimal>(value: D, unit: Str) -> Text {
+pub fn amount<D: Decimal>(value: D, unit: Str) -> Text {
   var digits = value.text()
   while digits.has('.') and (digits.ends_with("0") or digits.ends_with(".")) {
     digits.truncate(digits.size - 1)

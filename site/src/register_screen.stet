@@ -67,7 +67,9 @@ view RegisterScreen(
 
 view LineCell(line: Line, field: Str) {
   match field {
-    "number" => <span class="code">{codes.bottle(line.number)}</span>
+    "number" => <a class="code row-link" href="/bottles/{line.number}">
+      {codes.bottle(line.number)}
+    </a>
     "name" => <div>{line.name} <small>"{line.substance} in {line.solvent}"</small></div>
     "kind" => <span class="made-from">{line.made_from}</span>
     "concentration" => <span class="figure">{line.concentration}</span>

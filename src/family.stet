@@ -1,0 +1,30 @@
+// A bottle's family is the weighing that it goes back to, and everything that descends from that.
+import ./register { Register }
+
+pub data Relative { key number: Int, source: Int?, name: Text, concentration: Text }
+
+// Each bottle comes after its source.
+pub fn of(book: Register, member: Int) -> List<Relative> {
+  first = weighing_behind(book, member)
+  var found = Map<Int, Relative>()
+  for number in first..=book.bottles.size() {
+    entry = book.latest(number) else continue
+    source = entry.recipe.source()
+    if number == first or (source is some(parent) and found.has(parent)) {
+      found[number] = Relative {
+        number,
+        source,
+        name: entry.recipe.name,
+        concentration: entry.concentration_text(),
+      }
+    }
+  }
+
+  found.values()
+}
+
+fn weighing_behind(book: Register, member: Int) -> Int {
+  var number = member
+  while book.latest(number)?.recipe.source() is some(source) { number = source }
+  number
+}
