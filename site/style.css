@@ -57,6 +57,7 @@ td small { display: block; color: var(--muted-foreground) }
 
 @media (width >= 60rem) {
   .two-columns { grid-template-columns: 2fr 3fr }
+  .two-columns.even { grid-template-columns: 1fr 1fr }
 }
 
 /* A bottle */
@@ -80,6 +81,12 @@ td small { display: block; color: var(--muted-foreground) }
 @media screen {
   .family { max-height: 26rem }
 }
+
+/* Forms */
+.field-pairs { display: grid; grid-template-columns: 1fr 1fr; gap: 1rem; align-items: start }
+.field-pairs > * { min-width: 0 }
+.field-pairs .both { grid-column: span 2 }
+.method { --gap: 1.5rem }
 
 /* Signing in */
 .lobby { padding-top: 10vh }

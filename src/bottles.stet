@@ -4,6 +4,7 @@ import ../share/recipe { Recipe }
 import ./concentration
 import ./family { Relative }
 import ./ledger
+import ./mixing
 import ./register { Contents, Register }
 import ./state { State }
 import ./wording { Fact }
@@ -39,6 +40,17 @@ fn label(book: Register, recipe: Recipe, contents: Contents) -> Label {
     concentration: concentration.text(contents.concentration, recipe.unit),
     working: "{taken} ÷ {wording.amount(recipe.volume, "mL")}",
   }
+}
+
+pub type Preview = possible(Label) | impossible(Text)
+
+export query preview(user: User, db: State, recipe: Recipe) -> Preview {
+  book = db.book(user)
+  contents = mixing.contents_of(book, book.bottles.size() + 1, recipe) catch refusal {
+    return :impossible(refusal.message)
+  }
+
+  :possible(label(book, recipe, contents))
 }
 
 // Returns the new bottle's number.

@@ -1,4 +1,4 @@
-import test_tabs { css }
+import test_tabs { BrowserTab, css, wait }
 import server/scenarios { anonymous }
 import ./account { joined }
 import ./fixtures { dilution, stock }
@@ -59,5 +59,82 @@ test "a bottle's screen shows its sum, what was typed, and just its own family" 
 
     tab.visit("/bottles/7")
     expect tab.is_visible("There's no bottle B-007.")
+  })
+}
+
+fn type_weighing(tab: BrowserTab) {
+  tab.type("Name", "Salt stock")
+  tab.type("Substance", "Sodium chloride")
+  tab.type("Mass (mg)", "250.4")
+  tab.type("Purity (%)", "98")
+  tab.type("Final volume (mL)", "200")
+  tab.type("Solvent", "Water")
+}
+
+test "an analyst sees a weighing's concentration, records it and dilutes it" with test_tabs {
+  play(() => {
+    tab = joined("ann").open_tab("/")
+    tab.click("Record a bottle")
+    type_weighing(tab)
+    expect tab.texts(css(".bottle-label .figure")) == ["1227.0 mg/L"]
+    tab.click("Record")
+    expect tab.address() == "/bottles/1" and tab.is_visible("Recorded. Write B-001 on the bottle.")
+
+    tab.click("Dilute")
+    expect tab.value("Diluted from") == "B-001 · Salt stock · 1227.0 mg/L"
+    tab.type("Name", "Salt check")
+    tab.type("Aliquot (mL)", "0.05")
+    tab.type("Final volume (mL)", "100")
+    tab.type("Solvent", "Water")
+    tab.type("Show concentration in", "µg/L")
+    tab.click("Record")
+    expect tab.address() == "/bottles/2"
+    expect tab.texts(css(".bottle-label .figure")) == ["613.48 µg/L"]
+  })
+}
+
+test "a source is picked by searching, and typing over it takes the choice back" with test_tabs {
+  play(() => {
+    tab = analyst_with_bottles().open_tab("/bottles/new?source=1")
+    tab.type("Name", "Check")
+    tab.type("Aliquot (mL)", "5")
+    tab.type("Final volume (mL)", "20")
+    tab.type("Solvent", "Water")
+    tab.type("Diluted from", "quinine")
+    tab.press("escape")
+    tab.click("Record")
+    expect tab.address() == "/bottles/new?source=1" and tab.count(css(".field-error")) == 1
+
+    tab.type("Diluted from", "quinine stock")
+    tab.click("B-002 · Quinine stock · 500.00 mg/L")
+    expect tab.texts(css(".bottle-label p"))
+      == ["Quinine in Water", "125.00 mg/L", "500.00 mg/L × 5 mL ÷ 20 mL"]
+  })
+}
+
+test "a mistake is explained, and what was typed stays" with test_tabs {
+  play(() => {
+    tab = joined("ann").open_tab("/bottles/new")
+    type_weighing(tab)
+    tab.type("Purity (%)", "980")
+    tab.click("Record")
+    expect tab.is_visible("Enter a purity above 0, up to 100 %.")
+    tab.type("Purity (%)", "98")
+    tab.type("Final volume (mL)", "0.1")
+    expect tab.has_text(css("aside"), "That's over 2,000 mg in each mL.")
+    expect tab.value("Name") == "Salt stock"
+  })
+}
+
+test "a bottle is recorded once, whatever the network does" with test_tabs {
+  play(() => {
+    ann = joined("ann")
+    tab = ann.open_tab("/bottles/new")
+    type_weighing(tab)
+    tab.set_network(each(:lost_request(1), :lost_reply(1), :repeat(5s)))
+    tab.click("Record")
+    wait(45s)
+    expect tab.address() == "/bottles/1"
+    expect ann.send(Server.bottles.page(2)) fails e and e.kind is :not_found
   })
 }

@@ -4,7 +4,7 @@ import text_search
 import extra/data_table { Query, ServerPage }
 import server/backend { User }
 import ../share/codes
-import ./register { Entry, Register, Signature }
+import ./register { Bottle, Entry, Register, Signature }
 import ./state { State }
 import ./wording
 
@@ -26,22 +26,34 @@ pub Line is fields.Fields
 
 data Listed { number: Int, entry: Entry, recorded: Signature }
 
+fn Listed.new(number: Int, bottle: Bottle) -> Listed {
+  Listed { number, entry: bottle.latest(), recorded: bottle.history[0].signed }
+}
+
 export query page(user: User, db: State, query: Query) -> ServerPage<Line> {
   found = query.page_of(matching(db.book(user), query))
   ServerPage { rows: found.rows.map(line), total: found.total, query: found.query }
+}
+
+const max_sources = 20
+
+// The newest matches that a dilution may come from. `bottle` is its number, if it has one yet.
+export query sources(user: User, db: State, search: Text, bottle: Int?) -> List<Line> {
+  var found = matching(db.book(user), Query { search })
+  if bottle is some(number) { found.retain(it => it.number < number) }
+  found.truncate(max_sources)
+  found.map(line)
+}
+
+export query one(user: User, db: State, number: Int?) -> Line? {
+  line(Listed(try number, try db.book(user).bottles.get(try number)))
 }
 
 fn matching(book: Register, query: Query) -> List<Listed> {
   (words, kinds) = (query.search_words(), query.filter_values("kind"))
   var found = List<Listed>()
   for row in book.bottles.all() {
-    bottle = row.value()
-    listed = Listed {
-      number: row.key(),
-      entry: bottle.latest(),
-      recorded: bottle.history[0].signed,
-    }
-
+    listed = Listed(row.key(), row.value())
     if not kinds.is_empty() and not kinds.has(listed.kind().name) { continue }
     if listed.has_words(words) { found.push(listed) }
   }

@@ -1,4 +1,5 @@
 // One bottle: what's in it, how it was made, and its family.
+import icons { Icon }
 import router
 import extra/tree_view
 import extra/viewers/trees
@@ -17,6 +18,7 @@ view BottleScreen(number: Int) at "/bottles/{number}" in Shell {
       <p class="code">{codes.bottle(number)}</p>
       <h1>{@bottle.recipe.name}</h1>
     </hgroup>
+    <a class="button" href="/bottles/new?source={number}"><Icon name={icons.pipette}/>"Dilute"</a>
   </header>
   <div class="two-columns">
     <div class="stack"><BottleLabel label={@bottle.label}/><Preparation bottle={@bottle}/></div>

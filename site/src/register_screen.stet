@@ -1,4 +1,5 @@
 // The first screen lists every bottle. Its search, filter and order are kept in the address.
+import icons { Icon }
 import locale
 import extra/data_table { FilterOption, Query, column }
 import ../../share/codes
@@ -54,6 +55,7 @@ view RegisterScreen(
   <title>"Standard Solutions Register"</title>
   <header>
     <hgroup><h1>"Register"</h1><p>"Stock solutions and their dilutions"</p></hgroup>
+    <a class="button primary" href="/bottles/new"><Icon name={icons.plus}/>"Record a bottle"</a>
   </header>
   <div class="row toolbar">
     <data_table.Search table={@table}/>

@@ -1,0 +1,79 @@
+// The fields of a recipe, for recording a bottle and for correcting one.
+import editing { Draft }
+import widgets/combobox
+import ../../share/codes
+import ../../share/recipe { Dilution, Recipe, Unit, Weighing }
+import ../../src/listing { Line }
+import ./layout { Field }
+
+// `bottle` is the number of the one that's being corrected, or none for a new one.
+pub view RecipeFields(edit draft: Draft<Recipe>, bottle: Int? = none) {
+  <Field label="Name" value={edit @draft.name} required autocomplete="off"/>
+  <fieldset class="row method" aria-label="Made by">
+    <label><input type="radio" value="weighing" checked={edit @draft.method}/>"Weighing"</label>
+    <label><input type="radio" value="dilution" checked={edit @draft.method}/>"Dilution"</label>
+  </fieldset>
+  <div class="field-pairs">
+    if @draft.method.dilution.is_on() {
+      <DilutionFields dilution={edit @draft.method.dilution} bottle={bottle}/>
+    } else {
+      <WeighingFields weighing={edit @draft.method.weighing}/>
+    }
+    <Field label="Final volume (mL)" inputmode="decimal" value={edit @draft.volume} required/>
+    <Field label="Solvent" value={edit @draft.solvent} required/>
+    <label>
+      "Show concentration in"
+      <select value={edit @draft.unit}>
+        for unit in Unit.all { <option value={unit.name}>{unit.symbol}</option> }
+      </select>
+    </label>
+    <Field label="Notebook page (optional)" value={edit @draft.notebook}/>
+  </div>
+}
+
+view WeighingFields(edit weighing: Draft<Weighing>) {
+  <Field label="Substance" value={edit @weighing.substance} required/>
+  <Field label="Lot (optional)" value={edit @weighing.lot}/>
+  <Field label="Mass (mg)" inputmode="decimal" value={edit @weighing.mass} required/>
+  <Field label="Purity (%)" inputmode="decimal" value={edit @weighing.purity} required/>
+}
+
+view DilutionFields(edit dilution: Draft<Dilution>, bottle: Int?) {
+  <div class="both"><SourceField source={edit @dilution.source} bottle={bottle}/></div>
+  <Field label="Aliquot (mL)" inputmode="decimal" value={edit @dilution.aliquot} required/>
+}
+
+// Typing clears the choice, so the form can't send a bottle other than the one that it shows.
+view SourceField(edit source: Draft<Int>, bottle: Int?) {
+  var typed = ""
+  live found = Server.listing.sources(@typed, bottle)
+  live chosen = Server.listing.one(@source.value())
+
+  <label>
+    "Diluted from"
+    <combobox.Combobox
+      text={
+        if @source.value() is some(number) { describe(number, @chosen else none) } else { @typed }
+      }
+      options={@found else []}
+      no_options={if @found is none { "Searching…" } else { "No bottle matches." }}
+      placeholder="Search by number, name or substance"
+      form-part={edit @source}
+      on.input={
+        @typed = value
+        editing.enter(edit @source, "")
+      }
+      on.pick={
+        @source.set(value.number)
+        @typed = ""
+      }
+    >
+      view row(line) { "{describe(line.number, line)}" }
+    </combobox.Combobox>
+  </label>
+}
+
+fn describe(number: Int, line: Line?) -> Text {
+  known = line else return codes.bottle(number)
+  "{codes.bottle(number)} · {known.name} · {known.concentration}"
+}
