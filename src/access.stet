@@ -18,3 +18,38 @@ pub fn State.book_to_write(self, _writer: User) -> edit Register {
 pub fn State.signature(self, tx: saved_state.Tx) -> Signature {
   Signature { user_id: tx.user_id, name: @names.get(tx.user_id) else "", at: tx.now }
 }
+
+// Returns a signed decision, if whoever is making this change may give that verdict.
+pub fn State.decision(
+  self,
+  tx: saved_state.Tx,
+  number: Int,
+  verdict: Verdict,
+  comment: Comment,
+) -> Decision {
+  correction = @register.correction(number)
+  if verdict_refusal(tx.user_id, tx.role, correction, verdict) is some(reason) {
+    fail calls.forbidden(reason)
+  }
+
+  Decision { verdict, comment, signed: @signature(tx) }
+}
+
+// Returns why someone may not give this verdict, or none if they may. A correction's screen asks
+// this too, so it offers only what the server would allow.
+pub fn verdict_refusal(user_id: Str, rank: Int, correction: Correction, verdict: Verdict) -> Str? {
+  verdict_rules(
+    verdict,
+    is_proposer: correction.signed.user_id == user_id,
+    is_reviewer: rank >= Role.reviewer.rank(),
+  )
+}
+
+// The first row that matches wins.
+table verdict_rules(verdict: Verdict, is_proposer: Bool, is_reviewer: Bool) -> Str? {
+  :withdrawn | true  | _     => none
+  :withdrawn | false | _     => "Only the person who proposed this can withdraw it."
+  _          | true  | _     => "You proposed this, so someone else has to review it."
+  _          | false | false => "Only a reviewer can approve or reject a correction."
+  _          | false | true  => none
+}

@@ -5,6 +5,7 @@ import ./account { joined, signed_in }
 import ./fixtures { stock }
 import ./main { play }
 import ./people { invited }
+import ./scenes { deciding, proposal }
 import ./bottles
 
 // Everyone who is signed in shares one register, so this only tests who is refused. It finds each
@@ -55,7 +56,9 @@ fn set_up_users(name: Str) -> Customer {
   (reviewer, _) = invited("reviewer-{name}", :reviewer)
   (leaver, leaver_id) = invited("left-{name}", :admin)
   admin.send(Server.people.set_disabled(leaver_id, true))
-  _ = analyst.send(Server.bottles.record(stock()))
+  bottle = analyst.send(Server.bottles.record(stock()))
+  reviewer.send(deciding(reviewer, proposal(analyst, bottle, stock(purity: 95)), :rejected))
+  _ = proposal(analyst, bottle, stock(purity: 96))
   Customer {
     people: [copy reviewer, copy analyst],
     staff: [admin],

@@ -12,13 +12,20 @@ import ./wording { Fact }
 // What would be written on the bottle, and the sum that gives its concentration.
 pub data Label { contents: Text, concentration: Text, working: Text }
 
-pub data BottlePage { recipe: Recipe, label: Label, facts: List<Fact>, family: List<Relative> }
+pub data BottlePage {
+  version: Int,
+  recipe: Recipe,
+  label: Label,
+  facts: List<Fact>,
+  family: List<Relative>,
+}
 
 export query page(user: User, db: State, number: Int) -> BottlePage {
   book = db.book(user)
   bottle = book.bottle(number)
   entry = bottle.latest()
   BottlePage {
+    version: bottle.version(),
     recipe: entry.recipe,
     label: label(book, entry.recipe, entry.contents),
     facts: wording.facts(entry.recipe),

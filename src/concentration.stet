@@ -59,3 +59,12 @@ fn with_places(figures: Int, places: Int) -> Text {
   if places <= 0 { return "{figures * scale}" }
   "{figures / scale}.{(figures % scale).zero_pad(places)}"
 }
+
+// Gives the change as a percentage of the earlier value, as in "−4.52 %".
+pub fn change_text(was: Concentration, now: Concentration) -> Text {
+  if was == now { return "none" }
+  if was < least_shown { return "—" }
+  percent = ((F64(now) - F64(was)) / F64(was) * 100.0).abs()
+  if percent < 0.01 { return "< 0.01 %" }
+  "{if now > was { "+" } else { "−" }}{percent.to_fixed(2)} %"
+}

@@ -39,3 +39,9 @@ test "any concentration can be shown in any unit, and a trace isn't shown as a f
   expect text(0.000_000_1, :g_per_l) == "0.00000000010000 g/L"
   expect text(each(0, 0.000_000_099), :mg_per_l) == "< 0.1 ng/L"
 }
+
+test "a change is a percentage of the earlier value" {
+  expect change_text(80, 100) == "+25.00 %" and change_text(100, 80) == "−20.00 %"
+  expect change_text(100, 100) == "none" and change_text(100, 100.001) == "< 0.01 %"
+  expect change_text(0, 1) == "—"
+}

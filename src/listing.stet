@@ -27,7 +27,7 @@ pub Line is fields.Fields
 data Listed { number: Int, entry: Entry, recorded: Signature }
 
 fn Listed.new(number: Int, bottle: Bottle) -> Listed {
-  Listed { number, entry: bottle.latest(), recorded: bottle.history[0].signed }
+  Listed { number, entry: bottle.latest(), recorded: bottle.recorded() }
 }
 
 export query page(user: User, db: State, query: Query) -> ServerPage<Line> {

@@ -25,6 +25,8 @@ pub data Bottle { history: List<Entry> } where history.size >= 1
 
 pub fn Bottle.latest(self) -> read Entry { @history[@history.size - 1] }
 
+pub fn Bottle.recorded(self) -> read Signature { @history[0].signed }
+
 // A bottle starts at version 1, and each new entry adds one.
 pub fn Bottle.version(self) -> Int { @history.size }
 

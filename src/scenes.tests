@@ -1,15 +1,52 @@
 // What the scenes share.
+import calls { ExportCall, Seen }
 import test_tabs { BrowserTab, css }
+import extra/data_table { Query }
 import server/scenarios { TestClient }
+import ../share/recipe { Recipe }
 import ./bottles
+import ./corrections
 import ./fixtures { six_recipes }
+import ./listing
 import ./people { invited }
+import ./register { Verdict }
+
+// The six bottles' concentrations, before and after the first one's purity is corrected to 95 %.
+pub const as_recorded =
+  "996.99 mg/L, 500.00 mg/L, 99.699 mg/L, 5000.0 µg/L, 4.9850 mg/L, 19.940 mg/L"
+
+pub const with_new_purity =
+  "951.90 mg/L, 500.00 mg/L, 95.190 mg/L, 5000.0 µg/L, 4.7595 mg/L, 19.038 mg/L"
 
 // Returns an analyst, Ann, who has recorded the fixtures' six bottles.
 pub fn analyst_with_bottles() -> TestClient {
   (ann, _) = invited("ann")
   for recipe in six_recipes() { _ = ann.send(Server.bottles.record(recipe)) }
   ann
+}
+
+pub fn reviewer(name: Str) -> TestClient { invited(name, :reviewer).0 }
+
+// Proposes a correction, and returns its number.
+pub fn proposal(analyst: TestClient, bottle: Int, recipe: Recipe) -> Int {
+  version = analyst.send(Server.bottles.page(bottle)).version
+  analyst.send(Server.corrections.propose(bottle, Seen.of(version), recipe, "Misread"))
+}
+
+// Reads a correction as it is now, and returns the call that would decide on it.
+pub fn deciding(person: TestClient, number: Int, verdict: Verdict) -> ExportCall<()> {
+  seen = Seen.of(person.send(Server.corrections.review(number)).fingerprint)
+  Server.corrections.decide(number, seen, verdict, "Checked")
+}
+
+pub fn correct(analyst: TestClient, approver: TestClient, bottle: Int, recipe: Recipe) {
+  approver.send(deciding(approver, proposal(analyst, bottle, recipe), :approved))
+}
+
+// Returns every bottle's, in the order of their numbers.
+pub fn concentrations(reader: TestClient) -> Text {
+  lines = reader.send(Server.listing.page(Query { sort: "number" })).rows
+  lines.map(line => line.concentration).join(", ")
 }
 
 // Returns the text of each row of the table that has this label.

@@ -2,11 +2,12 @@
 // synced to a log on disk before the reply is sent.
 part access
 
+import calls
 import server/backend { User }
 import server/members
 import server/saved_state
 import server/store
-import ./register { Register, Signature }
+import ./register { Comment, Correction, Decision, Register, Signature, Verdict }
 import ./register_rules
 import ./roles { Role }
 

@@ -3,12 +3,17 @@ import fields
 import ../share/codes
 import ../share/recipe { Recipe }
 import ./concentration
-import ./register { Bottle, Contents, Entry }
+import ./register { Bottle, Contents, Entry, Signature }
 
 pub data Fact { key label: Text, value: Text }
 pub data Difference { key label: Text, was: Text, now: Text }
 
 pub Difference is fields.Fields
+
+// A signature as it's shown, without the account's id.
+pub data Byline { name: Text, at: Moment }
+
+pub fn Byline.new(signed: Signature) -> Byline { Byline { name: signed.name, at: signed.at } }
 
 const blank = "—"
 
@@ -57,6 +62,10 @@ pub fn facts(recipe: Recipe) -> List<Fact> {
 }
 
 fn fact(label: Str, value: Str) -> Fact { Fact { label, value } }
+
+pub fn typed_differences(earlier: Recipe, later: Recipe) -> List<Difference> {
+  compare(facts(earlier), facts(later))
+}
 
 // Compares an entry with what follows it, or would. What was typed comes first, and then what was
 // worked out from it.

@@ -1,0 +1,126 @@
+// Proposing a correction, reading one, and deciding on it.
+import calls { Seen }
+import codec
+import sha256
+import server/backend { Tx, User }
+import ../share/recipe { Recipe }
+import ./effects { Effect }
+import ./ledger
+import ./register { Comment, Correction, Decision, Reason, Register, Verdict }
+import ./state { State }
+import ./wording { Byline, Difference }
+
+// `seen_version` is the bottle's, as the form showed it. A form that's behind would otherwise
+// propose to undo someone else's correction. This returns the new correction's number.
+export mutation propose(
+  user: User,
+  edit db: State,
+  edit tx: Tx,
+  bottle: Int,
+  seen_version: Seen<Int>,
+  recipe: Recipe,
+  reason: Reason,
+) -> Int {
+  signed = db.signature(tx)
+  edit book = db.book_to_write(user)
+  seen_version.check_unchanged(book.bottle(bottle).version())
+  ledger.propose(edit book, bottle, recipe, reason, signed)
+}
+
+pub data Outcome { verdict: Verdict, comment: Text, byline: Byline }
+
+// How a bottle has changed since a proposal was made, and which corrections changed it.
+pub data Drift { differences: List<Difference>, causes: List<Int> }
+
+pub type Stage = waiting | out_of_date(Drift) | decided(Outcome)
+
+// `verdicts` are those that the reader may give, and `why_not` says why that leaves out approval.
+pub data Review {
+  number: Int,
+  bottle: Int,
+  bottle_name: Text,
+  reason: Text,
+  proposed: Byline,
+  differences: List<Difference>,
+  stage: Stage,
+  effects: List<Effect>,
+  fingerprint: Text,
+  verdicts: List<Verdict>,
+  why_not: Text?,
+}
+
+export query review(user: User, db: State, number: Int) -> Review {
+  book = db.book(user)
+  correction = book.correction(number)
+  bottle = book.bottle(correction.bottle)
+  earlier = bottle.at_version(correction.version).recipe
+  reached = effects_of(book, number)
+  Review {
+    number,
+    bottle: correction.bottle,
+    bottle_name: earlier.name,
+    reason: correction.reason,
+    proposed: Byline(correction.signed),
+    differences: wording.typed_differences(earlier, correction.recipe),
+    stage: stage_of(book, number, correction),
+    fingerprint: fingerprint(reached),
+    effects: reached,
+    verdicts: Verdict.all.filter(
+      it => state.verdict_refusal(user.id, user.role, correction, it) is none
+    ),
+    why_not: state.verdict_refusal(user.id, user.role, correction, :approved),
+  }
+}
+
+fn stage_of(book: Register, number: Int, correction: Correction) -> Stage {
+  if book.decisions.get(number) is some(Decision { verdict, comment, signed }) {
+    return :decided(Outcome { verdict, comment, byline: Byline(signed) })
+  }
+
+  if not book.is_out_of_date(correction) { return :waiting }
+  bottle = book.bottle(correction.bottle)
+  :out_of_date(Drift {
+    differences: wording.changes_since(bottle, correction.version),
+    causes: bottle.history[correction.version..].filter_map(entry => entry.correction),
+  })
+}
+
+fn effects_of(book: Register, number: Int) -> List<Effect> {
+  correction = book.correction(number)
+  match stage_of(book, number, correction) {
+    :waiting => effects.planned(book, correction.bottle, correction.recipe)
+    :decided(outcome) if outcome.verdict is :approved => effects.applied(book, number)
+    else => []
+  }
+}
+
+// Stands for a list that may be too long for the page to send back.
+fn fingerprint(reached: [Effect]) -> Text {
+  lines = reached.map(it => "{it.number} {it.was} {it.now} {it.new_substance else ""}")
+  codec.hex(sha256.sha256(lines.join("\n")))
+}
+
+// `seen` is the fingerprint of the effects that the reviewer was shown.
+export mutation decide(
+  user: User,
+  edit db: State,
+  edit tx: Tx,
+  number: Int,
+  seen: Seen<Text>,
+  verdict: Verdict,
+  comment: Comment = "",
+) {
+  decision = db.decision(tx, number, verdict, comment)
+  edit book = db.book_to_write(user)
+
+  // The ledger's refusals say more than this one does, so they come first.
+  ledger.check_decision(book, number, decision)
+  if verdict is :approved {
+    seen.check_unchanged(
+      fingerprint(effects_of(book, number)),
+      message: "The bottles that this reaches have changed. Look them over, and approve again.",
+    )
+  }
+
+  ledger.decide(edit book, number, decision)
+}

@@ -1,0 +1,72 @@
+// These call the server directly, as anyone could.
+import server/scenarios
+import ./bottles
+import ./fixtures { dilution, stock }
+import ./main { play }
+import ./people { invited }
+import ./scenes {
+  analyst_with_bottles, as_recorded, concentrations, correct, deciding, proposal, reviewer,
+  with_new_purity,
+}
+
+with scenarios
+
+test "a reviewer's approval updates the stock and all of its descendants" {
+  play(() => {
+    (ann, bo) = (analyst_with_bottles(), reviewer("bo"))
+    number = proposal(ann, 1, stock(purity: 95))
+    expect concentrations(ann) == as_recorded
+    bo.send(deciding(bo, number, :approved))
+    expect concentrations(ann) == with_new_purity
+  })
+}
+
+test "a review offers each person just the verdicts that the server takes from them" {
+  play(() => {
+    (ann, bo, cy) = (analyst_with_bottles(), reviewer("bo"), reviewer("cy"))
+    allowed: List<(scenarios.TestClient, List<Verdict>)> = [
+      (ann, []),
+      (copy bo, [:withdrawn]),
+      (cy, [:approved, :rejected]),
+    ]
+    for (person, verdicts) in allowed {
+      for verdict in Verdict.all.reversed() {
+        number = proposal(bo, 1, stock(purity: 95))
+        expect person.send(Server.corrections.review(number)).verdicts == verdicts
+        is_refused = person.send(deciding(person, number, verdict)) fails e and e.kind is :forbidden
+        expect is_refused != verdicts.has(verdict)
+      }
+    }
+  })
+}
+
+test "an admin can't approve their own correction either" {
+  play(() => {
+    (ann, (di, _)) = (analyst_with_bottles(), invited("di", :admin))
+    number = proposal(di, 1, stock(purity: 95))
+    expect di.send(deciding(di, number, :approved)) fails e
+      and e.message == "You proposed this, so someone else has to review it."
+    expect concentrations(ann) == as_recorded
+  })
+}
+
+test "a proposal from a form that's behind is refused" {
+  play(() => {
+    ann = analyst_with_bottles()
+    correct(ann, reviewer("bo"), 1, stock(purity: 95))
+    expect ann.send(Server.corrections.propose(1, Seen.of(1), stock(mass: 102), "Misread")) fails e
+      and e.code == "changed_elsewhere"
+  })
+}
+
+test "an approval is refused if it would reach a bottle that the reviewer hasn't seen" {
+  play(() => {
+    (ann, bo) = (analyst_with_bottles(), reviewer("bo"))
+    number = proposal(ann, 1, stock(purity: 95))
+    behind = deciding(bo, number, :approved)
+    _ = ann.send(Server.bottles.record(dilution(5, 1, 10)))
+    expect bo.send(behind) fails e and e.message.starts_with("The bottles that this reaches")
+    bo.send(deciding(bo, number, :approved))
+    expect concentrations(ann) == "{with_new_purity}, 0.47595 mg/L"
+  })
+}

@@ -1,0 +1,80 @@
+// What a correction would do to each bottle that it reaches, or what it did.
+import fields
+import ../share/recipe { Recipe }
+import ./cascade
+import ./concentration
+import ./register { Contents, Entry, Register }
+
+// `generation` is 0 for the corrected bottle, 1 for its dilutions, and so on.
+pub data Effect {
+  key number: Int,
+  name: Text,
+  source: Int?,
+  generation: Int = 0,
+  was: Text,
+  now: Text,
+  change: Text,
+  new_substance: Text?,
+  recorded_at: Moment,
+}
+
+pub Effect is fields.Fields
+
+pub fn planned(book: Register, corrected: Int, recipe: Recipe) -> List<Effect> {
+  var found = List<Effect>()
+  for number, contents in cascade.plan(book, corrected, recipe) {
+    bottle = book.bottle(number)
+    next = if number == corrected { recipe } else { bottle.latest().recipe }
+    found.push(effect(number, bottle.recorded().at, bottle.latest(), next, contents))
+  }
+
+  in_family_order(found)
+}
+
+// This reads the entries that the approval wrote, so later corrections make no difference to it.
+pub fn applied(book: Register, correction: Int) -> List<Effect> {
+  var found = List<Effect>()
+  for row in book.bottles.all().from(book.correction(correction).bottle) {
+    bottle = row.value()
+    at = bottle.history.find_where(entry => entry.correction == correction) else continue
+    (earlier, later) = (bottle.history[at - 1], bottle.history[at])
+    found.push(effect(row.key(), bottle.recorded().at, earlier, later.recipe, later.contents))
+  }
+
+  in_family_order(found)
+}
+
+fn effect(
+  number: Int,
+  recorded_at: Moment,
+  earlier: Entry,
+  recipe: Recipe,
+  contents: Contents,
+) -> Effect {
+  Effect {
+    number,
+    name: recipe.name,
+    source: recipe.source(),
+    was: earlier.concentration_text(),
+    now: concentration.text(contents.concentration, recipe.unit),
+    change: concentration.change_text(earlier.contents.concentration, contents.concentration),
+    new_substance: if contents.substance != earlier.contents.substance {
+      contents.substance
+    } else {
+      none
+    },
+    recorded_at,
+  }
+}
+
+// Takes effects in the order of their numbers, and puts each bottle's descendants right after it.
+fn in_family_order(take found: List<Effect>) -> List<Effect> {
+  var lineages = Map<Int, List<Int>>()
+  for edit it in found {
+    ancestors: List<Int> = if it.source is some(source) { lineages.get(source) else [] } else { [] }
+    it.generation = ancestors.size
+    lineages[it.number] = ancestors + [it.number]
+  }
+
+  found.sorted_by(it => lineages[it.number])
+}
