@@ -82,6 +82,49 @@ td small { display: block; color: var(--muted-foreground) }
   .family { max-height: 26rem }
 }
 
+/* Corrections */
+del, del.figure { color: var(--muted-foreground); font-weight: normal; text-decoration-color: var(--red-ink) }
+ins { color: var(--red-ink); font-weight: 600; text-decoration: none }
+
+.reached { position: relative }
+.reached small.warning { color: var(--red-ink) }
+.reached.descendant::before { content: "↳"; position: absolute; left: -16px; color: var(--muted-foreground) }
+
+.reason { margin: 0 }
+.reason blockquote { margin: 0; padding: 0; border: 0; color: inherit }
+.reason figcaption::before { content: "— " }
+.reason blockquote, q { font: italic 1.1rem / 1.4 var(--font-heading); white-space: pre-line; overflow-wrap: anywhere }
+
+.notice {
+  --paper: light-dark(#fdf4dc, #322a15);
+  padding: .75rem 1rem;
+  border-left: 3px solid light-dark(#b7791f, #d9a441);
+  background: var(--paper);
+}
+
+.outcome { --gap: 1.25rem }
+.outcome > div { flex: 1 1 16rem }
+
+.stamp {
+  padding: .3rem .9rem;
+  border: 4px double;
+  border-radius: 6px;
+  color: var(--muted-foreground);
+  font-size: 1.1rem;
+  letter-spacing: .12em;
+  text-transform: uppercase;
+  rotate: -3deg;
+}
+
+.stamp.approved { color: light-dark(#1c6b3c, #7fd19b) }
+.stamp.rejected { color: var(--red-ink) }
+.decision { max-width: 36rem }
+
+@media print {
+  .not-printed, .toolbar { display: none }
+  body { background: none }
+}
+
 /* Forms */
 .field-pairs { display: grid; grid-template-columns: 1fr 1fr; gap: 1rem; align-items: start }
 .field-pairs > * { min-width: 0 }

@@ -1,4 +1,5 @@
 // Small views that several screens use.
+import ../../share/codes
 import ../../src/bottles { Label }
 
 pub view BottleLabel(label: Label) {
@@ -7,4 +8,11 @@ pub view BottleLabel(label: Label) {
     <p class="figure">{label.concentration}</p>
     <p class="working">{label.working}</p>
   </div>
+}
+
+pub view CorrectionLinks(numbers: [Int]) {
+  for i, number in numbers key number {
+    if i > 0 { ", " }
+    <a class="code" href="/corrections/{number}">{codes.correction(number)}</a>
+  }
 }

@@ -1,0 +1,105 @@
+// Deciding on a correction, through the page.
+import test_tabs { becomes_true, css, wait }
+import server/scenarios
+import ./account { joined }
+import ./bottles
+import ./fixtures { dilution, stock }
+import ./main { play }
+import ./scenes {
+  analyst_with_bottles, as_recorded, concentrations, correct, deciding, proposal, reviewer, rows,
+  with_new_purity,
+}
+
+with scenarios, test_tabs
+
+test "a reviewer sees every bottle that a correction reaches, and approves it" {
+  play(() => {
+    ann = analyst_with_bottles()
+    _ = proposal(ann, 1, stock(purity: 95))
+    wait(1m)
+    _ = ann.send(Server.bottles.record(dilution(3, 1, 10, name: "Latecomer")))
+    tab = reviewer("bo").open_tab("/corrections/1")
+    reached: List<Text> = [
+      "B-001 Caffeine stock 996.99 mg/L 951.90 mg/L −4.52 %",
+      "B-003 Intermediate 99.699 mg/L 95.190 mg/L −4.52 %",
+      "B-005 Working standard 4.9850 mg/L 4.7595 mg/L −4.52 %",
+      "B-007 Latecomer Recorded after the proposal 9.9699 mg/L 9.5190 mg/L −4.52 %",
+      "B-006 Spike 19.940 mg/L 19.038 mg/L −4.52 %",
+    ]
+    expect rows(tab, "Proposal") == ["Purity 99.5 % 95 %"]
+    expect tab.is_visible("Would reach B-001 and 4 descendants")
+    expect rows(tab, "Bottles reached") == reached
+    expect tab.texts(css(".reason")) == ["Misread ann, Mar 1, 2027, 9:00 AM"]
+
+    tab.click("Approve")
+    expect tab.texts(css(".outcome")) == ["approved by bo, Mar 1, 2027, 9:01 AM"]
+    expect concentrations(ann) == "{with_new_purity}, 9.5190 mg/L"
+
+    // What it reached stays on record, whatever happens to those bottles later.
+    correct(ann, reviewer("cy"), 3, dilution(2, 1, 10))
+    tab.reload()
+    expect tab.is_visible("Reached B-001 and 4 descendants") and not tab.is_visible("Approve")
+    expect rows(tab, "Bottles reached") == reached
+  })
+}
+
+test "a rejection needs a reason, and changes no concentration" {
+  play(() => {
+    ann = analyst_with_bottles()
+    tab = reviewer("bo").open_tab("/corrections/{proposal(ann, 1, stock(purity: 95))}")
+    tab.click("Reject")
+    expect tab.is_visible("Say why you're rejecting it.")
+    tab.type("Comment", "That's another lot's certificate.")
+    tab.click("Reject")
+    expect tab.texts(css(".outcome"))
+      == ["rejected by bo, Mar 1, 2027, 9:00 AM That's another lot's certificate."]
+    expect tab.is_visible("Reached no bottle")
+    expect concentrations(ann) == as_recorded
+  })
+}
+
+test "the proposer can only withdraw, and another analyst can only read" {
+  play(() => {
+    ann = analyst_with_bottles()
+    _ = proposal(ann, 1, stock(purity: 95))
+    other = joined("cy").open_tab("/corrections/1")
+    expect other.is_visible("Only a reviewer can approve or reject a correction.")
+    expect other.count(css(".decision")) == 0
+
+    own = ann.open_tab("/corrections/1")
+    expect own.texts(css(".decision button")) == ["Withdraw"]
+    own.click("Withdraw")
+    expect own.texts(css(".outcome")) == ["withdrawn by ann, Mar 1, 2027, 9:00 AM"]
+  })
+}
+
+test "an approval that another overtakes is refused, and the difference is shown" {
+  play(() => {
+    (ann, cy) = (analyst_with_bottles(), reviewer("cy"))
+    (slow, quick) = (proposal(ann, 1, stock(mass: 102)), proposal(ann, 1, stock(purity: 95)))
+    tab = reviewer("bo").open_tab("/corrections/{slow}")
+    tab.set_network(:late_request(2s))
+    tab.click("Approve")
+    cy.send(deciding(cy, quick, :approved))
+    expect becomes_true(20s, () => tab.is_visible("This can't be approved."))
+    expect tab.has_text(css("body"), "Not approved: B-001 has changed since this was proposed.")
+    expect rows(tab, "Changed since")
+      == ["Purity 99.5 % 95 %", "Concentration 996.99 mg/L 951.90 mg/L"]
+    expect tab.texts(css(".notice .code")) == ["C-002"]
+    expect tab.texts(css(".decision footer button")) == ["Reject"]
+    expect concentrations(ann) == with_new_purity
+  })
+}
+
+test "an approval is made once, whatever the network does" {
+  play(() => {
+    ann = analyst_with_bottles()
+    tab = reviewer("bo").open_tab("/corrections/{proposal(ann, 1, stock(purity: 95))}")
+    tab.set_network(each(:lost_request(1), :lost_reply(1), :repeat(5s)))
+    tab.click("Approve")
+    wait(45s)
+    expect tab.texts(css(".outcome")) == ["approved by bo, Mar 1, 2027, 9:00 AM"]
+      and not tab.has_text(css("body"), "already")
+    expect ann.send(Server.bottles.page(5)).version == 2
+  })
+}
