@@ -129,6 +129,7 @@ ins { color: var(--red-ink); font-weight: 600; text-decoration: none }
 .field-pairs { display: grid; grid-template-columns: 1fr 1fr; gap: 1rem; align-items: start }
 .field-pairs > * { min-width: 0 }
 .field-pairs .both { grid-column: span 2 }
+.dimmed { opacity: .6; transition: opacity 150ms 150ms }
 .method { --gap: 1.5rem }
 
 /* Signing in */

@@ -10,6 +10,21 @@ import ./register { Comment, Correction, Decision, Reason, Register, Verdict }
 import ./state { State }
 import ./wording { Byline, Difference }
 
+pub data Forecast { differences: List<Difference>, effects: List<Effect> }
+pub type Preview = unchanged | possible(Forecast) | impossible(Text)
+
+export query preview(user: User, db: State, bottle: Int, typed: Recipe) -> Preview {
+  book = db.book(user)
+  recipe = typed.trimmed()
+  differences = wording.typed_differences(book.bottle(bottle).latest().recipe, recipe)
+  if differences.is_empty() { return :unchanged }
+  reached = effects.planned(book, bottle, recipe) catch refusal {
+    return :impossible(refusal.message)
+  }
+
+  :possible(Forecast { differences, effects: reached })
+}
+
 // `seen_version` is the bottle's, as the form showed it. A form that's behind would otherwise
 // propose to undo someone else's correction. This returns the new correction's number.
 export mutation propose(

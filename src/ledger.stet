@@ -25,19 +25,14 @@ pub fn propose(
   signed: Signature,
 ) -> Int {
   recipe = typed.trimmed()
-  check_proposal(book, bottle, recipe)
+  current = book.bottle(bottle)
+  if recipe == current.latest().recipe { fail calls.invalid("Nothing has been changed yet.") }
+  _ = mixing.contents_of(book, bottle, recipe)  // This refuses a recipe that can't be right.
+
   number = book.corrections.size() + 1
-  version = book.bottle(bottle).version()
+  version = current.version()
   book.corrections.insert(number, Correction { bottle, version, recipe, reason, signed })
   number
-}
-
-pub fn check_proposal(book: Register, bottle: Int, recipe: Recipe) {
-  if recipe == book.bottle(bottle).latest().recipe {
-    fail calls.invalid("Nothing has been changed yet.")
-  }
-
-  _ = mixing.contents_of(book, bottle, recipe)
 }
 
 // Approves, rejects or withdraws a correction. access.stet says who may.

@@ -6,6 +6,7 @@ import ./layout { Layout }
 import ./account_screen
 import ./bottle_screen
 import ./people_screen
+import ./propose_screen
 import ./record_screen
 import ./register_screen
 import ./reset_screens

@@ -19,6 +19,9 @@ view BottleScreen(number: Int) at "/bottles/{number}" in Shell {
       <h1>{@bottle.recipe.name}</h1>
     </hgroup>
     <a class="button" href="/bottles/new?source={number}"><Icon name={icons.pipette}/>"Dilute"</a>
+    <a class="button" href="/bottles/{number}/correct">
+      <Icon name={icons.pen_line}/>"Propose a correction"
+    </a>
   </header>
   <div class="two-columns">
     <div class="stack"><BottleLabel label={@bottle.label}/><Preparation bottle={@bottle}/></div>

@@ -61,6 +61,8 @@ view OutOfDate(bottle: Int, drift: Drift) {
       <strong>"This can't be approved. "</strong>
       "Since it was proposed, {codes.bottle(bottle)} has been changed by "
       <CorrectionLinks numbers={drift.causes}/>
+      ". If it's still needed, "
+      <a href="/bottles/{bottle}/correct">"propose it again"</a>
       "."
     </p>
     if drift.differences.is_empty() {

@@ -1,0 +1,76 @@
+// Proposing a correction. The bottles that it would reach are listed as the analyst types.
+import calls
+import editing { Draft }
+import router
+import ../../share/codes
+import ../../share/recipe { Recipe }
+import ../../src/bottles
+import ../../src/corrections { Forecast }
+import ./change_tables { DifferenceTable, EffectTable, reach_text }
+import ./layout { Shell }
+import ./recipe_fields { RecipeFields }
+
+view ProposeScreen(number: Int) at "/bottles/{number}/correct" in Shell {
+  live bottle = await Server.bottles.page(number)
+  live version = calls.deciding_on(@bottle.version)
+  var draft = Draft.of(@bottle.recipe)
+
+  <title>"Correct {codes.bottle(number)}"</title>
+  <hgroup>
+    <h1>"Correct {codes.bottle(number)} {@bottle.recipe.name}"</h1>
+    <p>"Change what was entered wrongly. The register stays as it is until a reviewer approves."</p>
+  </hgroup>
+  <div class="two-columns">
+    <form
+      edits={edit @draft}
+      key={number}
+      on.submit={
+        correction = await Server.corrections.propose(number, @version.seen, form)
+        router.push("/corrections/{correction}")
+      }
+    >
+      <RecipeFields draft={edit @draft} bottle={number}/>
+      <label>"Reason" <textarea name="reason" rows="3" required></textarea></label>
+      <footer>
+        <button class="primary">"Send for review"</button>
+        <button type="button" class="ghost" on.click={router.push("/bottles/{number}")}>
+          "Cancel"
+        </button>
+      </footer>
+    </form>
+    <aside aria-live="polite">
+      if @draft.value() is some(recipe) {
+        <ReachPreview bottle={number} recipe={recipe}/>
+      } else {
+        <p class="empty">"A field is empty or doesn't fit, so there's nothing to work out yet."</p>
+      }
+    </aside>
+  </div>
+}
+
+// The last answer stays, dimmed, until the next one comes, so the list doesn't jump at each key.
+view ReachPreview(bottle: Int, recipe: Recipe) {
+  live latest = Server.corrections.preview(bottle, recipe)
+  live preview = calls.keep_previous(@latest)
+
+  <div class="stack" class.dimmed={@preview.is_stale}>
+    match @preview.value {
+      some(:possible(forecast)) => <ForecastTables forecast={forecast}/>
+      some(:impossible(reason)) => <p class="alert warning">{reason}</p>
+      some(:unchanged) | none => <p class="empty">
+        "Change a value to see every bottle that it would reach."
+      </p>
+    }
+  </div>
+}
+
+view ForecastTables(forecast: Forecast) {
+  <h2>"Would reach {reach_text(forecast.effects)}"</h2>
+  <DifferenceTable
+    differences={forecast.differences}
+    label="Proposal"
+    was="Entered"
+    now="Proposed"
+  />
+  <EffectTable effects={forecast.effects}/>
+}
