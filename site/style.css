@@ -82,6 +82,15 @@ td small { display: block; color: var(--muted-foreground) }
   .family { max-height: 26rem }
 }
 
+.history { margin: 0; padding: 0; list-style: none }
+.history li { display: grid; gap: .5rem 2rem; margin: 0; padding-block: .9rem; border-bottom: 1px solid var(--rule) }
+.history li > div { display: grid; gap: .35rem; align-content: start; overflow-wrap: anywhere }
+.history small { display: block; color: var(--muted-foreground) }
+
+@media (width >= 48rem) {
+  .history li { grid-template-columns: 7rem minmax(0, 3fr) minmax(0, 6fr) }
+}
+
 /* Corrections */
 del, del.figure { color: var(--muted-foreground); font-weight: normal; text-decoration-color: var(--red-ink) }
 ins { color: var(--red-ink); font-weight: 600; text-decoration: none }

@@ -3,6 +3,7 @@ import server/backend { Tx, User }
 import ../share/recipe { Recipe }
 import ./concentration
 import ./family { Relative }
+import ./history { Event }
 import ./ledger
 import ./mixing
 import ./register { Contents, Register }
@@ -18,6 +19,7 @@ pub data BottlePage {
   label: Label,
   facts: List<Fact>,
   family: List<Relative>,
+  history: List<Event>,
 }
 
 export query page(user: User, db: State, number: Int) -> BottlePage {
@@ -30,6 +32,7 @@ export query page(user: User, db: State, number: Int) -> BottlePage {
     label: label(book, entry.recipe, entry.contents),
     facts: wording.facts(entry.recipe),
     family: family.of(book, number),
+    history: history.of(book, number, bottle),
   }
 }
 

@@ -67,16 +67,14 @@ pub data Review {
 export query review(user: User, db: State, number: Int) -> Review {
   book = db.book(user)
   correction = book.correction(number)
-  bottle = book.bottle(correction.bottle)
-  earlier = bottle.at_version(correction.version).recipe
   reached = effects_of(book, number)
   Review {
     number,
     bottle: correction.bottle,
-    bottle_name: earlier.name,
+    bottle_name: book.bottle(correction.bottle).latest().recipe.name,
     reason: correction.reason,
     proposed: Byline(correction.signed),
-    differences: wording.typed_differences(earlier, correction.recipe),
+    differences: wording.proposed(book, correction),
     stage: stage_of(book, number, correction),
     fingerprint: fingerprint(reached),
     effects: reached,

@@ -2,8 +2,7 @@
 import fields
 import ../share/codes
 import ../share/recipe { Recipe }
-import ./concentration
-import ./register { Bottle, Contents, Entry, Signature }
+import ./register { Bottle, Correction, Entry, Register, Signature }
 
 pub data Fact { key label: Text, value: Text }
 pub data Difference { key label: Text, was: Text, now: Text }
@@ -67,25 +66,29 @@ pub fn typed_differences(earlier: Recipe, later: Recipe) -> List<Difference> {
   compare(facts(earlier), facts(later))
 }
 
-// Compares an entry with what follows it, or would. What was typed comes first, and then what was
-// worked out from it.
-pub fn differences(earlier: Entry, recipe: Recipe, contents: Contents) -> List<Difference> {
+pub fn proposed(book: Register, correction: Correction) -> List<Difference> {
+  bottle = book.bottle(correction.bottle)
+  typed_differences(bottle.at_version(correction.version).recipe, correction.recipe)
+}
+
+// What was typed comes first, and then what was worked out from it.
+pub fn differences(earlier: Entry, later: Entry) -> List<Difference> {
   var found = compare(
     facts(earlier.recipe) + [fact("Substance", earlier.contents.substance)],
-    facts(recipe) + [fact("Substance", contents.substance)],
+    facts(later.recipe) + [fact("Substance", later.contents.substance)],
   )
 
   // This goes by value, since a small change may not show in five figures.
-  if contents.concentration != earlier.contents.concentration {
-    now = concentration.text(contents.concentration, recipe.unit)
-    found.push(Difference { label: "Concentration", was: earlier.concentration_text(), now })
+  if later.contents.concentration != earlier.contents.concentration {
+    (was, now) = (earlier.concentration_text(), later.concentration_text())
+    found.push(Difference { label: "Concentration", was, now })
   }
 
   found
 }
 
 pub fn changes_since(bottle: Bottle, version: Int) -> List<Difference> {
-  differences(bottle.at_version(version), bottle.latest().recipe, bottle.latest().contents)
+  differences(bottle.at_version(version), bottle.latest())
 }
 
 fn compare(earlier: [Fact], later: [Fact]) -> List<Difference> {
@@ -104,4 +107,8 @@ fn value_of(listed: [Fact], label: Str) -> Text {
 
 pub fn sentences(found: [Difference]) -> Text {
   found.map(it => "{it.label} was {it.was}, and is now {it.now}.").join(" ")
+}
+
+pub fn summary(found: [Difference]) -> Text {
+  found.map(it => "{it.label} {it.was} → {it.now}").join("; ")
 }

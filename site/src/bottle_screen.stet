@@ -1,4 +1,4 @@
-// One bottle: what's in it, how it was made, and its family.
+// One bottle: what's in it, how it was made, its family and its history.
 import icons { Icon }
 import router
 import extra/tree_view
@@ -6,6 +6,7 @@ import extra/viewers/trees
 import ../../share/codes
 import ../../src/bottles { BottlePage }
 import ../../src/family { Relative }
+import ./bottle_history { BottleHistory }
 import ./layout { Shell }
 import ./parts { BottleLabel }
 
@@ -27,6 +28,7 @@ view BottleScreen(number: Int) at "/bottles/{number}" in Shell {
     <div class="stack"><BottleLabel label={@bottle.label}/><Preparation bottle={@bottle}/></div>
     <section><h2>"Family"</h2><FamilyTree relatives={@bottle.family} current={number}/></section>
   </div>
+  <section><h2>"History"</h2><BottleHistory events={@bottle.history}/></section>
 }
 
 view Preparation(bottle: BottlePage) {
