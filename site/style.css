@@ -45,6 +45,7 @@ h2 { font-family: var(--font-heading); font-size: 1.35rem; letter-spacing: 0 }
 tr { --row-background: var(--paper) }
 tbody tr:has(.row-link):hover { --row-background: color-mix(in srgb, var(--rule) 25%, var(--paper)) }
 td { border-color: var(--rule) }
+.corrected, .under-review { margin-left: .5rem }
 td small { display: block; color: var(--muted-foreground) }
 
 .code, .figure { font-family: var(--font-figures); white-space: nowrap }

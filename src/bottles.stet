@@ -2,6 +2,7 @@
 import server/backend { Tx, User }
 import ../share/recipe { Recipe }
 import ./concentration
+import ./docket
 import ./family { Relative }
 import ./history { Event }
 import ./ledger
@@ -20,6 +21,7 @@ pub data BottlePage {
   facts: List<Fact>,
   family: List<Relative>,
   history: List<Event>,
+  waiting: List<Int>,  // the corrections that would change it
 }
 
 export query page(user: User, db: State, number: Int) -> BottlePage {
@@ -33,6 +35,7 @@ export query page(user: User, db: State, number: Int) -> BottlePage {
     facts: wording.facts(entry.recipe),
     family: family.of(book, number),
     history: history.of(book, number, bottle),
+    waiting: docket.waiting_by_bottle(book).get(number) else [],
   }
 }
 

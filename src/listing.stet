@@ -4,6 +4,7 @@ import text_search
 import extra/data_table { Query, ServerPage }
 import server/backend { User }
 import ../share/codes
+import ./docket
 import ./register { Bottle, Entry, Register, Signature }
 import ./state { State }
 import ./wording
@@ -20,6 +21,8 @@ pub data Line {
   concentration: Text,
   recorded_by: Text,
   recorded_at: Moment,
+  is_corrected: Bool,
+  is_under_review: Bool = false,
 }
 
 pub Line is fields.Fields
@@ -31,8 +34,10 @@ fn Listed.new(number: Int, bottle: Bottle) -> Listed {
 }
 
 export query page(user: User, db: State, query: Query) -> ServerPage<Line> {
-  found = query.page_of(matching(db.book(user), query))
-  ServerPage { rows: found.rows.map(line), total: found.total, query: found.query }
+  book = db.book(user)
+  (found, waiting) = (query.page_of(matching(book, query)), docket.waiting_by_bottle(book))
+  rows = found.rows.map(it => Line { ..line(it), is_under_review: waiting.has(it.number) })
+  ServerPage { rows, total: found.total, query: found.query }
 }
 
 const max_sources = 20
@@ -96,5 +101,6 @@ fn line(listed: Listed) -> Line {
     concentration: listed.entry.concentration_text(),
     recorded_by: listed.recorded.name,
     recorded_at: listed.recorded.at,
+    is_corrected: listed.entry.correction is not none,
   }
 }

@@ -5,6 +5,7 @@ import ./account
 import ./account_mail
 import ./bottles
 import ./corrections
+import ./docket
 import ./listing
 import ./people
 import ./reset
@@ -22,6 +23,7 @@ pub fn add(edit router: backend.Router) {
   account.add_routes(edit router)
   bottles.add_routes(edit router)
   corrections.add_routes(edit router)
+  docket.add_routes(edit router)
   listing.add_routes(edit router)
   people.add_routes(edit router)
   reset.add_routes(edit router)

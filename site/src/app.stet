@@ -5,6 +5,7 @@ import site
 import ./layout { Layout }
 import ./account_screen
 import ./bottle_screen
+import ./corrections_screen
 import ./people_screen
 import ./propose_screen
 import ./record_screen

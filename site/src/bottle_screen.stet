@@ -8,7 +8,7 @@ import ../../src/bottles { BottlePage }
 import ../../src/family { Relative }
 import ./bottle_history { BottleHistory }
 import ./layout { Shell }
-import ./parts { BottleLabel }
+import ./parts { BottleLabel, CorrectionLinks }
 
 view BottleScreen(number: Int) at "/bottles/{number}" in Shell {
   live bottle = await Server.bottles.page(number)
@@ -24,6 +24,14 @@ view BottleScreen(number: Int) at "/bottles/{number}" in Shell {
       <Icon name={icons.pen_line}/>"Propose a correction"
     </a>
   </header>
+  if not @bottle.waiting.is_empty() {
+    <p class="notice">
+      <strong>"Under review. "</strong>
+      "This bottle would be changed by "
+      <CorrectionLinks numbers={@bottle.waiting}/>
+      "."
+    </p>
+  }
   <div class="two-columns">
     <div class="stack"><BottleLabel label={@bottle.label}/><Preparation bottle={@bottle}/></div>
     <section><h2>"Family"</h2><FamilyTree relatives={@bottle.family} current={number}/></section>

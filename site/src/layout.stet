@@ -5,6 +5,7 @@ import router
 import widgets/menus
 import widgets/toasts
 import ../../src/account
+import ../../src/docket
 import ./sign_in { SignInAgain }
 
 // Goes around every screen.
@@ -22,6 +23,7 @@ pub view Layout(children: view()) {
 // Goes around the screens that need an account.
 pub view Shell(children: view()) in Layout {
   live me = await Server.account.me()
+  live to_review = await Server.docket.count_to_review()
   live section = router.segments().first() else "bottles"
 
   task live { await Server.follow_changes() }
@@ -32,6 +34,14 @@ pub view Shell(children: view()) in Layout {
       <nav>
         <a href="/" aria-current={if @section == "bottles" { "page" }}>
           <Icon name={icons.book_open}/>"Register"
+        </a>
+        <a href="/corrections" aria-current={if @section == "corrections" { "page" }}>
+          <Icon name={icons.pen_line}/>"Corrections"
+          if @to_review > 0 {
+            <span class="badge warning">
+              "{@to_review}" <span class="sr-only">" to review"</span>
+            </span>
+          }
         </a>
         if @me.role is :admin {
           <a href="/people" aria-current={if @section == "people" { "page" }}>

@@ -72,7 +72,14 @@ view LineCell(line: Line, field: Str) {
     "number" => <a class="code row-link" href="/bottles/{line.number}">
       {codes.bottle(line.number)}
     </a>
-    "name" => <div>{line.name} <small>"{line.substance} in {line.solvent}"</small></div>
+    "name" => <div>
+      {line.name}
+      if line.is_corrected { <span class="badge corrected">"Corrected"</span> }
+      if line.is_under_review {
+        <span class="badge warning under-review">"Under review"</span>
+      }
+      <small>"{line.substance} in {line.solvent}"</small>
+    </div>
     "kind" => <span class="made-from">{line.made_from}</span>
     "concentration" => <span class="figure">{line.concentration}</span>
     else => <div>{locale.moment_date(line.recorded_at)} <small>{line.recorded_by}</small></div>
