@@ -14,6 +14,24 @@ pub fn State.book_to_write(self, _writer: User) -> edit Register {
   @register
 }
 
+// Returns the register for the sample to be written in, and notes that it has been.
+pub fn State.book_for_sample(edit self, tx: saved_state.Tx) -> edit Register fails calls.CallError {
+  from self
+
+  if @sample_refusal(tx.role) is some(reason) { fail calls.forbidden(reason) }
+  @has_sample = true
+  @register
+}
+
+pub fn State.sample_refusal(self, rank: Int) -> Text? {
+  if rank < Role.admin.rank() { return "Only an admin can load the sample." }
+  if @has_sample or not @register.is_empty() {
+    return "The sample can only go into an empty register."
+  }
+
+  none
+}
+
 // Signs for whoever is making this change.
 pub fn State.signature(self, tx: saved_state.Tx) -> Signature {
   Signature { user_id: tx.user_id, name: @names.get(tx.user_id) else "", at: tx.now }

@@ -62,7 +62,7 @@ fn set_up_users(name: Str) -> Customer {
   Customer {
     people: [copy reviewer, copy analyst],
     staff: [admin],
-    staff_only: ["/_calls/people/*"],
+    staff_only: ["/_calls/people/*", "/_calls/sample/load"],
     refused: [(signed_out, closed_to_visitors), (leaver, closed_to_visitors)],
   }
 }

@@ -60,6 +60,8 @@ pub data Register {
 
 pub Register is store.Tables
 
+pub fn Register.is_empty(self) -> Bool { @bottles.size() == 0 }
+
 pub fn Register.latest(self, number: Int) -> Entry? {
   bottle = try @bottles.get(number)
   bottle.latest()

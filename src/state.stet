@@ -19,6 +19,7 @@ pub type State {
   // By user id. Show these to others, and not email addresses.
   pub names: store.Table<Text, UserName> = store.Table(),
   register: Register = Register {},
+  pub readonly has_sample: Bool = false,
 }
 
 pub State is store.Tables
@@ -45,7 +46,7 @@ pub State is saved_state.Stored {
   // nothing is saved. state.tests breaks each one on purpose.
   fn rules(before: State, after: State, edit tx: saved_state.Tx) {
     // A new table won't compile until it's listed here.
-    State { names, register: now } = after
+    State { names, register: now, has_sample } = after
     was = before.register
 
     only_own_name = names.all_changes(before.names, (member_id, _, _) => member_id == tx.user_id)
@@ -53,6 +54,17 @@ pub State is saved_state.Stored {
     tx.guard_rule("only an admin can set someone else's name", only_own_name or is_admin)
 
     tx.guard_rule("history is never edited or erased", register_rules.keeps_history(was, now))
+
+    // The sample is two months of made-up people's work in one change, so the rules below can't
+    // apply to it.
+    if has_sample != before.has_sample {
+      tx.guard_rule(
+        "only an admin loads the sample, into an empty register",
+        is_admin and was.is_empty(),
+      )
+      return
+    }
+
     tx.guard_rule(
       "nobody signs in another's name, or for another time",
       register_rules.is_signed_with(was, now, before.signature(tx)),

@@ -138,3 +138,10 @@ test "a bottle changes only when a correction is approved" {
     _ = db.register.bottles.update(3, bottle => { bottle.history[1].recipe.name = "Slipped in" })
   }) == rule
 }
+
+test "only an admin loads the sample, into an empty register" {
+  rule = "only an admin loads the sample, into an empty register"
+  expect broken_by("bo", :admin, db => { db.has_sample = true }, before: State {}) is none
+  expect broken_by("bo", :reviewer, db => { db.has_sample = true }, before: State {}) == rule
+  expect broken_by("bo", :admin, db => { db.has_sample = true }) == rule
+}

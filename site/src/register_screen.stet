@@ -5,6 +5,7 @@ import extra/data_table { FilterOption, Query, column }
 import ../../share/codes
 import ../../src/listing { Line }
 import ./layout { Shell }
+import ./sample_notice { SampleNotice }
 
 const kinds: List<FilterOption> = [
   FilterOption { value: "weighing", label: "A weighing" },
@@ -65,6 +66,7 @@ view RegisterScreen(
     view cell(line, field) { <LineCell line={line} field={field}/> }
   </data_table.Table>
   <data_table.Footer table={@table}/>
+  <SampleNotice/>
 }
 
 view LineCell(line: Line, field: Str) {

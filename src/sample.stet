@@ -1,0 +1,39 @@
+// Loading the sample laboratory. Its story goes through the ledger, as real work does.
+import time
+import zone
+import server/backend { Staff, Tx, User }
+import ./ledger
+import ./register { Decision, Register, Signature }
+import ./sample_story
+import ./state { State }
+
+pub type Availability = offered | loaded | unavailable
+
+export query availability(user: User, db: State) -> Availability {
+  if db.has_sample { return :loaded }
+  if db.sample_refusal(user.role) is none { :offered } else { :unavailable }
+}
+
+export mutation load(_: Staff, edit db: State, edit tx: Tx) {
+  edit book = db.book_for_sample(tx)
+  write_story(edit book, tx.now)
+}
+
+fn write_story(edit book: Register, now: Moment) {
+  morning = zone.Zone.new_utc().start_of_day(time.date(now)) + 9h
+  for i, step in sample_story.steps() {
+    signed = Signature {
+      user_id: "sample {step.person.name}",
+      name: step.person.full_name,
+      at: morning - 24h * step.days_ago + 13m * i,
+    }
+
+    match step.deed {
+      :records(recipe) => _ = ledger.record(edit book, recipe, signed)
+      :proposes(bottle, recipe, reason) =>
+        _ = ledger.propose(edit book, bottle, recipe, reason, signed)
+      :decides(number, verdict, comment) =>
+        ledger.decide(edit book, number, Decision { verdict, comment, signed })
+    }
+  }
+}

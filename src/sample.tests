@@ -1,0 +1,42 @@
+import test_tabs { css }
+import server/scenarios
+import ./account { joined, signed_in }
+import ./docket
+import ./main { play }
+import ./scenes { analyst_with_bottles, reviewer }
+
+test "an admin loads the sample laboratory, once" with scenarios, test_tabs {
+  play(() => {
+    admin = signed_in("admin")
+    tab = admin.open_tab("/")
+    tab.click("Load the sample laboratory")
+    tab.click("Load it")
+    expect tab.count(css("tbody tr")) == 17 and not tab.is_visible("Load the sample laboratory")
+    expect admin.send(Server.docket.list()).map(it => "{it.status.name} {it.reached}")
+      == ["approved 6", "approved 2", "rejected 0", "out_of_date 0", "approved 3", "waiting 5"]
+    expect admin.send(Server.sample.load()) fails e and e.kind is :forbidden
+  })
+}
+
+test "the sample is only for an admin, and only for an empty register" with scenarios, test_tabs {
+  play(() => {
+    for person in [joined("cy"), reviewer("bo")] {
+      expect not person.open_tab("/").is_visible("Load the sample laboratory")
+      expect person.send(Server.sample.load()) fails e and e.kind is :forbidden
+    }
+
+    _ = analyst_with_bottles()
+    expect signed_in("admin").send(Server.sample.load()) fails e
+      and e.message == "The sample can only go into an empty register."
+  })
+}
+
+test "the sample is all in the past, and nobody in it decides on their own correction" {
+  now = Moment.epoch() + 2400h
+  var book = Register {}
+  write_story(edit book, now)
+  expect book.bottles.all().values().all(bottle => bottle.latest().signed.at < now)
+  for number, decision in book.decisions.all().to_map() {
+    expect decision.signed.user_id != book.correction(number).signed.user_id
+  }
+}
