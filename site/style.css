@@ -40,11 +40,14 @@ h2 { font-family: var(--font-heading); font-size: 1.35rem; letter-spacing: 0 }
   }
 }
 
-.ruled-page section { border-top: 1px solid var(--primary-text) }
+.ruled-page section { padding-top: .75rem; border-top: 1px solid var(--primary-text) }
+.ruled-page > hgroup, .ruled-page > header { margin-bottom: .75rem }
+:is(.bottle-label, .history, .notice, .outcome) p { max-width: none; margin: 0 }
+nav .badge { padding-inline: .45rem; border-radius: 1rem; background: var(--red-ink); color: var(--paper) }
 
 tr { --row-background: var(--paper) }
 tbody tr:has(.row-link):hover { --row-background: color-mix(in srgb, var(--rule) 25%, var(--paper)) }
-td { border-color: var(--rule) }
+tbody { --border: var(--rule) }
 .corrected, .under-review { margin-left: .5rem }
 td small { display: block; color: var(--muted-foreground) }
 
@@ -75,9 +78,11 @@ td small { display: block; color: var(--muted-foreground) }
 .bottle-label .working { color: var(--muted-foreground) }
 
 .facts { display: block }
-.facts > div { display: flex; gap: 1rem; padding-block: .45rem; border-bottom: 1px solid var(--rule) }
+.facts > div { display: flex; align-items: baseline; gap: 1rem; padding-block: .45rem; border-bottom: 1px solid var(--rule) }
 .facts dt { flex: 0 0 7rem; color: var(--muted-foreground); font-weight: normal }
 .facts dd { margin: 0; overflow-wrap: anywhere }
+
+.family [role=treeitem] > :last-child { color: inherit }
 
 @media screen {
   .family { max-height: 26rem }
@@ -93,7 +98,7 @@ td small { display: block; color: var(--muted-foreground) }
 }
 
 /* Corrections */
-del, del.figure { color: var(--muted-foreground); font-weight: normal; text-decoration-color: var(--red-ink) }
+del, del.figure { color: inherit; font-weight: normal; text-decoration-color: color-mix(in srgb, var(--red-ink) 55%, transparent) }
 ins { color: var(--red-ink); font-weight: 600; text-decoration: none }
 
 .reached { position: relative }
@@ -107,6 +112,7 @@ ins { color: var(--red-ink); font-weight: 600; text-decoration: none }
 
 .notice {
   --paper: light-dark(#fdf4dc, #322a15);
+  max-width: none;
   padding: .75rem 1rem;
   border-left: 3px solid light-dark(#b7791f, #d9a441);
   background: var(--paper);
@@ -140,6 +146,7 @@ ins { color: var(--red-ink); font-weight: 600; text-decoration: none }
 .field-pairs > * { min-width: 0 }
 .field-pairs .both { grid-column: span 2 }
 .dimmed { opacity: .6; transition: opacity 150ms 150ms }
+form > footer { justify-content: start; border: 0; padding-top: 0 }
 .method { --gap: 1.5rem }
 
 /* Signing in */

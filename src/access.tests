@@ -12,7 +12,9 @@ import ./bottles
 // export by itself, including any that's added later.
 test "each route refuses those who may not use it" with scenarios {
   set_time_limit(5m)
-  access_test.run(play, set_up_users, [:shared("/*")])
+
+  // The sample needs an empty register, so sample.tests tries that route as each role.
+  access_test.run(play, set_up_users, [:shared("/*"), :untested("/_calls/sample/load")])
 }
 
 // The test above lets a `:shared` route send anything. This one plays a scene twice, changing only
@@ -62,7 +64,7 @@ fn set_up_users(name: Str) -> Customer {
   Customer {
     people: [copy reviewer, copy analyst],
     staff: [admin],
-    staff_only: ["/_calls/people/*", "/_calls/sample/load"],
+    staff_only: ["/_calls/people/*"],
     refused: [(signed_out, closed_to_visitors), (leaver, closed_to_visitors)],
   }
 }

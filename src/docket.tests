@@ -42,7 +42,7 @@ test "a reviewer's bar counts only the corrections that they could approve" {
 
 test "a bottle is marked if it has been corrected, or if a waiting correction would reach it" {
   play(() => {
-    tab = busy_laboratory().0.open_tab("/?sort=number")
+    tab = busy_laboratory().0.open_tab("/?sort=code")
     expect tab.texts(css("tbody tr:has(.corrected) .row-link"))
       == ["B-001", "B-003", "B-005", "B-006"]
     expect tab.texts(css("tbody tr:has(.under-review) .row-link")) == ["B-003", "B-005"]

@@ -63,7 +63,7 @@ fn matching(book: Register, query: Query) -> List<Listed> {
     if listed.has_words(words) { found.push(listed) }
   }
 
-  sort(edit found, query.order("-number"))
+  sort(edit found, query.order("-code"))
   found
 }
 

@@ -45,7 +45,7 @@ pub fn correct(analyst: TestClient, approver: TestClient, bottle: Int, recipe: R
 
 // Returns every bottle's, in the order of their numbers.
 pub fn concentrations(reader: TestClient) -> Text {
-  lines = reader.send(Server.listing.page(Query { sort: "number" })).rows
+  lines = reader.send(Server.listing.page(Query { sort: "code" })).rows
   lines.map(line => line.concentration).join(", ")
 }
 

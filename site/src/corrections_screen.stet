@@ -24,7 +24,7 @@ view CorrectionsScreen() at "/corrections" in Shell {
   live open_first = @items.sorted_by(it => (it.decided_by is not none, -it.number))
   live statuses = Status.all.map(it => FilterOption { value: it.name, label: words_for(it) })
   live columns = [
-    column("number", "No.", cell_class: "card-top", also_shows: ["code"]),
+    column("code", "No.", cell_class: "card-top"),
     column("bottle", "Correction", cell_class: "wrap", also_shows: ["summary"]),
     column("reached", "Bottles reached"),
     column("proposed_at", "Proposed", also_shows: ["proposed_by"]),
@@ -54,7 +54,7 @@ view CorrectionsScreen() at "/corrections" in Shell {
 
 view ItemCell(item: Item, field: Str) {
   match field {
-    "number" => <a class="code row-link" href="/corrections/{item.number}">{item.code}</a>
+    "code" => <a class="code row-link" href="/corrections/{item.number}">{item.code}</a>
     "bottle" => <div>{item.bottle} <small>{item.summary}</small></div>
     "reached" => "{item.reached}"
     "proposed_at" => <div>

@@ -36,7 +36,7 @@ view RegisterScreen(
   }
 
   live columns = [
-    column("number", "No.", cell_class: "card-top"),
+    column("code", "No.", cell_class: "card-top"),
     column("name", "Solution", cell_class: "wrap"),
     column("kind", "Made from", sortable: false, options: kinds),
     column("concentration", "Concentration", numeric: true, cell_class: "card-top"),
@@ -47,7 +47,7 @@ view RegisterScreen(
     line => "{line.number}",
     @columns,
     @query,
-    default_sort: "-number",
+    default_sort: "-code",
     server_total: @found.total,
     is_loading: @found.query != @query,
     on.query: (@search, @filter, @sort, @page, @page_size) = value.parts(),
@@ -71,9 +71,7 @@ view RegisterScreen(
 
 view LineCell(line: Line, field: Str) {
   match field {
-    "number" => <a class="code row-link" href="/bottles/{line.number}">
-      {codes.bottle(line.number)}
-    </a>
+    "code" => <a class="code row-link" href="/bottles/{line.number}">{codes.bottle(line.number)}</a>
     "name" => <div>
       {line.name}
       if line.is_corrected { <span class="badge corrected">"Corrected"</span> }
