@@ -141,6 +141,13 @@ ins { color: var(--red-ink); font-weight: 600; text-decoration: none }
   body { background: none }
 }
 
+/* The past */
+.as-of { margin-left: auto }
+.as-of label { display: flex; align-items: center; gap: .5rem; white-space: nowrap }
+.notice.past { --paper: light-dark(#e7eef8, #1d2938); border-color: var(--primary-text) }
+.notice.past p { flex: 1 1 14rem }
+td small.since { color: var(--red-ink) }
+
 /* Forms */
 .field-pairs { display: grid; grid-template-columns: 1fr 1fr; gap: 1rem; align-items: start }
 .field-pairs > * { min-width: 0 }

@@ -7,6 +7,7 @@ import ./family { Relative }
 import ./history { Event }
 import ./ledger
 import ./mixing
+import ./past
 import ./register { Contents, Register }
 import ./state { State }
 import ./wording { Fact }
@@ -24,18 +25,42 @@ pub data BottlePage {
   waiting: List<Int>,  // the corrections that would change it
 }
 
+// The corrections that have reached a bottle since a past date, and where they've left it.
+pub data Since { corrections: List<Int>, concentration: Text }
+
+// `page` is none if the bottle hadn't been recorded by then.
+pub data Dated { page: BottlePage?, since: Since }
+
 export query page(user: User, db: State, number: Int) -> BottlePage {
+  page_in(db.book(user), db.book(user), number)
+}
+
+// With a `cutoff`, this gives the bottle as it was just before then.
+export query dated(user: User, db: State, number: Int, cutoff: Moment?) -> Dated {
   book = db.book(user)
   bottle = book.bottle(number)
+  found: BottlePage? = past.read(book, cutoff, then => {
+    if then.bottles.has(number) { some(page_in(then, book, number)) } else { none }
+  })
+
+  corrections = bottle.corrections_since(found?.version else bottle.version())
+  Dated {
+    page: found,
+    since: Since { corrections, concentration: bottle.latest().concentration_text() },
+  }
+}
+
+fn page_in(then: Register, today: Register, number: Int) -> BottlePage {
+  bottle = then.bottle(number)
   entry = bottle.latest()
   BottlePage {
     version: bottle.version(),
     recipe: entry.recipe,
-    label: label(book, entry.recipe, entry.contents),
+    label: label(then, entry.recipe, entry.contents),
     facts: wording.facts(entry.recipe),
-    family: family.of(book, number),
-    history: history.of(book, number, bottle),
-    waiting: docket.waiting_by_bottle(book).get(number) else [],
+    family: family.of(then, number),
+    history: history.of(today, number, bottle),
+    waiting: docket.waiting_by_bottle(then).get(number) else [],
   }
 }
 

@@ -94,7 +94,7 @@ fn stage_of(book: Register, number: Int, correction: Correction) -> Stage {
   bottle = book.bottle(correction.bottle)
   :out_of_date(Drift {
     differences: wording.changes_since(bottle, correction.version),
-    causes: bottle.history[correction.version..].filter_map(entry => entry.correction),
+    causes: bottle.corrections_since(correction.version),
   })
 }
 

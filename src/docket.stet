@@ -65,7 +65,7 @@ fn status(book: Register, number: Int, correction: Correction) -> Status {
 }
 
 fn reach_counts(book: Register) -> Map<Int, Int> {
-  written = book.bottles.all().map(row => row.value().history.filter_map(entry => entry.correction))
+  written = book.bottles.all().map(row => row.read(bottle => bottle.corrections_since(1)))
   var counts = Map<Int, Int>()
   for numbers in written + waiting_by_bottle(book).values() {
     for number in numbers { counts.get_or_insert(number, 0) += 1 }

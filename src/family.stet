@@ -7,8 +7,9 @@ pub data Relative { key number: Int, source: Int?, name: Text, concentration: Te
 pub fn of(book: Register, member: Int) -> List<Relative> {
   first = weighing_behind(book, member)
   var found = Map<Int, Relative>()
-  for number in first..=book.bottles.size() {
-    entry = book.latest(number) else continue
+  for row in book.bottles.all().from(first) {
+    (number, bottle) = (row.key(), row.value())
+    entry = bottle.latest()
     source = entry.recipe.source()
     if number == first or (source is some(parent) and found.has(parent)) {
       found[number] = Relative {

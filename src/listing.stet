@@ -2,9 +2,10 @@
 import fields
 import text_search
 import extra/data_table { Query, ServerPage }
-import server/backend { User }
+import server/backend { Now, User }
 import ../share/codes
 import ./docket
+import ./past
 import ./register { Bottle, Entry, Register, Signature }
 import ./state { State }
 import ./wording
@@ -23,6 +24,7 @@ pub data Line {
   recorded_at: Moment,
   is_corrected: Bool,
   is_under_review: Bool = false,
+  changed_to: Text? = none,  // its concentration today, if it has been corrected since this line
 }
 
 pub Line is fields.Fields
@@ -33,11 +35,33 @@ fn Listed.new(number: Int, bottle: Bottle) -> Listed {
   Listed { number, entry: bottle.latest(), recorded: bottle.recorded() }
 }
 
-export query page(user: User, db: State, query: Query) -> ServerPage<Line> {
+// With a `cutoff`, this gives the register as it was just before then.
+export query page(user: User, db: State, query: Query, cutoff: Moment? = none) -> ServerPage<Line> {
   book = db.book(user)
-  (found, waiting) = (query.page_of(matching(book, query)), docket.waiting_by_bottle(book))
-  rows = found.rows.map(it => Line { ..line(it), is_under_review: waiting.has(it.number) })
-  ServerPage { rows, total: found.total, query: found.query }
+  past.read(book, cutoff, then => {
+    found = query.page_of(matching(then, query))
+    ServerPage {
+      rows: marked_lines(found.rows, then, book),
+      total: found.total,
+      query: found.query,
+    }
+  })
+}
+
+export query has_passed(_user: User, now: Now, cutoff: Moment?) -> Bool {
+  cutoff is some(moment) and moment <= now
+}
+
+fn marked_lines(found: [Listed], then: Register, today: Register) -> List<Line> {
+  waiting = docket.waiting_by_bottle(then)
+  found.map(listed => {
+    latest = today.latest(listed.number)
+    Line {
+      ..line(listed),
+      is_under_review: waiting.has(listed.number),
+      changed_to: if latest == listed.entry { none } else { latest?.concentration_text() },
+    }
+  })
 }
 
 const max_sources = 20

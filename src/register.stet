@@ -32,6 +32,10 @@ pub fn Bottle.version(self) -> Int { @history.size }
 
 pub fn Bottle.at_version(self, version: Int) -> read Entry { @history[version - 1] }
 
+pub fn Bottle.corrections_since(self, version: Int) -> List<Int> {
+  @history[version..].filter_map(entry => entry.correction)
+}
+
 pub data BottleIndexes { source: store.Index<Int> }
 
 pub BottleIndexes is store.Indexes<Int, Bottle> {

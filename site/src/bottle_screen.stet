@@ -1,42 +1,70 @@
 // One bottle: what's in it, how it was made, its family and its history.
 import icons { Icon }
 import router
+import time
 import extra/tree_view
 import extra/viewers/trees
 import ../../share/codes
-import ../../src/bottles { BottlePage }
+import ../../src/bottles { BottlePage, Since }
 import ../../src/family { Relative }
+import ./as_of { AsOf, AsOfPicker, PastBanner }
 import ./bottle_history { BottleHistory }
 import ./layout { Shell }
 import ./parts { BottleLabel, CorrectionLinks }
 
-view BottleScreen(number: Int) at "/bottles/{number}" in Shell {
-  live bottle = await Server.bottles.page(number)
+view BottleScreen(
+  number: Int,
+  edit day: time.Date? = none,
+  edit minute: time.TimeOfDay? = none,
+) at "/bottles/{number}" in Shell {
+  live dated = await Server.bottles.dated(number, AsOf { day: @day, minute: @minute }.cutoff())
+  live when = AsOf { day: @day, minute: @minute }
+  live name = @dated.page?.recipe.name else "Not yet recorded"
 
-  <title>"{codes.bottle(number)} {@bottle.recipe.name}"</title>
+  <title>"{codes.bottle(number)} {@name}"</title>
   <header>
-    <hgroup>
-      <p class="code">{codes.bottle(number)}</p>
-      <h1>{@bottle.recipe.name}</h1>
-    </hgroup>
+    <hgroup><p class="code">{codes.bottle(number)}</p><h1>{@name}</h1></hgroup>
+    <AsOfPicker day={edit @day} minute={edit @minute}/>
+  </header>
+  <PastBanner as_of={@when} on.leave={(@day, @minute) = (none, none)}/>
+  if @day is none { <Actions number={number}/> }
+  if @dated.page is some(bottle) {
+    <Warnings waiting={bottle.waiting} since={@dated.since}/>
+    <div class="two-columns">
+      <div class="stack"><BottleLabel label={bottle.label}/><Preparation bottle={bottle}/></div>
+      <section>
+        <h2>"Family"</h2><FamilyTree relatives={bottle.family} current={number} when={@when}/>
+      </section>
+    </div>
+    <section><h2>"History"</h2><BottleHistory events={bottle.history}/></section>
+  } else {
+    <p class="empty">"This bottle hadn't been recorded by then."</p>
+  }
+}
+
+view Actions(number: Int) {
+  <div class="row not-printed">
     <a class="button" href="/bottles/new?source={number}"><Icon name={icons.pipette}/>"Dilute"</a>
     <a class="button" href="/bottles/{number}/correct">
       <Icon name={icons.pen_line}/>"Propose a correction"
     </a>
-  </header>
-  if not @bottle.waiting.is_empty() {
+  </div>
+}
+
+view Warnings(waiting: [Int], since: Since) {
+  if not waiting.is_empty() {
     <p class="notice">
       <strong>"Under review. "</strong>
-      "This bottle would be changed by "
-      <CorrectionLinks numbers={@bottle.waiting}/>
-      "."
+      "This bottle would be changed by " <CorrectionLinks numbers={waiting}/> "."
     </p>
   }
-  <div class="two-columns">
-    <div class="stack"><BottleLabel label={@bottle.label}/><Preparation bottle={@bottle}/></div>
-    <section><h2>"Family"</h2><FamilyTree relatives={@bottle.family} current={number}/></section>
-  </div>
-  <section><h2>"History"</h2><BottleHistory events={@bottle.history}/></section>
+  if not since.corrections.is_empty() {
+    <p class="notice">
+      <strong>"Corrected since. "</strong>
+      "After " <CorrectionLinks numbers={since.corrections}/>
+      ", the register now gives {since.concentration}."
+    </p>
+  }
 }
 
 view Preparation(bottle: BottlePage) {
@@ -47,13 +75,13 @@ view Preparation(bottle: BottlePage) {
   </dl>
 }
 
-view FamilyTree(relatives: [Relative], current: Int) {
+view FamilyTree(relatives: [Relative], current: Int, when: AsOf) {
   live outline = trees.from_records(relatives, tree_item, it => it.source.map(source => "{source}"))
   live tree = tree_view.tree(
     @outline,
     selected: "{current}",
     selects_branches: true,
-    on.select: router.push("/bottles/{value}"),
+    on.select: if value.to_int() is some(number) { router.push(when.bottle_link(number)) },
   )
 
   <tree_view.Rows tree={@tree} label="Family" class="family"/>

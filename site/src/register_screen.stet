@@ -1,9 +1,11 @@
 // The first screen lists every bottle. Its search, filter and order are kept in the address.
 import icons { Icon }
 import locale
+import time
 import extra/data_table { FilterOption, Query, column }
 import ../../share/codes
 import ../../src/listing { Line }
+import ./as_of { AsOf, AsOfPicker, PastBanner }
 import ./layout { Shell }
 import ./sample_notice { SampleNotice }
 
@@ -18,15 +20,14 @@ view RegisterScreen(
   edit sort: Text = "",
   edit page: Int = 1,
   edit page_size: Int = 25,
+  edit day: time.Date? = none,
+  edit minute: time.TimeOfDay? = none,
 ) at "/" in Shell {
-  live found = await Server.listing.page(Query {
-    search: @search,
-    filter: @filter,
-    sort: @sort,
-    page: @page,
-    page_size: @page_size,
-  })
-
+  live found = await Server.listing.page(
+    Query { search: @search, filter: @filter, sort: @sort, page: @page, page_size: @page_size },
+    AsOf { day: @day, minute: @minute }.cutoff(),
+  )
+  live when = AsOf { day: @day, minute: @minute }
   live query = Query {
     search: @search,
     filter: @filter,
@@ -61,17 +62,31 @@ view RegisterScreen(
   <div class="row toolbar">
     <data_table.Search table={@table}/>
     <data_table.Filter table={@table} field="kind"/>
+    <AsOfPicker day={edit @day} minute={edit @minute}/>
   </div>
-  <data_table.Table table={@table} label="Bottles" empty="No bottles have been recorded yet.">
-    view cell(line, field) { <LineCell line={line} field={field}/> }
+  <PastBanner as_of={@when} on.leave={(@day, @minute) = (none, none)}/>
+  <data_table.Table
+    table={@table}
+    label="Bottles"
+    empty={
+      if @day is none {
+        "No bottles have been recorded yet."
+      } else {
+        "No bottles had been recorded by then."
+      }
+    }
+  >
+    view cell(line, field) { <LineCell line={line} field={field} when={@when}/> }
   </data_table.Table>
   <data_table.Footer table={@table}/>
   <SampleNotice/>
 }
 
-view LineCell(line: Line, field: Str) {
+view LineCell(line: Line, field: Str, when: AsOf) {
   match field {
-    "code" => <a class="code row-link" href="/bottles/{line.number}">{codes.bottle(line.number)}</a>
+    "code" => <a class="code row-link" href={when.bottle_link(line.number)}>
+      {codes.bottle(line.number)}
+    </a>
     "name" => <div>
       {line.name}
       if line.is_corrected { <span class="badge corrected">"Corrected"</span> }
@@ -80,8 +95,15 @@ view LineCell(line: Line, field: Str) {
       }
       <small>"{line.substance} in {line.solvent}"</small>
     </div>
-    "kind" => <span class="made-from">{line.made_from}</span>
-    "concentration" => <span class="figure">{line.concentration}</span>
+    "kind" => "{line.made_from}"
+    "concentration" => <div>
+      <span class="figure">{line.concentration}</span>
+      if line.changed_to is some(today) {
+        <small class="since">
+          if today == line.concentration { "corrected since" } else { "now {today}" }
+        </small>
+      }
+    </div>
     else => <div>{locale.moment_date(line.recorded_at)} <small>{line.recorded_by}</small></div>
   }
 }

@@ -1,0 +1,38 @@
+// The register as it stood in the past. Nothing in it is ever replaced, so that's just the part
+// that had been signed by then.
+import ../share/recipe { Recipe }
+import ./register { Bottle, Register }
+
+// Calls `look` with the register as it was just before `cutoff`, or as it is if that's none.
+pub fn read<T: Owned, E>(book: Register, cutoff: Moment?, look: fn(Register) -> T fails E) -> T
+    fails E {
+  if cutoff is some(moment) { look(before(book, moment)) } else { look(book) }
+}
+
+pub fn before(book: Register, cutoff: Moment) -> Register {
+  var then = Register {}
+  for row in book.bottles.all() {
+    history = row.value().history
+    later = history.find_where(it => it.signed.at >= cutoff or lacks_source(then, it.recipe))
+    if later != 0 {
+      then.bottles.insert(row.key(), Bottle { history: history[..(later else history.size)] })
+    }
+  }
+
+  for row in book.corrections.all() {
+    (number, correction) = (row.key(), row.value())
+    if correction.signed.at >= cutoff or lacks_source(then, correction.recipe) { continue }
+    then.corrections.insert(number, correction)
+    if book.decisions.get(number) is some(decision) and decision.signed.at < cutoff {
+      then.decisions.insert(number, decision)
+    }
+  }
+
+  then
+}
+
+// If the server's clock was ever set back, a dilution may be dated before its source. It then
+// counts from its source's date.
+fn lacks_source(then: Register, recipe: Recipe) -> Bool {
+  recipe.source() is some(source) and not then.bottles.has(source)
+}

@@ -1,0 +1,89 @@
+import test_tabs { BrowserTab, css, open_blank_tab, wait }
+import server/scenarios { TestClient }
+import ./account { sign_in_by_form }
+import ./bottles
+import ./fixtures { dilution, noon, signed_by, stock, two_families }
+import ./ledger
+import ./main { play }
+import ./scenes { analyst_with_bottles, as_recorded, deciding, proposal, reviewer, with_new_purity }
+
+test "a dilution never appears before its source, even if the clock was set back" {
+  var book = two_families()
+  _ = ledger.record(edit book, dilution(1, 1, 10), signed_by("ann", at: noon - 2h))
+  expect before(book, each(noon - 1h, noon)).is_empty()
+  expect before(book, noon + 1ms).bottles.size() == 7
+}
+
+// Six bottles are recorded on March 1, and a correction is proposed on the 2nd. It's approved on
+// the 3rd at 23:30 UTC, and a seventh bottle is recorded on the 4th.
+fn four_days() -> TestClient {
+  (ann, bo) = (analyst_with_bottles(), reviewer("bo"))
+  wait(24h)
+  number = proposal(ann, 1, stock(purity: 95))
+  wait(38h + 30m)
+  bo.send(deciding(bo, number, :approved))
+  wait(12h)
+  _ = ann.send(Server.bottles.record(dilution(1, 1, 10)))
+  ann
+}
+
+fn figures(tab: BrowserTab) -> Text {
+  wait(1s)  // The address waits for a pause in the typing.
+  tab.texts(css("tbody .figure")).join(", ")
+}
+
+test "the register shows what it said at the end of any day" with scenarios, test_tabs {
+  play(() => {
+    tab = four_days().open_tab("/?sort=code")
+    tab.type("As it stood on", "2027-02-28")
+    expect figures(tab) == "" and tab.is_visible("No bottles had been recorded by then.")
+    tab.type("As it stood on", "2027-03-01")
+    expect figures(tab) == as_recorded and tab.count(css(".under-review")) == 0
+    tab.type("As it stood on", "2027-03-02")
+    expect figures(tab) == as_recorded and tab.count(css(".under-review")) == 4
+    expect tab.texts(css(".past p"))
+      == ["This is what the register said at the end of Mar 2, 2027 (UTC time)."]
+    expect tab.texts(css(".since"))
+      == ["now 951.90 mg/L", "now 95.190 mg/L", "now 4.7595 mg/L", "now 19.038 mg/L"]
+    tab.type("As it stood on", "2027-03-03")
+    expect figures(tab) == with_new_purity and tab.count(css(".since, .under-review")) == 0
+    tab.type("As it stood on", "2031-01-01")
+    expect figures(tab) == "{with_new_purity}, 95.190 mg/L"
+    expect tab.has_text(css(".past"), "That isn't over yet")
+    tab.click("Back to the present")
+    expect figures(tab) == "{with_new_purity}, 95.190 mg/L" and tab.count(css(".past")) == 0
+  })
+}
+
+test "a time counts to the end of its minute, in the reader's zone" with scenarios, test_tabs {
+  play(() => {
+    tab = four_days().open_tab("/?sort=code&day=2027-03-03")
+    tab.type("At this time", "23:29")
+    expect figures(tab) == as_recorded
+    tab.type("At this time", "23:30")
+    expect figures(tab) == with_new_purity
+
+    berlin = open_blank_tab(browser: "berlin")
+    berlin.set_time_zone("Europe/Berlin")
+    berlin.visit("/?sort=code&day=2027-03-03")
+    sign_in_by_form(berlin, "ann", "a-password")
+    expect figures(berlin) == as_recorded
+  })
+}
+
+test "a bottle that's opened from a past date stays at that date" with scenarios, test_tabs {
+  play(() => {
+    tab = four_days().open_tab("/?day=2027-03-03&minute=12:00")
+    tab.click("B-005")
+    expect tab.texts(css(".bottle-label p"))
+      == ["Caffeine in Water", "4.9850 mg/L", "99.699 mg/L × 2.5 mL ÷ 50 mL"]
+    expect tab.texts(css(".history .changes")) == ["Recorded as 4.9850 mg/L"]
+    expect tab.is_visible("Corrected since. After C-001, the register now gives 4.7595 mg/L.")
+    expect not tab.is_visible("Propose a correction")
+    tab.click("B-001 · Caffeine stock 996.99 mg/L")
+    expect tab.texts(css(".bottle-label .figure")) == ["996.99 mg/L"]
+
+    tab.visit("/bottles/7?day=2027-03-03")
+    expect tab.is_visible("This bottle hadn't been recorded by then.")
+  })
+}
