@@ -1,5 +1,6 @@
 // These call the server directly, as anyone could.
-import server/scenarios
+import tasks
+import server/scenarios { TestClient, kill, start }
 import ./bottles
 import ./fixtures { dilution, stock }
 import ./main { play }
@@ -24,7 +25,7 @@ test "a reviewer's approval updates the stock and all of its descendants" {
 test "a review offers each person just the verdicts that the server takes from them" {
   play(() => {
     (ann, bo, cy) = (analyst_with_bottles(), reviewer("bo"), reviewer("cy"))
-    allowed: List<(scenarios.TestClient, List<Verdict>)> = [
+    allowed: List<(TestClient, List<Verdict>)> = [
       (ann, []),
       (copy bo, [:withdrawn]),
       (cy, [:approved, :rejected]),
@@ -68,5 +69,59 @@ test "an approval is refused if it would reach a bottle that the reviewer hasn't
     expect bo.send(behind) fails e and e.message.starts_with("The bottles that this reaches")
     bo.send(deciding(bo, number, :approved))
     expect concentrations(ann) == "{with_new_purity}, 0.47595 mg/L"
+  })
+}
+
+test "of two reviewers who approve rival corrections at once, just one succeeds" {
+  play(() => {
+    (ann, reviewers) = (analyst_with_bottles(), [reviewer("bo"), reviewer("cy")])
+    numbers = [proposal(ann, 1, stock(purity: 95)), proposal(ann, 1, stock(purity: 50))]
+    approvals = [0, 1].map(i => deciding(reviewers[i], numbers[i], :approved))
+    simulate(only: [], () => {
+      statuses = tasks.map_index(2, i => reviewers[i].post_call(approvals[i]).status())
+      expect statuses.count(status => status == 200) == 1
+      working = ann.send(Server.bottles.page(5))
+      expect working.version == 2
+      expect working.label.concentration
+        == if statuses[0] == 200 { "4.7595 mg/L" } else { "2.5050 mg/L" }
+    })
+  })
+}
+
+test "a dilution that's recorded during an approval is never left with the old value" {
+  play(() => {
+    (ann, bo) = (analyst_with_bottles(), reviewer("bo"))
+    approval = deciding(bo, proposal(ann, 1, stock(purity: 95)), :approved)
+    recording = Server.bottles.record(dilution(1, 1, 10))
+    simulate(only: [], () => {
+      replies = tasks.map_index(2, i => if i == 0 {
+        bo.post_call(approval)
+      } else {
+        ann.post_call(recording)
+      })
+
+      expect concentrations(ann)
+        == if replies[0].status() == 200 {
+          "{with_new_purity}, 95.190 mg/L"
+        } else {
+          "{as_recorded}, 99.699 mg/L"
+        }
+    })
+  })
+}
+
+test "an approval reaches every descendant or none, even if the server or its disk fails" {
+  play(() => {
+    (ann, bo) = (analyst_with_bottles(), reviewer("bo"))
+    approval = deciding(bo, proposal(ann, 1, stock(purity: 95)), :approved)
+    same_call = bo.with_header("idempotency-key", "approval")
+    _ = simulate(() => same_call.post_call(approval))
+    expect concentrations(ann) == as_recorded or concentrations(ann) == with_new_purity
+
+    same_call.send(approval)
+    kill()
+    start([])
+    expect concentrations(ann) == with_new_purity
+    expect ann.send(Server.bottles.page(5)).history.size == 2
   })
 }
