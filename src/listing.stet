@@ -78,6 +78,8 @@ export query one(user: User, db: State, number: Int?) -> Line? {
   line(Listed(try number, try db.book(user).bottles.get(try number)))
 }
 
+pub fn lines(book: Register, query: Query) -> List<Line> { matching(book, query).map(line) }
+
 fn matching(book: Register, query: Query) -> List<Listed> {
   (words, kinds) = (query.search_words(), query.filter_values("kind"))
   var found = List<Listed>()

@@ -1,10 +1,12 @@
 // The first screen lists every bottle. Its search, filter and order are kept in the address.
+import browser
 import icons { Icon }
 import locale
 import time
 import extra/data_table { FilterOption, Query, column }
 import ../../share/codes
 import ../../src/listing { Line }
+import ../../src/spreadsheet
 import ./as_of { AsOf, AsOfPicker, PastBanner }
 import ./layout { Shell }
 import ./sample_notice { SampleNotice }
@@ -57,7 +59,8 @@ view RegisterScreen(
   <title>"Standard Solutions Register"</title>
   <header>
     <hgroup><h1>"Register"</h1><p>"Stock solutions and their dilutions"</p></hgroup>
-    <a class="button primary" href="/bottles/new"><Icon name={icons.plus}/>"Record a bottle"</a>
+    <button class="ghost not-printed" on.click={await download(@query, @when)}><Icon name={icons.download}/>"Download"</button>
+    <a class="button primary not-printed" href="/bottles/new"><Icon name={icons.plus}/>"Record a bottle"</a>
   </header>
   <div class="row toolbar">
     <data_table.Search table={@table}/>
@@ -80,6 +83,12 @@ view RegisterScreen(
   </data_table.Table>
   <data_table.Footer table={@table}/>
   <SampleNotice/>
+}
+
+fn download(query: Query, when: AsOf) {
+  text = await Server.spreadsheet.text(query, when.cutoff())
+  name: Text = if when.day is some(day) { "register-{day}.csv" } else { "register.csv" }
+  Files.download(File([text], name))
 }
 
 view LineCell(line: Line, field: Str, when: AsOf) {
