@@ -13,6 +13,8 @@ import ./recipe_fields { RecipeFields }
 view ProposeScreen(number: Int) at "/bottles/{number}/correct" in Shell {
   live bottle = await Server.bottles.page(number)
   live version = calls.deciding_on(@bottle.version)
+
+  // allow(unchecked-edit): A proposal overwrites nothing, and it's sent with the version above.
   var draft = Draft.of(@bottle.recipe)
 
   <title>"Correct {codes.bottle(number)}"</title>
