@@ -1,0 +1,100 @@
+#!/usr/bin/env python3
+"""Runs the built server with 10,000 bottles that descend from one stock, and corrects that stock."""
+import json
+import os
+import subprocess
+import time
+import urllib.request
+from concurrent.futures import ThreadPoolExecutor
+
+BOTTLES = 10_000
+CHAIN = 200  # The first bottles are each diluted from the one before.
+PASSWORD = "a-password"
+
+
+class Client:
+    def __init__(self):
+        cookies = urllib.request.HTTPCookieProcessor()
+        self.opener = urllib.request.build_opener(cookies, urllib.request.ProxyHandler({}))
+
+    def call(self, export, **arguments):
+        url = f"{os.environ['URL']}/_calls/{export}"
+        body = json.dumps(arguments).encode()
+        request = urllib.request.Request(url, body, {"content-type": "application/json"})
+        with self.opener.open(request, timeout=60) as reply:
+            return json.load(reply)
+
+    def timed(self, export, **arguments):
+        began = time.monotonic()
+        result = self.call(export, **arguments)
+        print(f"{export}: {(time.monotonic() - began) * 1000:.0f} ms")
+        return result
+
+
+def logged_after(marker):
+    """Waits for the server to log this, and returns the word that follows it."""
+    for _ in range(300):
+        with open("server.log") as log:
+            _, found, rest = log.read().partition(marker)
+        if found and "\n" in rest:
+            return rest.split()[0].rstrip('"')
+        time.sleep(0.1)
+    raise TimeoutError(marker)
+
+
+def signed_in(email):
+    client = Client()
+    client.call("account/sign_in", email=email, password=PASSWORD)
+    return client
+
+
+def stock(purity):
+    weighing = {"substance": "Caffeine", "mass": 100, "purity": purity}
+    return {"name": "Stock", "method": {"weighing": weighing}, "volume": 100, "solvent": "Water"}
+
+
+def dilution(source, aliquot):
+    method = {"dilution": {"source": source, "aliquot": aliquot}}
+    return {"name": "Dilution", "method": method, "volume": 100, "solvent": "Water"}
+
+
+def fill(analyst):
+    analyst.call("bottles/record", recipe=stock(100))
+    for source in range(1, CHAIN):
+        analyst.call("bottles/record", recipe=dilution(source, 99))
+    recipes = [dilution(i % CHAIN + 1, 10) for i in range(BOTTLES - CHAIN)]
+    with ThreadPoolExecutor(8) as pool:
+        list(pool.map(lambda recipe: analyst.call("bottles/record", recipe=recipe), recipes))
+
+
+def check():
+    admin = signed_in("admin@example.com")
+    admin.call("people/invite", name="Ann", email="ann@example.com", role="analyst")
+    Client().call("reset/set_password", code=logged_after("/reset#"), password=PASSWORD)
+    ann = signed_in("ann@example.com")
+    fill(ann)
+
+    number = ann.timed("corrections/propose", bottle=1, seen_version=1, recipe=stock(50), reason="Half")
+    review = admin.timed("corrections/review", number=number)
+    assert len(review["effects"]) == BOTTLES
+    admin.timed("corrections/decide", number=number, seen=review["fingerprint"], verdict="approved")
+    assert ann.timed("docket/list")[0]["reached"] == BOTTLES
+
+    # The end of the chain has 0.99 to the power of 199, or 0.135333, of the stock's concentration.
+    last = ann.timed("bottles/page", number=CHAIN)
+    assert last["label"]["concentration"] == "67.667 mg/L"
+    approved_at = last["history"][1]["signed"]["at"]
+    earlier = ann.timed("listing/page", query={"search": "dilution"}, cutoff=approved_at)
+    assert earlier["total"] == BOTTLES - 1
+    assert ",135.33," in ann.timed("spreadsheet/text", query={}, cutoff=approved_at)
+
+
+settings = {"SMTP": "log", "ADMIN_EMAIL": "admin@example.com", "ADMIN_PASSWORD": PASSWORD}
+with open("server.log", "w") as output:
+    server = subprocess.Popen([os.environ["PROGRAM"]], env=os.environ | settings, stdout=output, stderr=output)
+try:
+    logged_after("ready ")
+    check()
+finally:
+    server.terminate()
+    server.wait()
