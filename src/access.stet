@@ -56,6 +56,11 @@ pub fn State.decision(
 // Returns why someone may not give this verdict, or none if they may. A correction's screen asks
 // this too, so it offers only what the server would allow.
 pub fn verdict_refusal(user_id: Str, rank: Int, correction: Correction, verdict: Verdict) -> Str? {
+  // The rules in state.stet would hold if everything were refused, so this also says who isn't.
+  spec is_own = correction.signed.user_id == user_id
+  claim (result is none)
+    == if verdict is :withdrawn { is_own } else { not is_own and rank >= Role.reviewer.rank() }
+
   verdict_rules(
     verdict,
     is_proposer: correction.signed.user_id == user_id,

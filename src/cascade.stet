@@ -1,16 +1,41 @@
-// How far a correction reaches. The preview and the approval both use this, so they agree.
+// Carrying a correction down to a bottle's descendants. The preview and the approval use the same
+// plan, so they agree.
+part cascade_proof
+
 import ../share/recipe { Recipe }
 import ./mixing
-import ./register { Contents, Register }
+import ./register { Contents, Correction, Entry, Register, Signature }
+import ./soundness
 
 // Returns what each bottle would hold if bottle `corrected` had this recipe. That bottle comes
 // first, followed by each descendant whose contents would change, in the order of their numbers.
 pub fn plan(book: Register, corrected: Int, recipe: Recipe) -> Map<Int, Contents> {
+  claim if succeeds {
+    result.get(corrected) is some(first) and soundness.follows(book, corrected, recipe, first)
+  }
+
+  claim if succeeds {
+    every number, _ in result { number >= corrected }
+  }
+
+  claim if succeeds and soundness.is_sound(book) {
+    every number: Int {
+      number == corrected or keeps_up(book, number, result, result.get(number))
+    }
+  }
+
   var changes = Map<Int, Contents>()
   changes[corrected] = mixing.contents_of(book, corrected, recipe)
 
   // A source has a lower number than its dilutions, so one pass reaches every generation.
   for number in corrected + 1..=book.bottles.size() {
+    invariant changes.get(corrected) is some(first)
+      and soundness.follows(book, corrected, recipe, first)
+    invariant every reached, _ in changes { corrected <= reached < number }
+    invariant if soundness.is_sound(book) {
+      every done in corrected + 1..number { keeps_up(book, done, changes, changes.get(done)) }
+    }
+
     if inherited(book, number, changes) is some(contents) { changes[number] = contents }
   }
 
@@ -19,8 +44,41 @@ pub fn plan(book: Register, corrected: Int, recipe: Recipe) -> Map<Int, Contents
 
 // Returns a bottle's new contents, or none if these changes leave it as it is.
 fn inherited(book: Register, number: Int, changes: Map<Int, Contents>) -> Contents? {
+  claim if succeeds { keeps_up(book, number, changes, result) }
+
   entry = try book.latest(number)
   :dilution(dilution) = entry.recipe.method else return none
   contents = mixing.diluted(try changes.get(dilution.source), dilution.aliquot, entry.recipe.volume)
   if contents == entry.contents { none } else { contents }
+}
+
+// Adds an entry to the corrected bottle, and to each descendant that it changes.
+pub fn apply(edit book: Register, number: Int, signed: Signature) {
+  claim if succeeds and soundness.is_sound(old book) { soundness.is_sound(book) }
+
+  correction = book.correction(number)
+  changes = plan(book, correction.bottle, correction.recipe)
+  for reached, contents in changes {
+    invariant book.bottles.size() == (old book).bottles.size()
+    invariant every other: Int {
+      is_entered(
+        old book,
+        book,
+        correction,
+        other,
+        if _rest.has(other) { none } else { changes.get(other) },
+      )
+    }
+
+    var bottle = book.bottle(reached)
+    recipe = if reached == correction.bottle { correction.recipe } else { bottle.latest().recipe }
+    bottle.history.push(Entry { recipe, contents, signed, correction: number })
+    book.bottles.put(reached, bottle)
+  }
+
+  prove every other: Int {
+    if soundness.is_sound(old book) { soundness.is_sound_at(book, other) }
+  } by {
+    if soundness.is_sound(old book) { stays_sound(old book, book, correction, changes, other) }
+  }
 }

@@ -24,6 +24,9 @@ pub fn of_weighing(mass: Mass, purity: Purity, volume: Volume) -> Concentration 
 pub fn of_dilution(source: Concentration, aliquot: Volume, volume: Volume) -> Concentration {
   require aliquot < volume
 
+  // Diluting never makes a solution stronger.
+  claim result <= source
+
   amount = i128(source.units) * i128(aliquot.units)
   MilligramsPerLiter.units(Int(nearest_quotient(amount, i128(volume.units))))
 }

@@ -5,10 +5,13 @@ import ../share/recipe { Recipe }
 import ./cascade
 import ./mixing
 import ./register { Bottle, Correction, Decision, Entry, Reason, Register, Signature }
+import ./soundness { is_sound }
 import ./wording
 
 // Returns the new bottle's number.
 pub fn record(edit book: Register, typed: Recipe, signed: Signature) -> Int {
+  claim if succeeds and is_sound(old book) { is_sound(book) }
+
   recipe = typed.trimmed()
   number = book.bottles.size() + 1
   contents = mixing.contents_of(book, number, recipe)
@@ -37,12 +40,22 @@ pub fn propose(
 
 // Approves, rejects or withdraws a correction. access.stet says who may.
 pub fn decide(edit book: Register, number: Int, decision: Decision) {
+  claim if succeeds and is_sound(old book) { is_sound(book) }
+
   check_decision(book, number, decision)
   book.decisions.insert(number, decision)
-  if decision.verdict is :approved { apply(edit book, number, decision.signed) }
+  if decision.verdict is :approved { cascade.apply(edit book, number, decision.signed) }
 }
 
 pub fn check_decision(book: Register, number: Int, decision: Decision) {
+  // A correction can be approved just if it's undecided, and its bottle is as it was.
+  claim if decision.verdict is :approved {
+    succeeds
+      == (book.corrections.row(number) is some(proposed)
+        and book.decisions.row(number) is none
+        and book.bottles.row(proposed.bottle)?.history.size == proposed.version)
+  }
+
   correction = book.correction(number)
   if book.decisions.get(number) is some(earlier) {
     fail calls.invalid("This has already been {earlier.verdict.name} by {earlier.signed.name}.")
@@ -61,15 +74,4 @@ fn why_out_of_date(bottle: Bottle, correction: Correction) -> Text {
   changes = wording.changes_since(bottle, correction.version)
   detail = if changes.is_empty() { "It was then changed back." } else { wording.sentences(changes) }
   "Not approved: {codes.bottle(correction.bottle)} has changed since this was proposed. {detail}"
-}
-
-// Adds an entry to the corrected bottle, and to each descendant that it changes.
-fn apply(edit book: Register, number: Int, signed: Signature) {
-  correction = book.correction(number)
-  for reached, contents in cascade.plan(book, correction.bottle, correction.recipe) {
-    var bottle = book.bottle(reached)
-    recipe = if reached == correction.bottle { correction.recipe } else { bottle.latest().recipe }
-    bottle.history.push(Entry { recipe, contents, signed, correction: number })
-    book.bottles.put(reached, bottle)
-  }
 }

@@ -4,10 +4,13 @@ import ../share/codes
 import ../share/recipe { Recipe, Volume, Weighing }
 import ./concentration
 import ./register { Contents, Register }
+import ./soundness
 
 // Works out what bottle `number` holds if this is its recipe. It fails, in words for the analyst,
 // if the recipe can't be right.
 pub fn contents_of(book: Register, number: Int, recipe: Recipe) -> Contents {
+  claim if succeeds { soundness.follows(book, number, recipe, result) }
+
   match recipe.method {
     :weighing(weighing) => dissolved(weighing, recipe.volume)
     :dilution(dilution) => {

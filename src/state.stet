@@ -10,6 +10,7 @@ import server/store
 import ./register { Comment, Correction, Decision, Register, Signature, Verdict }
 import ./register_rules
 import ./roles { Role }
+import ./soundness { is_sound }
 
 // A form shows the message that follows each `where`.
 pub type UserName = Text
@@ -53,42 +54,61 @@ pub State is saved_state.Stored {
     is_admin = tx.role >= Role.admin.rank()
     tx.guard_rule("only an admin can set someone else's name", only_own_name or is_admin)
 
-    tx.guard_rule("history is never edited or erased", register_rules.keeps_history(was, now))
+    kept_history =
+      tx.keeps_rule("history is never edited or erased", register_rules.keeps_history(was, now))
+    proved require kept_history
+
+    // No change leaves a descendant behind. `invariants` also tests this as the server runs.
+    if not tx.skips_proof {
+      proved require if is_sound(was) { is_sound(now) }
+    }
 
     // The sample is two months of made-up people's work in one change, so the rules below can't
     // apply to it.
     if has_sample != before.has_sample {
-      tx.guard_rule(
+      kept_sample = tx.keeps_rule(
         "only an admin loads the sample, into an empty register",
         is_admin and was.is_empty(),
       )
+      proved require kept_sample
       return
     }
 
-    tx.guard_rule(
+    kept_signatures = tx.keeps_rule(
       "nobody signs in another's name, or for another time",
       register_rules.is_signed_with(was, now, before.signature(tx)),
     )
-    tx.guard_rule(
+    proved require kept_signatures
+
+    kept_second_person = tx.keeps_rule(
       "nobody approves their own correction",
       register_rules.has_no_own_approval(was, now),
     )
-    tx.guard_rule(
+    proved require kept_second_person
+
+    kept_deciders = tx.keeps_rule(
       "only a reviewer approves or rejects, and only the proposer withdraws",
       register_rules.has_right_deciders(was, now, tx.role),
     )
-    tx.guard_rule(
+    proved require kept_deciders
+
+    kept_unchanged = tx.keeps_rule(
       "a correction isn't approved if its bottle has changed",
       register_rules.approves_only_unchanged(was, now),
     )
-    tx.guard_rule(
+    proved require kept_unchanged
+
+    kept_as_proposed = tx.keeps_rule(
       "an approval gives the bottle what was proposed",
       register_rules.applies_approvals(was, now),
     )
-    tx.guard_rule(
+    proved require kept_as_proposed
+
+    kept_bottles = tx.keeps_rule(
       "a bottle changes only when a correction is approved",
       register_rules.changes_only_by_approval(was, now),
     )
+    proved require kept_bottles
   }
 
   // This runs after every change too, and a new release tests it on all of the saved rows.

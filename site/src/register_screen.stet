@@ -59,8 +59,12 @@ view RegisterScreen(
   <title>"Standard Solutions Register"</title>
   <header>
     <hgroup><h1>"Register"</h1><p>"Stock solutions and their dilutions"</p></hgroup>
-    <button class="ghost not-printed" on.click={await download(@query, @when)}><Icon name={icons.download}/>"Download"</button>
-    <a class="button primary not-printed" href="/bottles/new"><Icon name={icons.plus}/>"Record a bottle"</a>
+    <button class="ghost not-printed" on.click={await download(@query, @when)}>
+      <Icon name={icons.download}/>"Download"
+    </button>
+    <a class="button primary not-printed" href="/bottles/new">
+      <Icon name={icons.plus}/>"Record a bottle"
+    </a>
   </header>
   <div class="row toolbar">
     <data_table.Search table={@table}/>

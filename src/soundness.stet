@@ -1,0 +1,47 @@
+// What it means for the register's concentrations to be right. Only proofs use this, and it shares
+// no arithmetic with the code that it checks.
+import ../share/recipe { Recipe, Volume }
+import ./register { Contents, Register }
+
+// Bottles are numbered from 1, each source comes before its dilutions, and every bottle holds what
+// its weighing or its source gives it.
+pub spec fn is_sound(book: Register) -> Bool {
+  every number: Int { is_sound_at(book, number) }
+}
+
+pub proof fn new_register_is_sound() { claim is_sound(Register {}) }
+
+pub spec fn is_sound_at(book: Register, number: Int) -> Bool {
+  bottle = book.bottles.row(number) else return true
+  1 <= number <= book.bottles.size()
+    and follows(book, number, bottle.latest().recipe, bottle.latest().contents)
+}
+
+pub spec fn follows(book: Register, number: Int, recipe: Recipe, contents: Contents) -> Bool {
+  source = recipe.source() else return is_weighed(recipe, contents)
+  source < number
+    and book.bottles.row(source) is some(parent)
+    and is_diluted(recipe, parent.latest().contents, contents)
+}
+
+// The power of ten makes up for the units and the decimal places of all four figures.
+pub spec fn is_weighed(recipe: Recipe, contents: Contents) -> Bool {
+  recipe.method is :weighing(weighing)
+    and contents.substance == weighing.substance
+    and holds(
+      contents,
+      recipe.volume,
+      weighing.mass.units * weighing.purity.units * 100_000_000_000,
+    )
+}
+
+pub spec fn is_diluted(recipe: Recipe, source: Contents, contents: Contents) -> Bool {
+  recipe.method is :dilution(dilution)
+    and contents.substance == source.substance
+    and holds(contents, recipe.volume, source.concentration.units * dilution.aliquot.units)
+}
+
+// Whether the flask holds this amount of its substance, to the concentration's last digit.
+pub spec fn holds(contents: Contents, volume: Volume, amount: Int) -> Bool {
+  -volume.units < 2 * (contents.concentration.units * volume.units - amount) <= volume.units
+}
