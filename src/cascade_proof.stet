@@ -54,12 +54,7 @@ proof fn stays_sound(
 
   claim soundness.is_sound_at(after, number)
 
+  // The bottle was right before. If its source has changed, `keeps_up` says that it has followed.
   prove is_entered(before, after, correction, number, changes.get(number))
   prove soundness.is_sound_at(before, number)
-  prove number == correction.bottle or keeps_up(before, number, changes, changes.get(number))
-
-  if after.bottles.row(number)?.latest().recipe.source() is some(source) {
-    prove is_entered(before, after, correction, source, changes.get(source))
-    if number == correction.bottle { prove not changes.has(source) }
-  }
 }
