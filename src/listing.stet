@@ -70,6 +70,9 @@ const max_sources = 20
 export query sources(user: User, db: State, search: Text, bottle: Int?) -> List<Line> {
   var found = matching(db.book(user), Query { search })
   if bottle is some(number) { found.retain(it => it.number < number) }
+
+  // A code also matches all of that bottle's dilutions, which mustn't crowd it out.
+  found.sort_by(it => not codes.bottle(it.number).equals_no_case_ascii(search.trim()))
   found.truncate(max_sources)
   found.map(line)
 }

@@ -2,7 +2,7 @@ import test_tabs { BrowserTab, css, wait }
 import server/scenarios
 import ./account { joined }
 import ./bottles
-import ./fixtures { stock }
+import ./fixtures { dilution, stock }
 import ./main { play }
 import ./scenes { analyst_with_bottles, rows }
 
@@ -51,5 +51,14 @@ test "an empty register says so, and a long one comes in pages" {
     for _ in 0..27 { _ = ann.send(Server.bottles.record(stock())) }
     tab.visit("/?page=2")
     expect listed_codes(tab) == "B-002 B-001"
+  })
+}
+
+test "a bottle is offered as a source by its code, however many dilutions it has" {
+  play(() => {
+    ann = analyst_with_bottles()
+    for _ in 0..max_sources { _ = ann.send(Server.bottles.record(dilution(1, 1, 10))) }
+    expect ann.send(Server.listing.sources("b-001", none))[0].number == 1
+    expect ann.send(Server.listing.sources("", 3)).map(it => it.number) == [2, 1]
   })
 }
