@@ -14,7 +14,7 @@
   --margin-rule: light-dark(#e2a9a3, #6b3a36);
 }
 
-body { background: var(--desk) }
+body { min-height: 100dvh; background: var(--paper) }
 h1 { font-size: 2rem; letter-spacing: 0; overflow-wrap: anywhere }
 h2 { font-family: var(--font-heading); font-size: 1.35rem; letter-spacing: 0 }
 .brand { font-family: var(--font-heading); font-size: 1.2rem }
@@ -27,6 +27,8 @@ h2 { font-family: var(--font-heading); font-size: 1.35rem; letter-spacing: 0 }
 }
 
 @media screen and (width >= 48rem) {
+  body { background: var(--desk) }
+
   .ruled-page {
     padding: 2rem 2.5rem 4rem 4.5rem;
     border-inline: 1px solid var(--border);
@@ -41,14 +43,15 @@ h2 { font-family: var(--font-heading); font-size: 1.35rem; letter-spacing: 0 }
 }
 
 .ruled-page section { padding-top: .75rem; border-top: 1px solid var(--primary-text) }
-.ruled-page > hgroup, .ruled-page > header { margin-bottom: .75rem }
+.ruled-page > :is(hgroup, header) + *, .ruled-page > .two-columns { margin-top: 1.5rem }
+h1 a { display: inline-block }
 :is(.bottle-label, .history, .notice, .outcome) p { max-width: none; margin: 0 }
 nav .badge { padding-inline: .45rem; border-radius: 1rem; background: var(--red-ink); color: var(--paper) }
 
 tr { --row-background: var(--paper) }
 tbody tr:has(.row-link):hover { --row-background: color-mix(in srgb, var(--rule) 25%, var(--paper)) }
 tbody { --border: var(--rule) }
-.corrected, .under-review { margin-left: .5rem }
+td .name, .corrected { margin-right: .5rem }
 td small { display: block; color: var(--muted-foreground) }
 
 .code, .figure { font-family: var(--font-figures); white-space: nowrap }
@@ -82,7 +85,7 @@ td small { display: block; color: var(--muted-foreground) }
 .facts dt { flex: 0 0 7rem; color: var(--muted-foreground); font-weight: normal }
 .facts dd { margin: 0; overflow-wrap: anywhere }
 
-.family [role=treeitem] > :last-child { color: inherit }
+.family { --muted-foreground: var(--foreground) }
 
 @media screen {
   .family { max-height: 26rem }
@@ -118,6 +121,8 @@ ins { color: var(--red-ink); font-weight: 600; text-decoration: none }
   background: var(--paper);
 }
 
+.notice button { background: var(--card) }
+
 .outcome { --gap: 1.25rem }
 .outcome > div { flex: 1 1 16rem }
 
@@ -136,13 +141,11 @@ ins { color: var(--red-ink); font-weight: 600; text-decoration: none }
 .stamp.rejected { color: var(--red-ink) }
 .decision { max-width: 36rem }
 
-@media print {
-  .not-printed, .toolbar { display: none }
-  body { background: none }
+/* The past */
+@media (width >= 48rem) {
+  .as-of { margin-left: auto }
 }
 
-/* The past */
-.as-of { margin-left: auto }
 .as-of label { display: flex; align-items: center; gap: .5rem; white-space: nowrap }
 .notice.past { --paper: light-dark(#e7eef8, #1d2938); border-color: var(--primary-text) }
 .notice.past p { flex: 1 1 14rem }
@@ -152,6 +155,7 @@ td small.since { color: var(--red-ink) }
 .field-pairs { display: grid; grid-template-columns: 1fr 1fr; gap: 1rem; align-items: start }
 .field-pairs > * { min-width: 0 }
 .field-pairs .both { grid-column: span 2 }
+aside .empty { max-width: none; border: 2px dashed var(--rule); border-radius: 8px }
 .dimmed { opacity: .6; transition: opacity 150ms 150ms }
 form > footer { justify-content: start; border: 0; padding-top: 0 }
 .method { --gap: 1.5rem }
@@ -166,3 +170,7 @@ form > footer { justify-content: start; border: 0; padding-top: 0 }
 .sign-in-again > .row { order: -1 }
 .sign-in-again::backdrop { background: var(--background) }
 fieldset[name=code] { display: contents }
+
+@media print {
+  .not-printed, .toolbar { display: none }
+}

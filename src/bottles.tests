@@ -103,7 +103,8 @@ test "a source is picked by searching, and typing over it takes the choice back"
     tab.type("Diluted from", "quinine")
     tab.press("escape")
     tab.click("Record")
-    expect tab.address() == "/bottles/new?source=1" and tab.count(css(".field-error")) == 1
+    expect tab.address() == "/bottles/new?source=1"
+      and tab.texts(css(".field-error")) == ["Pick a bottle from the list."]
 
     tab.type("Diluted from", "quinine stock")
     tab.click("B-002 · Quinine stock · 500.00 mg/L")

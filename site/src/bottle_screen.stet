@@ -29,7 +29,7 @@ view BottleScreen(
   <PastBanner as_of={@when} on.leave={(@day, @minute) = (none, none)}/>
   if @day is none { <Actions number={number}/> }
   if @dated.page is some(bottle) {
-    <Warnings waiting={bottle.waiting} since={@dated.since}/>
+    <Warnings waiting={bottle.waiting} since={@dated.since} is_past={@day is not none}/>
     <div class="two-columns">
       <div class="stack"><BottleLabel label={bottle.label}/><Preparation bottle={bottle}/></div>
       <section>
@@ -51,10 +51,12 @@ view Actions(number: Int) {
   </div>
 }
 
-view Warnings(waiting: [Int], since: Since) {
+view Warnings(waiting: [Int], since: Since, is_past: Bool) {
   if not waiting.is_empty() {
     <p class="notice">
-      <strong>"Under review. "</strong>
+      <strong>
+        if is_past { "Under review at the time. " } else { "Under review. " }
+      </strong>
       "This bottle would be changed by " <CorrectionLinks numbers={waiting}/> "."
     </p>
   }

@@ -58,7 +58,9 @@ view SourceField(edit source: Draft<Int>, bottle: Int?) {
       options={@found else []}
       no_options={if @found is none { "Searching…" } else { "No bottle matches." }}
       placeholder="Search by number, name or substance"
+      mode={:auto_highlight}
       form-part={edit @source}
+      form-problem={if @source.value() is none { "Pick a bottle from the list." }}
       on.input={
         @typed = value
         editing.enter(edit @source, "")

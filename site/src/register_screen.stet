@@ -43,7 +43,7 @@ view RegisterScreen(
     column("name", "Solution", cell_class: "wrap"),
     column("kind", "Made from", sortable: false, options: kinds),
     column("concentration", "Concentration", numeric: true, cell_class: "card-top"),
-    column("recorded_at", "Recorded"),
+    column("recorded_at", "Recorded", cell_class: "wide-only"),
   ]
   live table = data_table.table(
     @found.rows,
@@ -101,7 +101,7 @@ view LineCell(line: Line, field: Str, when: AsOf) {
       {codes.bottle(line.number)}
     </a>
     "name" => <div>
-      {line.name}
+      <span class="name">{line.name}</span>
       if line.is_corrected { <span class="badge corrected">"Corrected"</span> }
       if line.is_under_review {
         <span class="badge warning under-review">"Under review"</span>
