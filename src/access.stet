@@ -34,6 +34,10 @@ pub fn State.sample_refusal(self, rank: Int) -> Text? {
 
 // Signs for whoever is making this change.
 pub fn State.signature(self, tx: saved_state.Tx) -> Signature {
+  // The rules and the mutations both call this, so only a claim would notice a mistake in it.
+  claim result.user_id == tx.user_id and result.at == tx.now
+  claim if @names.row(tx.user_id) is some(own_name) { result.name == own_name }
+
   Signature { user_id: tx.user_id, name: @names.get(tx.user_id) else "", at: tx.now }
 }
 

@@ -11,6 +11,7 @@ import ./wording
 // Returns the new bottle's number.
 pub fn record(edit book: Register, typed: Recipe, signed: Signature) -> Int {
   claim if succeeds and is_sound(old book) { is_sound(book) }
+  claim if succeeds { book.bottles.row(result)?.latest().recipe == typed.trimmed() }
 
   recipe = typed.trimmed()
   number = book.bottles.size() + 1

@@ -23,7 +23,11 @@ pub fn Entry.concentration_text(self) -> Text {
 // The oldest entry comes first.
 pub data Bottle { history: List<Entry> } where history.size >= 1
 
-pub fn Bottle.latest(self) -> read Entry { @history[@history.size - 1] }
+pub fn Bottle.latest(self) -> read Entry {
+  claim @history.last() == result
+
+  @history[@history.size - 1]
+}
 
 pub fn Bottle.recorded(self) -> read Signature { @history[0].signed }
 

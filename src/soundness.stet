@@ -18,9 +18,9 @@ pub spec fn is_sound_at(book: Register, number: Int) -> Bool {
 }
 
 pub spec fn follows(book: Register, number: Int, recipe: Recipe, contents: Contents) -> Bool {
-  source = recipe.source() else return is_weighed(recipe, contents)
-  source < number
-    and book.bottles.row(source) is some(parent)
+  :dilution(dilution) = recipe.method else return is_weighed(recipe, contents)
+  dilution.source < number
+    and book.bottles.row(dilution.source) is some(parent)
     and is_diluted(recipe, parent.latest().contents, contents)
 }
 
