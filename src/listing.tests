@@ -4,7 +4,7 @@ import ./account { joined }
 import ./bottles
 import ./fixtures { dilution, stock }
 import ./main { play }
-import ./scenes { analyst_with_bottles, rows }
+import ./scenes { analyst_with_bottles, correct, reviewer, rows }
 
 with scenarios, test_tabs
 
@@ -60,5 +60,16 @@ test "a bottle is offered as a source by its code, however many dilutions it has
     for _ in 0..max_sources { _ = ann.send(Server.bottles.record(dilution(1, 1, 10))) }
     expect ann.send(Server.listing.sources("b-001", none))[0].number == 1
     expect ann.send(Server.listing.sources("", 3)).map(it => it.number) == [2, 1]
+  })
+}
+
+test "a corrected bottle's line still says who recorded it, and when" {
+  play(() => {
+    ann = analyst_with_bottles()
+    wait(24h)
+    correct(ann, reviewer("bo"), 1, stock(purity: 95))
+    expect rows(ann.open_tab("/?search=k-77"), "Bottles") == [
+      "B-001 Caffeine stock Corrected Caffeine in Methanol 100.2 mg at 95 %, to 100 mL 951.90 mg/L Mar 1, 2027 ann",
+    ]
   })
 }

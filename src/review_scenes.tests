@@ -103,3 +103,26 @@ test "an approval is made once, whatever the network does" {
     expect ann.send(Server.bottles.page(5)).version == 2
   })
 }
+
+test "a reviewer is told if a new source changes what the descendants hold" {
+  play(() => {
+    _ = proposal(analyst_with_bottles(), 3, dilution(2, 10, 100, name: "Intermediate"))
+    tab = reviewer("bo").open_tab("/corrections/1")
+    expect rows(tab, "Proposal") == ["Diluted from B-001 B-002"]
+    expect rows(tab, "Bottles reached") == [
+      "B-003 Intermediate Becomes Quinine 99.699 mg/L 50.000 mg/L −49.85 %",
+      "B-005 Working standard Becomes Quinine 4.9850 mg/L 2.5000 mg/L −49.85 %",
+    ]
+  })
+}
+
+test "a reviewer can page through all of a large family" {
+  play(() => {
+    ann = analyst_with_bottles()
+    for _ in 0..22 { _ = ann.send(Server.bottles.record(dilution(1, 1, 10))) }
+    tab = reviewer("bo").open_tab("/corrections/{proposal(ann, 1, stock(purity: 95))}")
+    expect tab.is_visible("Would reach B-001 and 25 descendants")
+    tab.click("Next page")
+    expect rows(tab, "Bottles reached") == ["B-028 Dilution 99.699 mg/L 95.190 mg/L −4.52 %"]
+  })
+}

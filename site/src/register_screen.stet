@@ -101,7 +101,7 @@ view LineCell(line: Line, field: Str, when: AsOf) {
       {codes.bottle(line.number)}
     </a>
     "name" => <div>
-      <span class="name">{line.name}</span>
+      <span class="name">"{line.name} "</span>
       if line.is_corrected { <span class="badge corrected">"Corrected"</span> }
       if line.is_under_review {
         <span class="badge warning under-review">"Under review"</span>
