@@ -4,6 +4,7 @@
 
 - **Whose midnight ends a day?** For now it's the reader's: a past date is read in their browser's time zone, which the page names. A laboratory with sites in several zones may want one fixed zone.
 - **May the admin also review?** For now, yes. "Their own correction" goes by account, so an admin who invited a second address of their own could approve their own work under another name.
+- **Should a bottle that's used up, or was recorded by mistake, leave the list?** For now every bottle stays. A correction to its name can say so.
 - **Does a new dilution make a waiting proposal out of date?** For now, no, since the bottle itself hasn't changed. The reviewer is shown the new dilution, and the approval reaches it too.
 
 ## Rules that always hold
@@ -39,4 +40,6 @@ The register:
 - Several proposals may wait on one bottle. Approving one puts the rest out of date, and they stay listed until they're rejected or withdrawn.
 - If the bottles that an approval would reach have changed since the reviewer's screen showed them, the first press is refused, and the reviewer may press again.
 - A past date means the end of that day. With a time, it means the end of that minute.
-- Two people can't have the same name, since entries are signed by name.
+- A bottle is marked "Under review" while a proposal that could still be approved would change it.
+- The spreadsheet has every page of what the register lists, with its search, filter and date. Its times are in UTC.
+- An invitation is refused if its name is already someone's, since entries are signed by name.
