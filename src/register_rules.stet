@@ -28,6 +28,16 @@ pub fn is_signed_with(before: Register, after: Register, signed: Signature) -> B
     and after.decisions.all_new_values(before.decisions, it => it.signed, it => it == signed)
 }
 
+// `approves_only_unchanged` goes by the version that's saved with a proposal, so it has to be true.
+pub fn proposes_from_current(before: Register, after: Register) -> Bool {
+  after.corrections.all_changes(before.corrections, (_, _, now) => {
+    correction = now else return true
+    before.bottles.get(correction.bottle) is some(bottle)
+      and correction.version == bottle.history.size
+      and correction.recipe != bottle.latest().recipe
+  })
+}
+
 // Whether `rule` holds for each decision that the change adds, and the correction that it's about.
 fn all_new_decisions(
   before: Register,

@@ -92,6 +92,12 @@ pub State is saved_state.Stored {
     )
     proved require kept_deciders
 
+    kept_version = tx.keeps_rule(
+      "a proposal is a change to its bottle as that stands",
+      register_rules.proposes_from_current(was, now),
+    )
+    proved require kept_version
+
     kept_unchanged = tx.keeps_rule(
       "a correction isn't approved if its bottle has changed",
       register_rules.approves_only_unchanged(was, now),

@@ -103,6 +103,29 @@ test "a decision is never changed or erased" {
     == "history is never edited or erased"
 }
 
+test "a proposal is a change to its bottle as that stands" {
+  var corrected = laboratory()
+  decide(edit corrected, "bo", :approved)
+  honest = Correction {
+    bottle: 1,
+    version: 2,
+    recipe: stock(purity: 90),
+    reason: "Misread",
+    signed: signed_by("ann"),
+  }
+
+  expect broken_by("ann", db => db.register.corrections.put(2, honest), before: corrected) is none
+
+  wrong = each(
+    Correction { ..honest, version: 1 },
+    Correction { ..honest, version: 3 },  // This could be approved after the bottle's next change.
+    Correction { ..honest, bottle: 7, version: 1 },
+    Correction { ..honest, recipe: stock(purity: 95) },
+  )
+  expect broken_by("ann", db => db.register.corrections.put(2, wrong), before: corrected)
+    == "a proposal is a change to its bottle as that stands"
+}
+
 test "a correction isn't approved if its bottle has changed" {
   var changed = laboratory()
   propose(edit changed, signed_by("ann"))
