@@ -24,6 +24,8 @@ The register:
 - Nobody signs in another's name, or for another time.
 - A bottle changes only when a correction is approved. A proposal, a rejection or a withdrawal changes no concentration.
 - An approval gives the bottle just what was proposed, and updates every descendant together with it.
+- An approval adds an entry only to its own bottle, and to descendants whose contents change. So a history never names a false ancestor, and a bottle's first entry names no correction.
+- A proposal is saved with the version that its bottle had at the time.
 - If the bottle has changed since the proposal was made, approval is refused and the difference is shown.
 - No bottle descends from itself.
 - The sample laboratory goes only into an empty register. It's the one thing that is written with past dates, and with the names of people who have no account.

@@ -3,6 +3,7 @@
 part cascade_proof
 
 import ../share/recipe { Recipe }
+import ./descent
 import ./mixing
 import ./register { Contents, Correction, Entry, Register, Signature }
 import ./soundness
@@ -15,7 +16,9 @@ pub fn plan(book: Register, corrected: Int, recipe: Recipe) -> Map<Int, Contents
   }
 
   claim if succeeds {
-    every number, _ in result { number >= corrected }
+    every number, contents in result {
+      number == corrected or (number > corrected and is_inherited(book, number, result, contents))
+    }
   }
 
   claim if succeeds and soundness.is_sound(book) {
@@ -32,6 +35,10 @@ pub fn plan(book: Register, corrected: Int, recipe: Recipe) -> Map<Int, Contents
     invariant changes.get(corrected) is some(first)
       and soundness.follows(book, corrected, recipe, first)
     invariant every reached, _ in changes { corrected <= reached < number }
+    invariant every reached, contents in changes {
+      reached == corrected or is_inherited(book, reached, changes, contents)
+    }
+
     invariant if soundness.is_sound(book) {
       every done in corrected + 1..number { keeps_up(book, done, changes, changes.get(done)) }
     }
@@ -55,6 +62,13 @@ fn inherited(book: Register, number: Int, changes: Map<Int, Contents>) -> Conten
 // Adds an entry to the corrected bottle, and to each descendant that it changes.
 pub fn apply(edit book: Register, number: Int, signed: Signature) {
   claim if succeeds and soundness.is_sound(old book) { soundness.is_sound(book) }
+  claim if succeeds {
+    every other: Int {
+      identical(book.bottles.row(other), (old book).bottles.row(other))
+        or (descent.is_reached(old book, book, other, number)
+          and descent.is_handed_down(old book, book, other, number))
+    }
+  }
 
   correction = book.correction(number)
   changes = plan(book, correction.bottle, correction.recipe)
@@ -68,6 +82,15 @@ pub fn apply(edit book: Register, number: Int, signed: Signature) {
         other,
         if _rest.has(other) { none } else { changes.get(other) },
       )
+    }
+
+    invariant every other: Int {
+      if changes.has(other) and not _rest.has(other) {
+        (old book).bottles.row(other) is some(was)
+          and book.bottles.row(other) is some(now)
+          and now.history.size == was.history.size + 1
+          and now.latest().correction == number
+      }
     }
 
     var bottle = book.bottle(reached)

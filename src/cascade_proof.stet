@@ -17,6 +17,20 @@ pub spec fn keeps_up(
   }
 }
 
+// These contents are new to the bottle, and its source is among the changes.
+pub spec fn is_inherited(
+  book: Register,
+  number: Int,
+  changes: Map<Int, Contents>,
+  contents: Contents,
+) -> Bool {
+  book.bottles.row(number) is some(bottle)
+    and contents != bottle.latest().contents
+    and bottle.latest().recipe.source() is some(source)
+    and source < number
+    and changes.has(source)
+}
+
 // Whether a bottle has been given this change, or left alone if there's none.
 spec fn is_entered(
   before: Register,

@@ -71,8 +71,12 @@ pub fn approves_only_unchanged(before: Register, after: Register) -> Bool {
 }
 
 pub fn applies_approvals(before: Register, after: Register) -> Bool {
-  all_new_decisions(before, after, (correction, decision) => {
-    decision.verdict != :approved or after.latest(correction.bottle)?.recipe == correction.recipe
+  after.decisions.all_changes(before.decisions, (number, _, now) => {
+    if now?.verdict != :approved { return true }
+    before.corrections.get(number) is some(correction)
+      and after.latest(correction.bottle) is some(entry)
+      and entry.recipe == correction.recipe
+      and entry.correction == number
   })
 }
 
@@ -86,6 +90,30 @@ pub fn changes_only_by_approval(before: Register, after: Register) -> Bool {
     is_corrected = before.corrections.get(cause)?.bottle == number
     is_just_approved and (is_corrected or later.latest().recipe == earlier.latest().recipe)
   })
+}
+
+pub fn begins_uncorrected(before: Register, after: Register) -> Bool {
+  after.bottles.all_new_values(before.bottles, it => it.history[0].correction, it => it is none)
+}
+
+// Any bottle but the corrected one has to get new contents, and to get them from its source.
+pub fn reaches_only_descendants(before: Register, after: Register) -> Bool {
+  after.bottles.all_changes(before.bottles, (number, was, now) => {
+    (some(earlier), some(later)) = (was, now) else return true
+    cause = later.latest().correction else return false
+    if before.corrections.get(cause)?.bottle == number { return true }
+    later.latest().contents != earlier.latest().contents
+      and later.latest().recipe.source() is some(source)
+      and source < number
+      and is_reached(before, after, source, cause)
+  })
+}
+
+fn is_reached(before: Register, after: Register, number: Int, cause: Int) -> Bool {
+  before.bottles.get(number) is some(earlier)
+    and after.bottles.get(number) is some(later)
+    and later.history.size > earlier.history.size
+    and later.latest().correction == cause
 }
 
 // A bottle can be made wrong by a change to itself, or by one to its source that leaves it behind.

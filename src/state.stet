@@ -7,6 +7,7 @@ import server/backend { User }
 import server/members
 import server/saved_state
 import server/store
+import ./descent
 import ./register { Comment, Correction, Decision, Register, Signature, Verdict }
 import ./register_rules
 import ./roles { Role }
@@ -115,6 +116,21 @@ pub State is saved_state.Stored {
       register_rules.changes_only_by_approval(was, now),
     )
     proved require kept_bottles
+
+    kept_reach = tx.keeps_rule(
+      "a correction reaches only the descendants whose contents it changes",
+      register_rules.reaches_only_descendants(was, now),
+    )
+    proved require kept_reach
+    if not tx.skips_proof {
+      proved require descent.is_all_handed_down(was, now)
+    }
+
+    kept_first_entries = tx.keeps_rule(
+      "a bottle's first entry names no correction",
+      register_rules.begins_uncorrected(was, now),
+    )
+    proved require kept_first_entries
   }
 
   // This runs after every change too, and a new release tests it on all of the saved rows.

@@ -1,8 +1,9 @@
 // These tests break each rule on purpose. The mutations never do, so nothing else would notice if a
 // rule were weakened or removed.
+import ../share/recipe { Recipe }
 import ./fixtures { dilution, noon, signed_by, stock, two_families }
 import ./ledger
-import ./register { Decision, Verdict }
+import ./register { Decision, Entry, Verdict }
 
 // Ann has recorded six bottles, and has proposed a new purity for the first.
 fn laboratory() -> State {
@@ -141,12 +142,30 @@ test "an approval gives the bottle what was proposed" {
     == "an approval gives the bottle what was proposed"
 }
 
-test "an approval leaves no descendant behind" {
-  left_behind = each(3, 5, 6)
+test "one entry doesn't serve for two approvals" {
+  var rivals = laboratory()
+  propose(edit rivals, signed_by("ann"))
   expect broken_by("bo", :reviewer, db => {
     decide(edit db, "bo", :approved)
-    db.register.bottles.put(left_behind, two_families().bottle(left_behind))
-  }) == "every concentration follows from its weighing or its source"
+    db.register.decisions.put(2, Decision { verdict: :approved, signed: signed_by("bo") })
+  }, before: rivals) == "an approval gives the bottle what was proposed"
+}
+
+test "an approval leaves no descendant behind" {
+  rule = "every concentration follows from its weighing or its source"
+  expect broken_by_leaving([each(5, 6)]) == rule and broken_by_leaving([3, 5]) == rule
+
+  // Bottle 5 then changes without its source, which an earlier rule notices.
+  expect broken_by_leaving([3]) == reach_rule
+}
+
+fn broken_by_leaving(left_behind: [Int]) -> Text? {
+  broken_by("bo", :reviewer, db => {
+    decide(edit db, "bo", :approved)
+    for number in left_behind {
+      db.register.bottles.put(number, two_families().bottle(number))
+    }
+  })
 }
 
 test "a bottle changes only when a correction is approved" {
@@ -160,6 +179,48 @@ test "a bottle changes only when a correction is approved" {
     decide(edit db, "bo", :approved)
     _ = db.register.bottles.update(3, bottle => { bottle.history[1].recipe.name = "Slipped in" })
   }) == rule
+}
+
+const reach_rule = "a correction reaches only the descendants whose contents it changes"
+
+// Approves the first correction, and repeats a bottle's latest entry as if that had reached it.
+fn approve_and_touch(edit db: State, number: Int) {
+  decide(edit db, "bo", :approved)
+  _ = db.register.bottles.update(number, bottle => {
+    bottle.history.push(Entry { ..bottle.latest(), signed: signed_by("bo"), correction: 1 })
+  })
+}
+
+test "an approval adds no entry to another family" {
+  expect broken_by("bo", :reviewer, db => approve_and_touch(edit db, each(2, 4))) == reach_rule
+}
+
+test "an approval adds no entry to a descendant that it leaves as it was" {
+  var renaming = State { ..laboratory(), register: two_families() }
+  renamed = Recipe { ..stock(), name: "Renamed" }
+  _ = ledger.propose(edit renaming.register, 1, renamed, "Misread", signed_by("ann"))
+  expect broken_by("bo", :reviewer, db => decide(edit db, "bo", :approved), before: renaming)
+    is none
+  expect broken_by("bo", :reviewer, db => approve_and_touch(edit db, 3), before: renaming)
+    == reach_rule
+}
+
+test "if two corrections are approved together, a descendant names its own ancestor's" {
+  var both = laboratory()
+  _ = ledger.propose(edit both.register, 2, stock(), "Misread", signed_by("ann"))
+  (named, expected) = each((2, none), (1, some(reach_rule)))
+  expect broken_by("bo", :reviewer, db => {
+    decide(edit db, "bo", :approved)
+    ledger.decide(edit db.register, 2, Decision { verdict: :approved, signed: signed_by("bo") })
+    _ = db.register.bottles.update(4, bottle => { bottle.history[1].correction = named })
+  }, before: both) == expected
+}
+
+test "a bottle's first entry names no correction" {
+  expect broken_by("ann", db => {
+    number = ledger.record(edit db.register, stock(), signed_by("ann"))
+    _ = db.register.bottles.update(number, bottle => { bottle.history[0].correction = 1 })
+  }) == "a bottle's first entry names no correction"
 }
 
 test "only an admin loads the sample, into an empty register" {
