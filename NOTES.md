@@ -22,6 +22,7 @@ The register:
 - Nobody approves their own correction.
 - History is never edited or erased. That covers a bottle's entries, every proposal and every decision.
 - Nobody signs in another's name, or for another time.
+- Nobody is given a name that another account has, or that someone else has signed with. That covers invitations, ADMIN_NAME and the sample's people. Only an admin changes a name.
 - A bottle changes only when a correction is approved. A proposal, a rejection or a withdrawal changes no concentration.
 - An approval gives the bottle just what was proposed, and updates every descendant together with it.
 - An approval adds an entry only to its own bottle, and to descendants whose contents change. So a history never names a false ancestor, and a bottle's first entry names no correction.
@@ -44,4 +45,5 @@ The register:
 - A past date means the end of that day. With a time, it means the end of that minute.
 - A bottle is marked "Under review" while a proposal that could still be approved would change it.
 - The spreadsheet has every page of what the register lists, with its search, filter and date. Its times are in UTC.
-- An invitation is refused if its name is already someone's, since entries are signed by name.
+- Two names count as the same if they differ only in case, in spacing or in marks that don't show.
+- The sample is refused if one of its people has an account's name.

@@ -32,13 +32,32 @@ pub fn State.sample_refusal(self, rank: Int) -> Text? {
   none
 }
 
+// Every way of getting an account names it through this.
+pub fn State.give_name(edit self, user_id: Str, name: UserName) {
+  if not signers.is_free(@names, @register, user_id, name) {
+    fail calls.invalid("Someone already signs with that name. Add an initial.", field: "name")
+  }
+
+  @names.put(user_id, name)
+}
+
+pub fn State.check_sample_names(self) {
+  if signers.borrowed_name(@names, @register) is some(name) {
+    fail calls.invalid("The sample can't be loaded, since it would sign as {name}.")
+  }
+}
+
 // Signs for whoever is making this change.
 pub fn State.signature(self, tx: saved_state.Tx) -> Signature {
-  // The rules and the mutations both call this, so only a claim would notice a mistake in it.
-  claim result.user_id == tx.user_id and result.at == tx.now
-  claim if @names.row(tx.user_id) is some(own_name) { result.name == own_name }
+  @signature_if_named(tx) else fail calls.forbidden("Your account has no name to sign with.")
+}
 
-  Signature { user_id: tx.user_id, name: @names.get(tx.user_id) else "", at: tx.now }
+fn State.signature_if_named(self, tx: saved_state.Tx) -> Signature? {
+  // The rules and the mutations both call this, so only a claim would notice a mistake in it.
+  claim result?.name == @names.row(tx.user_id)
+  claim if result is some(signed) { signed.user_id == tx.user_id and signed.at == tx.now }
+
+  Signature { user_id: tx.user_id, name: try @names.get(tx.user_id), at: tx.now }
 }
 
 // Returns a signed decision, if whoever is making this change may give that verdict.

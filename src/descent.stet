@@ -12,7 +12,9 @@ pub spec fn is_reached(before: Register, after: Register, number: Int, cause: In
 
 // Each bottle that a correction reaches is its own, or has been given new contents by its source.
 pub spec fn is_all_handed_down(before: Register, after: Register) -> Bool {
-  every number: Int { every cause: Int { is_handed_down(before, after, number, cause) } }
+  every number: Int {
+    every cause: Int { is_handed_down(before, after, number, cause) }
+  }
 }
 
 pub spec fn is_handed_down(before: Register, after: Register, number: Int, cause: Int) -> Bool {

@@ -3,10 +3,9 @@
 //
 // Nothing here sets a password or an address, since whoever can do that can sign in as anyone, and
 // read what's private to them. People choose their own passwords, by a link that's mailed to them.
-import calls
+import error
 import fields
 import settings
-import unicode
 import server/backend { After, Staff, Tx }
 import server/members
 import server/password_reset
@@ -26,7 +25,11 @@ pub fn add_first_admin() {
     "ADMIN_PASSWORD",
     database,
     Role.admin.rank(),
-    (draft, admin) => { draft.state.names.insert(admin.id, name) },
+    (draft, admin) => {
+      draft.state.give_name(admin.id, name) catch _ {
+        fail error.new(500, "set ADMIN_NAME to a name that nobody else signs with")
+      }
+    },
   )
 }
 
@@ -68,17 +71,7 @@ Invitation is backend.Change {
   fn save(self, staff: Staff, edit db: State, edit tx: Tx) {
     member = password_reset.invite(edit tx, @email, members.as_staff(staff), database)
     members.set_role(edit tx, member.id, @role.rank(), members.as_staff(staff), database)
-    check_name_is_free(db, member.id, @name)
-    db.names.put(member.id, @name)
-  }
-}
-
-// Entries are signed by name, so a reader has to be able to tell any two people apart.
-fn check_name_is_free(db: State, user_id: Str, name: Str) {
-  for row in db.names.all() {
-    if row.key() != user_id and unicode.name_key(row.value()) == unicode.name_key(name) {
-      fail calls.invalid("Someone already signs with that name. Add an initial.", field: "name")
-    }
+    db.give_name(member.id, @name)
   }
 }
 

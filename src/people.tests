@@ -1,5 +1,6 @@
+import tasks
 import test_tabs { css, open_tab }
-import server/scenarios { TestClient, anonymous, checkpoint }
+import server/scenarios { TestClient, anonymous, checkpoint, start }
 import ./account { mailed_code, signed_in }
 import ./main { play, play_without_settings }
 import ./people
@@ -51,6 +52,56 @@ test "two people can't sign with the same name" with scenarios {
     expect admin.send(Server.people.invite(" ann lee", "lee@example.com", :analyst)) fails e
       and e.message == "Someone already signs with that name. Add an initial."
     expect admin.send(Server.people.list()).size == 2
+  })
+}
+
+test "a name is taken even if it's typed with spaces or marks that don't show" with scenarios {
+  play(() => {
+    admin = signed_in("admin")
+    admin.send(Server.people.invite("Ann Lee", "ann@example.com", :analyst))
+    for name in ["Ann  Lee", "Ann\tLee", "Ann\u{a0}Lee", "An\u{200b}n Lee", "Ann \u{ad} Lee"] {
+      expect admin.send(Server.people.invite(name, "lee@example.com", :analyst)) fails e
+        and e.message == "Someone already signs with that name. Add an initial."
+    }
+
+    admin.send(Server.people.invite("Ann B. Lee", "lee@example.com", :analyst))
+  })
+}
+
+test "of two people who are invited at once under one name, just one gets it" with scenarios {
+  play(() => {
+    admin = signed_in("admin")
+    simulate(only: [], () => {
+      statuses = tasks.map_index(2, i => {
+        admin.post_call(Server.people.invite("Ann", "ann{i}@example.com", :analyst)).status()
+      })
+
+      expect statuses.count(status => status == 200) == 1
+      expect admin.send(Server.people.list()).map(it => it.name) == ["Admin", "Ann"]
+    })
+  })
+}
+
+test "withdrawing an invitation frees its name" with scenarios {
+  play(() => {
+    admin = signed_in("admin")
+    admin.send(Server.people.invite("Ann", "typo@example.com", :analyst))
+    admin.send(Server.people.withdraw(id_of(admin, "typo")))
+    expect admin.send(Server.people.invite("Ann", "ann@example.com", :analyst)) succeeds
+  })
+}
+
+test "the settings add another admin only under a name that's free" with scenarios {
+  play(() => {
+    (_, since) = (invited("ann"), checkpoint())
+
+    // With no ADMIN_NAME, they'd be a second "Admin".
+    start(["ADMIN_EMAIL=cy@example.com", each("ADMIN_NAME=Ann", "ADMIN_NAME=")])
+    expect signed_in("admin").send(Server.people.list()).map(it => it.name) == ["Admin", "ann"]
+    expect since.was_logged("set ADMIN_NAME to a name that nobody else signs with")
+
+    start(["ADMIN_EMAIL=cy@example.com", "ADMIN_NAME=Cy"])
+    expect signed_in("cy").send(Server.people.list()).map(it => it.name) == ["Admin", "ann", "Cy"]
   })
 }
 

@@ -16,8 +16,8 @@ fn only_grows(was: Bottle?, now: Bottle?) -> Bool {
     and later.history[..earlier.history.size] == earlier.history
 }
 
-// Whether all that the change adds has this signature.
-pub fn is_signed_with(before: Register, after: Register, signed: Signature) -> Bool {
+// Whether all that the change adds has this signature. With none, it mustn't add anything.
+pub fn is_signed_with(before: Register, after: Register, signed: Signature?) -> Bool {
   are_entries_signed = after.bottles.all_changes(before.bottles, (_, was, now) => {
     bottle = now else return true
     bottle.history.size == (was?.history.size else 0) + 1 and bottle.latest().signed == signed

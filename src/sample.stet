@@ -18,6 +18,7 @@ export query availability(user: User, db: State) -> Availability {
 export mutation load(_: Staff, edit db: State, edit tx: Tx) {
   edit book = db.book_for_sample(tx)
   write_story(edit book, tx.now)
+  db.check_sample_names()
 }
 
 fn write_story(edit book: Register, now: Moment) {

@@ -3,6 +3,7 @@ import server/scenarios
 import ./account { joined, signed_in }
 import ./docket
 import ./main { play }
+import ./people
 import ./scenes { analyst_with_bottles, reviewer }
 
 test "an admin loads the sample laboratory, once" with scenarios, test_tabs {
@@ -28,6 +29,22 @@ test "the sample is only for an admin, and only for an empty register" with scen
     _ = analyst_with_bottles()
     expect signed_in("admin").send(Server.sample.load()) fails e
       and e.message == "The sample can only go into an empty register."
+  })
+}
+
+test "nobody shares a name with one of the sample's people, whichever came first" with scenarios {
+  play(() => {
+    admin = signed_in("admin")
+    inviting = Server.people.invite("grace okafor", "grace@example.com", :analyst)
+    if each(true, false) {
+      admin.send(Server.sample.load())
+      expect admin.send(inviting) fails e and e.message.starts_with("Someone already signs")
+    } else {
+      admin.send(inviting)
+      expect admin.send(Server.sample.load()) fails e
+        and e.message == "The sample can't be loaded, since it would sign as grace okafor."
+      expect admin.send(Server.docket.list()).is_empty()
+    }
   })
 }
 

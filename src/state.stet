@@ -11,6 +11,7 @@ import ./descent
 import ./register { Comment, Correction, Decision, Register, Signature, Verdict }
 import ./register_rules
 import ./roles { Role }
+import ./signers
 import ./soundness { is_sound }
 
 // A form shows the message that follows each `where`.
@@ -51,9 +52,19 @@ pub State is saved_state.Stored {
     State { names, register: now, has_sample } = after
     was = before.register
 
-    only_own_name = names.all_changes(before.names, (member_id, _, _) => member_id == tx.user_id)
     is_admin = tx.role >= Role.admin.rank()
-    tx.guard_rule("only an admin can set someone else's name", only_own_name or is_admin)
+    only_joins =
+      names.all_changes(before.names, (id, earlier, _) => id == tx.user_id and earlier is none)
+    tx.guard_rule("only an admin changes a name, or gives someone else one", only_joins or is_admin)
+
+    kept_names = tx.keeps_rule(
+      "nobody is given a name that's someone else's",
+      names.all_changes(before.names, (id, _, given) => {
+        name = given else return true
+        signers.is_free(names, now, id, name)
+      }),
+    )
+    proved require kept_names
 
     kept_history =
       tx.keeps_rule("history is never edited or erased", register_rules.keeps_history(was, now))
@@ -72,12 +83,18 @@ pub State is saved_state.Stored {
         is_admin and was.is_empty(),
       )
       proved require kept_sample
+
+      kept_made_up = tx.keeps_rule(
+        "the sample signs in no account's name",
+        signers.borrowed_name(names, now) is none,
+      )
+      proved require kept_made_up
       return
     }
 
     kept_signatures = tx.keeps_rule(
       "nobody signs in another's name, or for another time",
-      register_rules.is_signed_with(was, now, before.signature(tx)),
+      register_rules.is_signed_with(was, now, before.signature_if_named(tx)),
     )
     proved require kept_signatures
 

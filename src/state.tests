@@ -30,10 +30,46 @@ fn broken_by(
   tx.broken_rule.map(rule => "{rule.text()}")
 }
 
-test "only an admin can set someone else's name" {
-  expect broken_by("ann", db => db.names.put("ann", "Ann")) is none
-  expect broken_by("bo", db => db.names.put("ann", "Ann")) is not none
+test "only an admin changes a name, or gives someone else one" {
+  rule = "only an admin changes a name, or gives someone else one"
+  expect broken_by("cy", db => db.names.put("cy", "Cy")) is none
   expect broken_by("bo", :admin, db => db.names.put("ann", "Ann")) is none
+  expect broken_by("bo", :reviewer, db => db.names.put(each("ann", "bo", "cy"), "Di")) == rule
+  expect broken_by("bo", :reviewer, db => db.names.remove("bo")) == rule
+}
+
+const name_rule = "nobody is given a name that's someone else's"
+
+test "nobody is given another account's name" {
+  expect broken_by("cy", each(:analyst, :admin), db => db.names.put("cy", " BO")) == name_rule
+  expect broken_by("bo", :admin, db => {
+    for id in ["cy", "di"] { db.names.put(id, "Twin") }
+  }) == name_rule
+}
+
+test "a name that has signed an entry, a proposal or a decision never passes to anyone else" {
+  var departed = laboratory()
+  _ = ledger.record(edit departed.register, stock(), signed_by("cy"))
+  propose(edit departed, signed_by("di"))
+  decide(edit departed, "ed", :rejected)
+  name = each("cy", "di", "ed")
+  expect broken_by("bo", :admin, db => db.names.put("new", name), before: departed) == name_rule
+  expect broken_by("bo", :admin, db => db.names.put(name, name), before: departed) is none
+}
+
+test "the sample signs in no account's name" {
+  var named = State {}
+  named.names.put("admin", "Priya")
+  expect broken_by("admin", :admin, db => {
+    db.has_sample = true
+    _ = ledger.record(edit db.register, stock(), signed_by("priya"))
+  }, before: named) == "the sample signs in no account's name"
+}
+
+test "a job, or an account with no name, can't sign" {
+  nameless = Signature { user_id: each("", "cy"), name: "", at: noon }
+  expect broken_by(nameless.user_id, db => propose(edit db, nameless))
+    == "nobody signs in another's name, or for another time"
 }
 
 test "history is never edited or erased" {

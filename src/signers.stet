@@ -1,0 +1,57 @@
+// Entries are signed by name, so a reader has to be able to tell any two people apart.
+import unicode
+import server/store
+import ./register { Register, Signature }
+import ./state { UserName }
+
+// Names that differ only in case, in spacing or in marks that don't show have the same key.
+pub fn name_key(name: Str) -> Text {
+  shown = unicode.split_where(name, unicode.is_default_ignorable).join("")
+  unicode.name_key(unicode.words(shown).join(" "))
+}
+
+// Whether no other account has this name, and nobody else has ever signed with it.
+pub fn is_free(
+  names: store.Table<Text, UserName>,
+  book: Register,
+  user_id: Str,
+  name: Str,
+) -> Bool {
+  not is_anothers(names, user_id, name_key(name)) and not is_signed_by_another(book, user_id, name)
+}
+
+fn is_anothers(names: store.Table<Text, UserName>, user_id: Str, wanted: Str) -> Bool {
+  claim result
+    == any other, name in names.contents() { other != user_id and name_key(name) == wanted }
+
+  for row in names.all() {
+    if row.key() != user_id and name_key(row.value()) == wanted { return true }
+  }
+
+  false
+}
+
+// This reads the whole register, since the sample's people have no accounts.
+fn is_signed_by_another(book: Register, user_id: Str, name: Str) -> Bool {
+  var others = Set<Text>()
+  for signed in signatures(book) {
+    if signed.user_id != user_id { _ = others.add(signed.name) }
+  }
+
+  others.any(other => name_key(other) == name_key(name))
+}
+
+fn signatures(book: Register) -> List<Signature> {
+  book.bottles.all().values().flat_map(bottle => bottle.history.map(it => it.signed))
+    + book.corrections.all().values().map(it => it.signed)
+    + book.decisions.all().values().map(it => it.signed)
+}
+
+// Returns an account's name that someone else has signed with, if there is one.
+pub fn borrowed_name(names: store.Table<Text, UserName>, book: Register) -> Text? {
+  for (user_id, name) in names.all().to_list() {
+    if is_signed_by_another(book, user_id, name) { return name }
+  }
+
+  none
+}
