@@ -1,7 +1,10 @@
 // The register as it stood in the past. Nothing in it is ever replaced, so that's just the part
 // that had been signed by then.
+part past_proof
+
 import ../share/recipe { Recipe }
-import ./register { Bottle, Register }
+import ./register { Bottle, Entry, Register }
+import ./soundness { is_sound }
 
 // Calls `look` with the register as it was just before `cutoff`, or as it is if that's none.
 pub fn read<T: Owned, E>(book: Register, cutoff: Moment?, look: fn(Register) -> T fails E) -> T
@@ -10,8 +13,28 @@ pub fn read<T: Owned, E>(book: Register, cutoff: Moment?, look: fn(Register) -> 
 }
 
 pub fn before(book: Register, cutoff: Moment) -> Register {
+  claim is_past_of(book, cutoff, result)
+
   var then = Register {}
   for row in book.bottles.all() {
+    invariant every number: Int {
+      if _rest.rows_left().has(number) {
+        then.bottles.row(number) is none
+      } else {
+        has_past_bottle(book, cutoff, then, number)
+      }
+    }
+
+    invariant every done: Int {
+      every left: Int {
+        if book.bottles.row(done) is not none
+            and not _rest.rows_left().has(done)
+            and _rest.rows_left().has(left) {
+          done < left
+        }
+      }
+    }
+
     history = row.value().history
     later = history.find_where(it => it.signed.at >= cutoff or lacks_source(then, it.recipe))
     if later != 0 {
@@ -20,6 +43,14 @@ pub fn before(book: Register, cutoff: Moment) -> Register {
   }
 
   for row in book.corrections.all() {
+    invariant every number: Int {
+      if _rest.rows_left().has(number) {
+        then.corrections.row(number) is none and then.decisions.row(number) is none
+      } else {
+        has_past_correction(book, cutoff, then, number)
+      }
+    }
+
     (number, correction) = (row.key(), row.value())
     if correction.signed.at >= cutoff or lacks_source(then, correction.recipe) { continue }
     then.corrections.insert(number, correction)

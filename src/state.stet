@@ -8,6 +8,7 @@ import server/members
 import server/saved_state
 import server/store
 import ./descent
+import ./past
 import ./register { Comment, Correction, Decision, Register, Signature, Verdict }
 import ./register_rules
 import ./roles { Role }
@@ -97,6 +98,11 @@ pub State is saved_state.Stored {
       register_rules.is_signed_with(was, now, before.signature_if_named(tx)),
     )
     proved require kept_signatures
+
+    // That's why no change alters what the register gives for an earlier time (past.past_is_fixed).
+    if not tx.skips_proof {
+      proved require past.is_later_work(was, now, tx.now)
+    }
 
     kept_second_person = tx.keeps_rule(
       "nobody approves their own correction",

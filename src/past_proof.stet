@@ -1,0 +1,155 @@
+// What `before` gives, and why later work never changes that.
+part of past
+
+// ## What the past is
+
+// `then` has just what had been signed before `cutoff`.
+pub spec fn is_past_of(book: Register, cutoff: Moment, then: Register) -> Bool {
+  every number: Int {
+    has_past_bottle(book, cutoff, then, number) and has_past_correction(book, cutoff, then, number)
+  }
+}
+
+// A bottle has its entries up to the first that doesn't count yet.
+pub spec fn has_past_bottle(book: Register, cutoff: Moment, then: Register, number: Int) -> Bool {
+  bottle = book.bottles.row(number) else return then.bottles.row(number) is none
+  kept = then.bottles.row(number) else return not counts(bottle.history[0], cutoff, then, number)
+  begins_with(bottle, kept)
+    and (every entry in kept.history { counts(entry, cutoff, then, number) })
+    and (kept.history.size == bottle.history.size
+      or not counts(bottle.history[kept.history.size], cutoff, then, number))
+}
+
+pub spec fn counts(entry: Entry, cutoff: Moment, then: Register, number: Int) -> Bool {
+  entry.signed.at < cutoff
+    and if entry.recipe.source() is some(source) {
+      source < number and then.bottles.row(source) is not none
+    }
+}
+
+pub spec fn begins_with(bottle: Bottle, start: Bottle) -> Bool {
+  start.history.size <= bottle.history.size
+    and bottle.history[..start.history.size] == start.history
+}
+
+pub spec fn has_past_correction(
+  book: Register,
+  cutoff: Moment,
+  then: Register,
+  number: Int,
+) -> Bool {
+  was_proposed = book.corrections.row(number) is some(correction)
+    and correction.signed.at < cutoff
+    and if correction.recipe.source() is some(source) { then.bottles.row(source) is not none }
+  was_decided =
+    was_proposed and book.decisions.row(number) is some(decision) and decision.signed.at < cutoff
+
+  then.corrections.row(number) == (if was_proposed { book.corrections.row(number) } else { none })
+    and then.decisions.row(number) == (if was_decided { book.decisions.row(number) } else { none })
+}
+
+// ## What later work is
+
+// `now` has all that `was` has, and the rest was signed at `moment` or after. `State.rules` proves
+// this of each change, with the change's own time.
+pub spec fn is_later_work(was: Register, now: Register, moment: Moment) -> Bool {
+  every number: Int {
+    adds_later_entries(was, now, moment, number) and adds_later_correction(was, now, moment, number)
+  }
+}
+
+pub spec fn adds_later_entries(was: Register, now: Register, moment: Moment, number: Int) -> Bool {
+  bottle = now.bottles.row(number) else return was.bottles.row(number) is none
+  earlier = was.bottles.row(number) else return bottle.history[0].signed.at >= moment
+  begins_with(bottle, earlier)
+    and (earlier.history.size == bottle.history.size
+      or bottle.history[earlier.history.size].signed.at >= moment)
+}
+
+pub spec fn adds_later_correction(
+  was: Register,
+  now: Register,
+  moment: Moment,
+  number: Int,
+) -> Bool {
+  is_proposed_later = was.corrections.row(number) is none
+    and now.corrections.row(number) is some(correction)
+    and correction.signed.at >= moment
+  is_decided_later = was.decisions.row(number) is none
+    and now.decisions.row(number) is some(decision)
+    and decision.signed.at >= moment
+
+  (is_proposed_later or now.corrections.row(number) == was.corrections.row(number))
+    and (is_decided_later or now.decisions.row(number) == was.decisions.row(number))
+}
+
+// So any number of changes that are made from `cutoff` on are later work, taken together.
+pub proof fn later_work_adds_up(
+  first: Register,
+  second: Register,
+  third: Register,
+  cutoff: Moment,
+  moment: Moment,
+) {
+  require is_later_work(first, second, cutoff)
+  require is_later_work(second, third, moment) and moment >= cutoff
+
+  claim is_later_work(first, third, cutoff)
+}
+
+// ## Later work leaves the past alone
+
+// `first` and `again` are what `before` gave for one cutoff, before the later work and after it.
+pub proof fn past_is_fixed(
+  was: Register,
+  now: Register,
+  cutoff: Moment,
+  first: Register,
+  again: Register,
+) {
+  require is_sound(now) and is_later_work(was, now, cutoff)
+  require is_past_of(was, cutoff, first) and is_past_of(now, cutoff, again)
+
+  claim every number: Int {
+    again.bottles.row(number) == first.bottles.row(number)
+      and again.corrections.row(number) == first.corrections.row(number)
+      and again.decisions.row(number) == first.decisions.row(number)
+  }
+
+  prove every number: Int { again.bottles.row(number) == first.bottles.row(number) } by {
+    bottle_is_fixed(was, now, cutoff, first, again, number)
+  }
+}
+
+proof fn bottle_is_fixed(
+  was: Register,
+  now: Register,
+  cutoff: Moment,
+  first: Register,
+  again: Register,
+  number: Int,
+) {
+  require is_sound(now) and is_later_work(was, now, cutoff)
+  require is_past_of(was, cutoff, first) and is_past_of(now, cutoff, again)
+  decreases max(number, 0)
+
+  claim again.bottles.row(number) == first.bottles.row(number)
+
+  prove soundness.is_sound_at(now, number) and adds_later_entries(was, now, cutoff, number)
+  prove has_past_bottle(was, cutoff, first, number) and has_past_bottle(now, cutoff, again, number)
+
+  // Whether an entry counts depends only on bottles with lower numbers.
+  if number > 0 {
+    prove every source: Int {
+      if source < number { again.bottles.row(source) == first.bottles.row(source) }
+    } by {
+      bottle_is_fixed(was, now, cutoff, first, again, source)
+    }
+
+    prove every entry: Entry {
+      counts(entry, cutoff, first, number) == counts(entry, cutoff, again, number)
+    }
+
+    prove again.bottles.row(number)?.history.size == first.bottles.row(number)?.history.size
+  }
+}
