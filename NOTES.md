@@ -26,6 +26,7 @@ The register:
 - Nobody signs in another's name, or for another time.
 - Nobody is given a name that another account has, or that someone else has signed with. That covers invitations, ADMIN_NAME and the sample's people. Only an admin changes a name.
 - A bottle changes only when a correction is approved. A proposal, a rejection or a withdrawal changes no concentration.
+- Any reviewer but the proposer can approve a waiting correction whose bottle hasn't changed.
 - An approval gives the bottle just what was proposed, and updates every descendant together with it.
 - An approval adds an entry only to its own bottle, and to descendants whose contents change. So a history never names a false ancestor, and a bottle's first entry names no correction.
 - A proposal is saved with the version that its bottle had at the time.

@@ -2,6 +2,7 @@
 // plan, so they agree.
 part cascade_proof
 
+import server/store
 import ../share/recipe { Recipe }
 import ./descent
 import ./mixing
@@ -27,8 +28,13 @@ pub fn plan(book: Register, corrected: Int, recipe: Recipe) -> Map<Int, Contents
     }
   }
 
+  claim if soundness.is_in_order(book) {
+    succeeds == soundness.is_possible(book, corrected, recipe)
+  }
+
   var changes = Map<Int, Contents>()
   changes[corrected] = mixing.contents_of(book, corrected, recipe)
+  if corrected >= book.bottles.size() { return changes }  // The newest bottle has no dilutions.
 
   // A source has a lower number than its dilutions, so one pass reaches every generation.
   for number in corrected + 1..=book.bottles.size() {
@@ -52,6 +58,7 @@ pub fn plan(book: Register, corrected: Int, recipe: Recipe) -> Map<Int, Contents
 // Returns a bottle's new contents, or none if these changes leave it as it is.
 fn inherited(book: Register, number: Int, changes: Map<Int, Contents>) -> Contents? {
   claim if succeeds { keeps_up(book, number, changes, result) }
+  claim if soundness.has_possible_entries(book, number) { succeeds }
 
   entry = try book.latest(number)
   :dilution(dilution) = entry.recipe.method else return none
@@ -61,7 +68,12 @@ fn inherited(book: Register, number: Int, changes: Map<Int, Contents>) -> Conten
 
 // Adds an entry to the corrected bottle, and to each descendant that it changes.
 pub fn apply(edit book: Register, number: Int, signed: Signature) {
+  claim never panics except [store.panic_key_has_wrong_type]
   claim if succeeds and soundness.is_sound(old book) { soundness.is_sound(book) }
+  claim if soundness.is_in_order(old book) and (old book).corrections.row(number) is not none {
+    succeeds and soundness.is_in_order(book)
+  }
+
   claim if succeeds {
     every other: Int {
       identical(book.bottles.row(other), (old book).bottles.row(other))
@@ -73,6 +85,7 @@ pub fn apply(edit book: Register, number: Int, signed: Signature) {
   correction = book.correction(number)
   changes = plan(book, correction.bottle, correction.recipe)
   for reached, contents in changes {
+    invariant if soundness.is_in_order(old book) { soundness.is_in_order(book) }
     invariant book.bottles.size() == (old book).bottles.size()
     invariant every other: Int {
       is_entered(

@@ -7,6 +7,8 @@ import ../share/recipe { Recipe }
 import ./effects { Effect }
 import ./ledger
 import ./register { Comment, Correction, Decision, Reason, Register, Verdict }
+import ./roles { Role }
+import ./soundness { is_in_order }
 import ./state { State }
 import ./wording { Byline, Difference }
 
@@ -65,6 +67,11 @@ pub data Review {
 }
 
 export query review(user: User, db: State, number: Int) -> Review {
+  claim if succeeds {
+    result.effects == effects_of(db.book(user), number)
+      and result.fingerprint == fingerprint(result.effects)
+  }
+
   book = db.book(user)
   correction = book.correction(number)
   reached = effects_of(book, number)
@@ -123,6 +130,18 @@ export mutation decide(
   verdict: Verdict,
   comment: Comment = "",
 ) {
+  // A fair approval is never refused.
+  spec was = (old db).book(user)
+  claim if verdict is :approved
+      and is_in_order(was)
+      and ledger.is_waiting(was, number)
+      and (old tx).role >= Role.reviewer.rank()
+      and (old db).names.row((old tx).user_id) is not none
+      and was.corrections.row(number)?.signed.user_id != (old tx).user_id
+      and seen.value == fingerprint(effects_of(was, number)) {
+    succeeds and db.book(user).decisions.row(number)?.verdict == :approved
+  }
+
   decision = db.decision(tx, number, verdict, comment)
   edit book = db.book_to_write(user)
 

@@ -4,6 +4,7 @@ import ../share/recipe { Recipe }
 import ./cascade
 import ./concentration
 import ./register { Contents, Entry, Register }
+import ./soundness
 
 // `generation` is 0 for the corrected bottle, 1 for its dilutions, and so on.
 pub data Effect {
@@ -21,6 +22,10 @@ pub data Effect {
 pub Effect is fields.Fields
 
 pub fn planned(book: Register, corrected: Int, recipe: Recipe) -> List<Effect> {
+  claim if soundness.is_in_order(book) and book.bottles.row(corrected) is not none {
+    succeeds == soundness.is_possible(book, corrected, recipe)
+  }
+
   var found = List<Effect>()
   for number, contents in cascade.plan(book, corrected, recipe) {
     bottle = book.bottle(number)

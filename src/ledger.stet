@@ -5,13 +5,15 @@ import ../share/recipe { Recipe }
 import ./cascade
 import ./mixing
 import ./register { Bottle, Correction, Decision, Entry, Reason, Register, Signature }
-import ./soundness { is_sound }
+import ./soundness { is_in_order, is_sound }
 import ./wording
 
 // Returns the new bottle's number.
 pub fn record(edit book: Register, typed: Recipe, signed: Signature) -> Int {
   claim if succeeds and is_sound(old book) { is_sound(book) }
+  claim if succeeds and is_in_order(old book) { is_in_order(book) }
   claim if succeeds { book.bottles.row(result)?.latest().recipe == typed.trimmed() }
+  claim succeeds == soundness.is_possible(old book, (old book).bottles.size() + 1, typed)
 
   recipe = typed.trimmed()
   number = book.bottles.size() + 1
@@ -28,6 +30,12 @@ pub fn propose(
   reason: Reason,
   signed: Signature,
 ) -> Int {
+  claim if succeeds and is_in_order(old book) { is_in_order(book) }
+  claim succeeds
+    == ((old book).bottles.row(bottle) is some(found)
+      and typed.trimmed() != found.latest().recipe
+      and soundness.is_possible(old book, bottle, typed))
+
   recipe = typed.trimmed()
   current = book.bottle(bottle)
   if recipe == current.latest().recipe { fail calls.invalid("Nothing has been changed yet.") }
@@ -42,20 +50,27 @@ pub fn propose(
 // Approves, rejects or withdraws a correction. access.stet says who may.
 pub fn decide(edit book: Register, number: Int, decision: Decision) {
   claim if succeeds and is_sound(old book) { is_sound(book) }
+  claim if succeeds and is_in_order(old book) { is_in_order(book) }
+
+  // A fair approval goes through to the end.
+  claim if decision.verdict is :approved and is_in_order(old book) {
+    succeeds == is_waiting(old book, number)
+  }
 
   check_decision(book, number, decision)
   book.decisions.insert(number, decision)
   if decision.verdict is :approved { cascade.apply(edit book, number, decision.signed) }
 }
 
+// A correction can be approved just if it's undecided, and its bottle is as it was.
+pub spec fn is_waiting(book: Register, number: Int) -> Bool {
+  book.corrections.row(number) is some(proposed)
+    and book.decisions.row(number) is none
+    and book.bottles.row(proposed.bottle)?.history.size == proposed.version
+}
+
 pub fn check_decision(book: Register, number: Int, decision: Decision) {
-  // A correction can be approved just if it's undecided, and its bottle is as it was.
-  claim if decision.verdict is :approved {
-    succeeds
-      == (book.corrections.row(number) is some(proposed)
-        and book.decisions.row(number) is none
-        and book.bottles.row(proposed.bottle)?.history.size == proposed.version)
-  }
+  claim if decision.verdict is :approved { succeeds == is_waiting(book, number) }
 
   correction = book.correction(number)
   if book.decisions.get(number) is some(earlier) {

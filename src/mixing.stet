@@ -10,6 +10,7 @@ import ./soundness
 // if the recipe can't be right.
 pub fn contents_of(book: Register, number: Int, recipe: Recipe) -> Contents {
   claim if succeeds { soundness.follows(book, number, recipe, result) }
+  claim succeeds == soundness.is_possible(book, number, recipe)
 
   match recipe.method {
     :weighing(weighing) => dissolved(weighing, recipe.volume)

@@ -5,7 +5,7 @@ import server/backend { Staff, Tx, User }
 import ./ledger
 import ./register { Decision, Register, Signature }
 import ./sample_story
-import ./soundness { is_sound }
+import ./soundness { is_in_order, is_sound }
 import ./state { State }
 
 pub type Availability = offered | loaded | unavailable
@@ -23,6 +23,7 @@ export mutation load(_: Staff, edit db: State, edit tx: Tx) {
 
 fn write_story(edit book: Register, now: Moment) {
   claim if succeeds and is_sound(old book) { is_sound(book) }
+  claim if succeeds and is_in_order(old book) { is_in_order(book) }
 
   morning = zone.Zone.new_utc().start_of_day(time.date(now)) + 9h
   for i, step in sample_story.steps() {

@@ -9,7 +9,7 @@ pub spec fn is_sound(book: Register) -> Bool {
   every number: Int { is_sound_at(book, number) }
 }
 
-pub proof fn new_register_is_sound() { claim is_sound(Register {}) }
+pub proof fn new_register_is_sound() { claim is_sound(Register {}) and is_in_order(Register {}) }
 
 pub spec fn is_sound_at(book: Register, number: Int) -> Bool {
   bottle = book.bottles.row(number) else return true
@@ -44,4 +44,32 @@ pub spec fn is_diluted(recipe: Recipe, source: Contents, contents: Contents) -> 
 // Whether the flask holds this amount of its substance, to the concentration's last digit.
 pub spec fn holds(contents: Contents, volume: Volume, amount: Int) -> Bool {
   -volume.units < 2 * (contents.concentration.units * volume.units - amount) <= volume.units
+}
+
+// Every recipe that was entered or proposed could be made up, and each decision has its proposal.
+// That's why nothing can stop an approval halfway.
+pub spec fn is_in_order(book: Register) -> Bool {
+  every number: Int {
+    has_possible_entries(book, number) and has_possible_correction(book, number)
+  }
+}
+
+pub spec fn has_possible_entries(book: Register, number: Int) -> Bool {
+  bottle = book.bottles.row(number) else return true
+  every entry in bottle.history { is_possible(book, number, entry.recipe) }
+}
+
+pub spec fn has_possible_correction(book: Register, number: Int) -> Bool {
+  correction = book.corrections.row(number) else return book.decisions.row(number) is none
+  book.bottles.row(correction.bottle) is not none
+    and is_possible(book, correction.bottle, correction.recipe)
+}
+
+// A mass is counted in thousandths of a mg, and a volume in ten-thousandths of a mL.
+pub spec fn is_possible(book: Register, number: Int, recipe: Recipe) -> Bool {
+  match recipe.method {
+    :weighing(it) => it.mass.units * 10_000 <= 2_000 * recipe.volume.units * 1_000
+    :dilution(it) =>
+      it.aliquot < recipe.volume and it.source < number and book.bottles.row(it.source) is not none
+  }
 }

@@ -13,7 +13,7 @@ import ./register { Comment, Correction, Decision, Register, Signature, Verdict 
 import ./register_rules
 import ./roles { Role }
 import ./signers
-import ./soundness { is_sound }
+import ./soundness { is_in_order, is_sound }
 
 // A form shows the message that follows each `where`.
 pub type UserName = Text
@@ -74,6 +74,7 @@ pub State is saved_state.Stored {
     // No change leaves a descendant behind. `invariants` also tests this as the server runs.
     if not tx.skips_proof {
       proved require if is_sound(was) { is_sound(now) }
+      proved require if is_in_order(was) { is_in_order(now) }
     }
 
     // The sample is two months of made-up people's work in one change, so the rules below can't
