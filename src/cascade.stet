@@ -82,6 +82,11 @@ pub fn apply(edit book: Register, number: Int, signed: Signature) {
     }
   }
 
+  // It writes just what the plan says.
+  claim if succeeds and (old book).corrections.row(number) is some(proposed) {
+    is_applied(old book, book, proposed, plan(old book, proposed.bottle, proposed.recipe))
+  }
+
   correction = book.correction(number)
   changes = plan(book, correction.bottle, correction.recipe)
   for reached, contents in changes {

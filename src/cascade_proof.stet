@@ -31,8 +31,19 @@ pub spec fn is_inherited(
     and changes.has(source)
 }
 
+pub spec fn is_applied(
+  before: Register,
+  after: Register,
+  correction: Correction,
+  changes: Map<Int, Contents>,
+) -> Bool {
+  every number: Int {
+    is_entered(before, after, correction, number, changes.get(number))
+  }
+}
+
 // Whether a bottle has been given this change, or left alone if there's none.
-spec fn is_entered(
+pub spec fn is_entered(
   before: Register,
   after: Register,
   correction: Correction,
@@ -42,6 +53,7 @@ spec fn is_entered(
   contents = change else return identical(after.bottles.row(number), before.bottles.row(number))
   before.bottles.row(number) is some(was)
     and after.bottles.row(number) is some(now)
+    and now.history.size == was.history.size + 1
     and now.latest().contents == contents
     and now.latest().recipe
       == if number == correction.bottle { correction.recipe } else { was.latest().recipe }

@@ -16,6 +16,10 @@ pub data Forecast { differences: List<Difference>, effects: List<Effect> }
 pub type Preview = unchanged | possible(Forecast) | impossible(Text)
 
 export query preview(user: User, db: State, bottle: Int, typed: Recipe) -> Preview {
+  claim if succeeds and result is :possible(forecast) {
+    forecast.effects == effects.planned(db.book(user), bottle, typed.trimmed())
+  }
+
   book = db.book(user)
   recipe = typed.trimmed()
   differences = wording.typed_differences(book.bottle(bottle).latest().recipe, recipe)
@@ -106,6 +110,11 @@ fn stage_of(book: Register, number: Int, correction: Correction) -> Stage {
 }
 
 fn effects_of(book: Register, number: Int) -> List<Effect> {
+  // A waiting correction shows the preview that `ledger.decide` is proved to carry out.
+  claim if succeeds and ledger.is_waiting(book, number) and book.corrections.row(number) is some(it) {
+    result == effects.planned(book, it.bottle, it.recipe)
+  }
+
   correction = book.correction(number)
   match stage_of(book, number, correction) {
     :waiting => effects.planned(book, correction.bottle, correction.recipe)

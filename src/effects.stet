@@ -21,9 +21,44 @@ pub data Effect {
 
 pub Effect is fields.Fields
 
+// A preview has a line for each bottle in this plan and for no other, with its old and new figures.
+pub spec fn shows_plan(
+  preview: [Effect],
+  book: Register,
+  corrected: Int,
+  recipe: Recipe,
+  changes: Map<Int, Contents>,
+) -> Bool {
+  is_permutation(preview.map(it => it.number), changes.keys()) and every it in preview {
+    shows_change(it.number, it.was, it.now, book, corrected, recipe, changes)
+  }
+}
+
+pub spec fn shows_change(
+  number: Int,
+  was: Str,
+  now: Str,
+  book: Register,
+  corrected: Int,
+  recipe: Recipe,
+  changes: Map<Int, Contents>,
+) -> Bool {
+  book.bottles.row(number) is some(bottle)
+    and changes.get(number) is some(contents)
+    and was == bottle.latest().concentration_text()
+    and now == concentration.text(
+      contents.concentration,
+      if number == corrected { recipe.unit } else { bottle.latest().recipe.unit },
+    )
+}
+
 pub fn planned(book: Register, corrected: Int, recipe: Recipe) -> List<Effect> {
   claim if soundness.is_in_order(book) and book.bottles.row(corrected) is not none {
     succeeds == soundness.is_possible(book, corrected, recipe)
+  }
+
+  claim if succeeds {
+    shows_plan(result, book, corrected, recipe, cascade.plan(book, corrected, recipe))
   }
 
   var found = List<Effect>()
@@ -74,6 +109,11 @@ fn effect(
 
 // Takes effects in the order of their numbers, and puts each bottle's descendants right after it.
 fn in_family_order(take found: List<Effect>) -> List<Effect> {
+  claim is_permutation(result.map(it => it.number), (old found).map(it => it.number))
+  claim every it in result {
+    any given in old found { it == Effect { ..given, generation: it.generation } }
+  }
+
   var lineages = Map<Int, List<Int>>()
   for edit it in found {
     ancestors: List<Int> = if it.source is some(source) { lineages.get(source) else [] } else { [] }

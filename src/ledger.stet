@@ -3,6 +3,7 @@ import calls
 import ../share/codes
 import ../share/recipe { Recipe }
 import ./cascade
+import ./effects { Effect }
 import ./mixing
 import ./register { Bottle, Correction, Decision, Entry, Reason, Register, Signature }
 import ./soundness { is_in_order, is_sound }
@@ -57,9 +58,31 @@ pub fn decide(edit book: Register, number: Int, decision: Decision) {
     succeeds == is_waiting(old book, number)
   }
 
+  // It does just what its preview showed.
+  claim if succeeds
+      and decision.verdict is :approved
+      and (old book).corrections.row(number) is some(proposed) {
+    if effects.planned(old book, proposed.bottle, proposed.recipe) returns preview {
+      lists_changes(preview, old book, book)
+    }
+  }
+
   check_decision(book, number, decision)
-  book.decisions.insert(number, decision)
   if decision.verdict is :approved { cascade.apply(edit book, number, decision.signed) }
+  book.decisions.insert(number, decision)
+}
+
+// Whether this lists every bottle that has changed and no other, with its old and new figures.
+pub spec fn lists_changes(preview: [Effect], before: Register, after: Register) -> Bool {
+  has_right_bottles = every number: Int {
+    preview.map(it => it.number).has(number)
+      == (after.bottles.row(number) != before.bottles.row(number))
+  }
+
+  has_right_bottles and every it in preview {
+    before.bottles.row(it.number)?.latest().concentration_text() == it.was
+      and after.bottles.row(it.number)?.latest().concentration_text() == it.now
+  }
 }
 
 // A correction can be approved just if it's undecided, and its bottle is as it was.
