@@ -60,6 +60,16 @@ test "a proposal from a form that's behind is refused" {
   })
 }
 
+test "a dash that's typed in an empty field shows as a change" {
+  play(() => {
+    (ann, dashed) = (analyst_with_bottles(), Recipe { ..stock(), notebook: "—" })
+    expect ann.send(Server.corrections.preview(1, dashed)) is :possible(forecast)
+      and forecast.effects.map(it => it.number) == [1]
+    expect ann.send(Server.corrections.review(proposal(ann, 1, dashed))).differences
+      == [Difference { label: "Notebook", was: "—", now: "“—”" }]
+  })
+}
+
 test "an approval is refused if it would reach a bottle that the reviewer hasn't seen" {
   play(() => {
     (ann, bo) = (analyst_with_bottles(), reviewer("bo"))

@@ -95,14 +95,22 @@ fn compare(earlier: [Fact], later: [Fact]) -> List<Difference> {
   var found = List<Difference>()
   for label in Set.of((earlier + later).map(it => it.label)) {
     (was, now) = (value_of(earlier, label), value_of(later, label))
-    if was != now { found.push(Difference { label, was, now }) }
+    if was != now {
+      found.push(Difference { label, was: shown(was), now: shown(now) })
+    }
   }
 
   found
 }
 
-fn value_of(listed: [Fact], label: Str) -> Text {
-  listed.first_where(it => it.label == label)?.value else blank
+fn value_of(listed: [Fact], label: Str) -> Text? {
+  listed.first_where(it => it.label == label)?.value
+}
+
+// A dash stands for an empty field, so one that someone typed is put in quotes.
+fn shown(value: Text?) -> Text {
+  typed = value else return blank
+  if typed == blank { "“{blank}”" } else { typed }
 }
 
 pub fn sentences(found: [Difference]) -> Text {
