@@ -1,20 +1,21 @@
-// Plays random histories on the ledger and on a plain model, and compares them. The model keeps
-// only what was typed, and works out each concentration from the top, in floating point.
+// Plays random histories on the ledger and on a plain model, and compares them. The model goes only
+// by what was typed, and works out each concentration from the top, in floating point.
 import ../share/recipe { Recipe }
-import ./fixtures { dilution, noon, signed_by, six_recipes, stock, two_families }
+import ./fixtures { noon, signed_by, six_recipes, two_families }
 import ./effects
 import ./ledger
+import ./moves { Amendment, Move, Pick, amended, recipe_for }
 import ./past
-import ./register { Decision, Register }
+import ./register { Correction, Decision, Register, Signature, Verdict }
 
-type Pick = Int where 0 <= it <= 20
-type Amount = Int where 20 <= it <= 99
-type Making = weigh(Amount) | dilute(Pick, Amount)
-type Move = record(Making) | propose(Pick, Making) | approve(Pick) | reject(Pick)
+data Written { recipe: Recipe, substance: Text, strength: F64, signed: Signature, cause: Int? }
 
-// `changes` is how often its bottle had changed when it was proposed.
-data Proposal { number: Int, bottle: Int, recipe: Recipe, changes: Int }
-data Model { recipes: List<Recipe>, changes: List<Int>, open: List<Proposal> = [] }
+data Model {
+  recipes: List<Recipe> = [],
+  histories: List<List<Written>> = [],
+  proposals: Map<Int, Correction> = Map(),
+  decisions: Map<Int, Decision> = Map(),
+}
 
 fn Model.strength(self, number: Int) -> F64 {
   recipe = @recipes[number - 1]
@@ -24,88 +25,160 @@ fn Model.strength(self, number: Int) -> F64 {
   }
 }
 
-fn Model.strengths(self) -> List<F64> { List.filled_by(@recipes.size, i => @strength(i + 1)) }
+fn Model.substance(self, number: Int) -> Text {
+  match @recipes[number - 1].method {
+    :weighing(it) => it.substance
+    :dilution(it) => @substance(it.source)
+  }
+}
+
+fn Model.written(self, number: Int, signed: Signature, cause: Int?) -> Written {
+  Written {
+    recipe: @recipes[number - 1],
+    substance: @substance(number),
+    strength: @strength(number),
+    signed,
+    cause,
+  }
+}
 
 fn are_close(a: F64, b: F64) -> Bool { (a - b).abs() < 1e-10 }
 
+fn Model.record(edit self, made: Recipe, signed: Signature) {
+  @recipes.push(made)
+  @histories.push([@written(@recipes.size, signed, none)])
+}
+
 // Returns the numbers of the bottles that change.
-fn Model.approve(edit self, proposal: Proposal) -> List<Int> {
-  earlier = @strengths()
+fn Model.approve(edit self, cause: Int, signed: Signature) -> List<Int> {
+  proposal = @proposals[cause]
   @recipes[proposal.bottle - 1] = proposal.recipe
   var changed = List<Int>()
-  for i, strength in @strengths() {
-    if i + 1 == proposal.bottle or not are_close(strength, earlier[i]) {
-      @changes[i] += 1
-      changed.push(i + 1)
+  for number in 1..=@recipes.size {
+    was = @histories[number - 1].last() else panic("a history is never empty")
+    now = @written(number, signed, cause)
+    if number == proposal.bottle
+        or now.substance != was.substance
+        or not are_close(now.strength, was.strength) {
+      @histories[number - 1].push(now)
+      changed.push(number)
     }
   }
 
   changed
 }
 
-fn recipe_for(number: Int, making: Making) -> Recipe {
-  match making {
-    :dilute(pick, aliquot) if number > 1 =>
-      dilution(number - 1 - pick % (number - 1), recipe.Milliliters(aliquot), 100)
-    :dilute(_, purity) | :weigh(purity) => stock(purity: recipe.Percent(purity))
-  }
-}
-
 fn play_move(edit book: Register, edit model: Model, move: Move, now: Moment) {
   match move {
     :record(making) => {
-      made = recipe_for(model.recipes.size + 1, making)
-      _ = ledger.record(edit book, made, signed_by("ann", at: now))
-      model.recipes.push(made)
-      model.changes.push(0)
+      (made, signed) = (recipe_for(model.recipes.size + 1, making), signed_by("cy", at: now))
+      model.record(made, signed)
+      expect ledger.record(edit book, made, signed) == model.recipes.size
     }
-    :propose(pick, making) => {
-      bottle = pick % model.recipes.size + 1
-      made = recipe_for(bottle, making)
-      if made == model.recipes[bottle - 1] { return }
-      number = ledger.propose(edit book, bottle, made, "Misread", signed_by("ann", at: now))
-      model.open.push(Proposal { number, bottle, recipe: made, changes: model.changes[bottle - 1] })
+    :propose(pick, amendment) => _ = propose(edit book, edit model, pick, amendment, now)
+    :decide(pick, verdict) => {
+      open = model.proposals.keys().filter(number => not model.decisions.has(number))
+      if not open.is_empty() {
+        decide(edit book, edit model, open[pick % open.size], verdict, now)
+      }
     }
-    :approve(pick) | :reject(pick) => {
-      if model.open.is_empty() { return }
-      proposal = model.open.remove(pick % model.open.size)
-      verdict: register.Verdict = if move is :approve(_) { :approved } else { :rejected }
-      decide(edit book, edit model, proposal, Decision {
-        verdict,
-        comment: "Checked",
-        signed: signed_by("bo", at: now),
-      })
+    :correct(pick, amendment) => {
+      number = propose(edit book, edit model, pick, amendment, now) else return
+      decide(edit book, edit model, number, :approved, now)
     }
   }
 }
 
-fn decide(edit book: Register, edit model: Model, proposal: Proposal, decision: Decision) {
-  if decision.verdict is :rejected {
-    ledger.decide(edit book, proposal.number, decision)
-  } else if proposal.changes != model.changes[proposal.bottle - 1] {
-    expect ledger.decide(edit book, proposal.number, decision) fails e
+fn propose(
+  edit book: Register,
+  edit model: Model,
+  pick: Pick,
+  amendment: Amendment,
+  now: Moment,
+) -> Int? {
+  (bottle, signed) = (pick % model.recipes.size + 1, signed_by("ann", at: now))
+  made = amended(bottle, model.recipes[bottle - 1], amendment)
+  if made == model.recipes[bottle - 1] {
+    expect ledger.propose(edit book, bottle, made, "Misread", signed) fails e
+      and e.message == "Nothing has been changed yet."
+    return none
+  }
+
+  (number, version) = (model.proposals.size + 1, model.histories[bottle - 1].size)
+  model.proposals[number] = Correction { bottle, version, recipe: made, reason: "Misread", signed }
+  expect ledger.propose(edit book, bottle, made, "Misread", signed) == number
+  number
+}
+
+fn decide(edit book: Register, edit model: Model, number: Int, verdict: Verdict, now: Moment) {
+  proposal = model.proposals[number]
+  signed = signed_by(if verdict is :withdrawn { "ann" } else { "bo" }, at: now)
+  decision = Decision { verdict, comment: "Checked", signed }
+  if verdict is not :approved {
+    ledger.decide(edit book, number, decision)
+  } else if proposal.version != model.histories[proposal.bottle - 1].size {
+    expect ledger.decide(edit book, number, decision) fails e
       and e.message.starts_with("Not approved")
+    return
   } else {
     previewed = effects.planned(book, proposal.bottle, proposal.recipe)
-    ledger.decide(edit book, proposal.number, decision)
-    expect effects.applied(book, proposal.number) == previewed
-    expect previewed.map(it => it.number).sorted() == model.approve(proposal)
+    ledger.decide(edit book, number, decision)
+    expect effects.applied(book, number) == previewed
+    expect previewed.map(it => it.number).sorted() == model.approve(number, signed)
+  }
+
+  model.decisions[number] = decision
+}
+
+fn expect_agreement(book: Register, model: Model) {
+  expect book.corrections.all().to_map() == model.proposals
+  expect book.decisions.all().to_map() == model.decisions
+  expect book.bottles.size() == model.histories.size
+  for i, expected in model.histories {
+    history = book.bottle(i + 1).history
+    expect history.map(it => (it.recipe, it.contents.substance, it.signed, it.correction))
+      == expected.map(it => (it.recipe, it.substance, it.signed, it.cause))
+    for at, entry in history {
+      expect are_close(F64(entry.contents.concentration), expected[at].strength)
+    }
   }
 }
 
-test "the register agrees with the model, now and at every past time" (moves: List<Move>) {
-  var book = two_families(), model = Model { recipes: six_recipes(), changes: List.filled(6, 0) }
-  var snapshots = List<List<F64>>()
-  for i, move in moves {
+// The moves are an hour apart. Each has to show from just after its time, up to that of the next.
+fn play_history(played: [Move]) {
+  var book = two_families(), model = Model {}
+  for made in six_recipes() { model.record(made, signed_by("ann")) }
+  var snapshots: List<Model> = [model]
+  for i, move in played {
     play_move(edit book, edit model, move, noon + 1h * (i + 1))
-    snapshots.push(model.strengths())
+    snapshots.push(model)
   }
 
-  for i, expected in snapshots {
-    bottles = past.before(book, noon + 1h * (i + 2)).bottles.all().values()
-    expect bottles.size == expected.size
-    for at, bottle in bottles {
-      expect are_close(F64(bottle.latest().contents.concentration), expected[at])
+  expect_agreement(book, model)
+  for i, snapshot in snapshots {
+    for since in [1ms, 1h] {
+      expect_agreement(past.before(book, noon + 1h * i + since), snapshot)
     }
   }
+}
+
+test "the register agrees with the model, now and at every past time" (played: List<Move>) {
+  play_history(played)
+}
+
+test "it also agrees on a history that's sure to have every kind of move" {
+  play_history([
+    :propose(4, :rename(0)),
+    :propose(3, :show_in(:ng_per_l)),
+    :correct(0, :swap_substance),
+    :decide(0, :approved),  // The new substance has put this out of date.
+    :decide(0, :withdrawn),
+    :correct(1, :rename(1)),
+    :decide(0, :approved),  // Its source's new name hasn't.
+    :record(:weigh(true, 50)),
+    :record(:dilute(2, 25)),
+    :propose(2, :remake(:weigh(false, 80))),
+    :correct(2, :remake(:dilute(0, 40))),
+    :decide(0, :rejected),
+  ])
 }

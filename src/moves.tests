@@ -1,0 +1,42 @@
+// What random histories are made of. There are few names and substances, so that they often recur.
+import ../share/recipe { Milliliters, Percent, Recipe, Unit, Weighing }
+import ./fixtures { dilution, stock }
+import ./register { Verdict }
+
+pub type Pick = Int where 0 <= it <= 20
+pub type Amount = Int where 20 <= it <= 99
+pub type Making = weigh(is_quinine: Bool, purity: Amount) | dilute(Pick, Amount)
+
+// `swap_substance` leaves every concentration as it is.
+pub type Amendment = remake(Making) | swap_substance | rename(Pick) | show_in(Unit)
+
+// `correct` is a proposal that's approved at once, so that more bottles get long histories.
+pub type Move =
+  | record(Making)
+  | propose(Pick, Amendment)
+  | decide(Pick, Verdict)
+  | correct(Pick, Amendment)
+
+pub fn recipe_for(number: Int, making: Making) -> Recipe {
+  match making {
+    :dilute(pick, aliquot) if number > 1 =>
+      dilution(number - 1 - pick % (number - 1), Milliliters(aliquot), 100)
+    :dilute(_, purity) | :weigh(false, purity) => stock(purity: Percent(purity))
+    :weigh(true, purity) => with_other_substance(stock(purity: Percent(purity)))
+  }
+}
+
+pub fn amended(number: Int, entered: Recipe, amendment: Amendment) -> Recipe {
+  match amendment {
+    :remake(making) => recipe_for(number, making)
+    :swap_substance => with_other_substance(entered)
+    :rename(pick) => Recipe { ..entered, name: "Batch {pick % 2}" }
+    :show_in(unit) => Recipe { ..entered, unit }
+  }
+}
+
+fn with_other_substance(entered: Recipe) -> Recipe {
+  :weighing(weighing) = entered.method else return entered
+  substance = if weighing.substance == "Caffeine" { "Quinine" } else { "Caffeine" }
+  Recipe { ..entered, method: :weighing(Weighing { ..weighing, substance }) }
+}
