@@ -1,0 +1,85 @@
+// Plays random histories through the server, where each change has to pass the rules, and then asks
+// it for what it had said at each time.
+import extra/data_table { Query }
+import server/scenarios { TestClient, checkpoint, kill, move_clock, start, wait }
+import ./bottles { BottlePage }
+import ./docket
+import ./listing { Line }
+import ./main { play }
+import ./moves { Move, amended, recipe_for }
+import ./scenes { analyst_with_bottles, deciding, proposal, reviewer }
+import ./spreadsheet
+
+with scenarios
+
+type Moves = List<Move> where it.size <= 10
+
+fn play_move(ann: TestClient, bo: TestClient, move: Move) {
+  count = ann.send(Server.listing.page(Query {})).total
+  match move {
+    :record(making) => _ = ann.send(Server.bottles.record(recipe_for(count + 1, making)))
+    :propose(pick, amendment) | :correct(pick, amendment) => {
+      bottle = pick % count + 1
+      entered = ann.send(Server.bottles.page(bottle)).recipe
+      made = amended(bottle, entered, amendment)
+      if made == entered { return }
+      number = proposal(ann, bottle, made)
+      if move is :correct(_, _) { bo.send(deciding(bo, number, :approved)) }
+    }
+    :decide(pick, verdict) => {
+      open = ann.send(Server.docket.list()).filter(it => it.decided_by is none)
+      if open.is_empty() { return }
+      item = open[pick % open.size]
+      person = if verdict is :withdrawn { ann } else { bo }
+      is_refused = person.send(deciding(person, item.number, verdict)) fails _
+      expect is_refused == (verdict is :approved and item.status is :out_of_date)
+    }
+  }
+}
+
+fn server_time() -> Moment { Moment.epoch() + Duration.from_ms(checkpoint().at) }
+
+data Reading { lines: List<Line>, pages: List<BottlePage?>, sheet: Text }
+
+// This leaves out the notes on what has been corrected since, which are meant to change.
+fn reading(reader: TestClient, cutoff: Moment?) -> Reading {
+  lines = reader.send(Server.listing.page(Query {}, cutoff)).rows
+  Reading {
+    lines: lines.map(line => Line { ..line, changed_to: none }),
+    pages: lines.map(line => reader.send(Server.bottles.dated(line.number, cutoff)).page),
+    sheet: reader.send(Server.spreadsheet.text(Query {}, cutoff)),
+  }
+}
+
+test "the list, each bottle and the spreadsheet still say what they said then" (played: Moves) {
+  play(() => {
+    (ann, bo) = (analyst_with_bottles(), reviewer("bo"))
+    var readings = List<(Moment, Reading)>()
+    for move in played {
+      wait(1s)
+      readings.push((server_time(), reading(ann, none)))
+      wait(1s)
+      play_move(ann, bo, move)
+    }
+
+    kill()
+    start([])
+    for (cutoff, said) in readings { expect reading(bo, cutoff) == said }
+  })
+}
+
+test "work goes on, and any date can be read, if the clock keeps being set back" (played: Moves) {
+  play(() => {
+    (ann, bo) = (analyst_with_bottles(), reviewer("bo"))
+    var cutoffs = List<Moment>()
+    for i, move in played {
+      move_clock(if i % 2 == 0 { -3h } else { 4h })
+      play_move(ann, bo, move)
+      cutoffs.push(server_time() + 1m)
+    }
+
+    for cutoff in cutoffs {
+      expect reading(bo, cutoff).pages.all(page => page is not none)
+    }
+  })
+}
