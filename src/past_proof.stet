@@ -48,6 +48,50 @@ pub spec fn has_past_correction(
     and then.decisions.row(number) == (if was_decided { book.decisions.row(number) } else { none })
 }
 
+// Nothing goes missing: until more is written, the past is the whole register.
+pub proof fn past_is_complete(book: Register, cutoff: Moment, then: Register) {
+  require is_sound(book) and soundness.is_in_order(book)
+  require is_all_signed_before(book, cutoff) and is_past_of(book, cutoff, then)
+
+  claim has_same_rows(then, book)
+
+  prove every number: Int { then.bottles.row(number) == book.bottles.row(number) } by {
+    bottle_is_complete(book, cutoff, then, number)
+  }
+}
+
+pub spec fn is_all_signed_before(book: Register, cutoff: Moment) -> Bool {
+  every number: Int {
+    (if book.bottles.row(number) is some(bottle) { every it in bottle.history { it.signed.at < cutoff } })
+      and (if book.corrections.row(number) is some(it) { it.signed.at < cutoff })
+      and (if book.decisions.row(number) is some(it) { it.signed.at < cutoff })
+  }
+}
+
+pub spec fn has_same_rows(one: Register, other: Register) -> Bool {
+  every number: Int {
+    one.bottles.row(number) == other.bottles.row(number)
+      and one.corrections.row(number) == other.corrections.row(number)
+      and one.decisions.row(number) == other.decisions.row(number)
+  }
+}
+
+proof fn bottle_is_complete(book: Register, cutoff: Moment, then: Register, number: Int) {
+  require is_sound(book) and soundness.is_in_order(book)
+  require is_all_signed_before(book, cutoff) and is_past_of(book, cutoff, then)
+  decreases max(number, 0)
+
+  claim then.bottles.row(number) == book.bottles.row(number)
+
+  prove soundness.is_sound_at(book, number) and soundness.has_possible_entries(book, number)
+  prove has_past_bottle(book, cutoff, then, number)
+  if number > 0 {
+    prove every source: Int {
+      if source < number { then.bottles.row(source) == book.bottles.row(source) }
+    } by { bottle_is_complete(book, cutoff, then, source) }
+  }
+}
+
 // ## What later work is
 
 // `now` has all that `was` has, and the rest was signed at `moment` or after. `State.rules` proves
@@ -110,11 +154,7 @@ pub proof fn past_is_fixed(
   require is_sound(now) and is_later_work(was, now, cutoff)
   require is_past_of(was, cutoff, first) and is_past_of(now, cutoff, again)
 
-  claim every number: Int {
-    again.bottles.row(number) == first.bottles.row(number)
-      and again.corrections.row(number) == first.corrections.row(number)
-      and again.decisions.row(number) == first.decisions.row(number)
-  }
+  claim has_same_rows(again, first)
 
   prove every number: Int { again.bottles.row(number) == first.bottles.row(number) } by {
     bottle_is_fixed(was, now, cutoff, first, again, number)
