@@ -111,7 +111,9 @@ fn stage_of(book: Register, number: Int, correction: Correction) -> Stage {
 
 fn effects_of(book: Register, number: Int) -> List<Effect> {
   // A waiting correction shows the preview that `ledger.decide` is proved to carry out.
-  claim if succeeds and ledger.is_waiting(book, number) and book.corrections.row(number) is some(it) {
+  claim if succeeds
+      and ledger.is_waiting(book, number)
+      and book.corrections.row(number) is some(it) {
     result == effects.planned(book, it.bottle, it.recipe)
   }
 

@@ -62,7 +62,9 @@ pub proof fn past_is_complete(book: Register, cutoff: Moment, then: Register) {
 
 pub spec fn is_all_signed_before(book: Register, cutoff: Moment) -> Bool {
   every number: Int {
-    (if book.bottles.row(number) is some(bottle) { every it in bottle.history { it.signed.at < cutoff } })
+    (if book.bottles.row(number) is some(bottle) {
+      every it in bottle.history { it.signed.at < cutoff }
+    })
       and (if book.corrections.row(number) is some(it) { it.signed.at < cutoff })
       and (if book.decisions.row(number) is some(it) { it.signed.at < cutoff })
   }
@@ -85,10 +87,13 @@ proof fn bottle_is_complete(book: Register, cutoff: Moment, then: Register, numb
 
   prove soundness.is_sound_at(book, number) and soundness.has_possible_entries(book, number)
   prove has_past_bottle(book, cutoff, then, number)
+
   if number > 0 {
     prove every source: Int {
       if source < number { then.bottles.row(source) == book.bottles.row(source) }
-    } by { bottle_is_complete(book, cutoff, then, source) }
+    } by {
+      bottle_is_complete(book, cutoff, then, source)
+    }
   }
 }
 

@@ -48,10 +48,15 @@ test "nobody shares a name with one of the sample's people, whichever came first
   })
 }
 
-test "the sample is all in the past, and nobody in it decides on their own correction" {
-  now = Moment.epoch() + 2400h
+pub fn sample_book(now: Moment) -> Register {
   var book = Register {}
   write_story(edit book, now)
+  book
+}
+
+test "the sample is all in the past, and nobody in it decides on their own correction" {
+  now = Moment.epoch() + 2400h
+  book = sample_book(now)
   expect book.bottles.all().values().all(bottle => bottle.latest().signed.at < now)
   for number, decision in book.decisions.all().to_map() {
     expect decision.signed.user_id != book.correction(number).signed.user_id

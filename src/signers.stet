@@ -41,7 +41,7 @@ fn is_signed_by_another(book: Register, user_id: Str, name: Str) -> Bool {
   others.any(other => name_key(other) == name_key(name))
 }
 
-fn signatures(book: Register) -> List<Signature> {
+pub fn signatures(book: Register) -> List<Signature> {
   book.bottles.all().values().flat_map(bottle => bottle.history.map(it => it.signed))
     + book.corrections.all().values().map(it => it.signed)
     + book.decisions.all().values().map(it => it.signed)

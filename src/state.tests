@@ -4,6 +4,7 @@ import ../share/recipe { Recipe }
 import ./fixtures { dilution, noon, signed_by, stock, two_families }
 import ./ledger
 import ./register { Decision, Entry, Verdict }
+import ./sample { sample_book }
 
 // Ann has recorded six bottles, and has proposed a new purity for the first.
 fn laboratory() -> State {
@@ -23,8 +24,9 @@ fn broken_by(
   role: Role = :analyst,
   make_edit: fn(edit State),
   before: State = laboratory(),
+  at: Moment = noon,
 ) -> Text? {
-  var after = copy before, tx = saved_state.fake_tx(user_id, noon, role.rank())
+  var after = copy before, tx = saved_state.fake_tx(user_id, at, role.rank())
   make_edit(edit after)
   saved_state.run_rules(before, after, edit tx)
   tx.broken_rule.map(rule => "{rule.text()}")
@@ -264,4 +266,31 @@ test "only an admin loads the sample, into an empty register" {
   expect broken_by("bo", :admin, db => { db.has_sample = true }, before: State {}) is none
   expect broken_by("bo", :reviewer, db => { db.has_sample = true }, before: State {}) == rule
   expect broken_by("bo", :admin, db => { db.has_sample = true }) == rule
+}
+
+// The sample is let off most of the rules, so this replays it as if its people had really done it.
+test "each step of the sample's story would have passed the rules" {
+  story = sample_book(noon + 2400h)
+  var db = State {}
+  for signed in signers.signatures(story).sorted_by(it => it.at) {
+    db.names.put(signed.user_id, signed.name)
+    then = past.before(story, signed.at + 1ms)
+    expect broken_by(
+      signed.user_id,
+      :reviewer,
+      next => catch_up(edit next.register, then),
+      before: db,
+      at: signed.at,
+    ) is none
+    catch_up(edit db.register, then)
+  }
+
+  expect db.register.bottles.all().values() == story.bottles.all().values()
+}
+
+// The rules only see edits, so this puts each row rather than replacing the tables.
+fn catch_up(edit book: Register, later: Register) {
+  for row in later.bottles.all() { book.bottles.put(row.key(), row.value()) }
+  for row in later.corrections.all() { book.corrections.put(row.key(), row.value()) }
+  for row in later.decisions.all() { book.decisions.put(row.key(), row.value()) }
 }
