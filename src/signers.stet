@@ -17,7 +17,8 @@ pub fn is_free(
   user_id: Str,
   name: Str,
 ) -> Bool {
-  not is_anothers(names, user_id, name_key(name)) and not is_signed_by_another(book, user_id, name)
+  not is_anothers(names, user_id, name_key(name))
+    and not is_signed_by_another(signers_in(book), user_id, name)
 }
 
 fn is_anothers(names: store.Table<Text, UserName>, user_id: Str, wanted: Str) -> Bool {
@@ -31,26 +32,31 @@ fn is_anothers(names: store.Table<Text, UserName>, user_id: Str, wanted: Str) ->
   false
 }
 
-// This reads the whole register, since the sample's people have no accounts.
-fn is_signed_by_another(book: Register, user_id: Str, name: Str) -> Bool {
-  var others = Set<Text>()
-  for signed in signatures(book) {
-    if signed.user_id != user_id { _ = others.add(signed.name) }
-  }
-
-  others.any(other => name_key(other) == name_key(name))
+fn is_signed_by_another(signed: Set<Signer>, user_id: Str, name: Str) -> Bool {
+  signed.any(it => it.user_id != user_id and name_key(it.name) == name_key(name))
 }
 
-pub fn signatures(book: Register) -> List<Signature> {
-  book.bottles.all().values().flat_map(bottle => bottle.history.map(it => it.signed))
-    + book.corrections.all().values().map(it => it.signed)
-    + book.decisions.all().values().map(it => it.signed)
+data Signer { user_id: Text, name: Text }
+
+fn Signer.new(signed: Signature) -> Signer { Signer { user_id: signed.user_id, name: signed.name } }
+
+// This reads the whole register, since the sample's people have no accounts.
+fn signers_in(book: Register) -> Set<Signer> {
+  var found = Set<Signer>()
+  for row in book.bottles.all() {
+    row.read(bottle => for entry in bottle.history { _ = found.add(Signer(entry.signed)) })
+  }
+
+  for row in book.corrections.all() { _ = found.add(Signer(row.value().signed)) }
+  for row in book.decisions.all() { _ = found.add(Signer(row.value().signed)) }
+  found
 }
 
 // Returns an account's name that someone else has signed with, if there is one.
 pub fn borrowed_name(names: store.Table<Text, UserName>, book: Register) -> Text? {
+  signed = signers_in(book)
   for (user_id, name) in names.all().to_list() {
-    if is_signed_by_another(book, user_id, name) { return name }
+    if is_signed_by_another(signed, user_id, name) { return name }
   }
 
   none

@@ -271,8 +271,12 @@ test "only an admin loads the sample, into an empty register" {
 // The sample is let off most of the rules, so this replays it as if its people had really done it.
 test "each step of the sample's story would have passed the rules" {
   story = sample_book(noon + 2400h)
+  signatures = story.bottles.all().values().map(it => it.history[0].signed)
+    + story.corrections.all().values().map(it => it.signed)
+    + story.decisions.all().values().map(it => it.signed)
+
   var db = State {}
-  for signed in signers.signatures(story).sorted_by(it => it.at) {
+  for signed in signatures.sorted_by(it => it.at) {
     db.names.put(signed.user_id, signed.name)
     then = past.before(story, signed.at + 1ms)
     expect broken_by(

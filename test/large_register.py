@@ -88,6 +88,9 @@ def check():
     assert earlier["total"] == BOTTLES - 1
     assert ",135.33," in ann.timed("spreadsheet/text", query={}, cutoff=approved_at)
 
+    # A new name is checked against every signature in the register.
+    admin.timed("people/invite", name="Bo", email="bo@example.com", role="reviewer")
+
 
 settings = {"SMTP": "log", "ADMIN_EMAIL": "admin@example.com", "ADMIN_PASSWORD": PASSWORD}
 with open("server.log", "w") as output:
