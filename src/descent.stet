@@ -47,11 +47,8 @@ pub proof fn names_true_ancestor(before: Register, after: Register, number: Int,
   claim before.corrections.row(cause) is some(correction)
     and comes_from(after, number, correction.bottle)
 
-  prove soundness.is_sound_at(after, number) and is_handed_down(before, after, number, cause)
-
   if before.corrections.row(cause)?.bottle != number
       and after.bottles.row(number)?.latest().recipe.source() is some(source) {
-    prove soundness.is_sound_at(after, source)
     names_true_ancestor(before, after, source, cause)
   }
 }

@@ -85,9 +85,6 @@ proof fn bottle_is_complete(book: Register, cutoff: Moment, then: Register, numb
 
   claim then.bottles.row(number) == book.bottles.row(number)
 
-  prove soundness.is_sound_at(book, number) and soundness.has_possible_entries(book, number)
-  prove has_past_bottle(book, cutoff, then, number)
-
   if number > 0 {
     prove every source: Int {
       if source < number { then.bottles.row(source) == book.bottles.row(source) }
@@ -180,7 +177,6 @@ proof fn bottle_is_fixed(
 
   claim again.bottles.row(number) == first.bottles.row(number)
 
-  prove soundness.is_sound_at(now, number) and adds_later_entries(was, now, cutoff, number)
   prove has_past_bottle(was, cutoff, first, number) and has_past_bottle(now, cutoff, again, number)
 
   // Whether an entry counts depends only on bottles with lower numbers.
