@@ -102,6 +102,16 @@ test "nobody signs in another's name, or for another time" {
   expect broken_by("bo", db => propose(edit db, forged)) == rule
 }
 
+// The other rules read only a bottle's latest entry.
+test "a change can't slip a forged entry in under an honest one" {
+  expect broken_by("bo", :reviewer, db => {
+    decide(edit db, "bo", :approved)
+    _ = db.register.bottles.update(1, bottle => {
+      bottle.history.insert(1, Entry { ..bottle.latest(), signed: signed_by("ann") })
+    })
+  }) == "nobody signs in another's name, or for another time"
+}
+
 test "nobody types a concentration" {
   expect broken_by("ann", db => {
     number = ledger.record(edit db.register, each(stock(), dilution(2, 1, 10)), signed_by("ann"))
