@@ -32,13 +32,11 @@ pub fn State.sample_refusal(self, rank: Int) -> Text? {
   none
 }
 
-// Every way of getting an account names it through this.
-pub fn State.give_name(edit self, user_id: Str, name: UserName) {
+// Every way of getting an account asks this first.
+pub fn State.check_name_is_free(self, user_id: Str, name: UserName) {
   if not signers.is_free(@names, @register, user_id, name) {
     fail calls.invalid("Someone already signs with that name. Add an initial.", field: "name")
   }
-
-  @names.put(user_id, name)
 }
 
 pub fn State.check_sample_names(self) {

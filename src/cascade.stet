@@ -68,12 +68,14 @@ fn inherited(book: Register, number: Int, changes: Map<Int, Contents>) -> Conten
 
 // Adds an entry to the corrected bottle, and to each descendant that it changes.
 pub fn apply(edit book: Register, number: Int, signed: Signature) {
+  // The exception is a guard inside the store, which a proof can't rule out.
   claim never panics except [store.panic_key_has_wrong_type]
   claim if succeeds and soundness.is_sound(old book) { soundness.is_sound(book) }
   claim if soundness.is_in_order(old book) and (old book).corrections.row(number) is not none {
     succeeds and soundness.is_in_order(book)
   }
 
+  // Any bottle that it touches is the corrected one, or gets new contents from its source.
   claim if succeeds {
     every other: Int {
       identical(book.bottles.row(other), (old book).bottles.row(other))

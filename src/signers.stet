@@ -17,6 +17,11 @@ pub fn is_free(
   user_id: Str,
   name: Str,
 ) -> Bool {
+  // The rules and the mutations both call this, so only a claim would notice a mistake in it.
+  claim if result {
+    every other, taken in names.contents() { other == user_id or name_key(taken) != name_key(name) }
+  }
+
   not is_anothers(names, user_id, name_key(name))
     and not is_signed_by_another(signers_in(book), user_id, name)
 }

@@ -56,7 +56,11 @@ pub State is saved_state.Stored {
     is_admin = tx.role >= Role.admin.rank()
     only_joins =
       names.all_changes(before.names, (id, earlier, _) => id == tx.user_id and earlier is none)
-    tx.guard_rule("only an admin changes a name, or gives someone else one", only_joins or is_admin)
+    kept_naming = tx.keeps_rule(
+      "only an admin changes a name, or gives someone else one",
+      only_joins or is_admin,
+    )
+    proved require kept_naming
 
     kept_names = tx.keeps_rule(
       "nobody is given a name that's someone else's",
@@ -74,6 +78,8 @@ pub State is saved_state.Stored {
     // No change leaves a descendant behind. `invariants` also tests this as the server runs.
     if not tx.skips_proof {
       proved require if is_sound(was) { is_sound(now) }
+
+      // Nor does any save a recipe that would stop a later approval.
       proved require if is_in_order(was) { is_in_order(now) }
     }
 
@@ -146,6 +152,8 @@ pub State is saved_state.Stored {
       register_rules.reaches_only_descendants(was, now),
     )
     proved require kept_reach
+
+    // That's why a history never names a false ancestor (descent.names_true_ancestor).
     if not tx.skips_proof {
       proved require descent.is_all_handed_down(was, now)
     }
