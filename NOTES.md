@@ -7,6 +7,7 @@
 - **Should a bottle that's used up, or was recorded by mistake, leave the list?** For now every bottle stays. A correction to its name can say so.
 - **Does a new dilution make a waiting proposal out of date?** For now, no, since the bottle itself hasn't changed. The reviewer is shown the new dilution, and the approval reaches it too.
 - **What should happen if the server's clock is set back?** For now, work goes on and is dated by that clock, so it can show up in a past that someone has already read. Refusing it until the clock passed the newest entry would stop some of that, but a clock that had once run a year fast would then close the register for a year.
+- **May someone who has lost their account have their name again?** For now, no. A name stays with its account, even a disabled one, so they add an initial. That goes for an admin who comes back by a new ADMIN_EMAIL too.
 
 ## Rules that always hold
 
@@ -48,5 +49,5 @@ The register:
 - A past date means the end of that day. With a time, it means the end of that minute.
 - A bottle is marked "Under review" while a proposal that could still be approved would change it.
 - The spreadsheet has every page of what the register lists, with its search, filter and date. Its times are in UTC.
-- Two names count as the same if they differ only in case, in spacing or in marks that don't show.
+- Two names count as the same if they differ only in case, in spacing or in marks that don't show. Letters that only look alike, such as a Latin and a Cyrillic A, count as different.
 - The sample is refused if one of its people has an account's name.

@@ -22,29 +22,40 @@ These are proved of every mutation, including any that's added later. The server
 - No entry, proposal or decision is ever edited or erased.
 - Every bottle's current concentration is what its weighing or its source gives, to the last digit that's kept. So an approval leaves no descendant behind. No bottle descends from itself.
 - Only an admin loads the sample, and only into an empty register.
+- No account is given a name that another has, and only an admin changes a name. Which spellings count as the same name is only tested.
 
 So are these, apart from the one change that loads the sample.
 
 - No account approves its own correction. Only a reviewer or an admin approves or rejects, and only the proposer withdraws.
 - A bottle changes only along with an approval, so a rejection changes no concentration.
 - An approval gives its bottle the recipe that was proposed, and changes no other bottle's recipe.
-- A correction isn't approved if its bottle has had a new entry since it was proposed.
+- An approval adds an entry to another bottle only if that descends from the corrected one, and its contents change. A bottle's first entry names no correction.
+- A proposal is saved with its bottle's version at the time, and isn't approved if that bottle has had a new entry since.
 - Whatever is written is signed with the caller's own account and name, and the server's time.
 
-The proofs take Stet's store on trust, and can't stop someone who has the data folder or sets the server's clock.
+These are proved too, and aren't checked as the server runs.
+
+- **The past stays as it was.** The register at a past time has just the entries, proposals and decisions that it had then, whatever work has been done since. That supposes that the clock hasn't been set back across that time, and leaves out loading the sample. Making a screen or a spreadsheet from those rows is only tested.
+- **A fair approval isn't refused.** That's one by a reviewer other than the proposer, who has seen the present preview, of an undecided correction whose bottle hasn't changed. Writing its entries can't overflow or panic, apart from one guard inside the store. That the preview's wording can't panic is only tested, and the store may still refuse a change that's too large (see Size).
+- **A preview lists exactly the bottles that an approval would then change,** each with the figure that it has before and after. How a figure is rounded, the percentages and the order are only tested.
+- **The ledger accepts every recipe that's possible, and no other,** for a new bottle or for a proposal that changes something. The two mutations that pass it one are only tested for that.
+
+The proofs take Stet's store on trust, and can't stop someone who has the data folder or sets the server's clock. They're about this release's changes, and suppose that earlier rows kept the rules. Of those rows, a new release checks just the concentrations, so two accounts that already share a name go on sharing it.
 
 ## What's only tested
 
-- That a fair request goes through. For an approval, just the two checks that it has to pass are proved to accept it.
-- The register at a past date, and that a preview lists what the approval then does. Both are checked on random histories, beside a plain model.
-- All that the page and the spreadsheet show, including the rounding to five figures, the units, and the difference that comes with a refused approval.
+- That a fair rejection, withdrawal or invitation goes through, and that the rules let fair work pass.
+- That a name which has signed anything never goes to someone else, and that the sample signs in no account's name. Every change is proved to pass those checks, but their search of the register is only tested.
+- That the sample's story keeps the rules that it's let off. A test replays it a step at a time.
+- That whole histories agree with a plain model, now and at every past time. These are random, with two substances, changes of name or unit alone, rejections and withdrawals. Others go through the server, which has to repeat what its list, its bottles' pages and its spreadsheet said at each time.
+- All that the page and the spreadsheet show, including the rounding to five figures, the units, and the difference that comes with a proposal or a refused approval.
 - That visitors and people who have left see nothing, and that only admins see email addresses. Everyone who is signed in may read every row, so no row is `Private`. The register is instead a private field of State, which src/access.stet hands out.
-- Stale screens, two people acting at once, lost replies, crashes and restarts.
-- Size. test/large_register.py corrects a stock that has 9,999 descendants. Most screens scan the whole register, so it hasn't been made for many more than that.
+- Stale screens, two people acting at once, lost replies, crashes, restarts, and that every date can still be read after the clock is set back.
+- Size. test/large_register.py corrects a stock that has 9,999 descendants. Most screens scan the whole register, so it hasn't been made for many more than that. An approval saves each bottle's whole history again. Tried by hand, that stock's 43rd correction was refused for needing too much memory, and nothing was saved.
 
 ## Reading the code
 
-Start with src/register.stet, which is what's saved, and src/state.stet, which has its rules. src/ledger.stet writes in the register, src/cascade.stet carries a correction down to the descendants, and src/past.stet turns the clock back. src/routes.stet lists the files that the screens in site/src/ call.
+Start with src/register.stet, which is what's saved, and src/state.stet, which has its rules. src/ledger.stet writes in the register, src/cascade.stet carries a correction down to the descendants, and src/past.stet turns the clock back. src/routes.stet lists the files that the screens in site/src/ call. src/soundness.stet, src/descent.stet and the two files that end in _proof.stet say what the claims mean, and never run.
 
 The page uses Stet's look, data_table, tree_view, combobox, menus, dialog and toasts. It leaves out diff_view, which compares lines and paragraphs, since a correction changes named fields and those read better as a table. A bottle's history is a list and not a data_table, since each entry is a few sentences.
 
