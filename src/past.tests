@@ -1,11 +1,13 @@
 import test_tabs { BrowserTab, css, open_blank_tab, wait }
-import server/scenarios { TestClient }
+import server/scenarios { TestClient, move_clock }
 import ./account { sign_in_by_form }
 import ./bottles
 import ./fixtures { dilution, noon, signed_by, stock, two_families }
 import ./ledger
 import ./main { play }
-import ./scenes { analyst_with_bottles, as_recorded, deciding, proposal, reviewer, with_new_purity }
+import ./scenes {
+  analyst_with_bottles, as_recorded, correct, deciding, proposal, reviewer, with_new_purity,
+}
 
 test "a dilution never appears before its source, even if the clock was set back" {
   var book = two_families()
@@ -85,5 +87,20 @@ test "a bottle that's opened from a past date stays at that date" with scenarios
 
     tab.visit("/bottles/7?day=2027-03-03")
     expect tab.is_visible("This bottle hadn't been recorded by then.")
+  })
+}
+
+test "no date shows half of an approval, even if the clock was set back" with scenarios, test_tabs {
+  play(() => {
+    (ann, bo) = (analyst_with_bottles(), reviewer("bo"))
+    wait(5h)
+    correct(ann, bo, 1, Recipe { ..stock(), notebook: "Page 1" })
+    move_clock(-2h)  // from 14:00 to 12:00
+    correct(ann, bo, 1, stock(purity: 95))
+
+    tab = ann.open_tab("/?sort=code&day=2027-03-01&minute=13:00")
+    expect figures(tab) == as_recorded
+    tab.type("At this time", "14:00")
+    expect figures(tab) == with_new_purity
   })
 }
