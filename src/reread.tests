@@ -68,18 +68,20 @@ test "the list, each bottle and the spreadsheet still say what they said then" (
   })
 }
 
-test "work goes on, and any date can be read, if the clock keeps being set back" (played: Moves) {
+test "if the clock keeps being set back, any date gives what was really said" (played: Moves) {
   play(() => {
     (ann, bo) = (analyst_with_bottles(), reviewer("bo"))
+    var said: List<Reading> = [reading(ann, Moment.epoch()), reading(ann, none)]
     var cutoffs = List<Moment>()
     for i, move in played {
       move_clock(if i % 2 == 0 { -3h } else { 4h })
       play_move(ann, bo, move)
+      said.push(reading(ann, none))
       cutoffs.push(server_time() + 1m)
     }
 
-    for cutoff in cutoffs {
-      expect reading(bo, cutoff).pages.all(page => page is not none)
-    }
+    positions = cutoffs.sorted().filter_map(cutoff => said.find(reading(bo, cutoff)))
+    expect positions.size == cutoffs.size
+    expect positions == positions.sorted()  // A later date never gives an earlier state.
   })
 }
