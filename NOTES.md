@@ -6,7 +6,7 @@
 - **May the admin also review?** For now, yes. "Their own correction" goes by account, so an admin who invited a second address of their own could approve their own work under another name.
 - **Should a bottle that's used up, or was recorded by mistake, leave the list?** For now every bottle stays. A correction to its name can say so.
 - **Does a new dilution make a waiting proposal out of date?** For now, no, since the bottle itself hasn't changed. The reviewer is shown the new dilution, and the approval reaches it too.
-- **What should happen if the server's clock is set back?** For now, work goes on and is dated by that clock, so it can show up in a past that someone has already read. Refusing it until the clock passed the newest entry would stop some of that, but a clock that had once run a year fast would then close the register for a year.
+- **What should happen if the server's clock is set back?** For now, work goes on, and takes the date of the newest work before it until the clock has caught up. So every past date gives something that the register really said. The price is that if anything is signed while the clock is a year fast, the next year's work all gets that date, and no earlier date shows it. The alternative is to refuse work meanwhile. Either way, a time after the newest work can still gain entries once the clock has gone back across it.
 - **May someone who has lost their account have their name again?** For now, no. A name stays with its account, even a disabled one, so they add an initial. That goes for an admin who comes back by a new ADMIN_EMAIL too.
 
 ## Rules that always hold
@@ -23,7 +23,8 @@ The register:
 - Nobody types a concentration. It always follows from the bottle's weighing, or from the bottle that it was diluted from.
 - Nobody approves their own correction.
 - History is never edited or erased. That covers a bottle's entries, every proposal and every decision.
-- Later work never changes what the register gives for a past time, as long as the server's clock isn't set back to before that time.
+- No work is dated before earlier work. So any past time gives the register as it really stood once, and never part of an approval.
+- Later work never changes what the register gives for a time before its newest work. Nor does it for any other past time, unless the server's clock is set back across that.
 - Nobody signs in another's name, or for another time.
 - Nobody is given a name that another account has, or that someone else has signed with. That covers invitations, ADMIN_NAME and the sample's people. Only an admin changes a name.
 - A bottle changes only when a correction is approved. A proposal, a rejection or a withdrawal changes no concentration.

@@ -31,11 +31,12 @@ So are these, apart from the one change that loads the sample.
 - An approval gives its bottle the recipe that was proposed, and changes no other bottle's recipe.
 - An approval adds an entry to another bottle only if that descends from the corrected one, and its contents change. A bottle's first entry names no correction.
 - A proposal is saved with its bottle's version at the time, and isn't approved if that bottle has had a new entry since.
-- Whatever is written is signed with the caller's own account and name, and the server's time.
+- Whatever is written is signed with the caller's own account and name, and the server's time. If that clock has been set back, it takes the time of the newest work before it.
 
 These are proved too, and aren't checked as the server runs.
 
-- **The past stays as it was.** The register at a past time has just the entries, proposals and decisions that it had then, whatever work has been done since. That supposes that the clock hasn't been set back across that time, and leaves out loading the sample. Making a screen or a spreadsheet from those rows is only tested.
+- **The past stays as it was.** The register at a past time has just the entries, proposals and decisions that it had then, whatever work has been done since. For a time after its newest work, that supposes that the clock isn't set back across it, and that no change was still being saved when it was read. It leaves out loading the sample. Making a screen or a spreadsheet from those rows is only tested.
+- **No past time shows part of a change,** or a change without those before it, whatever the clock does. That the sample is dated before later work is only tested, and dates that an earlier release wrote aren't covered.
 - **A fair approval isn't refused.** That's one by a reviewer other than the proposer, who has seen the present preview, of an undecided correction whose bottle hasn't changed. Writing its entries can't overflow or panic, apart from one guard inside the store. That the preview's wording can't panic is only tested, and the store may still refuse a change that's too large (see Size).
 - **A preview lists exactly the bottles that an approval would then change,** each with the figure that it has before and after. How a figure is rounded, the percentages and the order are only tested.
 - **The ledger accepts every recipe that's possible, and no other,** for a new bottle or for a proposal that changes something. The two mutations that pass it one are only tested for that.
@@ -50,7 +51,7 @@ The proofs take Stet's store on trust, and can't stop someone who has the data f
 - That whole histories agree with a plain model, now and at every past time. These are random, with two substances, changes of name or unit alone, rejections and withdrawals. Others go through the server, which has to repeat what its list, its bottles' pages and its spreadsheet said at each time.
 - All that the page and the spreadsheet show, including the rounding to five figures, the units, and the difference that comes with a proposal or a refused approval.
 - That visitors and people who have left see nothing, and that only admins see email addresses. Everyone who is signed in may read every row, so no row is `Private`. The register is instead a private field of State, which src/access.stet hands out.
-- Stale screens, two people acting at once, lost replies, crashes, restarts, and that every date can still be read after the clock is set back.
+- Stale screens, two people acting at once, lost replies, crashes and restarts.
 - Size. test/large_register.py corrects a stock that has 9,999 descendants. Most screens scan the whole register, so it hasn't been made for many more than that. An approval saves each bottle's whole history again. Tried by hand, that stock's 43rd correction was refused for needing too much memory, and nothing was saved.
 
 ## Reading the code

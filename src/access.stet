@@ -20,6 +20,7 @@ pub fn State.book_for_sample(edit self, tx: saved_state.Tx) -> edit Register fai
 
   if @sample_refusal(tx.role) is some(reason) { fail calls.forbidden(reason) }
   @has_sample = true
+  @last_signed = @signing_time(tx)
   @register
 }
 
@@ -46,21 +47,28 @@ pub fn State.check_sample_names(self) {
 }
 
 // Signs for whoever is making this change.
-pub fn State.signature(self, tx: saved_state.Tx) -> Signature {
+pub fn State.sign(edit self, tx: saved_state.Tx) -> Signature {
+  @last_signed = @signing_time(tx)
   @signature_if_named(tx) else fail calls.forbidden("Your account has no name to sign with.")
 }
+
+// If the server's clock is set back, the register's stands still until that has caught up. A past
+// date would otherwise show later work without the earlier work that it rests on.
+fn State.signing_time(self, tx: saved_state.Tx) -> Moment { max(@last_signed, tx.now) }
 
 fn State.signature_if_named(self, tx: saved_state.Tx) -> Signature? {
   // The rules and the mutations both call this, so only a claim would notice a mistake in it.
   claim result?.name == @names.row(tx.user_id)
-  claim if result is some(signed) { signed.user_id == tx.user_id and signed.at == tx.now }
+  claim if result is some(signed) {
+    signed.user_id == tx.user_id and signed.at == max(@last_signed, tx.now)
+  }
 
-  Signature { user_id: tx.user_id, name: try @names.get(tx.user_id), at: tx.now }
+  Signature { user_id: tx.user_id, name: try @names.get(tx.user_id), at: @signing_time(tx) }
 }
 
 // Returns a signed decision, if whoever is making this change may give that verdict.
 pub fn State.decision(
-  self,
+  edit self,
   tx: saved_state.Tx,
   number: Int,
   verdict: Verdict,
@@ -71,7 +79,7 @@ pub fn State.decision(
     fail calls.forbidden(reason)
   }
 
-  Decision { verdict, comment, signed: @signature(tx) }
+  Decision { verdict, comment, signed: @sign(tx) }
 }
 
 // Returns why someone may not give this verdict, or none if they may. A correction's screen asks

@@ -93,7 +93,7 @@ export query preview(user: User, db: State, recipe: Recipe) -> Preview {
 
 // Returns the new bottle's number.
 export mutation record(user: User, edit db: State, edit tx: Tx, recipe: Recipe) -> Int {
-  signed = db.signature(tx)
+  signed = db.sign(tx)
   edit book = db.book_to_write(user)
   ledger.record(edit book, recipe, signed)
 }

@@ -42,7 +42,7 @@ export mutation propose(
   recipe: Recipe,
   reason: Reason,
 ) -> Int {
-  signed = db.signature(tx)
+  signed = db.sign(tx)
   edit book = db.book_to_write(user)
   seen_version.check_unchanged(book.bottle(bottle).version())
   ledger.propose(edit book, bottle, recipe, reason, signed)

@@ -62,8 +62,8 @@ pub fn before(book: Register, cutoff: Moment) -> Register {
   then
 }
 
-// If the server's clock was ever set back, a dilution may be dated before its source. It then
-// counts from its source's date.
+// An earlier release may have dated a dilution before its source, if the server's clock was set
+// back. It then counts from its source's date.
 fn lacks_source(then: Register, recipe: Recipe) -> Bool {
   recipe.source() is some(source) and not then.bottles.has(source)
 }

@@ -129,6 +129,20 @@ pub spec fn adds_later_correction(
     and (is_decided_later or now.decisions.row(number) == was.decisions.row(number))
 }
 
+pub spec fn is_all_signed_by(book: Register, moment: Moment) -> Bool {
+  every cutoff: Moment {
+    if moment < cutoff { is_all_signed_before(book, cutoff) }
+  }
+}
+
+// Any date has either none of a change (`past_is_fixed`), or all of the register that the change
+// left (`past_is_complete`). `State.rules` proves this of each change too.
+pub spec fn is_never_split(was: Register, now: Register) -> Bool {
+  every cutoff: Moment {
+    is_later_work(was, now, cutoff) or is_all_signed_before(now, cutoff)
+  }
+}
+
 // So any number of changes that are made from `cutoff` on are later work, taken together.
 pub proof fn later_work_adds_up(
   first: Register,

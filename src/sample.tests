@@ -1,7 +1,9 @@
 import test_tabs { css }
-import server/scenarios
+import server/scenarios { move_clock }
 import ./account { joined, signed_in }
+import ./bottles
 import ./docket
+import ./fixtures { dilution }
 import ./main { play }
 import ./people
 import ./scenes { analyst_with_bottles, reviewer }
@@ -45,6 +47,17 @@ test "nobody shares a name with one of the sample's people, whichever came first
         and e.message == "The sample can't be loaded, since it would sign as grace okafor."
       expect admin.send(Server.docket.list()).is_empty()
     }
+  })
+}
+
+test "no work is dated before the sample's, even if the clock is set back" with scenarios {
+  play(() => {
+    admin = signed_in("admin")
+    admin.send(Server.sample.load())
+    move_clock(-72h)
+    _ = admin.send(Server.bottles.record(dilution(17, 1, 10)))
+    dates = [17, 18].map(number => admin.send(Server.bottles.page(number)).history[0].signed.at)
+    expect dates[0] < dates[1]
   })
 }
 

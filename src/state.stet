@@ -24,6 +24,7 @@ pub type State {
   pub names: store.Table<Text, UserName> = store.Table(),
   register: Register = Register {},
   pub readonly has_sample: Bool = false,
+  last_signed: Moment = Moment.epoch(),  // Nothing in the register is dated after this.
 }
 
 pub State is store.Tables
@@ -50,7 +51,7 @@ pub State is saved_state.Stored {
   // nothing is saved. state.tests breaks each one on purpose.
   fn rules(before: State, after: State, edit tx: saved_state.Tx) {
     // A new table won't compile until it's listed here.
-    State { names, register: now, has_sample } = after
+    State { names, register: now, has_sample, last_signed } = after
     was = before.register
 
     is_admin = tx.role >= Role.admin.rank()
@@ -74,6 +75,13 @@ pub State is saved_state.Stored {
     kept_history =
       tx.keeps_rule("history is never edited or erased", register_rules.keeps_history(was, now))
     proved require kept_history
+
+    kept_order = tx.keeps_rule(
+      "the register's dates never run backward",
+      last_signed == max(before.last_signed, tx.now)
+        or (last_signed == before.last_signed and register_rules.is_signed_with(was, now, none)),
+    )
+    proved require kept_order
 
     // No change leaves a descendant behind. `invariants` also tests this as the server runs.
     if not tx.skips_proof {
@@ -108,7 +116,12 @@ pub State is saved_state.Stored {
 
     // That's why no change alters what the register gives for an earlier time (past.past_is_fixed).
     if not tx.skips_proof {
-      proved require past.is_later_work(was, now, tx.now)
+      proved require past.is_later_work(was, now, max(before.last_signed, tx.now))
+
+      // Nor does any date show part of a change, or a change without those that came before it.
+      proved require if past.is_all_signed_by(was, before.last_signed) {
+        past.is_all_signed_by(now, last_signed) and past.is_never_split(was, now)
+      }
     }
 
     kept_second_person = tx.keeps_rule(

@@ -8,7 +8,7 @@ import ./sample { sample_book }
 
 // Ann has recorded six bottles, and has proposed a new purity for the first.
 fn laboratory() -> State {
-  var db = State { register: two_families() }
+  var db = State { register: two_families(), last_signed: noon }
   for name in ["ann", "bo"] { db.names.put(name, name) }
   propose(edit db, signed_by("ann"))
   db
@@ -27,6 +27,7 @@ fn broken_by(
   at: Moment = noon,
 ) -> Text? {
   var after = copy before, tx = saved_state.fake_tx(user_id, at, role.rank())
+  after.last_signed = max(before.last_signed, at)
   make_edit(edit after)
   saved_state.run_rules(before, after, edit tx)
   tx.broken_rule.map(rule => "{rule.text()}")
@@ -100,6 +101,20 @@ test "nobody signs in another's name, or for another time" {
   )
   expect broken_by("bo", db => { _ = ledger.record(edit db.register, stock(), forged) }) == rule
   expect broken_by("bo", db => propose(edit db, forged)) == rule
+}
+
+test "the register's dates never run backward" {
+  rule = "the register's dates never run backward"
+  expect broken_by("bo", db => { db.last_signed = noon + each(-1h, 1h) }) == rule
+  expect broken_by("bo", db => {
+    propose(edit db, signed_by("bo", at: noon + 1h))
+    db.last_signed = noon
+  }, at: noon + 1h) == rule
+
+  set_back = noon - 2h
+  expect broken_by("bo", db => propose(edit db, signed_by("bo")), at: set_back) is none
+  expect broken_by("bo", db => propose(edit db, signed_by("bo", at: set_back)), at: set_back)
+    == "nobody signs in another's name, or for another time"
 }
 
 // The other rules read only a bottle's latest entry.
