@@ -1,5 +1,5 @@
 #!/usr/bin/env python3
-"""Runs the built server with 10,000 bottles that descend from one stock, and corrects that stock."""
+"""Runs the built server with families of 10,000 bottles, and corrects their stocks."""
 import json
 import os
 import subprocess
@@ -67,11 +67,14 @@ def fill(analyst):
         list(pool.map(lambda recipe: analyst.call("bottles/record", recipe=recipe), recipes))
 
 
-def check():
+def sign_in_both():
     admin = signed_in("admin@example.com")
     admin.call("people/invite", name="Ann", email="ann@example.com", role="analyst")
     Client().call("reset/set_password", code=logged_after("/reset#"), password=PASSWORD)
-    ann = signed_in("ann@example.com")
+    return admin, signed_in("ann@example.com")
+
+
+def check_large_family(admin, ann):
     fill(ann)
 
     number = ann.timed("corrections/propose", bottle=1, seen_version=1, recipe=stock(50), reason="Half")
@@ -92,12 +95,28 @@ def check():
     admin.timed("people/invite", name="Bo", email="bo@example.com", role="reviewer")
 
 
+def check_long_chain(admin, ann):
+    first = last = ann.call("bottles/record", recipe=stock(100))
+    for _ in range(BOTTLES - 1):
+        last = ann.call("bottles/record", recipe=dilution(last, 99.99))
+
+    number = ann.call("corrections/propose", bottle=first, seen_version=1, recipe=stock(50), reason="Half")
+    review = admin.timed("corrections/review", number=number)
+    assert [effect["generation"] for effect in review["effects"]] == list(range(BOTTLES))
+    admin.timed("corrections/decide", number=number, seen=review["fingerprint"], verdict="approved")
+
+    # 0.9999 to the power of 9,999 is 0.367898.
+    assert ann.call("bottles/page", number=last)["label"]["concentration"] == "183.95 mg/L"
+
+
 settings = {"SMTP": "log", "ADMIN_EMAIL": "admin@example.com", "ADMIN_PASSWORD": PASSWORD}
 with open("server.log", "w") as output:
     server = subprocess.Popen([os.environ["PROGRAM"]], env=os.environ | settings, stdout=output, stderr=output)
 try:
     logged_after("ready ")
-    check()
+    people = sign_in_both()
+    check_large_family(*people)
+    check_long_chain(*people)
 finally:
     server.terminate()
     server.wait()
