@@ -114,12 +114,27 @@ fn in_family_order(take found: List<Effect>) -> List<Effect> {
     any given in old found { it == Effect { ..given, generation: it.generation } }
   }
 
-  var lineages = Map<Int, List<Int>>()
-  for edit it in found {
-    ancestors: List<Int> = if it.source is some(source) { lineages.get(source) else [] } else { [] }
-    it.generation = ancestors.size
-    lineages[it.number] = ancestors + [it.number]
+  places = places_in_family(found)
+  for edit it in found { it.generation = places[it.number].generation }
+  found.sorted_by(it => places[it.number].line)
+}
+
+data Place { line: Int, generation: Int }
+
+// Walks down the family from the corrected bottle, which is the first.
+fn places_in_family(found: [Effect]) -> Map<Int, Place> {
+  var dilutions = Map<Int, List<Int>>()
+  for it in found {
+    if it.source is some(source) { dilutions.get_or_insert(source, []).push(it.number) }
   }
 
-  found.sorted_by(it => lineages[it.number])
+  var places = Map<Int, Place>()
+  var pending: List<(Int, Int)> = [(found[0].number, 0)]
+  while pending.pop() is some((number, generation)) {
+    places[number] = Place { line: places.size, generation }
+    own = dilutions.get(number) else continue
+    for dilution in reverse own { pending.push((dilution, generation + 1)) }
+  }
+
+  places
 }

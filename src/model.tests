@@ -32,6 +32,13 @@ fn Model.substance(self, number: Int) -> Text {
   }
 }
 
+// The bottles from `ancestor` down to this one.
+fn Model.lineage(self, ancestor: Int, number: Int) -> List<Int> {
+  if number == ancestor { return [number] }
+  source = @recipes[number - 1].source() else panic("it isn't a descendant")
+  @lineage(ancestor, source) + [number]
+}
+
 fn Model.written(self, number: Int, signed: Signature, cause: Int?) -> Written {
   Written {
     recipe: @recipes[number - 1],
@@ -125,6 +132,10 @@ fn decide(edit book: Register, edit model: Model, number: Int, verdict: Verdict,
     ledger.decide(edit book, number, decision)
     expect effects.applied(book, number) == previewed
     expect previewed.map(it => it.number).sorted() == model.approve(number, signed)
+
+    lineages = previewed.map(it => model.lineage(proposal.bottle, it.number))
+    expect lineages == lineages.sorted()
+    expect previewed.map(it => it.generation) == lineages.map(it => it.size - 1)
   }
 
   model.decisions[number] = decision
