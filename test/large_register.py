@@ -4,11 +4,13 @@ import json
 import os
 import subprocess
 import time
+import urllib.error
 import urllib.request
 from concurrent.futures import ThreadPoolExecutor
 
 BOTTLES = 10_000
 CHAIN = 200  # The first bottles are each diluted from the one before.
+PATIENCE = 5  # seconds, for calls that take well under one
 PASSWORD = "a-password"
 
 
@@ -26,9 +28,18 @@ class Client:
 
     def timed(self, export, **arguments):
         began = time.monotonic()
-        result = self.call(export, **arguments)
-        print(f"{export}: {(time.monotonic() - began) * 1000:.0f} ms")
-        return result
+        try:
+            return self.call(export, **arguments)
+        finally:
+            took = time.monotonic() - began
+            print(f"{export}: {took * 1000:.0f} ms")
+            assert took < PATIENCE, f"{export} took {took:.0f} s"
+
+    def timed_or_refused(self, export, **arguments):
+        try:
+            self.timed(export, **arguments)
+        except urllib.error.HTTPError as refusal:
+            assert refusal.code == 400
 
 
 def logged_after(marker):
@@ -95,6 +106,10 @@ def check_large_family(admin, ann):
     admin.timed("people/invite", name="Bo", email="bo@example.com", role="reviewer")
 
 
+def check_long_searches(ann):
+    ann.timed_or_refused("listing/page", query={"search": "中" * 300_000})
+
+
 def check_long_chain(admin, ann):
     first = last = ann.call("bottles/record", recipe=stock(100))
     for _ in range(BOTTLES - 1):
@@ -109,14 +124,19 @@ def check_long_chain(admin, ann):
     assert ann.call("bottles/page", number=last)["label"]["concentration"] == "183.95 mg/L"
 
 
+def check():
+    admin, ann = sign_in_both()
+    check_large_family(admin, ann)
+    check_long_searches(ann)
+    check_long_chain(admin, ann)
+
+
 settings = {"SMTP": "log", "ADMIN_EMAIL": "admin@example.com", "ADMIN_PASSWORD": PASSWORD}
 with open("server.log", "w") as output:
     server = subprocess.Popen([os.environ["PROGRAM"]], env=os.environ | settings, stdout=output, stderr=output)
 try:
     logged_after("ready ")
-    people = sign_in_both()
-    check_large_family(*people)
-    check_long_chain(*people)
+    check()
 finally:
     server.terminate()
     server.wait()
