@@ -107,7 +107,14 @@ def check_large_family(admin, ann):
 
 
 def check_long_searches(ann):
-    ann.timed_or_refused("listing/page", query={"search": "中" * 300_000})
+    """Fills each text of each query that goes through the bottles."""
+    numbers = [str(number) for number in range(100_000)]
+    for text in ["kind:" + ",kind:".join(numbers), " ".join(numbers), "中" * 300_000]:
+        for size in [1_000, len(text)]:
+            for field in ["filter", "search", "sort"]:
+                for export in ["listing/page", "spreadsheet/text"]:
+                    ann.timed_or_refused(export, query={field: text[:size]}, cutoff=None)
+            ann.timed_or_refused("listing/sources", search=text[:size], bottle=None)
 
 
 def check_long_chain(admin, ann):
