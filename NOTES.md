@@ -49,6 +49,7 @@ The register:
 - If the bottles that an approval would reach have changed since the reviewer's screen showed them, the first press is refused, and the reviewer may press again.
 - A past date means the end of that day. With a time, it means the end of that minute.
 - A bottle is marked "Under review" while a proposal that could still be approved would change it.
+- A search of over 1,000 characters is refused.
 - The spreadsheet has every page of what the register lists, with its search, filter and date. Its times are in UTC.
 - Two names count as the same if they differ only in case, in spacing or in marks that don't show. Letters that only look alike, such as a Latin and a Cyrillic A, count as different.
 - The sample is refused if one of its people has an account's name.

@@ -1,4 +1,5 @@
 // The register as a list, with a line for each bottle.
+import calls
 import fields
 import text_search
 import extra/data_table { Query, ServerPage }
@@ -83,7 +84,14 @@ export query one(user: User, db: State, number: Int?) -> Line? {
 
 pub fn lines(book: Register, query: Query) -> List<Line> { matching(book, query).map(line) }
 
+// A query is tried on every bottle. This is over twice all that can be typed for one.
+const max_query_characters = 1_000
+
 fn matching(book: Register, query: Query) -> List<Listed> {
+  if [query.search, query.filter, query.sort].any(it => it.char_count() > max_query_characters) {
+    fail calls.invalid("Keep a search to 1,000 characters.")
+  }
+
   (words, kinds) = (query.search_words(), query.filter_values("kind"))
   var found = List<Listed>()
   for row in book.bottles.all() {

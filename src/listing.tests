@@ -43,6 +43,15 @@ test "bottles are found by substance, lot or kind, and sorted by strength whatev
   })
 }
 
+test "a search may have 1,000 characters, and no more" {
+  play(() => {
+    (ann, longest) = (analyst_with_bottles(), "quinine ".repeat(125))
+    expect ann.send(Server.listing.page(Query { search: longest })).total == 2
+    expect ann.send(Server.listing.page(Query { search: "{longest}q" })) fails e
+      and e.message == "Keep a search to 1,000 characters."
+  })
+}
+
 test "an empty register says so, and a long one comes in pages" {
   play(() => {
     ann = joined("ann")
