@@ -131,11 +131,18 @@ def check_long_chain(admin, ann):
     assert ann.call("bottles/page", number=last)["label"]["concentration"] == "183.95 mg/L"
 
 
+def check_many_proposals(ann):
+    for _ in range(2_000):
+        ann.call("corrections/propose", bottle=1, seen_version=2, recipe=stock(75), reason="Again")
+    assert ann.timed("docket/list")[-1]["reached"] == BOTTLES
+
+
 def check():
     admin, ann = sign_in_both()
     check_large_family(admin, ann)
     check_long_searches(ann)
     check_long_chain(admin, ann)
+    check_many_proposals(ann)
 
 
 settings = {"SMTP": "log", "ADMIN_EMAIL": "admin@example.com", "ADMIN_PASSWORD": PASSWORD}
