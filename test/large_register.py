@@ -131,10 +131,27 @@ def check_long_chain(admin, ann):
     assert ann.call("bottles/page", number=last)["label"]["concentration"] == "183.95 mg/L"
 
 
+def open_every_screen(reader, correction):
+    for cutoff in [None, "9000-01-01T00:00:00Z"]:
+        for sort in ["code", "-code"]:
+            reader.timed("listing/page", query={"sort": sort}, cutoff=cutoff)
+        for bottle in [BOTTLES, 2 * BOTTLES]:
+            reader.timed("bottles/dated", number=bottle, cutoff=cutoff)
+        reader.timed("spreadsheet/text", query={}, cutoff=cutoff)
+    reader.timed("docket/count_to_review")
+    review = reader.timed("corrections/review", number=correction)
+    assert reader.timed("docket/list")[correction - 1]["reached"] == len(review["effects"])
+
+
 def check_many_proposals(ann):
-    for _ in range(2_000):
-        ann.call("corrections/propose", bottle=1, seen_version=2, recipe=stock(75), reason="Again")
-    assert ann.timed("docket/list")[-1]["reached"] == BOTTLES
+    """Piles them on bottles that have no dilutions, down the long chain, and on the first stock."""
+    leaves = range(BOTTLES - 2_000, BOTTLES)
+    links = range(BOTTLES + 1, 2 * BOTTLES, 20)
+    for bottles in [leaves, links, [1] * 2_000]:
+        for bottle in bottles:
+            number = ann.call("corrections/propose", bottle=bottle, seen_version=2, recipe=stock(75), reason="Again")
+        open_every_screen(ann, number)
+    assert ann.call("docket/list")[-1]["reached"] == BOTTLES
 
 
 def check():
