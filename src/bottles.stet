@@ -60,7 +60,7 @@ fn page_in(then: Register, today: Register, number: Int) -> BottlePage {
     facts: wording.facts(entry.recipe),
     family: family.of(then, number),
     history: history.of(today, number, bottle),
-    waiting: docket.waiting_by_bottle(then).get(number) else [],
+    waiting: docket.waiting_on(then, number),
   }
 }
 

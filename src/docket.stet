@@ -2,7 +2,7 @@
 import fields
 import server/backend { User }
 import ../share/codes
-import ./cascade
+import ./outline { Outline }
 import ./register { Correction, Register }
 import ./state { State }
 import ./wording
@@ -32,26 +32,35 @@ export query list(user: User, db: State) -> List<Item> {
 
 // How many corrections this user could approve.
 export query count_to_review(user: User, db: State) -> Int {
-  approvable(db.book(user)).count((_, correction) => {
-    state.verdict_refusal(user.id, user.role, correction, :approved) is none
+  book = db.book(user)
+  approvable(book).count(number => {
+    state.verdict_refusal(user.id, user.role, book.correction(number), :approved) is none
   })
 }
 
-// Returns the waiting corrections that would change each bottle, by the bottle's number.
-pub fn waiting_by_bottle(book: Register) -> Map<Int, List<Int>> {
-  var waiting = Map<Int, List<Int>>()
-  for number, correction in approvable(book) {
-    for bottle, _ in cascade.plan(book, correction.bottle, correction.recipe) {
-      waiting.get_or_insert(bottle, []).push(number)
-    }
-  }
-
-  waiting
+// Returns the waiting corrections that would change this bottle.
+pub fn waiting_on(book: Register, bottle: Int) -> List<Int> {
+  ancestry = Outline(book, [bottle])
+  approvable(book).filter(number => ancestry.reached_by(book, book.correction(number)).has(bottle))
 }
 
-fn approvable(book: Register) -> Map<Int, Correction> {
-  var found = book.corrections.all().to_map()
-  found.retain((number, correction) => status(book, number, correction) is :waiting)
+// Returns those of these bottles that a waiting correction would change.
+pub fn under_review(book: Register, bottles: [Int]) -> List<Int> {
+  ancestry = Outline(book, bottles)
+  var reached = Set<Int>()
+  for number in approvable(book) {
+    for bottle in ancestry.reached_by(book, book.correction(number)) { _ = reached.add(bottle) }
+  }
+
+  bottles.filter(bottle => reached.has(bottle))
+}
+
+fn approvable(book: Register) -> List<Int> {
+  var found = List<Int>()
+  for row in book.corrections.all() {
+    if status(book, row.key(), row.value()) is :waiting { found.push(row.key()) }
+  }
+
   found
 }
 
@@ -67,8 +76,13 @@ fn status(book: Register, number: Int, correction: Correction) -> Status {
 fn reach_counts(book: Register) -> Map<Int, Int> {
   written = book.bottles.all().map(row => row.read(bottle => bottle.corrections_since(1)))
   var counts = Map<Int, Int>()
-  for numbers in written + waiting_by_bottle(book).values() {
+  for numbers in written {
     for number in numbers { counts.get_or_insert(number, 0) += 1 }
+  }
+
+  everything = Outline(book, book.bottles.all().keys())
+  for number in approvable(book) {
+    counts[number] = everything.reached_by(book, book.correction(number)).size
   }
 
   counts

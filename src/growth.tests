@@ -1,6 +1,7 @@
 // The proofs suppose that memory never runs out. So these tests build registers of random shapes,
 // and allow the work on each only as much memory as its size warrants.
 import tasks
+import ./docket
 import ./effects
 import ./family
 import ./fixtures { dilution, noon, signed_by, stock }
@@ -34,5 +35,17 @@ test "a family of any shape can be corrected and read in little memory" (shape: 
     ledger.decide(edit book, number, Decision { verdict: :approved, signed: signed_by("bo") })
     expect effects.applied(book, number).size == bottle_count
     expect family.of(past.before(book, noon + 1h), bottle_count).size == bottle_count
+  })
+}
+
+test "marking what's under review takes no more for long proposals" {
+  var book = one_family([0])
+  reason = "𝔘".repeat(1_000)
+  for _ in 0..2_000 {
+    _ = ledger.propose(edit book, 1, stock(purity: 95), reason, signed_by("ann"))
+  }
+
+  _ = tasks.isolated(limits: limits, () => {
+    expect docket.under_review(book, [2]) == [2] and docket.waiting_on(book, 2).size == 2_000
   })
 }

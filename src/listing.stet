@@ -54,12 +54,12 @@ export query has_passed(_user: User, now: Now, cutoff: Moment?) -> Bool {
 }
 
 fn marked_lines(found: [Listed], then: Register, today: Register) -> List<Line> {
-  waiting = docket.waiting_by_bottle(then)
+  under_review = docket.under_review(then, found.map(it => it.number))
   found.map(listed => {
     latest = today.latest(listed.number)
     Line {
       ..line(listed),
-      is_under_review: waiting.has(listed.number),
+      is_under_review: under_review.has(listed.number),
       changed_to: if latest == listed.entry { none } else { latest?.concentration_text() },
     }
   })

@@ -2,6 +2,8 @@
 // by what was typed, and works out each concentration from the top, in floating point.
 import ../share/recipe { Recipe }
 import ./fixtures { noon, signed_by, six_recipes, two_families }
+import ./cascade
+import ./docket
 import ./effects
 import ./ledger
 import ./moves { Amendment, Move, Pick, amended, recipe_for }
@@ -155,6 +157,22 @@ fn expect_agreement(book: Register, model: Model) {
   }
 }
 
+// A bottle is marked with just the corrections whose approval would change it.
+fn expect_true_marks(book: Register, model: Model) {
+  var marks = Map.of(book.bottles.all().keys(), bottle => (bottle, List<Int>()))
+  for number, it in model.proposals {
+    if model.decisions.has(number) or it.version != model.histories[it.bottle - 1].size { continue }
+    for bottle, _ in cascade.plan(book, it.bottle, it.recipe) { marks[bottle].push(number) }
+  }
+
+  for bottle, numbers in marks {
+    expect docket.waiting_on(book, bottle) == numbers
+    expect docket.under_review(book, [bottle]).is_empty() == numbers.is_empty()
+  }
+
+  expect docket.under_review(book, marks.keys()) == marks.keys().filter(it => marks[it].size > 0)
+}
+
 // The moves are an hour apart. Each has to show from just after its time, up to that of the next.
 fn play_history(played: [Move]) {
   var book = two_families(), model = Model {}
@@ -166,6 +184,7 @@ fn play_history(played: [Move]) {
   }
 
   expect_agreement(book, model)
+  expect_true_marks(book, model)
   for i, snapshot in snapshots {
     for since in [1ms, 1h] {
       expect_agreement(past.before(book, noon + 1h * i + since), snapshot)

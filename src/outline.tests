@@ -1,0 +1,27 @@
+import ./cascade
+import ./fixtures { dilution, signed_by, stock, two_families }
+import ./ledger
+import ./moves { Amendment, Pick, amended }
+
+test "an outline finds just what the plan does" (pick: Pick, amendment: Amendment) {
+  // These are so thin that a new purity fades out before the last of them.
+  var book = two_families()
+  for source in 6..=9 {
+    _ = ledger.record(edit book, dilution(source, 0.001, 100), signed_by("ann"))
+  }
+
+  expect cascade.plan(book, 1, stock(purity: 95)).keys() == [1, 3, 5, 6, 7, 8]
+
+  bottle = pick % book.bottles.size() + 1
+  recipe = amended(bottle, latest(book, bottle).recipe, amendment)
+  correction = Correction {
+    bottle,
+    version: 1,
+    recipe,
+    reason: "Misread",
+    signed: signed_by("ann"),
+  }
+
+  expect Outline(book, book.bottles.all().keys()).reached_by(book, correction).sorted()
+    == cascade.plan(book, bottle, recipe).keys()
+}
