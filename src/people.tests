@@ -68,6 +68,22 @@ test "a name is taken even if it's typed with spaces or marks that don't show" w
   })
 }
 
+test "nobody is invited under a name that doesn't show as it's saved" with scenarios {
+  play(() => {
+    admin = signed_in("admin")
+
+    // The first shows as nothing, and the others as "Admin".
+    for name in ["\u{ad}", "Admin\u{1}", "\u{202e}nimdA"] {
+      expect admin.send(Server.people.invite(name, "ann@example.com", :reviewer)) fails e
+        and e.message == "That name has a character that doesn't show. Type it again."
+    }
+
+    for i, name in ["Tomás O’Neill ", "山田\u{3000}花子", "علی\u{200c}رضا"] {
+      admin.send(Server.people.invite(name, "ann{i}@example.com", :reviewer))
+    }
+  })
+}
+
 test "of two people who are invited at once under one name, just one gets it" with scenarios {
   play(() => {
     admin = signed_in("admin")
