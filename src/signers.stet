@@ -1,5 +1,6 @@
 // Entries are signed by name, so a reader has to be able to tell any two people apart.
 import unicode
+import server/account
 import server/store
 import ./register { Register, Signature }
 import ./state { UserName }
@@ -9,6 +10,9 @@ pub fn name_key(name: Str) -> Text {
   shown = unicode.split_where(name, unicode.is_default_ignorable).join("")
   unicode.name_key(unicode.words(shown).join(" "))
 }
+
+// Whether every character shows, apart from spaces, which `name_key` doesn't go by.
+pub fn is_legible(name: Str) -> Bool { account.is_visible_name(unicode.words(name).join(" ")) }
 
 // Whether no other account has this name, and nobody else has ever signed with it.
 pub fn is_free(

@@ -72,6 +72,12 @@ pub State is saved_state.Stored {
     )
     proved require kept_names
 
+    kept_legible = tx.keeps_rule(
+      "nobody is given a name that doesn't show",
+      names.all_new_values(before.names, name => name, name => signers.is_legible(name)),
+    )
+    proved require kept_legible
+
     kept_history =
       tx.keeps_rule("history is never edited or erased", register_rules.keeps_history(was, now))
     proved require kept_history

@@ -50,6 +50,11 @@ test "nobody is given another account's name" {
   }) == name_rule
 }
 
+test "nobody is given a name that doesn't show" {
+  expect broken_by("cy", each(:analyst, :admin), db => db.names.put("cy", "\u{202e}ob"))
+    == "nobody is given a name that doesn't show"
+}
+
 test "a name that has signed an entry, a proposal or a decision never passes to anyone else" {
   var departed = laboratory()
   _ = ledger.record(edit departed.register, stock(), signed_by("cy"))
