@@ -27,6 +27,7 @@ The register:
 - Later work never changes what the register gives for a time before its newest work. Nor does it for any other past time, unless the server's clock is set back across that.
 - Nobody signs in another's name, or for another time.
 - Nobody is given a name that another account has, or that someone else has signed with. That covers invitations, ADMIN_NAME and the sample's people. Only an admin changes a name.
+- Nobody is given a name with a character that doesn't show, apart from spaces and the joiners that Persian and Indic words need.
 - A bottle changes only when a correction is approved. A proposal, a rejection or a withdrawal changes no concentration.
 - Any reviewer but the proposer can approve a waiting correction whose bottle hasn't changed.
 - An approval gives the bottle just what was proposed, and updates every descendant together with it.

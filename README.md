@@ -22,7 +22,7 @@ These are proved of every mutation, including any that's added later. The server
 - No entry, proposal or decision is ever edited or erased.
 - Every bottle's current concentration is what its weighing or its source gives, to the last digit that's kept. So an approval leaves no descendant behind. No bottle descends from itself.
 - Only an admin loads the sample, and only into an empty register.
-- No account is given a name that another has, and only an admin changes a name. Which spellings count as the same name is only tested.
+- No account is given a name that another has, or one with a hidden character, and only an admin changes a name. Which spellings count as the same name is only tested.
 
 So are these, apart from the one change that loads the sample.
 

@@ -34,9 +34,13 @@ pub fn State.sample_refusal(self, rank: Int) -> Text? {
 }
 
 // Every way of getting an account asks this first.
-pub fn State.check_name_is_free(self, user_id: Str, name: UserName) {
+pub fn State.check_name(self, user_id: Str, name: UserName) {
   if not signers.is_free(@names, @register, user_id, name) {
     fail calls.invalid("Someone already signs with that name. Add an initial.", field: "name")
+  }
+
+  if not signers.is_legible(name) {
+    fail calls.invalid("That name has a character that doesn't show. Type it again.", field: "name")
   }
 }
 

@@ -36,8 +36,8 @@ export mutation join(
   if not anyone_may_join { fail calls.forbidden("You need an invitation to join.") }
   account_mail.check_can_send()
   backend.sign_up_with_code(edit session, email, password, code, database, (draft, user) => {
-    draft.state.check_name_is_free(user.id, name) catch _ {
-      fail error.conflict(code: "name_taken")
+    draft.state.check_name(user.id, name) catch _ {
+      fail error.conflict(code: "name_refused")
     }
 
     draft.state.names.insert(user.id, name)

@@ -26,8 +26,8 @@ pub fn add_first_admin() {
     database,
     Role.admin.rank(),
     (draft, admin) => {
-      draft.state.check_name_is_free(admin.id, name) catch _ {
-        fail error.new(500, "set ADMIN_NAME to a name that nobody else signs with")
+      draft.state.check_name(admin.id, name) catch _ {
+        fail error.new(500, "set ADMIN_NAME to a name that nobody else signs with, and that shows")
       }
 
       draft.state.names.insert(admin.id, name)
@@ -73,7 +73,7 @@ Invitation is backend.Change {
   fn save(self, staff: Staff, edit db: State, edit tx: Tx) {
     member = password_reset.invite(edit tx, @email, members.as_staff(staff), database)
     members.set_role(edit tx, member.id, @role.rank(), members.as_staff(staff), database)
-    db.check_name_is_free(member.id, @name)
+    db.check_name(member.id, @name)
     db.names.put(member.id, @name)
   }
 }
