@@ -121,6 +121,19 @@ test "the settings add another admin only under a name that's free" with scenari
   })
 }
 
+test "an ADMIN_NAME that's too long adds nobody" with scenarios {
+  play_without_settings(() => {
+    since = checkpoint()
+    start([
+      "ADMIN_EMAIL=cy@example.com",
+      "ADMIN_PASSWORD=a-password",
+      "ADMIN_NAME={"x".repeat(101)}",
+    ])
+    expect not anonymous().send(Server.account.is_set_up())
+    expect since.was_logged("keep ADMIN_NAME to 100 characters")
+  })
+}
+
 test "a server with no settings starts, and says how to add an admin" with scenarios, test_tabs {
   play_without_settings(() => { expect open_tab("/").has_text(css("main"), "ADMIN_EMAIL") })
 }
