@@ -19,13 +19,15 @@ import ./state { database, State }
 // If the role went to whoever joined first, a stranger could take over a new server. If no admin
 // can sign in, a new ADMIN_EMAIL adds another, who can then disable the old ones.
 pub fn add_first_admin() {
-  name = UserName.of("{settings.text("ADMIN_NAME") else ""}") else "Admin"
+  typed: Text = "{settings.text("ADMIN_NAME") else ""}"
   members.add_admin_from_env_with(
     "ADMIN_EMAIL",
     "ADMIN_PASSWORD",
     database,
     Role.admin.rank(),
     (draft, admin) => {
+      name = UserName.of(if typed.is_blank() { "Admin" } else { typed })
+        else fail error.new(500, "keep ADMIN_NAME to 100 characters")
       draft.state.check_name(admin.id, name) catch _ {
         fail error.new(500, "set ADMIN_NAME to a name that nobody else signs with, and that shows")
       }

@@ -129,8 +129,11 @@ test "an ADMIN_NAME that's too long adds nobody" with scenarios {
       "ADMIN_PASSWORD=a-password",
       "ADMIN_NAME={"x".repeat(101)}",
     ])
-    expect not anonymous().send(Server.account.is_set_up())
+    expect since.exit_codes() == [0, 1]  // The first is the server that `start` replaced.
     expect since.was_logged("keep ADMIN_NAME to 100 characters")
+
+    start(["ADMIN_EMAIL=cy@example.com", "ADMIN_PASSWORD=a-password", "ADMIN_NAME=Cy"])
+    expect signed_in("cy").send(Server.people.list()).map(it => it.name) == ["Cy"]
   })
 }
 
