@@ -1,3 +1,4 @@
+import ../share/recipe { Weighing }
 import ./fixtures { dilution, signed_by, stock, two_families }
 import ./register { Verdict }
 
@@ -19,6 +20,28 @@ test "a proposal has to change something, in a bottle that exists, to what's pos
   expect propose_as_ann(edit book, 7, stock()) fails e and e.kind is :not_found
   expect propose_as_ann(edit book, 1, stock(mass: 900_000)) fails e and e.kind is :invalid
   expect book.corrections.size() == 0
+}
+
+test "a space of any kind at either end of a field is no change" {
+  var book = two_families()
+  space = each(" ", "\u{b}", "\u{85}", "\u{a0}", "\u{202f}", "\u{3000}", "\u{feff}")
+  weighing = Weighing {
+    substance: "Caffeine{space}",
+    lot: "{space}K-77",
+    mass: 100.2,
+    purity: 99.5,
+  }
+
+  padded = Recipe {
+    ..stock(),
+    name: "Caffeine stock{space}",
+    method: :weighing(weighing),
+    solvent: "{space}Methanol",
+    notebook: space,
+  }
+
+  expect propose_as_ann(edit book, 1, padded) fails e
+    and e.message == "Nothing has been changed yet."
 }
 
 fn decide_as_bo(edit book: Register, number: Int, verdict: Verdict) {
