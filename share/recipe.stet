@@ -1,4 +1,5 @@
 // What an analyst writes down about a bottle. A form shows the message that follows each `where`.
+import unicode
 
 pub type Name = Text
   where not it.is_blank() and it.char_count() <= 80, "Enter a name of up to 80 characters."
@@ -49,15 +50,15 @@ pub fn Recipe.source(self) -> Int? {
 pub fn Recipe.trimmed(self) -> Recipe {
   method: Method = match @method {
     :weighing(it) =>
-      :weighing(Weighing { ..it, substance: it.substance.trim(), lot: it.lot.trim() })
+      :weighing(Weighing { ..it, substance: unicode.trim(it.substance), lot: unicode.trim(it.lot) })
     :dilution(it) => :dilution(it)
   }
 
   Recipe {
     ..self,
     method,
-    name: @name.trim(),
-    solvent: @solvent.trim(),
-    notebook: @notebook.trim(),
+    name: unicode.trim(@name),
+    solvent: unicode.trim(@solvent),
+    notebook: unicode.trim(@notebook),
   }
 }

@@ -2,6 +2,7 @@
 import calls
 import fields
 import text_search
+import unicode
 import extra/data_table { Query, ServerPage }
 import server/backend { Now, User }
 import ../share/codes
@@ -73,7 +74,7 @@ export query sources(user: User, db: State, search: Text, bottle: Int?) -> List<
   if bottle is some(number) { found.retain(it => it.number < number) }
 
   // A code also matches all of that bottle's dilutions, which mustn't crowd it out.
-  found.sort_by(it => not codes.bottle(it.number).equals_no_case_ascii(search.trim()))
+  found.sort_by(it => not codes.bottle(it.number).equals_no_case_ascii(unicode.trim(search)))
   found.truncate(max_sources)
   found.map(line)
 }
