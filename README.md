@@ -39,6 +39,7 @@ These are proved too, and aren't checked as the server runs.
 - **No past time shows part of a change,** or a change without those before it, whatever the clock does. That the sample is dated before later work is only tested, and dates that an earlier release wrote aren't covered.
 - **A fair approval isn't refused.** That's one by a reviewer other than the proposer, who has seen the present preview, of an undecided correction whose bottle hasn't changed. Writing its entries can't overflow or panic, apart from one guard inside the store. That the preview's wording can't panic is only tested, and the store may still refuse a change that's too large (see Size).
 - **A preview lists exactly the bottles that an approval would then change,** each with the figure that it has before and after. How a figure is rounded, the percentages and the order are only tested.
+- **A proposal or a decision is saved as it was sent.** A proposal has to come with its bottle's present version, and an approval with the present preview's fingerprint. That the fingerprint changes with the preview is only tested.
 - **The ledger accepts every recipe that's possible, and no other,** for a new bottle or for a proposal that changes something. The two mutations that pass it one are only tested for that.
 
 The proofs take Stet's store on trust, and can't stop someone who has the data folder or sets the server's clock. They're about this release's changes, and suppose that earlier rows kept the rules. Of those rows, a new release checks just the concentrations, so two accounts that already share a name go on sharing it.

@@ -36,9 +36,7 @@ export mutation join(
   if not anyone_may_join { fail calls.forbidden("You need an invitation to join.") }
   account_mail.check_can_send()
   backend.sign_up_with_code(edit session, email, password, code, database, (draft, user) => {
-    draft.state.check_name(user.id, name) catch _ {
-      fail error.conflict(code: "name_refused")
-    }
+    draft.state.check_name(user.id, name) catch _ { fail error.conflict(code: "name_refused") }
 
     draft.state.names.insert(user.id, name)
   })

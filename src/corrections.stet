@@ -42,6 +42,13 @@ export mutation propose(
   recipe: Recipe,
   reason: Reason,
 ) -> Int {
+  // What's saved is what the analyst sent, for the bottle as they saw it.
+  claim if succeeds {
+    db.book(user).corrections.row(result) is some(saved)
+      and (saved.bottle, saved.recipe, saved.reason) == (bottle, recipe.trimmed(), reason)
+      and saved.version == seen_version.value
+  }
+
   signed = db.sign(tx)
   edit book = db.book_to_write(user)
   seen_version.check_unchanged(book.bottle(bottle).version())
@@ -152,6 +159,14 @@ export mutation decide(
       and seen.value == fingerprint(effects_of(was, number)) {
     succeeds and db.book(user).decisions.row(number)?.verdict == :approved
   }
+
+  // Nobody is put down for a verdict that they didn't give, or approves a preview that's behind.
+  claim if succeeds {
+    db.book(user).decisions.row(number) is some(saved)
+      and (saved.verdict, saved.comment) == (verdict, comment)
+  }
+
+  claim if succeeds and verdict is :approved { seen.value == fingerprint(effects_of(was, number)) }
 
   decision = db.decision(tx, number, verdict, comment)
   edit book = db.book_to_write(user)

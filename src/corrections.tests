@@ -2,7 +2,7 @@
 import tasks
 import server/scenarios { TestClient, kill, start }
 import ./bottles
-import ./fixtures { dilution, stock }
+import ./fixtures { dilution, six_recipes, stock }
 import ./main { play }
 import ./people { invited }
 import ./scenes {
@@ -79,6 +79,23 @@ test "an approval is refused if it would reach a bottle that the reviewer hasn't
     expect bo.send(behind) fails e and e.message.starts_with("The bottles that this reaches")
     bo.send(deciding(bo, number, :approved))
     expect concentrations(ann) == "{with_new_purity}, 0.47595 mg/L"
+  })
+}
+
+// The claims share `fingerprint` with the code, so they wouldn't notice if it left these out.
+test "an approval is refused if a bottle's figures or its substance aren't as shown" {
+  play(() => {
+    (ann, bo) = (analyst_with_bottles(), reviewer("bo"))
+    as_strong_as_the_quinine = stock(purity: 100, mass: 50)
+    (bottle, recipe) = each(
+      (5, dilution(3, 5, 50)),
+      (2, Recipe { ..six_recipes()[1], volume: 25 }),
+      (2, as_strong_as_the_quinine),
+    )
+
+    behind = deciding(bo, proposal(ann, 3, dilution(2, 10, 100)), :approved)
+    correct(ann, bo, bottle, recipe)
+    expect bo.send(behind) fails e and e.message.starts_with("The bottles that this reaches")
   })
 }
 

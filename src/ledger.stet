@@ -36,6 +36,10 @@ pub fn propose(
     == ((old book).bottles.row(bottle) is some(found)
       and typed.trimmed() != found.latest().recipe
       and soundness.is_possible(old book, bottle, typed))
+  claim if succeeds {
+    book.corrections.row(result) is some(saved)
+      and (saved.bottle, saved.recipe, saved.reason) == (bottle, typed.trimmed(), reason)
+  }
 
   recipe = typed.trimmed()
   current = book.bottle(bottle)

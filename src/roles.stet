@@ -10,6 +10,9 @@ pub table Role.rank(self) -> Int {
   :admin    => 5
 }
 
+// The rules share these ranks with the code, and would let an analyst approve if two were equal.
+claim Role.analyst.rank() < Role.reviewer.rank() < Role.admin.rank()
+
 pub fn with_rank(rank: Int) -> Role {
   Role.all.filter(role => role.rank() <= rank).max_by(role => role.rank()) else :analyst
 }
