@@ -1,5 +1,6 @@
 import test_tabs { css, wait }
 import server/scenarios
+import ../share/recipe { Recipe }
 import ./fixtures { dilution, stock }
 import ./main { play }
 import ./scenes { analyst_with_bottles, correct, deciding, proposal, reviewer }
@@ -32,5 +33,13 @@ test "a history has the old and new values, who proposed and approved, and the a
 
     tab.visit("/bottles/4")
     expect tab.texts(css(".history .changes")) == ["Recorded as 5000.0 µg/L"]
+  })
+}
+
+test "a stock's name can't turn the figures in its descendants' histories backward" {
+  play(() => {
+    ann = analyst_with_bottles()
+    correct(ann, reviewer("bo"), 1, Recipe { ..stock(purity: 95), name: "Stock\u{202e}" })
+    expect not ann.open_tab("/bottles/5").texts(css(".provenance"))[0].contains("\u{202e}")
   })
 }
