@@ -1,4 +1,6 @@
 import ../share/recipe { Dilution, Method, Weighing }
+import ./fixtures { signed_by, stock, two_families }
+import ./ledger
 
 // Each of these takes just one field from `other`.
 fn near_copies(recipe: Recipe, other: Recipe) -> List<Recipe> {
@@ -29,4 +31,24 @@ test "a reviewer is shown a change to any field" (entered: Recipe, other: Recipe
   for changed in near_copies(entered, other) {
     expect typed_differences(entered, changed).is_empty() == (entered == changed)
   }
+}
+
+type Piece = Text where it.size <= 20
+
+test "no field is saved with a mark that reverses what follows it" (start: Piece, end: Piece) {
+  typed: Text = "{start}\u{202e}{end}"
+  weighing = Weighing { substance: typed, lot: typed, mass: 1, purity: 1 }
+  marked = Recipe {
+    ..stock(),
+    name: typed,
+    method: :weighing(weighing),
+    solvent: typed,
+    notebook: typed,
+  }
+
+  var book = two_families()
+  bottle = ledger.record(edit book, marked, signed_by("ann"))
+  correction = ledger.propose(edit book, 1, marked, "Misread", signed_by("ann"))
+  saved = facts(book.bottle(bottle).latest().recipe) + facts(book.correction(correction).recipe)
+  expect saved.filter(it => it.value.contains("\u{202e}")).map(it => it.label) == []
 }
