@@ -44,6 +44,7 @@ The register:
 - An aliquot has to be smaller than the final volume, and a weighing can't be over 2,000 mg for each mL.
 - A correction may change anything that was typed, including which bottle a dilution came from. That source has to have a lower number than the dilution.
 - A correction has to change something. A rejection needs a reason, as a proposal does.
+- Spaces at either end of a field are dropped, and a right-to-left override in one is saved as the replacement mark U+FFFD.
 - A descendant gets a new entry only if its concentration or its substance changes, so correcting a name reaches no other bottle.
 - A bottle counts as changed when a correction reaches it from an ancestor, and also if it was changed and then changed back.
 - Several proposals may wait on one bottle. Approving one puts the rest out of date, and they stay listed until they're rejected or withdrawn.

@@ -46,19 +46,15 @@ pub fn Recipe.source(self) -> Int? {
   if @method is :dilution(dilution) { dilution.source } else { none }
 }
 
-// Without this, a stray space would count as a difference that nobody could see.
-pub fn Recipe.trimmed(self) -> Recipe {
+pub fn Recipe.tidied(self) -> Recipe {
   method: Method = match @method {
-    :weighing(it) =>
-      :weighing(Weighing { ..it, substance: unicode.trim(it.substance), lot: unicode.trim(it.lot) })
+    :weighing(it) => :weighing(Weighing { ..it, substance: tidy(it.substance), lot: tidy(it.lot) })
     :dilution(it) => :dilution(it)
   }
 
-  Recipe {
-    ..self,
-    method,
-    name: unicode.trim(@name),
-    solvent: unicode.trim(@solvent),
-    notebook: unicode.trim(@notebook),
-  }
+  Recipe { ..self, method, name: tidy(@name), solvent: tidy(@solvent), notebook: tidy(@notebook) }
 }
+
+// A stray space would count as a difference that nobody could see. A right-to-left override would
+// turn the figures that follow it backward, so it becomes a mark that shows.
+fn tidy(typed: Str) -> Text { unicode.trim(typed).replace("\u{202e}", "\u{fffd}") }

@@ -17,11 +17,11 @@ pub type Preview = unchanged | possible(Forecast) | impossible(Text)
 
 export query preview(user: User, db: State, bottle: Int, typed: Recipe) -> Preview {
   claim if succeeds and result is :possible(forecast) {
-    forecast.effects == effects.planned(db.book(user), bottle, typed.trimmed())
+    forecast.effects == effects.planned(db.book(user), bottle, typed.tidied())
   }
 
   book = db.book(user)
-  recipe = typed.trimmed()
+  recipe = typed.tidied()
   differences = wording.typed_differences(book.bottle(bottle).latest().recipe, recipe)
   if differences.is_empty() { return :unchanged }
   reached = effects.planned(book, bottle, recipe) catch refusal {
@@ -45,7 +45,7 @@ export mutation propose(
   // What's saved is what the analyst sent, for the bottle as they saw it.
   claim if succeeds {
     db.book(user).corrections.row(result) is some(saved)
-      and (saved.bottle, saved.recipe, saved.reason) == (bottle, recipe.trimmed(), reason)
+      and (saved.bottle, saved.recipe, saved.reason) == (bottle, recipe.tidied(), reason)
       and saved.version == seen_version.value
   }
 

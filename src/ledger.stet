@@ -13,10 +13,10 @@ import ./wording
 pub fn record(edit book: Register, typed: Recipe, signed: Signature) -> Int {
   claim if succeeds and is_sound(old book) { is_sound(book) }
   claim if succeeds and is_in_order(old book) { is_in_order(book) }
-  claim if succeeds { book.bottles.row(result)?.latest().recipe == typed.trimmed() }
+  claim if succeeds { book.bottles.row(result)?.latest().recipe == typed.tidied() }
   claim succeeds == soundness.is_possible(old book, (old book).bottles.size() + 1, typed)
 
-  recipe = typed.trimmed()
+  recipe = typed.tidied()
   number = book.bottles.size() + 1
   contents = mixing.contents_of(book, number, recipe)
   book.bottles.insert(number, Bottle { history: [Entry { recipe, contents, signed }] })
@@ -34,14 +34,14 @@ pub fn propose(
   claim if succeeds and is_in_order(old book) { is_in_order(book) }
   claim succeeds
     == ((old book).bottles.row(bottle) is some(found)
-      and typed.trimmed() != found.latest().recipe
+      and typed.tidied() != found.latest().recipe
       and soundness.is_possible(old book, bottle, typed))
   claim if succeeds {
     book.corrections.row(result) is some(saved)
-      and (saved.bottle, saved.recipe, saved.reason) == (bottle, typed.trimmed(), reason)
+      and (saved.bottle, saved.recipe, saved.reason) == (bottle, typed.tidied(), reason)
   }
 
-  recipe = typed.trimmed()
+  recipe = typed.tidied()
   current = book.bottle(bottle)
   if recipe == current.latest().recipe { fail calls.invalid("Nothing has been changed yet.") }
   _ = mixing.contents_of(book, bottle, recipe)  // This refuses a recipe that can't be right.
