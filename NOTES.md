@@ -8,6 +8,13 @@
 - **Does a new dilution make a waiting proposal out of date?** For now, no, since the bottle itself hasn't changed. The reviewer is shown the new dilution, and the approval reaches it too.
 - **What should happen if the server's clock is set back?** For now, work goes on, and takes the date of the newest work before it until the clock has caught up. So every past date gives something that the register really said. The price is that if anything is signed while the clock is a year fast, the next year's work all gets that date, and no earlier date shows it. The alternative is to refuse work meanwhile. Either way, a time after the newest work can still gain entries once the clock has gone back across it.
 - **May someone who has lost their account have their name again?** For now, no. A name stays with its account, even a disabled one, so they add an initial. That goes for an admin who comes back by a new ADMIN_EMAIL too.
+- **Should an admin be able to rename someone who has joined?** For now no screen does. So a misspelled name stays, as does one that an earlier release let two accounts share. A new name would only show on later work.
+- **Should names that only look alike be refused?** For now "Ann" with a Cyrillic A is another name, so an admin can make two people read as one. Refusing words that mix alphabets would stop most of that.
+- **Should there be a limit on what one account writes in a day?** For now there's none, and nothing can be erased. So an analyst's script that sends 60,000 proposals of the greatest length makes every later date too large to read as a past date, for good. The present can still be read.
+- **Will a stock with thousands of descendants be corrected many times?** For now such an approval is refused in the end (README.md, Size). Saving each entry as a row of its own would lift that, and means converting the saved data.
+- **May a dilution be corrected to a source that was recorded after it?** For now, no. If its true source was entered late, the dilution has to be recorded again.
+- **Should real work be kept out of a register that has the sample?** For now it isn't. The sample's made-up entries fill the two months before it was loaded, and only the first screen says so, not the spreadsheet.
+- **Should a change that nobody can see count as a correction?** For now a doubled space or a hidden character inside a field does, and its old and new values read the same. The alternative is to drop those as they're typed.
 
 ## Rules that always hold
 
@@ -49,7 +56,7 @@ The register:
 - A bottle counts as changed when a correction reaches it from an ancestor, and also if it was changed and then changed back.
 - Several proposals may wait on one bottle. Approving one puts the rest out of date, and they stay listed until they're rejected or withdrawn.
 - If the bottles that an approval would reach have changed since the reviewer's screen showed them, the first press is refused, and the reviewer may press again.
-- A past date means the end of that day. With a time, it means the end of that minute.
+- A past date means the end of that day. With a time, it means the end of that minute. When summer time ends, a minute that comes twice is taken the first time.
 - A bottle is marked "Under review" while a proposal that could still be approved would change it.
 - A search of over 1,000 characters is refused.
 - The spreadsheet has every page of what the register lists, with its search, filter and date. Its times are in UTC.

@@ -39,7 +39,7 @@ These are proved too, and aren't checked as the server runs.
 - **No past time shows part of a change,** or a change without those before it, whatever the clock does. That the sample is dated before later work is only tested, and dates that an earlier release wrote aren't covered.
 - **A fair approval isn't refused.** That's one by a reviewer other than the proposer, who has seen the present preview, of an undecided correction whose bottle hasn't changed. Writing its entries can't overflow or panic, apart from one guard inside the store. That the preview's wording can't panic is only tested, and the store may still refuse a change that's too large (see Size).
 - **A preview lists exactly the bottles that an approval would then change,** each with the figure that it has before and after. How a figure is rounded, the percentages and the order are only tested.
-- **A proposal or a decision is saved as it was sent.** A proposal has to come with its bottle's present version, and an approval with the present preview's fingerprint. That the fingerprint changes with the preview is only tested.
+- **A proposal or a decision is saved as it was sent,** apart from the tidying of a recipe's texts, which is only tested. A proposal has to come with its bottle's present version, and an approval with the present preview's fingerprint. That the fingerprint changes with the preview is only tested.
 - **The ledger accepts every recipe that's possible, and no other,** for a new bottle or for a proposal that changes something. The two mutations that pass it one are only tested for that.
 
 The proofs take Stet's store on trust, and can't stop someone who has the data folder or sets the server's clock. They're about this release's changes, and suppose that earlier rows kept the rules. Of those rows, a new release checks just the concentrations, so two accounts that already share a name go on sharing it.
@@ -51,9 +51,10 @@ The proofs take Stet's store on trust, and can't stop someone who has the data f
 - That the sample's story keeps the rules that it's let off. A test replays it a step at a time.
 - That whole histories agree with a plain model, now and at every past time. These are random, with two substances, changes of name or unit alone, rejections and withdrawals. Others go through the server, which has to repeat what its list, its bottles' pages and its spreadsheet said at each time.
 - All that the page and the spreadsheet show, including the rounding to five figures, the units, and the difference that comes with a proposal or a refused approval.
+- Which bottles are marked "Under review", and how many the list of corrections says that each reaches. src/outline.stet finds those by a quicker way than a preview does, and tests compare the two.
 - That visitors and people who have left see nothing, and that only admins see email addresses. Everyone who is signed in may read every row, so no row is `Private`. The register is instead a private field of State, which src/access.stet hands out.
 - Stale screens, two people acting at once, lost replies, crashes and restarts.
-- Size. test/large_register.py corrects a stock that has 9,999 descendants. Most screens scan the whole register, so it hasn't been made for many more than that. An approval saves each bottle's whole history again. Tried by hand, that stock's 43rd correction was refused for needing too much memory, and nothing was saved.
+- Size. test/large_register.py corrects two stocks that have 9,999 descendants each, one of them in a single chain, and opens the screens with 4,500 proposals waiting. Most screens scan the whole register, and a past date copies it. Tried by hand, each answered within half a second with 100,000 bottles in small families. An approval saves each bottle's whole history again. So a stock with 9,999 descendants takes about 40 corrections, or 5 if their texts are as large as can be. The next is refused, and nothing is saved.
 
 ## Reading the code
 
@@ -68,5 +69,5 @@ For a hosting service, run `stet release --verify --target x86_64-linux-gnu` and
 - HOST=0.0.0.0 serves other machines, and PORT is 8080 by default. HOSTS lists the names that people call it by, separated by commas, such as notes.example.com or a router's nas.lan or nas.fritz.box. The server refuses any other, apart from an address or a local name such as localhost.
 - STET_BEHIND_PROXY=https says that a proxy in front of it handles TLS. With no proxy, as on a local network, set it to `none`. Passwords and cookies then travel unencrypted.
 - DATA is the folder that it saves in, which has to be on a disk that lasts. After the first start, set DATA_THERE=1, so that it won't start empty if that disk is missing. Back it up with `out/backup --from FOLDER --to NEW_FOLDER`, and never with cp.
-- ADMIN_EMAIL and ADMIN_PASSWORD add an admin, and ADMIN_NAME is the name that they sign with. Any admin can demote or disable another. Use an address that's yours, since its mail can reset the password. If no admin can sign in, a new address adds another. That takes an ADMIN_NAME that nobody else has, or else nobody is added and the log says why.
+- ADMIN_EMAIL and ADMIN_PASSWORD add an admin, and ADMIN_NAME is the name that they sign with. Any admin can demote or disable another. Use an address that's yours, since its mail can reset the password. If no admin can sign in, a new address adds another. That takes an ADMIN_NAME that nobody else has, or else nobody is added and the log says why. A server whose first admin's name is refused doesn't start.
 - SMTP is the mail relay's HOST:PORT, and SMTP_LOGIN is user:password@HOST if it needs a login. MAIL_FROM is the sender's address, and SITE_URL is where a mail's links lead.
