@@ -80,8 +80,11 @@ test "if the clock keeps being set back, any date gives what was really said" (p
       cutoffs.push(server_time() + 1m)
     }
 
-    positions = cutoffs.sorted().filter_map(cutoff => said.find(reading(bo, cutoff)))
-    expect positions.size == cutoffs.size
-    expect positions == positions.sorted()  // A later date never gives an earlier state.
+    // A later date never gives an earlier state, so each is looked for from the last one on.
+    for cutoff in cutoffs.sorted() {
+      position = said.find(reading(bo, cutoff))
+      expect position is not none
+      if position is some(passed) { said.remove_range(0, passed) }
+    }
   })
 }
