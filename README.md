@@ -56,6 +56,15 @@ The proofs take Stet's store on trust, and can't stop someone who has the data f
 - Stale screens, two people acting at once, lost replies, crashes and restarts.
 - Size. test/large_register.py corrects two stocks that have 9,999 descendants each, one of them in a single chain, and opens the screens with 4,500 proposals waiting. Most screens scan the whole register, and a past date copies it. Tried by hand, each answered within half a second with 100,000 bottles in small families. An approval saves each bottle's whole history again. So a stock with 9,999 descendants takes about 40 corrections, or 5 if their texts are as large as can be. The next is refused, and nothing is saved.
 
+## Limits
+
+The owner has accepted these.
+
+- **A fast clock.** No work is dated before earlier work. So if anything is signed while the server's clock is a year fast, the next year's work all gets that date, and no earlier date shows it. A time after the newest work can also gain entries, if the clock is set back across it.
+- **An admin's second account.** "Their own correction" goes by account, so an admin who invites a second address of their own can approve their own work under another name.
+- **No quota.** One account may write any amount, and nothing can be erased. A script that sends 60,000 proposals of the greatest length makes every later date too large to read as a past date, for good. The present can still be read.
+- **A source recorded late.** A dilution can't be corrected to a source that was recorded after it. It has to be recorded again, and the first can then be discarded.
+
 ## Reading the code
 
 Start with src/register.stet, which is what's saved, and src/state.stet, which has its rules. src/ledger.stet writes in the register, src/cascade.stet carries a correction down to the descendants, and src/past.stet turns the clock back. src/routes.stet lists the files that the screens in site/src/ call. src/soundness.stet, src/descent.stet and the two files that end in _proof.stet say what the claims mean, and never run.
