@@ -55,3 +55,28 @@ test "a form that was left open doesn't propose to undo someone else's correctio
     expect tab.address() == "/corrections/2" and rows(tab, "Proposal") == ["Mass 100.2 mg 102 mg"]
   })
 }
+
+test "the form shows amounts without the zeros at their end" {
+  play(() => {
+    tab = analyst_with_bottles().open_tab("/bottles/1/correct")
+    expect ["Mass (mg)", "Purity (%)", "Final volume (mL)"].map(it => tab.value(it))
+      == ["100.2", "99.5", "100"]
+    tab.visit("/bottles/3/correct")
+    expect tab.value("Aliquot (mL)") == "10"
+    tab.type("Aliquot (mL)", "10.50")
+    expect tab.value("Aliquot (mL)") == "10.50"
+  })
+}
+
+test "someone else's correction comes into an open form without those zeros too" {
+  play(() => {
+    ann = analyst_with_bottles()
+    tab = ann.open_tab("/bottles/1/correct")
+    is_begun = each(false, true)
+    if is_begun { tab.type("Mass (mg)", "102.0") }
+    correct(ann, reviewer("bo"), 1, stock(purity: 95))
+    wait(15s)
+    expect ["Mass (mg)", "Purity (%)", "Final volume (mL)"].map(it => tab.value(it))
+      == [if is_begun { "102.0" } else { "100.2" }, "95", "100"]
+  })
+}

@@ -1,6 +1,7 @@
 // How the register writes a recipe, and the difference between two entries.
 import fields
 import ../share/codes
+import ../share/figures { without_end_zeros }
 import ../share/recipe { Recipe }
 import ./register { Bottle, Correction, Entry, Register, Signature }
 
@@ -16,14 +17,8 @@ pub fn Byline.new(signed: Signature) -> Byline { Byline { name: signed.name, at:
 
 const blank = "—"
 
-// Writes a Decimal without the zeros at its end.
 pub fn amount<D: Decimal>(value: D, unit: Str) -> Text {
-  var digits = value.text()
-  while digits.has('.') and (digits.ends_with("0") or digits.ends_with(".")) {
-    digits.truncate(digits.size - 1)
-  }
-
-  "{digits} {unit}"
+  "{without_end_zeros(value.text())} {unit}"
 }
 
 pub fn made_from(recipe: Recipe) -> Text {

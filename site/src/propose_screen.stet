@@ -3,6 +3,7 @@ import calls
 import editing { Draft }
 import router
 import ../../share/codes
+import ../../share/figures { without_end_zeros }
 import ../../share/recipe { Recipe }
 import ../../src/bottles
 import ../../src/corrections { Forecast }
@@ -15,7 +16,7 @@ view ProposeScreen(number: Int) at "/bottles/{number}/correct" in Shell {
   live version = calls.deciding_on(@bottle.version)
 
   // allow(unchecked-edit): A proposal overwrites nothing, and it's sent with the version above.
-  var draft = Draft.of(@bottle.recipe)
+  var draft = Draft.of(@bottle.recipe).preset((edit new) => drop_end_zeros(edit new))
 
   <title>"Correct {codes.bottle(number)}"</title>
   <hgroup>
@@ -48,6 +49,22 @@ view ProposeScreen(number: Int) at "/bottles/{number}/correct" in Shell {
       }
     </aside>
   </div>
+}
+
+// This changes just what each field shows. Giving it new text would count as the analyst's edit,
+// and clash with someone else's correction of that field.
+fn drop_end_zeros(edit draft: Draft<Recipe>) {
+  volume = copy draft.volume.text()
+  editing.enter(edit draft.volume, volume, shown: without_end_zeros(volume))
+  if draft.method.dilution.is_on() {
+    aliquot = copy draft.method.dilution.aliquot.text()
+    editing.enter(edit draft.method.dilution.aliquot, aliquot, shown: without_end_zeros(aliquot))
+  } else {
+    edit weighing = draft.method.weighing
+    (mass, purity) = (copy weighing.mass.text(), copy weighing.purity.text())
+    editing.enter(edit weighing.mass, mass, shown: without_end_zeros(mass))
+    editing.enter(edit weighing.purity, purity, shown: without_end_zeros(purity))
+  }
 }
 
 // The last answer stays, dimmed, until the next one comes, so the list doesn't jump at each key.
