@@ -1,4 +1,5 @@
 // What an analyst writes down about a bottle. A form shows the message that follows each `where`.
+import time
 import unicode
 
 pub type Name = Text
@@ -13,6 +14,8 @@ pub type Percent = Decimal(3)
 pub type Mass = Milligrams where 0 < it <= 1_000_000, "Enter a mass above 0, up to 1,000,000 mg."
 pub type Volume = Milliliters where 0 < it <= 100_000, "Enter a volume above 0, up to 100,000 mL."
 pub type Purity = Percent where 0 < it <= 100, "Enter a purity above 0, up to 100 %."
+
+pub type Day = time.Date where 2000 <= it.year <= 2099, "Enter a date from 2000 to 2099."
 
 // The unit that a bottle's concentration is shown in. One of it is 10 to this `power` of mg/L.
 pub table Unit | symbol: Str | power: Int {
@@ -33,6 +36,7 @@ pub data Dilution { source: Int, aliquot: Volume }
 pub type Method = weighing(Weighing) | dilution(Dilution)
 
 // `volume` is what the flask was made up to, and `notebook` says where the work is written up.
+// Only a bottle from before the register kept dates has no `prepared_on`.
 pub data Recipe {
   name: Name,
   method: Method,
@@ -40,6 +44,8 @@ pub data Recipe {
   solvent: Name,
   unit: Unit = :mg_per_l,
   notebook: Reference = "",
+  prepared_on: Day? = none,
+  use_by: Day? = none,
 }
 
 pub fn Recipe.source(self) -> Int? {

@@ -1,12 +1,12 @@
 // Reading one bottle, and recording a new one.
-import server/backend { Tx, User }
+import server/backend { Now, Tx, User }
 import ../share/recipe { Recipe }
 import ./concentration
+import ./dating
 import ./docket
 import ./family { Relative }
 import ./history { Event }
 import ./ledger
-import ./mixing
 import ./past
 import ./register { Contents, Register }
 import ./state { State }
@@ -82,9 +82,12 @@ fn label(book: Register, recipe: Recipe, contents: Contents) -> Label {
 
 pub type Preview = possible(Label) | impossible(Text)
 
-export query preview(user: User, db: State, recipe: Recipe) -> Preview {
+export query preview(user: User, db: State, now: Now, recipe: Recipe) -> Preview {
   book = db.book(user)
-  contents = mixing.contents_of(book, book.bottles.size() + 1, recipe) catch refusal {
+  contents = {
+    dating.check_not_ahead(recipe.prepared_on, now)
+    ledger.contents_if_recorded(book, recipe)
+  } catch refusal {
     return :impossible(refusal.message)
   }
 
@@ -93,6 +96,7 @@ export query preview(user: User, db: State, recipe: Recipe) -> Preview {
 
 // Returns the new bottle's number.
 export mutation record(user: User, edit db: State, edit tx: Tx, recipe: Recipe) -> Int {
+  dating.check_not_ahead(recipe.prepared_on, tx.now)
   signed = db.sign(tx)
   edit book = db.book_to_write(user)
   ledger.record(edit book, recipe, signed)

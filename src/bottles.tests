@@ -54,7 +54,7 @@ test "a bottle's screen shows its sum, what was typed, and just its own family" 
     expect tab.texts(css(".working")) == ["100.2 mg × 99.5 % ÷ 100 mL"]
     expect tab.texts(css(".facts div")) == [
       "Name Caffeine stock", "Substance Caffeine", "Lot K-77", "Mass 100.2 mg", "Purity 99.5 %",
-      "Final volume 100 mL", "Solvent Methanol", "Shown in mg/L",
+      "Final volume 100 mL", "Solvent Methanol", "Shown in mg/L", "Prepared on 1 March 2027",
     ]
 
     tab.visit("/bottles/7")
@@ -62,7 +62,7 @@ test "a bottle's screen shows its sum, what was typed, and just its own family" 
   })
 }
 
-fn type_weighing(tab: BrowserTab) {
+pub fn type_weighing(tab: BrowserTab) {
   tab.type("Name", "Salt stock")
   tab.type("Substance", "Sodium chloride")
   tab.type("Mass (mg)", "250.4")

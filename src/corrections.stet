@@ -4,6 +4,7 @@ import codec
 import sha256
 import server/backend { Tx, User }
 import ../share/recipe { Recipe }
+import ./dating
 import ./effects { Effect }
 import ./ledger
 import ./register { Comment, Correction, Decision, Reason, Register, Verdict }
@@ -22,9 +23,13 @@ export query preview(user: User, db: State, bottle: Int, typed: Recipe) -> Previ
 
   book = db.book(user)
   recipe = typed.tidied()
-  differences = wording.typed_differences(book.bottle(bottle).latest().recipe, recipe)
+  entered = book.bottle(bottle).latest().recipe
+  differences = wording.typed_differences(entered, recipe)
   if differences.is_empty() { return :unchanged }
-  reached = effects.planned(book, bottle, recipe) catch refusal {
+  reached = {
+    dating.check_kept(entered, recipe)
+    effects.planned(book, bottle, recipe)
+  } catch refusal {
     return :impossible(refusal.message)
   }
 
@@ -51,7 +56,9 @@ export mutation propose(
 
   signed = db.sign(tx)
   edit book = db.book_to_write(user)
-  seen_version.check_unchanged(book.bottle(bottle).version())
+  current = book.bottle(bottle)
+  seen_version.check_unchanged(current.version())
+  dating.check_not_moved_ahead(current.latest().recipe, recipe, tx.now)
   ledger.propose(edit book, bottle, recipe, reason, signed)
 }
 

@@ -1,9 +1,18 @@
 // Recipes and signatures that the tests share.
-import ../share/recipe { Dilution, Mass, Name, Purity, Recipe, Volume, Weighing }
+import time
+import ../share/recipe { Day, Dilution, Mass, Name, Purity, Recipe, Volume, Weighing }
 import ./ledger
 import ./register { Register, Signature }
 
-pub const noon = Moment.epoch() + 36h
+// A scene starts on this day.
+pub const march_first = march(1)
+pub const noon = march_first.start_of_day() + 12h
+
+pub fn day(text: Str) -> Day {
+  Day.of(time.Date.parse(text) else panic("a date")) else panic("in range")
+}
+
+pub fn march(number: Int) -> Day { day("2027-03-{number.zero_pad(2)}") }
 
 pub fn signed_by(name: Str, at: Moment = noon) -> Signature {
   Signature { user_id: name, name, at }
@@ -16,11 +25,18 @@ pub fn stock(purity: Purity = 99.5, mass: Mass = 100.2) -> Recipe {
     method: :weighing(Weighing { substance: "Caffeine", lot: "K-77", mass, purity }),
     volume: 100,
     solvent: "Methanol",
+    prepared_on: march_first,
   }
 }
 
 pub fn dilution(source: Int, aliquot: Volume, volume: Volume, name: Name = "Dilution") -> Recipe {
-  Recipe { name, method: :dilution(Dilution { source, aliquot }), volume, solvent: "Water" }
+  Recipe {
+    name,
+    method: :dilution(Dilution { source, aliquot }),
+    volume,
+    solvent: "Water",
+    prepared_on: march_first,
+  }
 }
 
 // Two families whose numbers are interleaved:
@@ -33,7 +49,13 @@ pub fn six_recipes() -> List<Recipe> {
   quinine = Weighing { substance: "Quinine", mass: 25, purity: 100 }
   [
     stock(),
-    Recipe { name: "Quinine stock", method: :weighing(quinine), volume: 50, solvent: "Ethanol" },
+    Recipe {
+      name: "Quinine stock",
+      method: :weighing(quinine),
+      volume: 50,
+      solvent: "Ethanol",
+      prepared_on: march_first,
+    },
     dilution(1, 10, 100, name: "Intermediate"),
     Recipe { ..dilution(2, 1, 100, name: "Quinine check"), unit: :ug_per_l },
     dilution(3, 2.5, 50, name: "Working standard"),

@@ -3,9 +3,10 @@ import calls
 import ../share/codes
 import ../share/recipe { Recipe }
 import ./cascade
+import ./dating
 import ./effects { Effect }
 import ./mixing
-import ./register { Bottle, Correction, Decision, Entry, Reason, Register, Signature }
+import ./register { Bottle, Contents, Correction, Decision, Entry, Reason, Register, Signature }
 import ./soundness { is_in_order, is_sound }
 import ./wording
 
@@ -14,13 +15,21 @@ pub fn record(edit book: Register, typed: Recipe, signed: Signature) -> Int {
   claim if succeeds and is_sound(old book) { is_sound(book) }
   claim if succeeds and is_in_order(old book) { is_in_order(book) }
   claim if succeeds { book.bottles.row(result)?.latest().recipe == typed.tidied() }
-  claim succeeds == soundness.is_possible(old book, (old book).bottles.size() + 1, typed)
+  claim succeeds
+    == (soundness.is_possible(old book, (old book).bottles.size() + 1, typed)
+      and typed.prepared_on is not none)
 
   recipe = typed.tidied()
   number = book.bottles.size() + 1
-  contents = mixing.contents_of(book, number, recipe)
+  contents = contents_if_recorded(book, recipe)
   book.bottles.insert(number, Bottle { history: [Entry { recipe, contents, signed }] })
   number
+}
+
+// Works out what a new bottle would hold, or fails with why it can't be recorded.
+pub fn contents_if_recorded(book: Register, recipe: Recipe) -> Contents {
+  dating.check_given(recipe)
+  mixing.contents_of(book, book.bottles.size() + 1, recipe)
 }
 
 // Returns the new correction's number.
@@ -35,6 +44,7 @@ pub fn propose(
   claim succeeds
     == ((old book).bottles.row(bottle) is some(found)
       and typed.tidied() != found.latest().recipe
+      and (typed.prepared_on is not none or found.latest().recipe.prepared_on is none)
       and soundness.is_possible(old book, bottle, typed))
   claim if succeeds {
     book.corrections.row(result) is some(saved)
@@ -44,6 +54,7 @@ pub fn propose(
   recipe = typed.tidied()
   current = book.bottle(bottle)
   if recipe == current.latest().recipe { fail calls.invalid("Nothing has been changed yet.") }
+  dating.check_kept(current.latest().recipe, recipe)
   _ = mixing.contents_of(book, bottle, recipe)  // This refuses a recipe that can't be right.
 
   number = book.corrections.size() + 1

@@ -111,7 +111,7 @@ fn Listed.kind(self) -> Kind {
 
 fn Listed.has_words(self, words: [Text]) -> Bool {
   if words.is_empty() { return true }
-  typed = wording.facts(@entry.recipe).map(fact => fact.value).join(" ")
+  typed = wording.undated_facts(@entry.recipe).map(fact => fact.value).join(" ")
   text = "{codes.bottle(@number)} {typed} {@entry.contents.substance} {@recorded.name}"
   words.all(word => text_search.contains(text, word))
 }

@@ -33,6 +33,8 @@ test "bottles are found by substance, lot or kind, and sorted by strength whatev
     expect listed_codes(tab) == "B-006 B-005 B-003 B-001"
     tab.type("Search", "k-77")
     expect listed_codes(tab) == "B-001"
+    tab.type("Search", "march")
+    expect listed_codes(tab) == ""
     tab.visit("/?filter=kind:weighing")
     expect listed_codes(tab) == "B-002 B-001"
     tab.visit("/")

@@ -3,6 +3,7 @@ import calls
 import ../share/codes
 import ../share/recipe { Recipe, Volume, Weighing }
 import ./concentration
+import ./dating
 import ./register { Contents, Register }
 import ./soundness
 
@@ -12,6 +13,7 @@ pub fn contents_of(book: Register, number: Int, recipe: Recipe) -> Contents {
   claim if succeeds { soundness.follows(book, number, recipe, result) }
   claim succeeds == soundness.is_possible(book, number, recipe)
 
+  dating.check_order(recipe)
   match recipe.method {
     :weighing(weighing) => dissolved(weighing, recipe.volume)
     :dilution(dilution) => {

@@ -1,4 +1,5 @@
 // The tests behind State's rules. Each compares the register before a change with the one after.
+import ./dating
 import ./mixing
 import ./register { Bottle, Correction, Decision, Register, Signature }
 import ./roles { Role }
@@ -35,6 +36,22 @@ pub fn proposes_from_current(before: Register, after: Register) -> Bool {
     before.bottles.get(correction.bottle) is some(bottle)
       and correction.version == bottle.history.size
       and correction.recipe != bottle.latest().recipe
+  })
+}
+
+// An approval gives just what was proposed, to a bottle that hasn't changed, so it needs no test.
+pub fn keeps_dates(before: Register, after: Register, clock: Moment) -> Bool {
+  are_bottles_dated = after.bottles.all_new_values(
+    before.bottles,
+    it => it.history[0].recipe.prepared_on,
+    day => day is not none and not dating.is_ahead(day, clock),
+  )
+
+  are_bottles_dated and after.corrections.all_changes(before.corrections, (_, _, now) => {
+    correction = now else return true
+    day = correction.recipe.prepared_on
+    day == before.latest(correction.bottle)?.recipe.prepared_on
+      or (day is not none and not dating.is_ahead(day, clock))
   })
 }
 

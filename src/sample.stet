@@ -1,7 +1,9 @@
 // Loading the sample laboratory. Its story goes through the ledger, as real work does.
+import calls
 import time
 import zone
 import server/backend { Staff, Tx, User }
+import ../share/recipe { Day, Recipe }
 import ./ledger
 import ./register { Decision, Register, Signature }
 import ./sample_story
@@ -34,11 +36,25 @@ fn write_story(edit book: Register, now: Moment) {
     }
 
     match step.deed {
-      :records(recipe) => _ = ledger.record(edit book, recipe, signed)
-      :proposes(bottle, recipe, reason) =>
-        _ = ledger.propose(edit book, bottle, recipe, reason, signed)
+      :records(recipe) =>
+        _ = ledger.record(edit book, Recipe { ..recipe, prepared_on: day_of(signed.at) }, signed)
+      :proposes(bottle, recipe, reason) => {
+        Recipe { prepared_on, use_by, .. } = book.bottle(bottle).latest().recipe
+        _ = ledger.propose(
+          edit book,
+          bottle,
+          Recipe { ..recipe, prepared_on, use_by },
+          reason,
+          signed,
+        )
+      }
       :decides(number, verdict, comment) =>
         ledger.decide(edit book, number, Decision { verdict, comment, signed })
     }
   }
+}
+
+fn day_of(moment: Moment) -> Day {
+  Day.of(time.date(moment))
+    else fail calls.invalid("The sample's dates have to be from 2000 to 2099.")
 }

@@ -3,7 +3,7 @@ import server/scenarios { move_clock }
 import ./account { joined, signed_in }
 import ./bottles
 import ./docket
-import ./fixtures { dilution }
+import ./fixtures { day, noon, stock }
 import ./main { play }
 import ./people
 import ./scenes { analyst_with_bottles, reviewer }
@@ -55,7 +55,7 @@ test "no work is dated before the sample's, even if the clock is set back" with 
     admin = signed_in("admin")
     admin.send(Server.sample.load())
     move_clock(-72h)
-    _ = admin.send(Server.bottles.record(dilution(17, 1, 10)))
+    _ = admin.send(Server.bottles.record(Recipe { ..stock(), prepared_on: day("2027-02-26") }))
     dates = [17, 18].map(number => admin.send(Server.bottles.page(number)).history[0].signed.at)
     expect dates[0] < dates[1]
   })
@@ -68,7 +68,7 @@ pub fn sample_book(now: Moment) -> Register {
 }
 
 test "the sample is all in the past, and nobody in it decides on their own correction" {
-  now = Moment.epoch() + 2400h
+  now = noon
   book = sample_book(now)
   expect book.bottles.all().values().all(bottle => bottle.latest().signed.at < now)
   for number, decision in book.decisions.all().to_map() {

@@ -10,6 +10,7 @@ pub table Person | full_name: Str {
   martin         | "Martin Lindqvist"
 }
 
+// A bottle is prepared on the day that it's recorded, and no proposal changes its dates.
 pub type Deed =
   | records(Recipe)
   | proposes(bottle: Int, recipe: Recipe, reason: Reason)

@@ -67,6 +67,10 @@ pub spec fn has_possible_correction(book: Register, number: Int) -> Bool {
 
 // A mass is counted in thousandths of a mg, and a volume in ten-thousandths of a mL.
 pub spec fn is_possible(book: Register, number: Int, recipe: Recipe) -> Bool {
+  if (recipe.prepared_on, recipe.use_by) is (some(first), some(last)) and first > last {
+    return false
+  }
+
   match recipe.method {
     :weighing(it) => it.mass.units * 10_000 <= 2_000 * recipe.volume.units * 1_000
     :dilution(it) =>

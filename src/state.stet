@@ -148,6 +148,12 @@ pub State is saved_state.Stored {
     )
     proved require kept_version
 
+    kept_dates = tx.keeps_rule(
+      "a bottle's preparation is given a date that has come, and never loses it",
+      register_rules.keeps_dates(was, now, tx.now),
+    )
+    proved require kept_dates
+
     kept_unchanged = tx.keeps_rule(
       "a correction isn't approved if its bottle has changed",
       register_rules.approves_only_unchanged(was, now),

@@ -1,9 +1,10 @@
 // These tests break each rule on purpose. The mutations never do, so nothing else would notice if a
 // rule were weakened or removed.
-import ../share/recipe { Recipe }
-import ./fixtures { dilution, noon, signed_by, stock, two_families }
+import ../share/recipe { Day, Recipe }
+import ./fixtures { dilution, march, noon, signed_by, stock, two_families }
 import ./ledger
-import ./register { Decision, Entry, Verdict }
+import ./mixing
+import ./register { Bottle, Decision, Entry, Verdict }
 import ./sample { sample_book }
 
 // Ann has recorded six bottles, and has proposed a new purity for the first.
@@ -193,6 +194,31 @@ test "a proposal is a change to its bottle as that stands" {
   )
   expect broken_by("ann", db => db.register.corrections.put(2, wrong), before: corrected)
     == "a proposal is a change to its bottle as that stands"
+}
+
+test "a bottle's preparation is given a date that has come, and never loses it" {
+  rule = "a bottle's preparation is given a date that has come, and never loses it"
+  (prepared_on, expected) = each<(Day?, Text?)>((march(2), none), (march(3), rule), (none, rule))
+  recipe = Recipe { ..stock(), prepared_on }
+  expect broken_by("ann", db => slip_in(edit db, recipe)) == expected
+
+  proposed = Correction {
+    bottle: 1,
+    version: 1,
+    recipe,
+    reason: "Misread",
+    signed: signed_by("ann"),
+  }
+
+  expect broken_by("ann", db => db.register.corrections.put(2, proposed)) == expected
+}
+
+// Records a seventh bottle, without asking the ledger.
+fn slip_in(edit db: State, recipe: Recipe) {
+  contents = mixing.contents_of(db.register, 7, recipe)
+  db.register.bottles.put(7, Bottle {
+    history: [Entry { recipe, contents, signed: signed_by("ann") }],
+  })
 }
 
 test "a correction isn't approved if its bottle has changed" {

@@ -3,6 +3,7 @@ import fields
 import ../share/codes
 import ../share/figures { without_end_zeros }
 import ../share/recipe { Recipe }
+import ../share/shelf_life { day_text }
 import ./register { Bottle, Correction, Entry, Register, Signature }
 
 pub data Fact { key label: Text, value: Text }
@@ -32,6 +33,14 @@ pub fn made_from(recipe: Recipe) -> Text {
 
 // Lists all that was typed for a bottle, leaving out what was left empty.
 pub fn facts(recipe: Recipe) -> List<Fact> {
+  var listed = undated_facts(recipe)
+  if recipe.prepared_on is some(day) { listed.push(fact("Prepared on", day_text(day))) }
+  if recipe.use_by is some(day) { listed.push(fact("Use by", day_text(day))) }
+  listed
+}
+
+// A search goes by these, or else "oct" for octanol would find all that was made in October.
+pub fn undated_facts(recipe: Recipe) -> List<Fact> {
   var listed: List<Fact> = [fact("Name", recipe.name)]
   match recipe.method {
     :weighing(weighing) => listed += [

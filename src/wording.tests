@@ -24,6 +24,8 @@ fn near_copies(recipe: Recipe, other: Recipe) -> List<Recipe> {
     Recipe { ..recipe, solvent: other.solvent },
     Recipe { ..recipe, unit: other.unit },
     Recipe { ..recipe, notebook: other.notebook },
+    Recipe { ..recipe, prepared_on: other.prepared_on },
+    Recipe { ..recipe, use_by: other.use_by },
   ]
 }
 

@@ -12,6 +12,7 @@ BOTTLES = 10_000
 CHAIN = 200  # The first bottles are each diluted from the one before.
 PATIENCE = 5  # seconds, for calls that take well under one
 PASSWORD = "a-password"
+FLASK = {"volume": 100, "solvent": "Water", "prepared_on": "2020-03-01"}
 
 
 class Client:
@@ -61,12 +62,12 @@ def signed_in(email):
 
 def stock(purity):
     weighing = {"substance": "Caffeine", "mass": 100, "purity": purity}
-    return {"name": "Stock", "method": {"weighing": weighing}, "volume": 100, "solvent": "Water"}
+    return {"name": "Stock", "method": {"weighing": weighing}} | FLASK
 
 
 def dilution(source, aliquot):
     method = {"dilution": {"source": source, "aliquot": aliquot}}
-    return {"name": "Dilution", "method": method, "volume": 100, "solvent": "Water"}
+    return {"name": "Dilution", "method": method} | FLASK
 
 
 def fill(analyst):

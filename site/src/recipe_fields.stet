@@ -21,6 +21,13 @@ pub view RecipeFields(edit draft: Draft<Recipe>, bottle: Int? = none) {
     }
     <Field label="Final volume (mL)" inputmode="decimal" value={edit @draft.volume} required/>
     <Field label="Solvent" value={edit @draft.solvent} required/>
+    <Field
+      label="Prepared on"
+      type="date"
+      value={edit @draft.prepared_on}
+      required={bottle is none}
+    />
+    <Field label="Use by (optional)" type="date" value={edit @draft.use_by}/>
     <label>
       "Show concentration in"
       <select value={edit @draft.unit}>

@@ -1,17 +1,19 @@
 // Recording a bottle. Its concentration is worked out as the analyst types.
 import editing { Draft }
 import router
+import time
 import widgets/toasts
 import ../../share/codes
-import ../../share/recipe { Dilution, Recipe, Weighing }
+import ../../share/recipe { Day, Dilution, Recipe, Weighing }
 import ../../src/bottles
 import ./layout { Shell }
 import ./parts { BottleLabel }
 import ./recipe_fields { RecipeFields }
+import ./today
 
 // `source` is the bottle to dilute, if the analyst came from its screen.
 view RecordScreen(source: Int? = none) at "/bottles/new" in Shell {
-  var draft = Draft<Recipe>.blank().preset((edit new) => start_from(edit new, source))
+  var draft = Draft<Recipe>.blank().preset((edit new) => start_from(edit new, source, today.date))
 
   <title>"Record a bottle"</title>
   <hgroup>
@@ -46,7 +48,8 @@ view RecordScreen(source: Int? = none) at "/bottles/new" in Shell {
 }
 
 // A draft's case can only be chosen by giving it a whole value, so this gives one and clears it.
-fn start_from(edit draft: Draft<Recipe>, source: Int?) {
+fn start_from(edit draft: Draft<Recipe>, source: Int?, day: time.Date) {
+  draft.prepared_on.set(Day.of(day))
   if source is some(number) {
     draft.method.set(:dilution(Dilution { source: number, aliquot: 1 }))
     editing.enter(edit draft.method.dilution.aliquot, "")
