@@ -1,5 +1,14 @@
 // How long a bottle is fit to use.
 import time
+import ./recipe { Day }
+
+// With no date, there's no end to it.
+pub fn earlier(one: Day?, other: Day?) -> Day? {
+  first = one else return other
+  if other is some(second) and second < first { second } else { first }
+}
 
 // The server writes these dates into its sentences, so the page writes them in the same way.
 pub fn day_text(day: time.Date) -> Text { "{day.day} {time.month_names[day.month - 1]} {day.year}" }
+
+pub fn expiry_text(expiry: Day?) -> Text { day_text(expiry else return "none") }

@@ -80,6 +80,8 @@ td small { display: block; color: var(--muted-foreground) }
 .bottle-label .figure { font-size: 2.1rem; color: var(--primary-text); white-space: normal }
 .bottle-label .working { color: var(--muted-foreground) }
 
+.expiry { margin: 0 }
+
 .facts { display: block }
 .facts > div { display: flex; align-items: baseline; gap: 1rem; padding-block: .45rem; border-bottom: 1px solid var(--rule) }
 .facts dt { flex: 0 0 7rem; color: var(--muted-foreground); font-weight: normal }
@@ -104,6 +106,7 @@ td small { display: block; color: var(--muted-foreground) }
 del, del.figure { color: inherit; font-weight: normal; text-decoration-color: color-mix(in srgb, var(--red-ink) 55%, transparent) }
 ins { color: var(--red-ink); font-weight: 600; text-decoration: none }
 
+.expiry-change > * { display: block }
 .reached { position: relative }
 .reached small.warning { color: var(--red-ink) }
 .reached.descendant::before { content: "↳"; position: absolute; left: -16px; color: var(--muted-foreground) }

@@ -1,8 +1,9 @@
 import server/access_test { Customer }
 import server/scenarios { anonymous }
 import server/two_worlds
+import ../share/recipe { Recipe }
 import ./account { joined, signed_in }
-import ./fixtures { stock }
+import ./fixtures { dilution, march, stock }
 import ./main { play }
 import ./people { invited }
 import ./scenes { deciding, proposal }
@@ -60,7 +61,10 @@ fn set_up_users(name: Str) -> Customer {
   admin.send(Server.people.set_disabled(leaver_id, true))
   bottle = analyst.send(Server.bottles.record(stock()))
   reviewer.send(deciding(reviewer, proposal(analyst, bottle, stock(purity: 95)), :rejected))
-  _ = proposal(analyst, bottle, stock(purity: 96))
+  _ = proposal(analyst, bottle, Recipe { ..stock(purity: 96), use_by: march(31) })
+  diluted =
+    analyst.send(Server.bottles.record(Recipe { ..dilution(bottle, 1, 10), use_by: march(31) }))
+  _ = proposal(analyst, diluted, dilution(bottle, 2, 10))
   Customer {
     people: [copy reviewer, copy analyst],
     staff: [admin],

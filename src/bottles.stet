@@ -1,6 +1,6 @@
 // Reading one bottle, and recording a new one.
 import server/backend { Now, Tx, User }
-import ../share/recipe { Recipe }
+import ../share/recipe { Day, Recipe }
 import ./concentration
 import ./dating
 import ./docket
@@ -13,7 +13,14 @@ import ./state { State }
 import ./wording { Fact }
 
 // What would be written on the bottle, and the sum that gives its concentration.
-pub data Label { contents: Text, concentration: Text, working: Text }
+// `expiry_set_by` is none unless that's an ancestor.
+pub data Label {
+  contents: Text,
+  concentration: Text,
+  working: Text,
+  expiry: Day?,
+  expiry_set_by: Int?,
+}
 
 pub data BottlePage {
   version: Int,
@@ -77,6 +84,8 @@ fn label(book: Register, recipe: Recipe, contents: Contents) -> Label {
     contents: "{contents.substance} in {recipe.solvent}",
     concentration: concentration.text(contents.concentration, recipe.unit),
     working: "{taken} ÷ {wording.amount(recipe.volume, "mL")}",
+    expiry: contents.expiry,
+    expiry_set_by: family.ancestor_behind(book, recipe, contents.expiry),
   }
 }
 

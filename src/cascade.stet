@@ -62,7 +62,7 @@ fn inherited(book: Register, number: Int, changes: Map<Int, Contents>) -> Conten
 
   entry = try book.latest(number)
   :dilution(dilution) = entry.recipe.method else return none
-  contents = mixing.diluted(try changes.get(dilution.source), dilution.aliquot, entry.recipe.volume)
+  contents = mixing.diluted(try changes.get(dilution.source), dilution.aliquot, entry.recipe)
   if contents == entry.contents { none } else { contents }
 }
 

@@ -4,6 +4,7 @@ import codec
 import sha256
 import server/backend { Tx, User }
 import ../share/recipe { Recipe }
+import ../share/shelf_life { expiry_text }
 import ./dating
 import ./effects { Effect }
 import ./ledger
@@ -141,7 +142,11 @@ fn effects_of(book: Register, number: Int) -> List<Effect> {
 
 // Stands for a list that may be too long for the page to send back.
 fn fingerprint(reached: [Effect]) -> Text {
-  lines = reached.map(it => "{it.number} {it.was} {it.now} {it.new_substance else ""}")
+  lines = reached.map(it => {
+    expiries = "{expiry_text(it.old_expiry)} {expiry_text(it.new_expiry)}"
+    "{it.number} {it.was} {it.now} {expiries} {it.new_substance else ""}"
+  })
+
   codec.hex(sha256.sha256(lines.join("\n")))
 }
 

@@ -2,7 +2,7 @@
 import tasks
 import server/scenarios { TestClient, kill, start }
 import ./bottles
-import ./fixtures { dilution, six_recipes, stock }
+import ./fixtures { dilution, march, six_recipes, stock }
 import ./main { play }
 import ./people { invited }
 import ./scenes {
@@ -83,7 +83,7 @@ test "an approval is refused if it would reach a bottle that the reviewer hasn't
 }
 
 // The claims share `fingerprint` with the code, so they wouldn't notice if it left these out.
-test "an approval is refused if a bottle's figures or its substance aren't as shown" {
+test "an approval is refused if a bottle's figures, substance or expiry aren't as shown" {
   play(() => {
     (ann, bo) = (analyst_with_bottles(), reviewer("bo"))
     as_strong_as_the_quinine = stock(purity: 100, mass: 50)
@@ -91,6 +91,8 @@ test "an approval is refused if a bottle's figures or its substance aren't as sh
       (5, dilution(3, 5, 50)),
       (2, Recipe { ..six_recipes()[1], volume: 25 }),
       (2, as_strong_as_the_quinine),
+      (5, Recipe { ..six_recipes()[4], use_by: march(9) }),
+      (2, Recipe { ..six_recipes()[1], use_by: march(9) }),
     )
 
     behind = deciding(bo, proposal(ann, 3, dilution(2, 10, 100)), :approved)

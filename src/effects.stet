@@ -1,6 +1,6 @@
 // What a correction would do to each bottle that it reaches, or what it did.
 import fields
-import ../share/recipe { Recipe }
+import ../share/recipe { Day, Recipe }
 import ./cascade
 import ./concentration
 import ./register { Contents, Entry, Register }
@@ -16,6 +16,8 @@ pub data Effect {
   now: Text,
   change: Text,
   new_substance: Text?,
+  old_expiry: Day?,
+  new_expiry: Day?,
   recorded_at: Moment,
 }
 
@@ -31,6 +33,8 @@ pub spec fn shows_plan(
 ) -> Bool {
   is_permutation(preview.map(it => it.number), changes.keys()) and every it in preview {
     shows_change(it.number, it.was, it.now, book, corrected, recipe, changes)
+      and it.old_expiry == book.bottles.row(it.number)?.latest().contents.expiry
+      and it.new_expiry == changes.get(it.number)?.expiry
   }
 }
 
@@ -103,6 +107,8 @@ fn effect(
     } else {
       none
     },
+    old_expiry: earlier.contents.expiry,
+    new_expiry: contents.expiry,
     recorded_at,
   }
 }

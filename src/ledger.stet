@@ -97,6 +97,8 @@ pub spec fn lists_changes(preview: [Effect], before: Register, after: Register) 
   has_right_bottles and every it in preview {
     before.bottles.row(it.number)?.latest().concentration_text() == it.was
       and after.bottles.row(it.number)?.latest().concentration_text() == it.now
+      and before.bottles.row(it.number)?.latest().contents.expiry == it.old_expiry
+      and after.bottles.row(it.number)?.latest().contents.expiry == it.new_expiry
   }
 }
 

@@ -2,6 +2,7 @@
 import calls
 import ../share/codes
 import ../share/recipe { Recipe, Volume, Weighing }
+import ../share/shelf_life
 import ./concentration
 import ./dating
 import ./register { Contents, Register }
@@ -15,9 +16,9 @@ pub fn contents_of(book: Register, number: Int, recipe: Recipe) -> Contents {
 
   dating.check_order(recipe)
   match recipe.method {
-    :weighing(weighing) => dissolved(weighing, recipe.volume)
+    :weighing(weighing) => dissolved(weighing, recipe)
     :dilution(dilution) => {
-      diluted(source_contents(book, number, dilution.source), dilution.aliquot, recipe.volume)
+      diluted(source_contents(book, number, dilution.source), dilution.aliquot, recipe)
     }
   }
 }
@@ -36,24 +37,26 @@ fn source_contents(book: Register, number: Int, source: Int) -> Contents {
   entry.contents
 }
 
-fn dissolved(weighing: Weighing, volume: Volume) -> Contents {
-  if not concentration.fits_flask(weighing.mass, volume) {
+fn dissolved(weighing: Weighing, recipe: Recipe) -> Contents {
+  if not concentration.fits_flask(weighing.mass, recipe.volume) {
     fail calls.invalid("That's over 2,000 mg in each mL. Check the mass and the volume.")
   }
 
   Contents {
     substance: weighing.substance,
-    concentration: concentration.of_weighing(weighing.mass, weighing.purity, volume),
+    concentration: concentration.of_weighing(weighing.mass, weighing.purity, recipe.volume),
+    expiry: recipe.use_by,
   }
 }
 
-pub fn diluted(source: Contents, aliquot: Volume, volume: Volume) -> Contents {
-  if aliquot >= volume {
+pub fn diluted(source: Contents, aliquot: Volume, recipe: Recipe) -> Contents {
+  if aliquot >= recipe.volume {
     fail calls.invalid("The aliquot has to be less than the final volume.")
   }
 
   Contents {
     substance: source.substance,
-    concentration: concentration.of_dilution(source.concentration, aliquot, volume),
+    concentration: concentration.of_dilution(source.concentration, aliquot, recipe.volume),
+    expiry: shelf_life.earlier(recipe.use_by, source.expiry),
   }
 }

@@ -1,16 +1,24 @@
 // Plays random histories on the ledger and on a plain model, and compares them. The model goes only
 // by what was typed, and works out each concentration from the top, in floating point.
-import ../share/recipe { Recipe }
+import ../share/recipe { Day, Recipe }
 import ./fixtures { noon, signed_by, six_recipes, two_families }
 import ./cascade
 import ./docket
 import ./effects
+import ./family
 import ./ledger
 import ./moves { Amendment, Move, Pick, amended, recipe_for }
 import ./past
 import ./register { Correction, Decision, Register, Signature, Verdict }
 
-data Written { recipe: Recipe, substance: Text, strength: F64, signed: Signature, cause: Int? }
+data Written {
+  recipe: Recipe,
+  substance: Text,
+  strength: F64,
+  expiry: Day?,
+  signed: Signature,
+  cause: Int?,
+}
 
 data Model {
   recipes: List<Recipe> = [],
@@ -34,6 +42,16 @@ fn Model.substance(self, number: Int) -> Text {
   }
 }
 
+// The bottle itself, and then its source, and so on up.
+fn Model.ancestry(self, number: Int) -> List<Int> {
+  source = @recipes[number - 1].source() else return [number]
+  [number] + @ancestry(source)
+}
+
+fn Model.expiry(self, number: Int) -> Day? {
+  @ancestry(number).filter_map(it => @recipes[it - 1].use_by).min()
+}
+
 // The bottles from `ancestor` down to this one.
 fn Model.lineage(self, ancestor: Int, number: Int) -> List<Int> {
   if number == ancestor { return [number] }
@@ -46,6 +64,7 @@ fn Model.written(self, number: Int, signed: Signature, cause: Int?) -> Written {
     recipe: @recipes[number - 1],
     substance: @substance(number),
     strength: @strength(number),
+    expiry: @expiry(number),
     signed,
     cause,
   }
@@ -68,6 +87,7 @@ fn Model.approve(edit self, cause: Int, signed: Signature) -> List<Int> {
     now = @written(number, signed, cause)
     if number == proposal.bottle
         or now.substance != was.substance
+        or now.expiry != was.expiry
         or not are_close(now.strength, was.strength) {
       @histories[number - 1].push(now)
       changed.push(number)
@@ -153,7 +173,12 @@ fn expect_agreement(book: Register, model: Model) {
       == expected.map(it => (it.recipe, it.substance, it.signed, it.cause))
     for at, entry in history {
       expect are_close(F64(entry.contents.concentration), expected[at].strength)
+      expect entry.contents.expiry == expected[at].expiry
     }
+
+    expiry = model.expiry(i + 1)
+    setter = model.ancestry(i + 1).first_where(it => model.recipes[it - 1].use_by == expiry)
+    expect (family.ancestor_behind(book, model.recipes[i], expiry) else i + 1) == setter
   }
 }
 
@@ -210,5 +235,11 @@ test "it also agrees on a history that's sure to have every kind of move" {
     :propose(2, :remake(:weigh(false, 80))),
     :correct(2, :remake(:dilute(0, 40))),
     :decide(0, :rejected),
+    :correct(4, :use_by(2)),
+    :correct(0, :use_by(3)),  // This stops short of the fifth bottle.
+    :correct(0, :use_by(2)),
+    :propose(0, :use_by(1)),
+    :correct(2, :use_by(4)),
+    :correct(4, :use_by(none)),
   ])
 }

@@ -1,14 +1,22 @@
 // What random histories are made of. There are few names and substances, so that they often recur.
 import ../share/recipe { Milliliters, Percent, Recipe, Unit, Weighing }
-import ./fixtures { dilution, stock }
+import ./fixtures { dilution, march, stock }
 import ./register { Verdict }
 
 pub type Pick = Int where 0 <= it <= 20
 pub type Amount = Int where 20 <= it <= 99
 pub type Making = weigh(is_quinine: Bool, purity: Amount) | dilute(Pick, Amount)
 
+// There are few days too, so that dates often tie.
+pub type DayInMarch = Int where 1 <= it <= 4
+
 // `swap_substance` leaves every concentration as it is.
-pub type Amendment = remake(Making) | swap_substance | rename(Pick) | show_in(Unit)
+pub type Amendment =
+  | remake(Making)
+  | swap_substance
+  | rename(Pick)
+  | show_in(Unit)
+  | use_by(DayInMarch?)
 
 // `correct` is a proposal that's approved at once, so that more bottles get long histories.
 pub type Move =
@@ -32,6 +40,7 @@ pub fn amended(number: Int, entered: Recipe, amendment: Amendment) -> Recipe {
     :swap_substance => with_other_substance(entered)
     :rename(pick) => Recipe { ..entered, name: "Batch {pick % 2}" }
     :show_in(unit) => Recipe { ..entered, unit }
+    :use_by(day) => Recipe { ..entered, use_by: day.map(it => march(it)) }
   }
 }
 

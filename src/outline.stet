@@ -1,12 +1,20 @@
 // A screen asks which bottles each waiting correction would change, and thousands may be waiting.
 // `cascade.plan` reads the register again for each, so this reads just what's needed, once.
 // Its tests check that the two agree.
-import ../share/recipe { Volume }
+import ../share/recipe { Day, Volume }
+import ../share/shelf_life
 import ./concentration { Concentration, of_dilution }
 import ./mixing
 import ./register { Correction, Entry, Register }
 
-data Step { number: Int, aliquot: Volume, volume: Volume, concentration: Concentration }
+data Step {
+  number: Int,
+  aliquot: Volume,
+  volume: Volume,
+  use_by: Day?,
+  concentration: Concentration,
+  expiry: Day?,
+}
 
 pub type Outline { steps_from: Map<Int, List<Step>> }
 
@@ -21,7 +29,9 @@ pub fn Outline.new(book: Register, take pending: List<Int>) -> Outline {
       number,
       aliquot: dilution.aliquot,
       volume: recipe.volume,
+      use_by: recipe.use_by,
       concentration: contents.concentration,
+      expiry: contents.expiry,
     })
 
     pending.push(dilution.source)
@@ -36,13 +46,18 @@ pub fn Outline.reached_by(self, book: Register, correction: Correction) -> List<
   is_new_substance = contents.substance != latest(book, correction.bottle).contents.substance
 
   var reached = List<Int>()
-  var pending: List<(Int, Concentration)> = [(correction.bottle, contents.concentration)]
-  while pending.pop() is some((number, strength)) {
+  var pending: List<(Int, Concentration, Day?)> = [
+    (correction.bottle, contents.concentration, contents.expiry),
+  ]
+  while pending.pop() is some((number, strength, limit)) {
     reached.push(number)
     steps = @steps_from.get(number) else continue
     for step in steps {
       diluted = of_dilution(strength, step.aliquot, step.volume)
-      if is_new_substance or diluted != step.concentration { pending.push((step.number, diluted)) }
+      expiry = shelf_life.earlier(step.use_by, limit)
+      if is_new_substance or diluted != step.concentration or expiry != step.expiry {
+        pending.push((step.number, diluted, expiry))
+      }
     }
   }
 

@@ -1,5 +1,6 @@
+import ../share/recipe { Recipe }
 import ./cascade
-import ./fixtures { dilution, signed_by, stock, two_families }
+import ./fixtures { dilution, march, signed_by, stock, two_families }
 import ./ledger
 import ./moves { Amendment, Pick, amended }
 
@@ -11,6 +12,9 @@ test "an outline finds just what the plan does" (pick: Pick, amendment: Amendmen
   }
 
   expect cascade.plan(book, 1, stock(purity: 95)).keys() == [1, 3, 5, 6, 7, 8]
+
+  // A new expiry reaches this one only if it's earlier than its own.
+  _ = ledger.record(edit book, Recipe { ..dilution(10, 1, 10), use_by: march(2) }, signed_by("ann"))
 
   bottle = pick % book.bottles.size() + 1
   recipe = amended(bottle, latest(book, bottle).recipe, amendment)

@@ -3,14 +3,14 @@
 import calls
 import server/store
 import ../share/codes
-import ../share/recipe { Recipe }
+import ../share/recipe { Day, Recipe }
 import ./concentration { Concentration }
 
 // The name is a copy, so nothing that happens to an account later can alter what was signed.
 pub data Signature { user_id: Text, name: Text, at: Moment }
 
-// What's in a bottle. This is worked out, and never typed.
-pub data Contents { substance: Text, concentration: Concentration }
+// What's in a bottle, and the last day that it's fit to use. This is worked out, and never typed.
+pub data Contents { substance: Text, concentration: Concentration, expiry: Day? = none }
 
 // A bottle's first entry is signed by whoever recorded it. Each later one names the correction that
 // brought it, and is signed by the reviewer who approved that.

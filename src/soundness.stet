@@ -1,6 +1,6 @@
-// What it means for the register's concentrations to be right. Only proofs use this, and it shares
-// no arithmetic with the code that it checks.
-import ../share/recipe { Recipe, Volume }
+// What it means for the register's concentrations and expiries to be right. Only proofs use this,
+// and it shares no arithmetic with the code that it checks.
+import ../share/recipe { Day, Recipe, Volume }
 import ./register { Contents, Register }
 
 // Bottles are numbered from 1, each source comes before its dilutions, and every bottle holds what
@@ -28,6 +28,7 @@ pub spec fn follows(book: Register, number: Int, recipe: Recipe, contents: Conte
 pub spec fn is_weighed(recipe: Recipe, contents: Contents) -> Bool {
   recipe.method is :weighing(weighing)
     and contents.substance == weighing.substance
+    and contents.expiry == recipe.use_by
     and holds(
       contents,
       recipe.volume,
@@ -38,7 +39,15 @@ pub spec fn is_weighed(recipe: Recipe, contents: Contents) -> Bool {
 pub spec fn is_diluted(recipe: Recipe, source: Contents, contents: Contents) -> Bool {
   recipe.method is :dilution(dilution)
     and contents.substance == source.substance
+    and (contents.expiry == recipe.use_by or contents.expiry == source.expiry)
+    and is_no_later(contents.expiry, recipe.use_by)
+    and is_no_later(contents.expiry, source.expiry)
     and holds(contents, recipe.volume, source.concentration.units * dilution.aliquot.units)
+}
+
+// No expiry at all is later than any date.
+pub spec fn is_no_later(expiry: Day?, limit: Day?) -> Bool {
+  if limit is some(last) { expiry is some(day) and day <= last }
 }
 
 // Whether the flask holds this amount of its substance, to the concentration's last digit.

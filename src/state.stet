@@ -193,7 +193,7 @@ pub State is saved_state.Stored {
   // This runs after every change too, and a new release tests it on all of the saved rows.
   fn invariants(before: State, after: State, edit checks: saved_state.Checks) {
     checks.guard_rule(
-      "every concentration follows from its weighing or its source",
+      "every concentration and expiry follows from its weighing or its source",
       register_rules.contents_follow(before.register, after.register),
     )
   }

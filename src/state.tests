@@ -139,7 +139,16 @@ test "nobody types a concentration" {
     _ = db.register.bottles.update(number, bottle => {
       bottle.history[0].contents.concentration = 5
     })
-  }) == "every concentration follows from its weighing or its source"
+  }) == "every concentration and expiry follows from its weighing or its source"
+}
+
+test "nobody types an expiry" {
+  expect broken_by("ann", db => {
+    number = ledger.record(edit db.register, each(stock(), dilution(2, 1, 10)), signed_by("ann"))
+    _ = db.register.bottles.update(number, bottle => {
+      bottle.history[0].contents.expiry = march(9)
+    })
+  }) == "every concentration and expiry follows from its weighing or its source"
 }
 
 // Decides on Ann's proposal, without asking who may.
@@ -246,7 +255,7 @@ test "one entry doesn't serve for two approvals" {
 }
 
 test "an approval leaves no descendant behind" {
-  rule = "every concentration follows from its weighing or its source"
+  rule = "every concentration and expiry follows from its weighing or its source"
   expect broken_by_leaving([each(5, 6)]) == rule and broken_by_leaving([3, 5]) == rule
 
   // Bottle 5 then changes without its source, which an earlier rule notices.

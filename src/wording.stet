@@ -3,7 +3,7 @@ import fields
 import ../share/codes
 import ../share/figures { without_end_zeros }
 import ../share/recipe { Recipe }
-import ../share/shelf_life { day_text }
+import ../share/shelf_life { day_text, expiry_text }
 import ./register { Bottle, Correction, Entry, Register, Signature }
 
 pub data Fact { key label: Text, value: Text }
@@ -86,6 +86,11 @@ pub fn differences(earlier: Entry, later: Entry) -> List<Difference> {
   if later.contents.concentration != earlier.contents.concentration {
     (was, now) = (earlier.concentration_text(), later.concentration_text())
     found.push(Difference { label: "Concentration", was, now })
+  }
+
+  if later.contents.expiry != earlier.contents.expiry {
+    (was, now) = (expiry_text(earlier.contents.expiry), expiry_text(later.contents.expiry))
+    found.push(Difference { label: "Expiry", was, now })
   }
 
   found

@@ -10,7 +10,7 @@ import ../../src/family { Relative }
 import ./as_of { AsOf, AsOfPicker, PastBanner }
 import ./bottle_history { BottleHistory }
 import ./layout { Shell }
-import ./parts { BottleLabel, CorrectionLinks }
+import ./parts { BottleLabel, CorrectionLinks, Expiry }
 
 view BottleScreen(
   number: Int,
@@ -31,7 +31,11 @@ view BottleScreen(
   if @dated.page is some(bottle) {
     <Warnings waiting={bottle.waiting} since={@dated.since} is_past={@day is not none}/>
     <div class="two-columns">
-      <div class="stack"><BottleLabel label={bottle.label}/><Preparation bottle={bottle}/></div>
+      <div class="stack">
+        <BottleLabel label={bottle.label}/>
+        <Expiry label={bottle.label} when={@when}/>
+        <Preparation bottle={bottle}/>
+      </div>
       <section>
         <h2>"Family"</h2><FamilyTree relatives={bottle.family} current={number} when={@when}/>
       </section>

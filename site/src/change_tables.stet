@@ -1,6 +1,7 @@
 // Tables of old and new values. As in a notebook, an old value is struck out but can still be read.
 import extra/data_table { column }
 import ../../share/codes
+import ../../share/shelf_life { expiry_text }
 import ../../src/effects { Effect }
 import ../../src/wording { Difference }
 
@@ -32,6 +33,7 @@ pub view EffectTable(effects: List<Effect>, proposed_at: Moment? = none) {
     column("was", "Old", sortable: false, numeric: true),
     column("now", "New", sortable: false, numeric: true),
     column("change", "Change", sortable: false, numeric: true),
+    column("new_expiry", "Expiry", sortable: false),
   ]
   live table = data_table.table(effects, it => "{it.number}", @columns)
 
@@ -40,6 +42,7 @@ pub view EffectTable(effects: List<Effect>, proposed_at: Moment? = none) {
       match field {
         "name" => <ReachedBottle effect={effect} proposed_at={proposed_at}/>
         "change" => "{effect.change}"
+        "new_expiry" => <ExpiryChange effect={effect}/>
         _ if effect.was == effect.now => <span class="figure">{effect.now}</span>
         "was" => <del class="figure">{effect.was}</del>
         else => <ins class="figure">{effect.now}</ins>
@@ -62,6 +65,16 @@ view ReachedBottle(effect: Effect, proposed_at: Moment?) {
       <small class="warning">"Recorded after the proposal"</small>
     }
   </div>
+}
+
+view ExpiryChange(effect: Effect) {
+  if effect.old_expiry == effect.new_expiry {
+    "{expiry_text(effect.new_expiry)}"
+  } else {
+    <div class="expiry-change">
+      <del>{expiry_text(effect.old_expiry)}</del> " " <ins>{expiry_text(effect.new_expiry)}</ins>
+    </div>
+  }
 }
 
 // Takes a list that begins with the corrected bottle, and gives "B-001 and 3 descendants".

@@ -1,4 +1,4 @@
-// Recording a bottle. Its concentration is worked out as the analyst types.
+// Recording a bottle. Its concentration and its expiry are worked out as the analyst types.
 import editing { Draft }
 import router
 import time
@@ -7,7 +7,7 @@ import ../../share/codes
 import ../../share/recipe { Day, Dilution, Recipe, Weighing }
 import ../../src/bottles
 import ./layout { Shell }
-import ./parts { BottleLabel }
+import ./parts { BottleLabel, Expiry }
 import ./recipe_fields { RecipeFields }
 import ./today
 
@@ -37,11 +37,11 @@ view RecordScreen(source: Int? = none) at "/bottles/new" in Shell {
       </footer>
     </form>
     <aside class="stack" aria-live="polite">
-      <h2>"Concentration"</h2>
+      <h2>"Concentration and expiry"</h2>
       if @draft.value() is some(recipe) {
         <LabelPreview recipe={recipe}/>
       } else {
-        <p class="empty">"It's worked out here as soon as the form is filled in."</p>
+        <p class="empty">"They're worked out here as soon as the form is filled in."</p>
       }
     </aside>
   </div>
@@ -63,7 +63,10 @@ view LabelPreview(recipe: Recipe) {
   live preview = Server.bottles.preview(recipe)
 
   match @preview {
-    some(:possible(label)) => <BottleLabel label={label}/>
+    some(:possible(label)) => {
+      <BottleLabel label={label}/>
+      <Expiry label={label}/>
+    }
     some(:impossible(reason)) => <p class="alert warning">{reason}</p>
     none => <p class="empty">"Working it out…"</p>
   }
