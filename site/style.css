@@ -51,7 +51,7 @@ nav .badge { padding-inline: .45rem; border-radius: 1rem; background: var(--red-
 tr { --row-background: var(--paper) }
 tbody tr:has(.row-link):hover { --row-background: color-mix(in srgb, var(--rule) 25%, var(--paper)) }
 tbody { --border: var(--rule) }
-td .name, .corrected { margin-right: .5rem }
+td .name, .corrected, .under-review { margin-right: .5rem }
 td small { display: block; color: var(--muted-foreground) }
 
 .code, .figure { font-family: var(--font-figures); white-space: nowrap }

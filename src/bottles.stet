@@ -1,6 +1,7 @@
 // Reading one bottle, and recording a new one.
 import server/backend { Now, Tx, User }
 import ../share/recipe { Day, Recipe }
+import ./clashes
 import ./concentration
 import ./dating
 import ./docket
@@ -30,6 +31,7 @@ pub data BottlePage {
   family: List<Relative>,
   history: List<Event>,
   waiting: List<Int>,  // the corrections that would change it
+  clash: Text?,        // why it's marked "Check dates"
 }
 
 // The corrections that have reached a bottle since a past date, and where they've left it.
@@ -68,6 +70,7 @@ fn page_in(then: Register, today: Register, number: Int) -> BottlePage {
     family: family.of(then, number),
     history: history.of(today, number, bottle),
     waiting: docket.waiting_on(then, number),
+    clash: clashes.explanation(then, entry.recipe),
   }
 }
 

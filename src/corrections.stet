@@ -5,6 +5,7 @@ import sha256
 import server/backend { Tx, User }
 import ../share/recipe { Recipe }
 import ../share/shelf_life { expiry_text }
+import ./clashes
 import ./dating
 import ./effects { Effect }
 import ./ledger
@@ -14,12 +15,14 @@ import ./soundness { is_in_order }
 import ./state { State }
 import ./wording { Byline, Difference }
 
-pub data Forecast { differences: List<Difference>, effects: List<Effect> }
+// `to_check` are the bottles that would gain the mark "Check dates".
+pub data Forecast { differences: List<Difference>, effects: List<Effect>, to_check: List<Int> }
 pub type Preview = unchanged | possible(Forecast) | impossible(Text)
 
 export query preview(user: User, db: State, bottle: Int, typed: Recipe) -> Preview {
   claim if succeeds and result is :possible(forecast) {
     forecast.effects == effects.planned(db.book(user), bottle, typed.tidied())
+      and forecast.to_check == clashes.gained(db.book(user), bottle, typed.tidied())
   }
 
   book = db.book(user)
@@ -34,7 +37,11 @@ export query preview(user: User, db: State, bottle: Int, typed: Recipe) -> Previ
     return :impossible(refusal.message)
   }
 
-  :possible(Forecast { differences, effects: reached })
+  :possible(Forecast {
+    differences,
+    effects: reached,
+    to_check: clashes.gained(book, bottle, recipe),
+  })
 }
 
 // `seen_version` is the bottle's, as the form showed it. A form that's behind would otherwise
@@ -80,6 +87,7 @@ pub data Review {
   differences: List<Difference>,
   stage: Stage,
   effects: List<Effect>,
+  to_check: List<Int>,
   fingerprint: Text,
   verdicts: List<Verdict>,
   why_not: Text?,
@@ -88,12 +96,13 @@ pub data Review {
 export query review(user: User, db: State, number: Int) -> Review {
   claim if succeeds {
     result.effects == effects_of(db.book(user), number)
-      and result.fingerprint == fingerprint(result.effects)
+      and result.to_check == marks_of(db.book(user), number)
+      and result.fingerprint == fingerprint(result.effects, result.to_check)
   }
 
   book = db.book(user)
   correction = book.correction(number)
-  reached = effects_of(book, number)
+  (reached, to_check) = (effects_of(book, number), marks_of(book, number))
   Review {
     number,
     bottle: correction.bottle,
@@ -102,8 +111,9 @@ export query review(user: User, db: State, number: Int) -> Review {
     proposed: Byline(correction.signed),
     differences: wording.proposed(book, correction),
     stage: stage_of(book, number, correction),
-    fingerprint: fingerprint(reached),
+    fingerprint: fingerprint(reached, to_check),
     effects: reached,
+    to_check,
     verdicts: Verdict.all.filter(
       it => state.verdict_refusal(user.id, user.role, correction, it) is none
     ),
@@ -140,17 +150,30 @@ fn effects_of(book: Register, number: Int) -> List<Effect> {
   }
 }
 
-// Stands for a list that may be too long for the page to send back.
-fn fingerprint(reached: [Effect]) -> Text {
+// Returns the bottles that a waiting correction would mark "Check dates".
+fn marks_of(book: Register, number: Int) -> List<Int> {
+  claim if succeeds
+      and ledger.is_waiting(book, number)
+      and book.corrections.row(number) is some(it) {
+    result == clashes.gained(book, it.bottle, it.recipe)
+  }
+
+  correction = book.correction(number)
+  if stage_of(book, number, correction) is not :waiting { return [] }
+  clashes.gained(book, correction.bottle, correction.recipe)
+}
+
+// Stands for lists that may be too long for the page to send back.
+fn fingerprint(reached: [Effect], to_check: [Int]) -> Text {
   lines = reached.map(it => {
     expiries = "{expiry_text(it.old_expiry)} {expiry_text(it.new_expiry)}"
     "{it.number} {it.was} {it.now} {expiries} {it.new_substance else ""}"
   })
 
-  codec.hex(sha256.sha256(lines.join("\n")))
+  codec.hex(sha256.sha256((lines + to_check.map(number => "{number}")).join("\n")))
 }
 
-// `seen` is the fingerprint of the effects that the reviewer was shown.
+// `seen` is the fingerprint of the effects and the marks that the reviewer was shown.
 export mutation decide(
   user: User,
   edit db: State,
@@ -168,7 +191,7 @@ export mutation decide(
       and (old tx).role >= Role.reviewer.rank()
       and (old db).names.row((old tx).user_id) is not none
       and was.corrections.row(number)?.signed.user_id != (old tx).user_id
-      and seen.value == fingerprint(effects_of(was, number)) {
+      and seen.value == fingerprint(effects_of(was, number), marks_of(was, number)) {
     succeeds and db.book(user).decisions.row(number)?.verdict == :approved
   }
 
@@ -178,7 +201,9 @@ export mutation decide(
       and (saved.verdict, saved.comment) == (verdict, comment)
   }
 
-  claim if succeeds and verdict is :approved { seen.value == fingerprint(effects_of(was, number)) }
+  claim if succeeds and verdict is :approved {
+    seen.value == fingerprint(effects_of(was, number), marks_of(was, number))
+  }
 
   decision = db.decision(tx, number, verdict, comment)
   edit book = db.book_to_write(user)
@@ -187,7 +212,7 @@ export mutation decide(
   ledger.check_decision(book, number, decision)
   if verdict is :approved {
     seen.check_unchanged(
-      fingerprint(effects_of(book, number)),
+      fingerprint(effects_of(book, number), marks_of(book, number)),
       message: "The bottles that this reaches have changed. Look them over, and approve again.",
     )
   }

@@ -3,6 +3,7 @@ import calls
 import ../share/codes
 import ../share/recipe { Recipe }
 import ./cascade
+import ./clashes
 import ./dating
 import ./effects { Effect }
 import ./mixing
@@ -17,7 +18,8 @@ pub fn record(edit book: Register, typed: Recipe, signed: Signature) -> Int {
   claim if succeeds { book.bottles.row(result)?.latest().recipe == typed.tidied() }
   claim succeeds
     == (soundness.is_possible(old book, (old book).bottles.size() + 1, typed)
-      and typed.prepared_on is not none)
+      and typed.prepared_on is not none
+      and not soundness.is_clashing(old book, typed))
 
   recipe = typed.tidied()
   number = book.bottles.size() + 1
@@ -29,7 +31,9 @@ pub fn record(edit book: Register, typed: Recipe, signed: Signature) -> Int {
 // Works out what a new bottle would hold, or fails with why it can't be recorded.
 pub fn contents_if_recorded(book: Register, recipe: Recipe) -> Contents {
   dating.check_given(recipe)
-  mixing.contents_of(book, book.bottles.size() + 1, recipe)
+  contents = mixing.contents_of(book, book.bottles.size() + 1, recipe)
+  if clashes.explanation(book, recipe) is some(clash) { fail calls.invalid(clash) }
+  contents
 }
 
 // Returns the new correction's number.

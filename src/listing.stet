@@ -6,6 +6,7 @@ import unicode
 import extra/data_table { Query, ServerPage }
 import server/backend { Now, User }
 import ../share/codes
+import ./clashes
 import ./docket
 import ./past
 import ./register { Bottle, Entry, Register, Signature }
@@ -25,6 +26,7 @@ pub data Line {
   recorded_by: Text,
   recorded_at: Moment,
   is_corrected: Bool,
+  has_clash: Bool,
   is_under_review: Bool = false,
   changed_to: Text? = none,  // its concentration today, if it has been corrected since this line
 }
@@ -59,7 +61,7 @@ fn marked_lines(found: [Listed], then: Register, today: Register) -> List<Line> 
   found.map(listed => {
     latest = today.latest(listed.number)
     Line {
-      ..line(listed),
+      ..line(then, listed),
       is_under_review: under_review.has(listed.number),
       changed_to: if latest == listed.entry { none } else { latest?.concentration_text() },
     }
@@ -70,20 +72,23 @@ const max_sources = 20
 
 // The newest matches that a dilution may come from. `bottle` is its number, if it has one yet.
 export query sources(user: User, db: State, search: Text, bottle: Int?) -> List<Line> {
-  var found = matching(db.book(user), Query { search })
+  book = db.book(user)
+  var found = matching(book, Query { search })
   if bottle is some(number) { found.retain(it => it.number < number) }
 
   // A code also matches all of that bottle's dilutions, which mustn't crowd it out.
   found.sort_by(it => not codes.bottle(it.number).equals_no_case_ascii(unicode.trim(search)))
   found.truncate(max_sources)
-  found.map(line)
+  found.map(it => line(book, it))
 }
 
 export query one(user: User, db: State, number: Int?) -> Line? {
-  line(Listed(try number, try db.book(user).bottles.get(try number)))
+  line(db.book(user), Listed(try number, try db.book(user).bottles.get(try number)))
 }
 
-pub fn lines(book: Register, query: Query) -> List<Line> { matching(book, query).map(line) }
+pub fn lines(book: Register, query: Query) -> List<Line> {
+  matching(book, query).map(it => line(book, it))
+}
 
 // A query is tried on every bottle. This is over twice all that can be typed for one.
 const max_query_characters = 1_000
@@ -127,7 +132,7 @@ fn sort(edit found: List<Listed>, order: data_table.Sort) {
   if order.is_descending { found.reverse() }
 }
 
-fn line(listed: Listed) -> Line {
+fn line(book: Register, listed: Listed) -> Line {
   recipe = listed.entry.recipe
   Line {
     number: listed.number,
@@ -140,5 +145,6 @@ fn line(listed: Listed) -> Line {
     recorded_by: listed.recorded.name,
     recorded_at: listed.recorded.at,
     is_corrected: listed.entry.correction is not none,
+    has_clash: clashes.has_clash(book, recipe),
   }
 }

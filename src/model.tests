@@ -3,6 +3,7 @@
 import ../share/recipe { Day, Recipe }
 import ./fixtures { noon, signed_by, six_recipes, two_families }
 import ./cascade
+import ./clashes
 import ./docket
 import ./effects
 import ./family
@@ -50,6 +51,17 @@ fn Model.ancestry(self, number: Int) -> List<Int> {
 
 fn Model.expiry(self, number: Int) -> Day? {
   @ancestry(number).filter_map(it => @recipes[it - 1].use_by).min()
+}
+
+fn Model.clashes(self, recipe: Recipe) -> Bool {
+  source = recipe.source() else return false
+  day = recipe.prepared_on else return false
+  (@recipes[source - 1].prepared_on is some(made) and day < made)
+    or (@expiry(source) is some(expiry) and day > expiry)
+}
+
+fn Model.to_check(self) -> List<Int> {
+  List.filled_by(@recipes.size, i => i + 1).filter(number => @clashes(@recipes[number - 1]))
 }
 
 // The bottles from `ancestor` down to this one.
@@ -101,6 +113,12 @@ fn play_move(edit book: Register, edit model: Model, move: Move, now: Moment) {
   match move {
     :record(making) => {
       (made, signed) = (recipe_for(model.recipes.size + 1, making), signed_by("cy", at: now))
+      if model.clashes(made) {
+        expect ledger.record(edit book, made, signed) fails e
+          and e.message.starts_with("“Prepared on” is")
+        return
+      }
+
       model.record(made, signed)
       expect ledger.record(edit book, made, signed) == model.recipes.size
     }
@@ -151,9 +169,11 @@ fn decide(edit book: Register, edit model: Model, number: Int, verdict: Verdict,
     return
   } else {
     previewed = effects.planned(book, proposal.bottle, proposal.recipe)
+    (warned, marked) = (clashes.gained(book, proposal.bottle, proposal.recipe), model.to_check())
     ledger.decide(edit book, number, decision)
     expect effects.applied(book, number) == previewed
     expect previewed.map(it => it.number).sorted() == model.approve(number, signed)
+    expect warned == model.to_check().filter(it => not marked.has(it))
 
     lineages = previewed.map(it => model.lineage(proposal.bottle, it.number))
     expect lineages == lineages.sorted()
@@ -179,6 +199,7 @@ fn expect_agreement(book: Register, model: Model) {
     expiry = model.expiry(i + 1)
     setter = model.ancestry(i + 1).first_where(it => model.recipes[it - 1].use_by == expiry)
     expect (family.ancestor_behind(book, model.recipes[i], expiry) else i + 1) == setter
+    expect clashes.has_clash(book, model.recipes[i]) == model.clashes(model.recipes[i])
   }
 }
 
@@ -241,5 +262,8 @@ test "it also agrees on a history that's sure to have every kind of move" {
     :propose(0, :use_by(1)),
     :correct(2, :use_by(4)),
     :correct(4, :use_by(none)),
+    :correct(2, :prepared_on(3)),  // That's after its source's expiry, and after its dilution.
+    :record(:dilute(5, 25)),
+    :correct(0, :use_by(4)),
   ])
 }

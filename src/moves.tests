@@ -17,6 +17,7 @@ pub type Amendment =
   | rename(Pick)
   | show_in(Unit)
   | use_by(DayInMarch?)
+  | prepared_on(DayInMarch)
 
 // `correct` is a proposal that's approved at once, so that more bottles get long histories.
 pub type Move =
@@ -34,13 +35,28 @@ pub fn recipe_for(number: Int, making: Making) -> Recipe {
   }
 }
 
+// A date that would cross the bottle's other date takes that along with it.
 pub fn amended(number: Int, entered: Recipe, amendment: Amendment) -> Recipe {
   match amendment {
     :remake(making) => recipe_for(number, making)
     :swap_substance => with_other_substance(entered)
     :rename(pick) => Recipe { ..entered, name: "Batch {pick % 2}" }
     :show_in(unit) => Recipe { ..entered, unit }
-    :use_by(day) => Recipe { ..entered, use_by: day.map(it => march(it)) }
+    :use_by(none) => Recipe { ..entered, use_by: none }
+    :use_by(some(day)) => {
+      Recipe {
+        ..entered,
+        use_by: march(day),
+        prepared_on: entered.prepared_on.map(it => min(it, march(day))),
+      }
+    }
+    :prepared_on(day) => {
+      Recipe {
+        ..entered,
+        prepared_on: march(day),
+        use_by: entered.use_by.map(it => max(it, march(day))),
+      }
+    }
   }
 }
 

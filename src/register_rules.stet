@@ -1,4 +1,5 @@
 // The tests behind State's rules. Each compares the register before a change with the one after.
+import ./clashes
 import ./dating
 import ./mixing
 import ./register { Bottle, Correction, Decision, Register, Signature }
@@ -111,6 +112,13 @@ pub fn changes_only_by_approval(before: Register, after: Register) -> Bool {
 
 pub fn begins_uncorrected(before: Register, after: Register) -> Bool {
   after.bottles.all_new_values(before.bottles, it => it.history[0].correction, it => it is none)
+}
+
+pub fn begins_without_clash(before: Register, after: Register) -> Bool {
+  after.bottles.all_changes(before.bottles, (_, was, now) => {
+    (none, some(bottle)) = (was, now) else return true
+    not clashes.has_clash(before, bottle.latest().recipe)
+  })
 }
 
 // Any bottle but the corrected one has to get new contents, and to get them from its source.

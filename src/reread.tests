@@ -14,10 +14,20 @@ with scenarios
 
 type Moves = List<Move> where it.size <= 10
 
+// The moves' dates have all come by the time that this returns.
+fn laboratory() -> (TestClient, TestClient) {
+  wait(72h)
+  (analyst_with_bottles(), reviewer("bo"))
+}
+
 fn play_move(ann: TestClient, bo: TestClient, move: Move) {
   count = ann.send(Server.listing.page(Query {})).total
   match move {
-    :record(making) => _ = ann.send(Server.bottles.record(recipe_for(count + 1, making)))
+    :record(making) => {
+      made = recipe_for(count + 1, making)
+      is_possible = ann.send(Server.bottles.preview(made)) is :possible(_)
+      expect (ann.send(Server.bottles.record(made)) fails _) != is_possible
+    }
     :propose(pick, amendment) | :correct(pick, amendment) => {
       bottle = pick % count + 1
       entered = ann.send(Server.bottles.page(bottle)).recipe
@@ -53,7 +63,7 @@ fn reading(reader: TestClient, cutoff: Moment?) -> Reading {
 
 test "the list, each bottle and the spreadsheet still say what they said then" (played: Moves) {
   play(() => {
-    (ann, bo) = (analyst_with_bottles(), reviewer("bo"))
+    (ann, bo) = laboratory()
     var readings = List<(Moment, Reading)>()
     for move in played {
       wait(1s)
@@ -70,7 +80,7 @@ test "the list, each bottle and the spreadsheet still say what they said then" (
 
 test "if the clock keeps being set back, any date gives what was really said" (played: Moves) {
   play(() => {
-    (ann, bo) = (analyst_with_bottles(), reviewer("bo"))
+    (ann, bo) = laboratory()
     var said: List<Reading> = [reading(ann, Moment.epoch()), reading(ann, none)]
     var cutoffs = List<Moment>()
     for i, move in played {

@@ -67,6 +67,21 @@ test "the form shows the expiry before the bottle is recorded" {
   })
 }
 
+test "case 2: a bottle with impossible dates isn't saved" {
+  play(() => {
+    lab = after_case_1()
+    expect lab.record(made(2, 1, 100, march(1), none)) fails e
+      and e.message
+        == "“Prepared on” is 1 March 2027, which is before B-002 was prepared on 2 March 2027."
+    dates: List<(Day?, Day?)> = [(march(12), none), (march(10), march(9)), (none, none)]
+    for (prepared_on, use_by) in dates {
+      expect lab.record(Recipe { ..stock(), prepared_on, use_by }) fails e and e.kind is :invalid
+    }
+
+    expect concentrations(lab.ann) == first_concentrations
+  })
+}
+
 fn propose_case_3(lab: Lab) {
   for number in [3, 4] {
     _ = proposal(lab.ann, number, Recipe { ..lab.recipe(number), name: "Renamed" })

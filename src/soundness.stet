@@ -74,6 +74,15 @@ pub spec fn has_possible_correction(book: Register, number: Int) -> Bool {
     and is_possible(book, correction.bottle, correction.recipe)
 }
 
+// A dilution was prepared before its source was, or after its source's expiry.
+pub spec fn is_clashing(book: Register, recipe: Recipe) -> Bool {
+  recipe.method is :dilution(dilution)
+    and recipe.prepared_on is some(day)
+    and book.bottles.row(dilution.source) is some(parent)
+    and ((parent.latest().recipe.prepared_on is some(first) and day < first)
+      or (parent.latest().contents.expiry is some(last) and day > last))
+}
+
 // A mass is counted in thousandths of a mg, and a volume in ten-thousandths of a mL.
 pub spec fn is_possible(book: Register, number: Int, recipe: Recipe) -> Bool {
   if (recipe.prepared_on, recipe.use_by) is (some(first), some(last)) and first > last {

@@ -188,6 +188,12 @@ pub State is saved_state.Stored {
       register_rules.begins_uncorrected(was, now),
     )
     proved require kept_first_entries
+
+    kept_new_dates = tx.keeps_rule(
+      "no dilution is recorded with dates that clash",
+      register_rules.begins_without_clash(was, now),
+    )
+    proved require kept_new_dates
   }
 
   // This runs after every change too, and a new release tests it on all of the saved rows.

@@ -1,7 +1,7 @@
 // These tests break each rule on purpose. The mutations never do, so nothing else would notice if a
 // rule were weakened or removed.
 import ../share/recipe { Day, Recipe }
-import ./fixtures { dilution, march, noon, signed_by, stock, two_families }
+import ./fixtures { day, dilution, march, noon, signed_by, stock, two_families }
 import ./ledger
 import ./mixing
 import ./register { Bottle, Decision, Entry, Verdict }
@@ -220,6 +220,13 @@ test "a bottle's preparation is given a date that has come, and never loses it" 
   }
 
   expect broken_by("ann", db => db.register.corrections.put(2, proposed)) == expected
+}
+
+test "no dilution is recorded with dates that clash" {
+  expect broken_by("ann", db => slip_in(edit db, dilution(1, 1, 10))) is none
+  expect broken_by("ann", db => {
+    slip_in(edit db, Recipe { ..dilution(1, 1, 10), prepared_on: day("2027-02-28") })
+  }) == "no dilution is recorded with dates that clash"
 }
 
 // Records a seventh bottle, without asking the ledger.

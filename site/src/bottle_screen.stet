@@ -30,6 +30,9 @@ view BottleScreen(
   if @day is none { <Actions number={number}/> }
   if @dated.page is some(bottle) {
     <Warnings waiting={bottle.waiting} since={@dated.since} is_past={@day is not none}/>
+    if bottle.clash is some(why) {
+      <p class="notice clash"><strong>"Check dates. "</strong> {why}</p>
+    }
     <div class="two-columns">
       <div class="stack">
         <BottleLabel label={bottle.label}/>

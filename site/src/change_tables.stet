@@ -77,6 +77,17 @@ view ExpiryChange(effect: Effect) {
   }
 }
 
+pub view NewClashes(bottles: [Int]) {
+  if bottles.is_empty() { return }
+  <p class="notice clash">
+    "Would be marked " <strong>"Check dates"</strong> ": "
+    for i, number in bottles key number {
+      if i > 0 { ", " }
+      <a class="code" href="/bottles/{number}">{codes.bottle(number)}</a>
+    }
+  </p>
+}
+
 // Takes a list that begins with the corrected bottle, and gives "B-001 and 3 descendants".
 pub fn reach_text(effects: [Effect]) -> Text {
   corrected = effects.first() else return "no bottle"

@@ -7,7 +7,7 @@ import ../../share/figures { without_end_zeros }
 import ../../share/recipe { Recipe }
 import ../../src/bottles
 import ../../src/corrections { Forecast }
-import ./change_tables { DifferenceTable, EffectTable, reach_text }
+import ./change_tables { DifferenceTable, EffectTable, NewClashes, reach_text }
 import ./layout { Shell }
 import ./recipe_fields { RecipeFields }
 
@@ -91,5 +91,6 @@ view ForecastTables(forecast: Forecast) {
     was="Entered"
     now="Proposed"
   />
+  <NewClashes bottles={forecast.to_check}/>
   <EffectTable effects={forecast.effects}/>
 }

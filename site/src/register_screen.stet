@@ -106,6 +106,7 @@ view LineCell(line: Line, field: Str, when: AsOf) {
       if line.is_under_review {
         <span class="badge warning under-review">"Under review"</span>
       }
+      if line.has_clash { <span class="badge danger check-dates">"Check dates"</span> }
       <small>"{line.substance} in {line.solvent}"</small>
     </div>
     "kind" => "{line.made_from}"

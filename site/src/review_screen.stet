@@ -3,7 +3,7 @@ import calls
 import locale
 import ../../share/codes
 import ../../src/corrections { Drift, Outcome, Review }
-import ./change_tables { DifferenceTable, EffectTable, reach_text }
+import ./change_tables { DifferenceTable, EffectTable, NewClashes, reach_text }
 import ./layout { Shell }
 import ./parts { CorrectionLinks }
 
@@ -51,6 +51,7 @@ view Reach(review: Review) {
   } else {
     verb = if review.stage is :waiting { "Would reach" } else { "Reached" }
     <h2>"{verb} {reach_text(review.effects)}"</h2>
+    <NewClashes bottles={review.to_check}/>
     <EffectTable effects={review.effects} proposed_at={review.proposed.at}/>
   }
 }
