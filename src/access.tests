@@ -6,6 +6,7 @@ import ./account { joined, signed_in }
 import ./fixtures { dilution, march, stock }
 import ./main { play }
 import ./people { invited }
+import ./register { Act }
 import ./scenes { deciding, proposal }
 import ./bottles
 
@@ -65,6 +66,10 @@ fn set_up_users(name: Str) -> Customer {
   diluted =
     analyst.send(Server.bottles.record(Recipe { ..dilution(bottle, 1, 10), use_by: march(31) }))
   _ = proposal(analyst, diluted, dilution(bottle, 2, 10))
+  for act in Act.all {
+    analyst.send(Server.bottles.dispose(diluted, act, "Used up"))
+  }
+
   Customer {
     people: [copy reviewer, copy analyst],
     staff: [admin],

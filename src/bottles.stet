@@ -1,4 +1,4 @@
-// Reading one bottle, and recording a new one.
+// Reading one bottle, recording a new one, and discarding or restoring one.
 import server/backend { Now, Tx, User }
 import ../share/recipe { Day, Recipe }
 import ./clashes
@@ -9,7 +9,7 @@ import ./family { Relative }
 import ./history { Event }
 import ./ledger
 import ./past
-import ./register { Contents, Register }
+import ./register { Act, Contents, Reason, Register }
 import ./state { State }
 import ./wording { Fact }
 
@@ -27,6 +27,7 @@ pub data BottlePage {
   version: Int,
   recipe: Recipe,
   label: Label,
+  is_discarded: Bool,
   facts: List<Fact>,
   family: List<Relative>,
   history: List<Event>,
@@ -66,9 +67,10 @@ fn page_in(then: Register, today: Register, number: Int) -> BottlePage {
     version: bottle.version(),
     recipe: entry.recipe,
     label: label(then, entry.recipe, entry.contents),
+    is_discarded: then.is_discarded(number),
     facts: wording.facts(entry.recipe),
     family: family.of(then, number),
-    history: history.of(today, number, bottle),
+    history: history.of(today, number, bottle, then.disposals.all().under(number).values()),
     waiting: docket.waiting_on(then, number),
     clash: clashes.explanation(then, entry.recipe),
   }
@@ -112,4 +114,17 @@ export mutation record(user: User, edit db: State, edit tx: Tx, recipe: Recipe) 
   signed = db.sign(tx)
   edit book = db.book_to_write(user)
   ledger.record(edit book, recipe, signed)
+}
+
+export mutation dispose(
+  user: User,
+  edit db: State,
+  edit tx: Tx,
+  number: Int,
+  act: Act,
+  reason: Reason,
+) {
+  signed = db.sign(tx)
+  edit book = db.book_to_write(user)
+  ledger.dispose(edit book, number, act, reason, signed)
 }

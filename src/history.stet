@@ -1,5 +1,5 @@
 // A bottle's history, with who changed what and where each change came from.
-import ./register { Bottle, Register }
+import ./register { Act, Bottle, Disposal, Register }
 import ./wording { Byline, Difference }
 
 // The bottle that a correction was made to, and what was corrected there.
@@ -8,30 +8,37 @@ pub data Ancestor { number: Int, name: Text, summary: Text }
 // `ancestor` is none if the correction was to this bottle itself.
 pub data Cause { correction: Int, reason: Text, proposed: Byline, ancestor: Ancestor? }
 
-// The first event is the bottle being recorded, which has no differences and no cause.
-pub data Event {
-  key version: Int,
-  signed: Byline,
-  concentration: Text,
-  differences: List<Difference>,
-  cause: Cause?,
-}
+pub type Deed =
+  | recorded(concentration: Text)
+  | corrected(differences: List<Difference>, cause: Cause)
+  | disposed(act: Act, reason: Text)
+
+// `version` is the bottle's, once this had happened.
+pub data Event { version: Int, signed: Byline, deed: Deed }
 
 // The oldest event comes first.
-pub fn of(book: Register, number: Int, bottle: Bottle) -> List<Event> {
+pub fn of(book: Register, number: Int, bottle: Bottle, disposals: [Disposal]) -> List<Event> {
   var events = List<Event>()
   for i, entry in bottle.history {
-    earlier = bottle.history[max(i - 1, 0)]
+    deed: Deed = if entry.correction is some(correction) {
+      :corrected(wording.differences(bottle.history[i - 1], entry), cause(book, correction, number))
+    } else {
+      :recorded(entry.concentration_text())
+    }
+
+    events.push(Event { version: i + 1, signed: Byline(entry.signed), deed })
+  }
+
+  for it in disposals {
     events.push(Event {
-      version: i + 1,
-      signed: Byline(entry.signed),
-      concentration: entry.concentration_text(),
-      differences: wording.differences(earlier, entry),
-      cause: entry.correction.map(correction => cause(book, correction, number)),
+      version: it.version,
+      signed: Byline(it.signed),
+      deed: :disposed(it.act, it.reason),
     })
   }
 
-  events
+  // Times wouldn't do for this, since they're all the same while the clock is behind.
+  events.sorted_by(it => it.version)
 }
 
 fn cause(book: Register, number: Int, reached: Int) -> Cause {

@@ -7,7 +7,9 @@ import ./clashes
 import ./dating
 import ./effects { Effect }
 import ./mixing
-import ./register { Bottle, Contents, Correction, Decision, Entry, Reason, Register, Signature }
+import ./register {
+  Act, Bottle, Contents, Correction, Decision, Disposal, Entry, Reason, Register, Signature,
+}
 import ./soundness { is_in_order, is_sound }
 import ./wording
 
@@ -19,7 +21,8 @@ pub fn record(edit book: Register, typed: Recipe, signed: Signature) -> Int {
   claim succeeds
     == (soundness.is_possible(old book, (old book).bottles.size() + 1, typed)
       and typed.prepared_on is not none
-      and not soundness.is_clashing(old book, typed))
+      and not soundness.is_clashing(old book, typed)
+      and not (typed.source() is some(source) and (old book).is_discarded(source)))
 
   recipe = typed.tidied()
   number = book.bottles.size() + 1
@@ -30,6 +33,10 @@ pub fn record(edit book: Register, typed: Recipe, signed: Signature) -> Int {
 
 // Works out what a new bottle would hold, or fails with why it can't be recorded.
 pub fn contents_if_recorded(book: Register, recipe: Recipe) -> Contents {
+  if recipe.source() is some(source) and book.is_discarded(source) {
+    fail calls.invalid("{codes.bottle(source)} has been discarded, so it can't be diluted.")
+  }
+
   dating.check_given(recipe)
   contents = mixing.contents_of(book, book.bottles.size() + 1, recipe)
   if clashes.explanation(book, recipe) is some(clash) { fail calls.invalid(clash) }
@@ -65,6 +72,19 @@ pub fn propose(
   version = current.version()
   book.corrections.insert(number, Correction { bottle, version, recipe, reason, signed })
   number
+}
+
+// Discards a bottle, or restores it.
+pub fn dispose(edit book: Register, bottle: Int, act: Act, reason: Reason, signed: Signature) {
+  version = book.bottle(bottle).version()
+  match (act, book.is_discarded(bottle)) {
+    (:discarded, true) => fail calls.invalid("{codes.bottle(bottle)} has already been discarded.")
+    (:restored, false) => fail calls.invalid("{codes.bottle(bottle)} isn't discarded.")
+    else => {}
+  }
+
+  key = (bottle, book.disposals.count_under(bottle) + 1)
+  book.disposals.insert(key, Disposal { act, reason, version, signed })
 }
 
 // Approves, rejects or withdraws a correction. access.stet says who may.

@@ -70,11 +70,16 @@ fn marked_lines(found: [Listed], then: Register, today: Register) -> List<Line> 
 
 const max_sources = 20
 
-// The newest matches that a dilution may come from. `bottle` is its number, if it has one yet.
+// The newest matches that a dilution may come from. `bottle` is its number, if it has one yet. Only
+// then may its source have been discarded.
 export query sources(user: User, db: State, search: Text, bottle: Int?) -> List<Line> {
   book = db.book(user)
   var found = matching(book, Query { search })
-  if bottle is some(number) { found.retain(it => it.number < number) }
+  found.retain(it => if bottle is some(number) {
+    it.number < number
+  } else {
+    not book.is_discarded(it.number)
+  })
 
   // A code also matches all of that bottle's dilutions, which mustn't crowd it out.
   found.sort_by(it => not codes.bottle(it.number).equals_no_case_ascii(unicode.trim(search)))

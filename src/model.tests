@@ -10,7 +10,7 @@ import ./family
 import ./ledger
 import ./moves { Amendment, Move, Pick, amended, recipe_for }
 import ./past
-import ./register { Correction, Decision, Register, Signature, Verdict }
+import ./register { Act, Correction, Decision, Register, Signature, Verdict }
 
 data Written {
   recipe: Recipe,
@@ -26,6 +26,8 @@ data Model {
   histories: List<List<Written>> = [],
   proposals: Map<Int, Correction> = Map(),
   decisions: Map<Int, Decision> = Map(),
+  disposals: List<(Int, Act, Signature)> = [],
+  discarded: Set<Int> = Set(),
 }
 
 fn Model.strength(self, number: Int) -> F64 {
@@ -113,6 +115,11 @@ fn play_move(edit book: Register, edit model: Model, move: Move, now: Moment) {
   match move {
     :record(making) => {
       (made, signed) = (recipe_for(model.recipes.size + 1, making), signed_by("cy", at: now))
+      if made.source() is some(source) and model.discarded.has(source) {
+        expect ledger.record(edit book, made, signed) fails e and e.message.contains("discarded")
+        return
+      }
+
       if model.clashes(made) {
         expect ledger.record(edit book, made, signed) fails e
           and e.message.starts_with("“Prepared on” is")
@@ -132,6 +139,18 @@ fn play_move(edit book: Register, edit model: Model, move: Move, now: Moment) {
     :correct(pick, amendment) => {
       number = propose(edit book, edit model, pick, amendment, now) else return
       decide(edit book, edit model, number, :approved, now)
+    }
+    :dispose(pick, act) => {
+      (bottle, signed) = (pick % model.recipes.size + 1, signed_by("di", at: now))
+      is_allowed = model.discarded.has(bottle) == (act is :restored)
+      expect (ledger.dispose(edit book, bottle, act, "Used up", signed) fails _) != is_allowed
+      if not is_allowed { return }
+      model.disposals.push((bottle, act, signed))
+      if act is :discarded {
+        _ = model.discarded.add(bottle)
+      } else {
+        _ = model.discarded.swap_remove(bottle)
+      }
     }
   }
 }
@@ -186,6 +205,8 @@ fn decide(edit book: Register, edit model: Model, number: Int, verdict: Verdict,
 fn expect_agreement(book: Register, model: Model) {
   expect book.corrections.all().to_map() == model.proposals
   expect book.decisions.all().to_map() == model.decisions
+  expect book.disposals.all().map(row => (row.key().0, row.value().act, row.value().signed))
+    == model.disposals.sorted_by(it => it.0)
   expect book.bottles.size() == model.histories.size
   for i, expected in model.histories {
     history = book.bottle(i + 1).history
@@ -199,6 +220,7 @@ fn expect_agreement(book: Register, model: Model) {
     expiry = model.expiry(i + 1)
     setter = model.ancestry(i + 1).first_where(it => model.recipes[it - 1].use_by == expiry)
     expect (family.ancestor_behind(book, model.recipes[i], expiry) else i + 1) == setter
+    expect book.is_discarded(i + 1) == model.discarded.has(i + 1)
     expect clashes.has_clash(book, model.recipes[i]) == model.clashes(model.recipes[i])
   }
 }
@@ -264,6 +286,14 @@ test "it also agrees on a history that's sure to have every kind of move" {
     :correct(4, :use_by(none)),
     :correct(2, :prepared_on(3)),  // That's after its source's expiry, and after its dilution.
     :record(:dilute(5, 25)),
-    :correct(0, :use_by(4)),
+    :propose(2, :rename(0)),
+    :dispose(2, :discarded),
+    :dispose(2, :discarded),
+    :record(:dilute(5, 25)),
+    :decide(1, :approved),
+    :correct(0, :use_by(4)),  // This goes through the discarded bottle.
+    :correct(5, :remake(:dilute(2, 40))),
+    :dispose(2, :restored),
+    :dispose(2, :restored),
   ])
 }

@@ -1,7 +1,7 @@
 // What random histories are made of. There are few names and substances, so that they often recur.
 import ../share/recipe { Milliliters, Percent, Recipe, Unit, Weighing }
 import ./fixtures { dilution, march, stock }
-import ./register { Verdict }
+import ./register { Act, Verdict }
 
 pub type Pick = Int where 0 <= it <= 20
 pub type Amount = Int where 20 <= it <= 99
@@ -25,6 +25,7 @@ pub type Move =
   | propose(Pick, Amendment)
   | decide(Pick, Verdict)
   | correct(Pick, Amendment)
+  | dispose(Pick, Act)
 
 pub fn recipe_for(number: Int, making: Making) -> Recipe {
   match making {

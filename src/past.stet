@@ -59,6 +59,10 @@ pub fn before(book: Register, cutoff: Moment) -> Register {
     }
   }
 
+  for row in book.disposals.all() {
+    if row.value().signed.at < cutoff { then.disposals.insert(row.key(), row.value()) }
+  }
+
   then
 }
 

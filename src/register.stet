@@ -59,11 +59,20 @@ pub type Comment = Text where it.char_count() <= 1_000, "Keep the comment to 1,0
 
 pub data Decision { verdict: Verdict, comment: Comment = "", signed: Signature }
 
+pub type Act = discarded | restored
+
+// This is kept apart from the bottle's entries, so it gives the bottle no new version, and no
+// correction ever reads it. `version` says which entry it came after.
+pub data Disposal { act: Act, reason: Reason, version: Int, signed: Signature }
+
 // Bottles and corrections are each numbered from 1, in the order that they were written.
 pub data Register {
   bottles: store.Table<Int, Bottle, store.InMemory, BottleIndexes> = store.Table(),
   corrections: store.Table<Int, Correction> = store.Table(),
   decisions: store.Table<Int, Decision> = store.Table(),  // by the correction's number
+
+  // The key is the bottle's number, and then a count from 1.
+  disposals: store.Table<(Int, Int), Disposal> = store.Table(),
 }
 
 pub Register is store.Tables
@@ -86,4 +95,8 @@ pub fn Register.correction(self, number: Int) -> Correction {
 
 pub fn Register.is_out_of_date(self, correction: Correction) -> Bool {
   @bottles.get(correction.bottle)?.version() != correction.version
+}
+
+pub fn Register.is_discarded(self, number: Int) -> Bool {
+  @disposals.get((number, @disposals.count_under(number)))?.act == :discarded
 }

@@ -9,6 +9,7 @@ pub fn keeps_history(before: Register, after: Register) -> Bool {
   after.bottles.all_changes(before.bottles, (_, was, now) => only_grows(was, now))
     and after.corrections.all_old_rows(before.corrections, _ => false)
     and after.decisions.all_old_rows(before.decisions, _ => false)
+    and after.disposals.all_old_rows(before.disposals, _ => false)
 }
 
 fn only_grows(was: Bottle?, now: Bottle?) -> Bool {
@@ -28,6 +29,7 @@ pub fn is_signed_with(before: Register, after: Register, signed: Signature?) -> 
   are_entries_signed
     and after.corrections.all_new_values(before.corrections, it => it.signed, it => it == signed)
     and after.decisions.all_new_values(before.decisions, it => it.signed, it => it == signed)
+    and after.disposals.all_new_values(before.disposals, it => it.signed, it => it == signed)
 }
 
 // `approves_only_unchanged` goes by the version that's saved with a proposal, so it has to be true.
@@ -114,10 +116,20 @@ pub fn begins_uncorrected(before: Register, after: Register) -> Bool {
   after.bottles.all_new_values(before.bottles, it => it.history[0].correction, it => it is none)
 }
 
-pub fn begins_without_clash(before: Register, after: Register) -> Bool {
+pub fn begins_from_fit_source(before: Register, after: Register) -> Bool {
   after.bottles.all_changes(before.bottles, (_, was, now) => {
     (none, some(bottle)) = (was, now) else return true
-    not clashes.has_clash(before, bottle.latest().recipe)
+    source = bottle.latest().recipe.source() else return true
+    not before.is_discarded(source) and not clashes.has_clash(before, bottle.latest().recipe)
+  })
+}
+
+pub fn disposes_in_turn(before: Register, after: Register) -> Bool {
+  after.disposals.all_changes(before.disposals, ((bottle, count), _, now) => {
+    disposal = now else return true
+    before.bottles.get(bottle)?.history.size == disposal.version
+      and count == before.disposals.count_under(bottle) + 1
+      and before.is_discarded(bottle) == (disposal.act is :restored)
   })
 }
 

@@ -36,6 +36,11 @@ fn play_move(ann: TestClient, bo: TestClient, move: Move) {
       number = proposal(ann, bottle, made)
       if move is :correct(_, _) { bo.send(deciding(bo, number, :approved)) }
     }
+    :dispose(pick, act) => {
+      bottle = pick % count + 1
+      is_allowed = ann.send(Server.bottles.page(bottle)).is_discarded == (act is :restored)
+      expect (bo.send(Server.bottles.dispose(bottle, act, "Used up")) fails _) != is_allowed
+    }
     :decide(pick, verdict) => {
       open = ann.send(Server.docket.list()).filter(it => it.decided_by is none)
       if open.is_empty() { return }

@@ -189,11 +189,17 @@ pub State is saved_state.Stored {
     )
     proved require kept_first_entries
 
-    kept_new_dates = tx.keeps_rule(
-      "no dilution is recorded with dates that clash",
-      register_rules.begins_without_clash(was, now),
+    kept_sources = tx.keeps_rule(
+      "no dilution is recorded with dates that clash, or from a discarded bottle",
+      register_rules.begins_from_fit_source(was, now),
     )
-    proved require kept_new_dates
+    proved require kept_sources
+
+    kept_turns = tx.keeps_rule(
+      "only a discarded bottle is restored, and only another is discarded",
+      register_rules.disposes_in_turn(was, now),
+    )
+    proved require kept_turns
   }
 
   // This runs after every change too, and a new release tests it on all of the saved rows.

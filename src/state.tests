@@ -4,7 +4,7 @@ import ../share/recipe { Day, Recipe }
 import ./fixtures { day, dilution, march, noon, signed_by, stock, two_families }
 import ./ledger
 import ./mixing
-import ./register { Bottle, Decision, Entry, Verdict }
+import ./register { Bottle, Decision, Disposal, Entry, Verdict }
 import ./sample { sample_book }
 
 // Ann has recorded six bottles, and has proposed a new purity for the first.
@@ -56,12 +56,13 @@ test "nobody is given a name that doesn't show" {
     == "nobody is given a name that doesn't show"
 }
 
-test "a name that has signed an entry, a proposal or a decision never passes to anyone else" {
+test "a name that has signed an entry, a proposal, a decision or a discard never passes to anyone else" {
   var departed = laboratory()
   _ = ledger.record(edit departed.register, stock(), signed_by("cy"))
   propose(edit departed, signed_by("di"))
   decide(edit departed, "ed", :rejected)
-  name = each("cy", "di", "ed")
+  discard(edit departed, signed_by("flo"))
+  name = each("cy", "di", "ed", "flo")
   expect broken_by("bo", :admin, db => db.names.put("new", name), before: departed) == name_rule
   expect broken_by("bo", :admin, db => db.names.put(name, name), before: departed) is none
 }
@@ -107,6 +108,7 @@ test "nobody signs in another's name, or for another time" {
   )
   expect broken_by("bo", db => { _ = ledger.record(edit db.register, stock(), forged) }) == rule
   expect broken_by("bo", db => propose(edit db, forged)) == rule
+  expect broken_by("bo", db => discard(edit db, forged)) == rule
 }
 
 test "the register's dates never run backward" {
@@ -222,11 +224,61 @@ test "a bottle's preparation is given a date that has come, and never loses it" 
   expect broken_by("ann", db => db.register.corrections.put(2, proposed)) == expected
 }
 
-test "no dilution is recorded with dates that clash" {
+test "no dilution is recorded with dates that clash, or from a discarded bottle" {
+  rule = "no dilution is recorded with dates that clash, or from a discarded bottle"
   expect broken_by("ann", db => slip_in(edit db, dilution(1, 1, 10))) is none
+  expect broken_by(
+    "ann",
+    db => slip_in(edit db, dilution(1, 1, 10)),
+    before: with_first_discarded(),
+  ) == rule
   expect broken_by("ann", db => {
     slip_in(edit db, Recipe { ..dilution(1, 1, 10), prepared_on: day("2027-02-28") })
-  }) == "no dilution is recorded with dates that clash"
+  }) == rule
+}
+
+fn discard(edit db: State, signed: Signature) {
+  ledger.dispose(edit db.register, 1, :discarded, "Used up", signed)
+}
+
+fn with_first_discarded() -> State {
+  var db = laboratory()
+  discard(edit db, signed_by("ann"))
+  db
+}
+
+test "only a discarded bottle is restored, and only another is discarded" {
+  honest = Disposal { act: :restored, reason: "Found", version: 1, signed: signed_by("bo") }
+  expect broken_by(
+    "bo",
+    db => db.register.disposals.put((1, 2), honest),
+    before: with_first_discarded(),
+  ) is none
+
+  (key, wrong) = each(
+    ((1, 2), Disposal { ..honest, act: :discarded }),
+    ((1, 2), Disposal { ..honest, version: 2 }),
+    ((1, 3), honest),
+    ((2, 1), honest),
+    ((7, 1), Disposal { ..honest, act: :discarded }),
+  )
+  expect broken_by(
+    "bo",
+    db => db.register.disposals.put(key, wrong),
+    before: with_first_discarded(),
+  ) == "only a discarded bottle is restored, and only another is discarded"
+}
+
+test "a discard is never edited or erased" {
+  rule = "history is never edited or erased"
+  expect broken_by(
+    "ann",
+    db => db.register.disposals.remove((1, 1)),
+    before: with_first_discarded(),
+  ) == rule
+  expect broken_by("ann", db => {
+    _ = db.register.disposals.update((1, 1), disposal => { disposal.reason = "Another" })
+  }, before: with_first_discarded()) == rule
 }
 
 // Records a seventh bottle, without asking the ledger.

@@ -2,29 +2,42 @@
 import locale
 import ../../share/codes
 import ../../src/history { Cause, Event }
+import ../../src/wording { Difference }
 
 pub view BottleHistory(events: [Event]) {
   <ol class="history">
-    for event in events.reversed() {
+    for i, event in reverse events key i {
       <li>
         <p class="when">
           {locale.moment_date(event.signed.at)} <small>{locale.moment_time(event.signed.at)}</small>
         </p>
-        if event.cause is some(cause) {
-          <Changes event={event}/>
-          <Provenance cause={cause} approver={event.signed.name}/>
-        } else {
-          <p class="changes">"Recorded as " <span class="figure">{event.concentration}</span></p>
-          <p class="provenance">"By " <strong>{event.signed.name}</strong></p>
+        match event.deed {
+          :recorded(concentration) => {
+            <p class="changes">"Recorded as " <span class="figure">{concentration}</span></p>
+            <p class="provenance">"By " <strong>{event.signed.name}</strong></p>
+          }
+          :corrected(differences, cause) => {
+            <Changes differences={differences}/>
+            <Provenance cause={cause} approver={event.signed.name}/>
+          }
+          :disposed(act, reason) => {
+            <p class="changes">
+              if act is :discarded { "Discarded" } else { "Restored" }
+            </p>
+            <div class="provenance">
+              <p><q>{reason}</q></p>
+              <p>"By " <strong>{event.signed.name}</strong></p>
+            </div>
+          }
         }
       </li>
     }
   </ol>
 }
 
-view Changes(event: Event) {
+view Changes(differences: [Difference]) {
   <div class="changes">
-    for difference in event.differences {
+    for difference in differences {
       <p>
         <small>{difference.label}</small>
         <del>{difference.was}</del> " → " <ins>{difference.now}</ins>

@@ -9,6 +9,7 @@ import ../../src/bottles { BottlePage, Since }
 import ../../src/family { Relative }
 import ./as_of { AsOf, AsOfPicker, PastBanner }
 import ./bottle_history { BottleHistory }
+import ./disposal { DisposalButton }
 import ./layout { Shell }
 import ./parts { BottleLabel, CorrectionLinks, Expiry }
 
@@ -27,8 +28,10 @@ view BottleScreen(
     <AsOfPicker day={edit @day} minute={edit @minute}/>
   </header>
   <PastBanner as_of={@when} on.leave={(@day, @minute) = (none, none)}/>
-  if @day is none { <Actions number={number}/> }
   if @dated.page is some(bottle) {
+    if @day is none {
+      <Actions number={number} is_discarded={bottle.is_discarded}/>
+    }
     <Warnings waiting={bottle.waiting} since={@dated.since} is_past={@day is not none}/>
     if bottle.clash is some(why) {
       <p class="notice clash"><strong>"Check dates. "</strong> {why}</p>
@@ -49,12 +52,15 @@ view BottleScreen(
   }
 }
 
-view Actions(number: Int) {
+view Actions(number: Int, is_discarded: Bool) {
   <div class="row not-printed">
-    <a class="button" href="/bottles/new?source={number}"><Icon name={icons.pipette}/>"Dilute"</a>
+    if not is_discarded {
+      <a class="button" href="/bottles/new?source={number}"><Icon name={icons.pipette}/>"Dilute"</a>
+    }
     <a class="button" href="/bottles/{number}/correct">
       <Icon name={icons.pen_line}/>"Propose a correction"
     </a>
+    <DisposalButton number={number} is_discarded={is_discarded}/>
   </div>
 }
 
