@@ -2,6 +2,17 @@
 import time
 import ./recipe { Day }
 
+pub table BottleState | label: Str {
+  in_use              | "In use"
+  expired             | "Expired"
+  discarded           | "Discarded"
+}
+
+pub fn state_on(day: time.Date, expiry: Day?, is_discarded: Bool) -> BottleState {
+  if is_discarded { return :discarded }
+  if expiry is some(last) and last < day { :expired } else { :in_use }
+}
+
 // With no date, there's no end to it.
 pub fn earlier(one: Day?, other: Day?) -> Day? {
   first = one else return other

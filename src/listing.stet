@@ -2,10 +2,13 @@
 import calls
 import fields
 import text_search
+import time
 import unicode
 import extra/data_table { Query, ServerPage }
 import server/backend { Now, User }
 import ../share/codes
+import ../share/recipe { Day }
+import ../share/shelf_life { state_on }
 import ./clashes
 import ./docket
 import ./past
@@ -23,6 +26,9 @@ pub data Line {
   kind: Kind,
   made_from: Text,
   concentration: Text,
+  prepared_on: Day?,
+  expiry: Day?,
+  is_discarded: Bool,
   recorded_by: Text,
   recorded_at: Moment,
   is_corrected: Bool,
@@ -39,11 +45,18 @@ fn Listed.new(number: Int, bottle: Bottle) -> Listed {
   Listed { number, entry: bottle.latest(), recorded: bottle.recorded() }
 }
 
-// With a `cutoff`, this gives the register as it was just before then.
-export query page(user: User, db: State, query: Query, cutoff: Moment? = none) -> ServerPage<Line> {
+// With a `cutoff`, this gives the register as it was just before then. `day` is the one that the
+// reader picked, or else their today.
+export query page(
+  user: User,
+  db: State,
+  query: Query,
+  day: time.Date,
+  cutoff: Moment? = none,
+) -> ServerPage<Line> {
   book = db.book(user)
   past.read(book, cutoff, then => {
-    found = query.page_of(matching(then, query))
+    found = query.page_of(shown(then, query, day))
     ServerPage {
       rows: marked_lines(found.rows, then, book),
       total: found.total,
@@ -91,8 +104,25 @@ export query one(user: User, db: State, number: Int?) -> Line? {
   line(db.book(user), Listed(try number, try db.book(user).bottles.get(try number)))
 }
 
-pub fn lines(book: Register, query: Query) -> List<Line> {
-  matching(book, query).map(it => line(book, it))
+pub fn lines(book: Register, query: Query, day: time.Date) -> List<Line> {
+  shown(book, query, day).map(it => line(book, it))
+}
+
+// These filters read more than the bottle's own row, so they're tried last.
+fn shown(book: Register, query: Query, day: time.Date) -> List<Listed> {
+  var found = matching(book, query)
+  states = query.filter_values("state")
+  if not states.is_empty() {
+    found.retain(
+      it => states.has(state_on(day, it.entry.contents.expiry, book.is_discarded(it.number)).name)
+    )
+  }
+
+  if query.filter_values("mark").has("check_dates") {
+    found.retain(it => clashes.has_clash(book, it.entry.recipe))
+  }
+
+  found
 }
 
 // A query is tried on every bottle. This is over twice all that can be typed for one.
@@ -131,6 +161,7 @@ fn sort(edit found: List<Listed>, order: data_table.Sort) {
   match order.field {
     "name" => found.sort_by(it => text_search.fold(it.entry.recipe.name))
     "concentration" => found.sort_by(it => it.entry.contents.concentration)
+    "expiry" => found.sort_by(it => it.entry.contents.expiry?.day_number() else Int.max_value())
     else => {}
   }
 
@@ -147,6 +178,9 @@ fn line(book: Register, listed: Listed) -> Line {
     kind: listed.kind(),
     made_from: wording.made_from(recipe),
     concentration: listed.entry.concentration_text(),
+    prepared_on: recipe.prepared_on,
+    expiry: listed.entry.contents.expiry,
+    is_discarded: book.is_discarded(listed.number),
     recorded_by: listed.recorded.name,
     recorded_at: listed.recorded.at,
     is_corrected: listed.entry.correction is not none,

@@ -4,6 +4,7 @@ import extra/data_table { Query }
 import server/scenarios { TestClient, checkpoint, kill, move_clock, start, wait }
 import ./bottles { BottlePage }
 import ./docket
+import ./fixtures { march }
 import ./listing { Line }
 import ./main { play }
 import ./moves { Move, amended, recipe_for }
@@ -21,7 +22,7 @@ fn laboratory() -> (TestClient, TestClient) {
 }
 
 fn play_move(ann: TestClient, bo: TestClient, move: Move) {
-  count = ann.send(Server.listing.page(Query {})).total
+  count = ann.send(Server.listing.page(Query {}, march(4))).total
   match move {
     :record(making) => {
       made = recipe_for(count + 1, making)
@@ -58,11 +59,11 @@ data Reading { lines: List<Line>, pages: List<BottlePage?>, sheet: Text }
 
 // This leaves out the notes on what has been corrected since, which are meant to change.
 fn reading(reader: TestClient, cutoff: Moment?) -> Reading {
-  lines = reader.send(Server.listing.page(Query {}, cutoff)).rows
+  lines = reader.send(Server.listing.page(Query {}, march(4), cutoff)).rows
   Reading {
     lines: lines.map(line => Line { ..line, changed_to: none }),
     pages: lines.map(line => reader.send(Server.bottles.dated(line.number, cutoff)).page),
-    sheet: reader.send(Server.spreadsheet.text(Query {}, cutoff)),
+    sheet: reader.send(Server.spreadsheet.text(Query {}, march(4), cutoff)),
   }
 }
 

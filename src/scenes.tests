@@ -6,7 +6,7 @@ import server/scenarios { TestClient }
 import ../share/recipe { Recipe }
 import ./bottles
 import ./corrections
-import ./fixtures { six_recipes }
+import ./fixtures { march_first, six_recipes }
 import ./listing
 import ./people { invited }
 import ./register { Verdict }
@@ -45,7 +45,7 @@ pub fn correct(analyst: TestClient, approver: TestClient, bottle: Int, recipe: R
 
 // Returns every bottle's, in the order of their numbers.
 pub fn concentrations(reader: TestClient) -> Text {
-  lines = reader.send(Server.listing.page(Query { sort: "code" })).rows
+  lines = reader.send(Server.listing.page(Query { sort: "code" }, march_first)).rows
   lines.map(line => line.concentration).join(", ")
 }
 

@@ -12,6 +12,7 @@ BOTTLES = 10_000
 CHAIN = 200  # The first bottles are each diluted from the one before.
 PATIENCE = 5  # seconds, for calls that take well under one
 PASSWORD = "a-password"
+TODAY = "2027-01-01"
 FLASK = {"volume": 100, "solvent": "Water", "prepared_on": "2020-03-01"}
 
 
@@ -99,9 +100,9 @@ def check_large_family(admin, ann):
     last = ann.timed("bottles/page", number=CHAIN)
     assert last["label"]["concentration"] == "67.667 mg/L"
     approved_at = last["history"][1]["signed"]["at"]
-    earlier = ann.timed("listing/page", query={"search": "dilution"}, cutoff=approved_at)
+    earlier = ann.timed("listing/page", query={"search": "dilution"}, day=TODAY, cutoff=approved_at)
     assert earlier["total"] == BOTTLES - 1
-    assert ",135.33," in ann.timed("spreadsheet/text", query={}, cutoff=approved_at)
+    assert ",135.33," in ann.timed("spreadsheet/text", query={}, day=TODAY, cutoff=approved_at)
 
     # A new name is checked against every signature in the register.
     admin.timed("people/invite", name="Bo", email="bo@example.com", role="reviewer")
@@ -114,7 +115,7 @@ def check_long_searches(ann):
         for size in [1_000, len(text)]:
             for field in ["filter", "search", "sort"]:
                 for export in ["listing/page", "spreadsheet/text"]:
-                    ann.timed_or_refused(export, query={field: text[:size]}, cutoff=None)
+                    ann.timed_or_refused(export, query={field: text[:size]}, day=TODAY, cutoff=None)
             ann.timed_or_refused("listing/sources", search=text[:size], bottle=None)
 
 
@@ -135,10 +136,10 @@ def check_long_chain(admin, ann):
 def open_every_screen(reader, correction):
     for cutoff in [None, "9000-01-01T00:00:00Z"]:
         for sort in ["code", "-code"]:
-            reader.timed("listing/page", query={"sort": sort}, cutoff=cutoff)
+            reader.timed("listing/page", query={"sort": sort}, day=TODAY, cutoff=cutoff)
         for bottle in [BOTTLES, 2 * BOTTLES]:
             reader.timed("bottles/dated", number=bottle, cutoff=cutoff)
-        reader.timed("spreadsheet/text", query={}, cutoff=cutoff)
+        reader.timed("spreadsheet/text", query={}, day=TODAY, cutoff=cutoff)
     reader.timed("docket/count_to_review")
     review = reader.timed("corrections/review", number=correction)
     assert reader.timed("docket/list")[correction - 1]["reached"] == len(review["effects"])

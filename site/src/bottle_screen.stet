@@ -5,13 +5,15 @@ import time
 import extra/tree_view
 import extra/viewers/trees
 import ../../share/codes
+import ../../share/shelf_life { state_on }
 import ../../src/bottles { BottlePage, Since }
 import ../../src/family { Relative }
 import ./as_of { AsOf, AsOfPicker, PastBanner }
 import ./bottle_history { BottleHistory }
 import ./disposal { DisposalButton }
 import ./layout { Shell }
-import ./parts { BottleLabel, CorrectionLinks, Expiry }
+import ./parts { BottleLabel, CorrectionLinks, Expiry, StateBadge }
+import ./today
 
 view BottleScreen(
   number: Int,
@@ -39,7 +41,12 @@ view BottleScreen(
     <div class="two-columns">
       <div class="stack">
         <BottleLabel label={bottle.label}/>
-        <Expiry label={bottle.label} when={@when}/>
+        <div class="row">
+          <StateBadge
+            state={state_on(@day else today.date, bottle.label.expiry, bottle.is_discarded)}
+          />
+          <Expiry label={bottle.label} when={@when}/>
+        </div>
         <Preparation bottle={bottle}/>
       </div>
       <section>

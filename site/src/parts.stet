@@ -1,6 +1,6 @@
 // Small views that several screens use.
 import ../../share/codes
-import ../../share/shelf_life { day_text }
+import ../../share/shelf_life { BottleState, day_text }
 import ../../src/bottles { Label }
 import ./as_of { AsOf }
 
@@ -10,6 +10,16 @@ pub view BottleLabel(label: Label) {
     <p class="figure">{label.concentration}</p>
     <p class="working">{label.working}</p>
   </div>
+}
+
+table tone_for(state: BottleState) -> Literal {
+  :in_use    => "success"
+  :expired   => "danger"
+  :discarded => "muted"
+}
+
+pub view StateBadge(state: BottleState) {
+  <span class="badge state {tone_for(state)}">{state.label}</span>
 }
 
 pub view Expiry(label: Label, when: AsOf = AsOf { day: none, minute: none }) {

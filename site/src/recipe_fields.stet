@@ -1,10 +1,13 @@
 // The fields of a recipe, for recording a bottle and for correcting one.
 import editing { Draft }
+import time
 import widgets/combobox
 import ../../share/codes
 import ../../share/recipe { Dilution, Recipe, Unit, Weighing }
+import ../../share/shelf_life { day_text, state_on }
 import ../../src/listing { Line }
 import ./layout { Field }
+import ./today
 
 // `bottle` is the number of the one that's being corrected, or none for a new one.
 pub view RecipeFields(edit draft: Draft<Recipe>, bottle: Int? = none) {
@@ -60,7 +63,11 @@ view SourceField(edit source: Draft<Int>, bottle: Int?) {
     "Diluted from"
     <combobox.Combobox
       text={
-        if @source.value() is some(number) { describe(number, @chosen else none) } else { @typed }
+        if @source.value() is some(number) {
+          describe(number, @chosen else none, today.date)
+        } else {
+          @typed
+        }
       }
       options={@found else []}
       no_options={if @found is none { "Searching…" } else { "No bottle matches." }}
@@ -77,12 +84,14 @@ view SourceField(edit source: Draft<Int>, bottle: Int?) {
         @typed = ""
       }
     >
-      view row(line) { "{describe(line.number, line)}" }
+      view row(line) { "{describe(line.number, line, today.date)}" }
     </combobox.Combobox>
   </label>
 }
 
-fn describe(number: Int, line: Line?) -> Text {
+fn describe(number: Int, line: Line?, day: time.Date) -> Text {
   known = line else return codes.bottle(number)
-  "{codes.bottle(number)} · {known.name} · {known.concentration}"
+  state = state_on(day, known.expiry, known.is_discarded)
+  expiry = if known.expiry is some(last) { "expiry {day_text(last)}" } else { "no expiry" }
+  "{codes.bottle(number)} · {known.name} · {known.concentration} · {state.label}, {expiry}"
 }

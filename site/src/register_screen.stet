@@ -1,20 +1,26 @@
 // The first screen lists every bottle. Its search, filter and order are kept in the address.
 import browser
+import calls
 import icons { Icon }
 import locale
 import time
 import extra/data_table { FilterOption, Query, column }
 import ../../share/codes
+import ../../share/shelf_life { BottleState, expiry_text, state_on }
 import ../../src/listing { Line }
 import ../../src/spreadsheet
 import ./as_of { AsOf, AsOfPicker, PastBanner }
 import ./layout { Shell }
+import ./parts { StateBadge }
 import ./sample_notice { SampleNotice }
+import ./today
 
 const kinds: List<FilterOption> = [
   FilterOption { value: "weighing", label: "A weighing" },
   FilterOption { value: "dilution", label: "Another bottle" },
 ]
+
+const states = BottleState.all.map(it => FilterOption { value: it.name, label: it.label })
 
 view RegisterScreen(
   edit search: Text = "",
@@ -25,10 +31,6 @@ view RegisterScreen(
   edit day: time.Date? = none,
   edit minute: time.TimeOfDay? = none,
 ) at "/" in Shell {
-  live found = await Server.listing.page(
-    Query { search: @search, filter: @filter, sort: @sort, page: @page, page_size: @page_size },
-    AsOf { day: @day, minute: @minute }.cutoff(),
-  )
   live when = AsOf { day: @day, minute: @minute }
   live query = Query {
     search: @search,
@@ -38,28 +40,36 @@ view RegisterScreen(
     page_size: @page_size,
   }
 
+  // This isn't awaited, since an awaited query can't be given today's date.
+  live read_on = @day else today.date
+  live latest = Server.listing.page(@query, @read_on, @when.cutoff())
+  live found = calls.keep_previous(@latest)
+
   live columns = [
     column("code", "No.", cell_class: "card-top"),
     column("name", "Solution", cell_class: "wrap"),
     column("kind", "Made from", sortable: false, options: kinds),
     column("concentration", "Concentration", numeric: true, cell_class: "card-top"),
+    column("state", "State", sortable: false, options: states),
+    column("expiry", "Expiry"),
     column("recorded_at", "Recorded", cell_class: "wide-only"),
   ]
   live table = data_table.table(
-    @found.rows,
+    @found.value?.rows,
     line => "{line.number}",
     @columns,
     @query,
     default_sort: "-code",
-    server_total: @found.total,
-    is_loading: @found.query != @query,
+    server_total: @found.value?.total else 0,
+    is_loading: @latest is none,
+    own_filters: ["mark"],
     on.query: (@search, @filter, @sort, @page, @page_size) = value.parts(),
   )
 
   <title>"Standard Solutions Register"</title>
   <header>
     <hgroup><h1>"Register"</h1><p>"Stock solutions and their dilutions"</p></hgroup>
-    <button class="ghost not-printed" on.click={await download(@query, @when)}>
+    <button class="ghost not-printed" on.click={await download(@query, @read_on, @when)}>
       <Icon name={icons.download}/>"Download"
     </button>
     <a class="button primary not-printed" href="/bottles/new">
@@ -69,9 +79,24 @@ view RegisterScreen(
   <div class="row toolbar">
     <data_table.Search table={@table}/>
     <data_table.Filter table={@table} field="kind"/>
+    <data_table.Filter table={@table} field="state"/>
+    <label>
+      <input
+        type="checkbox"
+        checked={@query.filter_value("mark") == "check_dates"}
+        on.change={@table.show(
+          @query.with_filter_value("mark", if checked { "check_dates" } else { "" })
+        )}
+      />
+      "Only “Check dates”"
+    </label>
     <AsOfPicker day={edit @day} minute={edit @minute}/>
   </div>
   <PastBanner as_of={@when} on.leave={(@day, @minute) = (none, none)}/>
+  if @latest.failure is some(error) {
+    <p class="alert warning" role="alert">{error.message}</p>
+    return
+  }
   <data_table.Table
     table={@table}
     label="Bottles"
@@ -83,19 +108,21 @@ view RegisterScreen(
       }
     }
   >
-    view cell(line, field) { <LineCell line={line} field={field} when={@when}/> }
+    view cell(line, field) {
+      <LineCell line={line} field={field} day={@read_on} when={@when}/>
+    }
   </data_table.Table>
   <data_table.Footer table={@table}/>
   <SampleNotice/>
 }
 
-fn download(query: Query, when: AsOf) {
-  text = await Server.spreadsheet.text(query, when.cutoff())
+fn download(query: Query, read_on: time.Date, when: AsOf) {
+  text = await Server.spreadsheet.text(query, read_on, when.cutoff())
   name: Text = if when.day is some(day) { "register-{day}.csv" } else { "register.csv" }
   Files.download(File([text], name))
 }
 
-view LineCell(line: Line, field: Str, when: AsOf) {
+view LineCell(line: Line, field: Str, day: time.Date, when: AsOf) {
   match field {
     "code" => <a class="code row-link" href={when.bottle_link(line.number)}>
       {codes.bottle(line.number)}
@@ -118,6 +145,8 @@ view LineCell(line: Line, field: Str, when: AsOf) {
         </small>
       }
     </div>
+    "state" => <StateBadge state={state_on(day, line.expiry, line.is_discarded)}/>
+    "expiry" => "{expiry_text(line.expiry)}"
     else => <div>{locale.moment_date(line.recorded_at)} <small>{line.recorded_by}</small></div>
   }
 }
