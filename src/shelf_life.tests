@@ -4,6 +4,7 @@ import server/scenarios { TestClient }
 import ../share/recipe { Day, Recipe, Volume }
 import ./bottles
 import ./fixtures { day, dilution, march, stock }
+import ./listing
 import ./main { play }
 import ./people { invited }
 import ./scenes { concentrations, deciding, proposal, reviewer, rows }
@@ -28,6 +29,15 @@ fn on_pages(tab: BrowserTab, numbers: [Int], selector: Str) -> List<Text> {
   })
 }
 
+// Returns what the register lists in one place, in the order of the bottles' numbers.
+fn listed(tab: BrowserTab, picked_day: Str, selector: Str) -> List<Text> {
+  tab.visit(if picked_day.is_empty() { "/?sort=code" } else { "/?sort=code&day={picked_day}" })
+  tab.texts(css("tbody {selector}"))
+}
+
+const expiries = "td:nth-child(6)"
+const marked = "tr:has(.check-dates) .row-link"
+
 // This and the next two are on 10 March.
 fn after_case_1() -> Lab {
   wait(24h * 9)
@@ -45,7 +55,9 @@ test "case 1: a bottle expires by its own date or its source's, whichever is ear
   play(() => {
     lab = after_case_1()
     expect concentrations(lab.ann) == first_concentrations
-    expect on_pages(lab.ann.open_tab("/"), [1, 2, 3, 4], ".expiry") == [
+    tab = lab.ann.open_tab("/")
+    expect listed(tab, "", ".state") == ["In use", "In use", "In use", "In use"]
+    expect on_pages(tab, [1, 2, 3, 4], ".expiry") == [
       "Expiry 30 June 2027, set by this bottle",
       "Expiry 30 June 2027, set by B-001",
       "Expiry 30 June 2027, set by B-001",
@@ -116,5 +128,131 @@ test "case 3: a new date reaches just the descendants whose expiry it changes" {
     expect lab.ann.send(Server.bottles.page(4)).version == 1
     lab.approve(2)
     expect lab.recipe(4).name == "Renamed"
+  })
+}
+
+fn after_case_3() -> Lab {
+  lab = after_case_1()
+  propose_case_3(lab)
+  for number in [3, 2] { lab.approve(number) }
+  lab
+}
+
+// This ends on 13 March.
+fn after_case_4() -> Lab {
+  lab = after_case_3()
+  wait(24h * 3)
+  expect lab.record(made(4, 1, 10, march(13), none)) fails e
+    and e.message
+      == "“Prepared on” is 13 March 2027, which is after B-004's expiry on 12 March 2027."
+  expect lab.record(made(4, 1, 10, march(12), march(12))) == 5
+  lab
+}
+
+test "case 4: a bottle is expired from the day after its expiry" {
+  play(() => {
+    tab = after_case_4().ann.open_tab("/bottles/4?day=2027-03-12")
+    expect tab.texts(css(".state")) == ["In use"]
+    expect on_pages(tab, [4, 5], ".state") == ["Expired", "Expired"]
+    expect tab.texts(css(".bottle-label .figure, .expiry"))
+      == ["0.50000 mg/L", "Expiry 12 March 2027, set by this bottle"]
+    tab.visit("/bottles/new?source=4")
+    expect tab.value("Diluted from")
+      == "B-004 · Renamed · 5.0000 mg/L · Expired, expiry 12 March 2027"
+  })
+}
+
+fn Lab.offers(self, number: Int) -> Bool {
+  @ann.send(Server.listing.sources("", none)).any(it => it.number == number)
+}
+
+// This ends on 15 March.
+fn after_case_5() -> Lab {
+  lab = after_case_4()
+  wait(24h)
+  purer = Recipe { ..lab.recipe(1), method: stock(purity: 98, mass: 100).method }
+  number = proposal(lab.ann, 1, purer)
+  discarding = Server.bottles.dispose(2, :discarded, "Used up")
+  lab.ann.send(discarding)
+  expect lab.ann.send(discarding) fails e and e.message == "B-002 has already been discarded."
+  expect lab.record(made(2, 1, 10, march(14), none)) fails e
+    and e.message == "B-002 has been discarded, so it can't be diluted."
+
+  lab.approve(number)
+  expect concentrations(lab.ann)
+    == "980.00 mg/L, 98.000 mg/L, 0.98000 mg/L, 4.9000 mg/L, 0.49000 mg/L"
+  expect not lab.offers(2)
+  wait(24h)
+  lab.bo.send(Server.bottles.dispose(2, :restored, "Found"))
+  lab
+}
+
+test "case 5: a correction goes through a discarded bottle, which can be restored" {
+  play(() => {
+    lab = after_case_5()
+    expect lab.offers(2)
+    tab = lab.ann.open_tab("/bottles/2?day=2027-03-14")
+    expect tab.texts(css(".state, .bottle-label .figure")) == ["98.000 mg/L", "Discarded"]
+    expect on_pages(tab, [3, 2], ".state") == ["In use", "In use"]
+    expect tab.texts(css(".history .changes")) == [
+      "Restored",
+      "Concentration 100.00 mg/L → 98.000 mg/L",
+      "Discarded",
+      "Expiry 30 June 2027 → 30 April 2027",
+      "Recorded as 100.00 mg/L",
+    ]
+  })
+}
+
+fn propose_case_6(lab: Lab) -> Int {
+  wait(24h)
+  proposal(lab.ann, 1, Recipe { ..lab.recipe(1), use_by: march(5) })
+}
+
+test "case 6: a correction that makes dates clash says so first, and goes through" {
+  play(() => {
+    lab = after_case_5()
+    tab = lab.bo.open_tab("/corrections/{propose_case_6(lab)}")
+    expect tab.is_visible("Would reach B-001 and 4 descendants")
+    expect tab.texts(css(".clash")) == ["Would be marked Check dates: B-003, B-005"]
+    tab.click("Approve")
+    expect listed(tab, "", expiries) == List.filled(5, "5 March 2027")
+    expect listed(tab, "", ".state") == List.filled(5, "Expired")
+    expect listed(tab, "", marked) == ["B-003", "B-005"]
+  })
+}
+
+fn last_cells(tab: BrowserTab) -> List<Text> {
+  tab.click("Download")
+  file = tab.downloads().last() else panic("nothing was downloaded")
+  file.text().trim().lines().map(line => {
+    cells = line.split(',').list()
+    "{cells[0]} {cells[cells.size - 4..].join("|")}"
+  })
+}
+
+test "case 7: a past date shows the expiry, state and marks of that day" {
+  play(() => {
+    lab = after_case_5()
+    lab.approve(propose_case_6(lab))
+    wait(24h)
+    tab = lab.ann.open_tab("/")
+    expect listed(tab, "2027-03-11", ".state") == List.filled(4, "In use")
+    expect listed(tab, "2027-03-11", marked) == []
+    expect listed(tab, "2027-03-11", expiries)
+      == ["30 April 2027", "30 April 2027", "30 April 2027", "12 March 2027"]
+    expect listed(tab, "2027-03-14", ".state")
+      == ["In use", "Discarded", "In use", "Expired", "Expired"]
+
+    tab.visit("/?sort=code&day=2027-03-14&filter=state:in_use")
+    expect last_cells(tab) == [
+      "No. Prepared on|Expiry|State|Check dates",
+      "B-001 2027-03-01|2027-04-30|In use|No",
+      "B-003 2027-03-08|2027-04-30|In use|No",
+    ]
+
+    tab.visit("/?filter=mark:check_dates")
+    expect last_cells(tab)[1..]
+      == ["B-005 2027-03-12|2027-03-05|Expired|Yes", "B-003 2027-03-08|2027-03-05|Expired|Yes"]
   })
 }
