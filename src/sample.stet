@@ -36,8 +36,12 @@ fn write_story(edit book: Register, now: Moment) {
     }
 
     match step.deed {
-      :records(recipe) =>
-        _ = ledger.record(edit book, Recipe { ..recipe, prepared_on: day_of(signed.at) }, signed)
+      :records(recipe, keeps_days) => {
+        prepared_on = day_of(signed.at)
+        use_by: Day? = if keeps_days is some(days) { day_of(signed.at + 24h * days) } else { none }
+        _ = ledger.record(edit book, Recipe { ..recipe, prepared_on, use_by }, signed)
+      }
+      :discards(bottle, reason) => ledger.dispose(edit book, bottle, :discarded, reason, signed)
       :proposes(bottle, recipe, reason) => {
         Recipe { prepared_on, use_by, .. } = book.bottle(bottle).latest().recipe
         _ = ledger.propose(

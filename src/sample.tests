@@ -15,6 +15,8 @@ test "an admin loads the sample laboratory, once" with scenarios, test_tabs {
     tab.click("Load the sample laboratory")
     tab.click("Load it")
     expect tab.count(css("tbody tr")) == 17 and not tab.is_visible("Load the sample laboratory")
+    expect ["In use", "Expired", "Discarded"].map(it => tab.count(css(".state", text: it)))
+      == [14, 2, 1]
     expect admin.send(Server.docket.list()).map(it => "{it.status.name} {it.reached}")
       == ["approved 6", "approved 2", "rejected 0", "out_of_date 0", "approved 3", "waiting 5"]
     expect admin.send(Server.sample.load()) fails e and e.kind is :forbidden

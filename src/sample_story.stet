@@ -10,11 +10,13 @@ pub table Person | full_name: Str {
   martin         | "Martin Lindqvist"
 }
 
-// A bottle is prepared on the day that it's recorded, and no proposal changes its dates.
+// A bottle is prepared on the day that it's recorded, and `keeps_days` gives its "Use by". No
+// proposal changes those dates.
 pub type Deed =
-  | records(Recipe)
+  | records(recipe: Recipe, keeps_days: Int?)
   | proposes(bottle: Int, recipe: Recipe, reason: Reason)
   | decides(correction: Int, verdict: Verdict, comment: Comment)
+  | discards(bottle: Int, reason: Reason)
 
 pub data Step { days_ago: Int, person: Person, deed: Deed }
 
@@ -23,16 +25,16 @@ pub fn steps() -> List<Step> { first_bottles() + first_corrections() + recent_we
 // These are bottles 1 to 10.
 fn first_bottles() -> List<Step> {
   [
-    step(63, :priya, :records(caffeine(99.5))),
-    step(63, :priya, :records(diluted("Caffeine intermediate", 1, 10, 100))),
-    step(62, :tomas, :records(diluted("Calibration level 1", 2, 1, 100))),
-    step(62, :tomas, :records(diluted("Calibration level 2", 2, 5, 100))),
-    step(62, :tomas, :records(diluted("Calibration level 3", 2, 10, 100))),
-    step(55, :hannah, :records(atrazine(98.9))),
-    step(55, :hannah, :records(diluted("Atrazine intermediate", 6, 1, 100))),
-    step(54, :hannah, :records(diluted("Atrazine spike", 7, 1, 100, :ug_per_l))),
-    step(50, :tomas, :records(diluted("Atrazine limit check", 8, 0.1, 100, :ng_per_l))),
-    step(48, :priya, :records(diluted("Caffeine limit check", 3, 5, 100, :ug_per_l))),
+    step(63, :priya, :records(caffeine(99.5), 365)),
+    step(63, :priya, :records(diluted("Caffeine intermediate", 1, 10, 100), none)),
+    step(62, :tomas, :records(diluted("Calibration level 1", 2, 1, 100), none)),
+    step(62, :tomas, :records(diluted("Calibration level 2", 2, 5, 100), none)),
+    step(62, :tomas, :records(diluted("Calibration level 3", 2, 10, 100), none)),
+    step(55, :hannah, :records(atrazine(98.9), 180)),
+    step(55, :hannah, :records(diluted("Atrazine intermediate", 6, 1, 100), none)),
+    step(54, :hannah, :records(diluted("Atrazine spike", 7, 1, 100, :ug_per_l), 90)),
+    step(50, :tomas, :records(diluted("Atrazine limit check", 8, 0.1, 100, :ng_per_l), none)),
+    step(48, :priya, :records(diluted("Caffeine limit check", 3, 5, 100, :ug_per_l), 7)),
   ]
 }
 
@@ -42,9 +44,9 @@ fn first_corrections() -> List<Step> {
   [
     step(42, :priya, :proposes(1, caffeine(95.9), swapped)),
     step(41, :grace, :decides(1, :approved, "Checked against the certificate.")),
-    step(35, :tomas, :records(phthalate(2125.4))),
-    step(35, :tomas, :records(diluted("TOC calibration", 11, 10, 100))),
-    step(34, :hannah, :records(diluted("TOC daily check", 12, 10, 100))),
+    step(35, :tomas, :records(phthalate(2125.4), none)),
+    step(35, :tomas, :records(diluted("TOC calibration", 11, 10, 100), none)),
+    step(34, :hannah, :records(diluted("TOC daily check", 12, 10, 100), 1)),
     step(
       28,
       :hannah,
@@ -60,9 +62,9 @@ fn first_corrections() -> List<Step> {
 fn recent_weeks() -> List<Step> {
   reissued = "The supplier has reissued the certificate for lot G1207734, with a purity of 97.6 %."
   [
-    step(14, :hannah, :records(ibuprofen(50.6))),
-    step(14, :hannah, :records(diluted("Ibuprofen intermediate", 14, 2, 100))),
-    step(13, :priya, :records(diluted("Ibuprofen control", 15, 0.5, 100, :ug_per_l))),
+    step(14, :hannah, :records(ibuprofen(50.6), 90)),
+    step(14, :hannah, :records(diluted("Ibuprofen intermediate", 14, 2, 100), none)),
+    step(13, :priya, :records(diluted("Ibuprofen control", 15, 0.5, 100, :ug_per_l), none)),
     step(
       8,
       :tomas,
@@ -78,8 +80,9 @@ fn recent_weeks() -> List<Step> {
       :proposes(14, ibuprofen(50.06), "I dropped a zero from the balance's printout."),
     ),
     step(6, :martin, :decides(5, :approved, "")),
+    step(5, :hannah, :discards(8, "Used up.")),
     step(2, :hannah, :proposes(6, atrazine(97.6), reissued)),
-    step(1, :tomas, :records(diluted("Atrazine control", 7, 0.5, 100, :ug_per_l))),
+    step(1, :tomas, :records(diluted("Atrazine control", 7, 0.5, 100, :ug_per_l), 30)),
   ]
 }
 

@@ -398,6 +398,7 @@ test "each step of the sample's story would have passed the rules" {
   signatures = story.bottles.all().values().map(it => it.history[0].signed)
     + story.corrections.all().values().map(it => it.signed)
     + story.decisions.all().values().map(it => it.signed)
+    + story.disposals.all().values().map(it => it.signed)
 
   var db = State {}
   for signed in signatures.sorted_by(it => it.at) {
@@ -421,4 +422,5 @@ fn catch_up(edit book: Register, later: Register) {
   for row in later.bottles.all() { book.bottles.put(row.key(), row.value()) }
   for row in later.corrections.all() { book.corrections.put(row.key(), row.value()) }
   for row in later.decisions.all() { book.decisions.put(row.key(), row.value()) }
+  for row in later.disposals.all() { book.disposals.put(row.key(), row.value()) }
 }
