@@ -52,6 +52,7 @@ tr { --row-background: var(--paper) }
 tbody tr:has(.row-link):hover { --row-background: color-mix(in srgb, var(--rule) 25%, var(--paper)) }
 tbody { --border: var(--rule) }
 td .name, .corrected, .under-review { margin-right: .5rem }
+td.folds { white-space: normal }
 td small { display: block; color: var(--muted-foreground) }
 
 .code, .figure { font-family: var(--font-figures); white-space: nowrap }
@@ -106,7 +107,7 @@ td small { display: block; color: var(--muted-foreground) }
 del, del.figure { color: inherit; font-weight: normal; text-decoration-color: color-mix(in srgb, var(--red-ink) 55%, transparent) }
 ins { color: var(--red-ink); font-weight: 600; text-decoration: none }
 
-.expiry-change > * { display: block }
+.reached :is(del, ins) { white-space: nowrap }
 .reached { position: relative }
 .reached small.warning { color: var(--red-ink) }
 .reached.descendant::before { content: "↳"; position: absolute; left: -16px; color: var(--muted-foreground) }
@@ -161,6 +162,7 @@ td small.since { color: var(--red-ink) }
 aside .empty { max-width: none; border: 2px dashed var(--rule); border-radius: 8px }
 .dimmed { opacity: .6; transition: opacity 150ms 150ms }
 form > footer { justify-content: start; border: 0; padding-top: 0 }
+[role=option] small { display: block; color: var(--muted-foreground) }
 .method { --gap: 1.5rem }
 
 /* Signing in */

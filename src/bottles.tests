@@ -81,7 +81,8 @@ test "an analyst sees a weighing's concentration, records it and dilutes it" wit
     expect tab.address() == "/bottles/1" and tab.is_visible("Recorded. Write B-001 on the bottle.")
 
     tab.click("Dilute")
-    expect tab.value("Diluted from") == "B-001 · Salt stock · 1227.0 mg/L · In use, no expiry"
+    expect tab.value("Diluted from") == "B-001 · Salt stock · 1227.0 mg/L"
+    expect tab.texts(css(".fitness")) == ["In use, no expiry"]
     tab.type("Name", "Salt check")
     tab.type("Aliquot (mL)", "0.05")
     tab.type("Final volume (mL)", "100")
@@ -107,7 +108,7 @@ test "a source is picked by searching, and typing over it takes the choice back"
       and tab.texts(css(".field-error")) == ["Pick a bottle from the list."]
 
     tab.type("Diluted from", "quinine stock")
-    tab.click("B-002 · Quinine stock · 500.00 mg/L · In use, no expiry")
+    tab.click("B-002 · Quinine stock · 500.00 mg/L In use, no expiry")
     expect tab.texts(css(".bottle-label p"))
       == ["Quinine in Water", "125.00 mg/L", "500.00 mg/L × 5 mL ÷ 20 mL"]
   })

@@ -16,8 +16,8 @@ test "an analyst sees every descendant that a correction would change, and propo
     expect tab.is_visible("Would reach B-003 and 1 descendant")
     expect rows(tab, "Proposal") == ["Aliquot 10 mL 12.5 mL"]
     expect rows(tab, "Bottles reached") == [
-      "B-003 Intermediate 99.699 mg/L 124.62 mg/L +25.00 % none",
-      "B-005 Working standard 4.9850 mg/L 6.2312 mg/L +25.00 % none",
+      "B-003 Intermediate 99.699 mg/L 124.62 mg/L +25.00 %",
+      "B-005 Working standard 4.9850 mg/L 6.2312 mg/L +25.00 %",
     ]
 
     tab.type("Reason", "The notebook says 12.5 mL.")

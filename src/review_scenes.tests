@@ -20,11 +20,11 @@ test "a reviewer sees every bottle that a correction reaches, and approves it" {
     _ = ann.send(Server.bottles.record(dilution(3, 1, 10, name: "Latecomer")))
     tab = reviewer("bo").open_tab("/corrections/1")
     reached: List<Text> = [
-      "B-001 Caffeine stock 996.99 mg/L 951.90 mg/L −4.52 % none",
-      "B-003 Intermediate 99.699 mg/L 95.190 mg/L −4.52 % none",
-      "B-005 Working standard 4.9850 mg/L 4.7595 mg/L −4.52 % none",
-      "B-007 Latecomer Recorded after the proposal 9.9699 mg/L 9.5190 mg/L −4.52 % none",
-      "B-006 Spike 19.940 mg/L 19.038 mg/L −4.52 % none",
+      "B-001 Caffeine stock 996.99 mg/L 951.90 mg/L −4.52 %",
+      "B-003 Intermediate 99.699 mg/L 95.190 mg/L −4.52 %",
+      "B-005 Working standard 4.9850 mg/L 4.7595 mg/L −4.52 %",
+      "B-007 Latecomer Recorded after the proposal 9.9699 mg/L 9.5190 mg/L −4.52 %",
+      "B-006 Spike 19.940 mg/L 19.038 mg/L −4.52 %",
     ]
     expect rows(tab, "Proposal") == ["Purity 99.5 % 95 %"]
     expect tab.is_visible("Would reach B-001 and 4 descendants")
@@ -110,8 +110,8 @@ test "a reviewer is told if a new source changes what the descendants hold" {
     tab = reviewer("bo").open_tab("/corrections/1")
     expect rows(tab, "Proposal") == ["Diluted from B-001 B-002"]
     expect rows(tab, "Bottles reached") == [
-      "B-003 Intermediate Becomes Quinine 99.699 mg/L 50.000 mg/L −49.85 % none",
-      "B-005 Working standard Becomes Quinine 4.9850 mg/L 2.5000 mg/L −49.85 % none",
+      "B-003 Intermediate Becomes Quinine 99.699 mg/L 50.000 mg/L −49.85 %",
+      "B-005 Working standard Becomes Quinine 4.9850 mg/L 2.5000 mg/L −49.85 %",
     ]
   })
 }
@@ -123,6 +123,6 @@ test "a reviewer can page through all of a large family" {
     tab = reviewer("bo").open_tab("/corrections/{proposal(ann, 1, stock(purity: 95))}")
     expect tab.is_visible("Would reach B-001 and 25 descendants")
     tab.click("Next page")
-    expect rows(tab, "Bottles reached") == ["B-028 Dilution 99.699 mg/L 95.190 mg/L −4.52 % none"]
+    expect rows(tab, "Bottles reached") == ["B-028 Dilution 99.699 mg/L 95.190 mg/L −4.52 %"]
   })
 }

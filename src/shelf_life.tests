@@ -94,6 +94,16 @@ test "case 2: a bottle with impossible dates isn't saved" {
   })
 }
 
+test "the correction form shows the expiry, whether or not it would change" {
+  play(() => {
+    tab = after_case_1().ann.open_tab("/bottles/4/correct")
+    tab.type("Name", "Renamed")
+    expect tab.texts(css(".reached")) == ["B-004 Renamed Expiry 12 March 2027"]
+    tab.type("Use by (optional)", "")
+    expect tab.texts(css(".reached")) == ["B-004 Renamed Expiry 12 March 2027 → 30 June 2027"]
+  })
+}
+
 fn propose_case_3(lab: Lab) {
   for number in [3, 4] {
     _ = proposal(lab.ann, number, Recipe { ..lab.recipe(number), name: "Renamed" })
@@ -108,9 +118,9 @@ test "case 3: a new date reaches just the descendants whose expiry it changes" {
     propose_case_3(lab)
     tab = lab.bo.open_tab("/corrections/3")
     expect rows(tab, "Bottles reached") == [
-      "B-001 Caffeine stock 1000.0 mg/L 1000.0 mg/L none 30 June 2027 30 April 2027",
-      "B-002 Dilution 100.00 mg/L 100.00 mg/L none 30 June 2027 30 April 2027",
-      "B-003 Dilution 1.0000 mg/L 1.0000 mg/L none 30 June 2027 30 April 2027",
+      "B-001 Caffeine stock Expiry 30 June 2027 → 30 April 2027 1000.0 mg/L 1000.0 mg/L none",
+      "B-002 Dilution Expiry 30 June 2027 → 30 April 2027 100.00 mg/L 100.00 mg/L none",
+      "B-003 Dilution Expiry 30 June 2027 → 30 April 2027 1.0000 mg/L 1.0000 mg/L none",
     ]
     expect [1, 2, 3, 4].map(it => lab.ann.send(Server.bottles.page(it)).waiting)
       == [[3], [3], [1, 3], [2]]
@@ -157,8 +167,7 @@ test "case 4: a bottle is expired from the day after its expiry" {
     expect tab.texts(css(".bottle-label .figure, .expiry"))
       == ["0.50000 mg/L", "Expiry 12 March 2027, set by this bottle"]
     tab.visit("/bottles/new?source=4")
-    expect tab.value("Diluted from")
-      == "B-004 · Renamed · 5.0000 mg/L · Expired, expiry 12 March 2027"
+    expect tab.texts(css(".fitness")) == ["Expired, expiry 12 March 2027"]
   })
 }
 

@@ -33,7 +33,6 @@ pub view EffectTable(effects: List<Effect>, proposed_at: Moment? = none) {
     column("was", "Old", sortable: false, numeric: true),
     column("now", "New", sortable: false, numeric: true),
     column("change", "Change", sortable: false, numeric: true),
-    column("new_expiry", "Expiry", sortable: false),
   ]
   live table = data_table.table(effects, it => "{it.number}", @columns)
 
@@ -42,7 +41,6 @@ pub view EffectTable(effects: List<Effect>, proposed_at: Moment? = none) {
       match field {
         "name" => <ReachedBottle effect={effect} proposed_at={proposed_at}/>
         "change" => "{effect.change}"
-        "new_expiry" => <ExpiryChange effect={effect}/>
         _ if effect.was == effect.now => <span class="figure">{effect.now}</span>
         "was" => <del class="figure">{effect.was}</del>
         else => <ins class="figure">{effect.now}</ins>
@@ -61,20 +59,18 @@ view ReachedBottle(effect: Effect, proposed_at: Moment?) {
     <a class="code" href="/bottles/{effect.number}">{codes.bottle(effect.number)}</a>
     " {effect.name}"
     if effect.new_substance is some(substance) { <small>"Becomes {substance}"</small> }
+    if effect.old_expiry != effect.new_expiry {
+      <small>
+        "Expiry " <del>{expiry_text(effect.old_expiry)}</del> " → "
+        <ins>{expiry_text(effect.new_expiry)}</ins>
+      </small>
+    } else if effect.new_expiry is not none {
+      <small>"Expiry {expiry_text(effect.new_expiry)}"</small>
+    }
     if proposed_at is some(at) and effect.recorded_at > at {
       <small class="warning">"Recorded after the proposal"</small>
     }
   </div>
-}
-
-view ExpiryChange(effect: Effect) {
-  if effect.old_expiry == effect.new_expiry {
-    "{expiry_text(effect.new_expiry)}"
-  } else {
-    <div class="expiry-change">
-      <del>{expiry_text(effect.old_expiry)}</del> " " <ins>{expiry_text(effect.new_expiry)}</ins>
-    </div>
-  }
 }
 
 pub view NewClashes(bottles: [Int]) {

@@ -24,13 +24,15 @@ pub view RecipeFields(edit draft: Draft<Recipe>, bottle: Int? = none) {
     }
     <Field label="Final volume (mL)" inputmode="decimal" value={edit @draft.volume} required/>
     <Field label="Solvent" value={edit @draft.solvent} required/>
-    <Field
-      label="Prepared on"
-      type="date"
-      value={edit @draft.prepared_on}
-      required={bottle is none}
-    />
-    <Field label="Use by (optional)" type="date" value={edit @draft.use_by}/>
+    <div class="both field-pairs">
+      <Field
+        label="Prepared on"
+        type="date"
+        value={edit @draft.prepared_on}
+        required={bottle is none}
+      />
+      <Field label="Use by (optional)" type="date" value={edit @draft.use_by}/>
+    </div>
     <label>
       "Show concentration in"
       <select value={edit @draft.unit}>
@@ -63,11 +65,7 @@ view SourceField(edit source: Draft<Int>, bottle: Int?) {
     "Diluted from"
     <combobox.Combobox
       text={
-        if @source.value() is some(number) {
-          describe(number, @chosen else none, today.date)
-        } else {
-          @typed
-        }
+        if @source.value() is some(number) { describe(number, @chosen else none) } else { @typed }
       }
       options={@found else []}
       no_options={if @found is none { "Searching…" } else { "No bottle matches." }}
@@ -84,14 +82,22 @@ view SourceField(edit source: Draft<Int>, bottle: Int?) {
         @typed = ""
       }
     >
-      view row(line) { "{describe(line.number, line, today.date)}" }
+      view row(line) {
+        <div>"{describe(line.number, line)} " <small>{fitness(line, today.date)}</small></div>
+      }
     </combobox.Combobox>
   </label>
+
+  // In the field, a narrow screen would cut this off.
+  if @chosen is some(some(line)) { <small class="fitness">{fitness(line, today.date)}</small> }
 }
 
-fn describe(number: Int, line: Line?, day: time.Date) -> Text {
+fn describe(number: Int, line: Line?) -> Text {
   known = line else return codes.bottle(number)
-  state = state_on(day, known.expiry, known.is_discarded)
-  expiry = if known.expiry is some(last) { "expiry {day_text(last)}" } else { "no expiry" }
-  "{codes.bottle(number)} · {known.name} · {known.concentration} · {state.label}, {expiry}"
+  "{codes.bottle(number)} · {known.name} · {known.concentration}"
+}
+
+fn fitness(line: Line, day: time.Date) -> Text {
+  expiry = if line.expiry is some(last) { "expiry {day_text(last)}" } else { "no expiry" }
+  "{state_on(day, line.expiry, line.is_discarded).label}, {expiry}"
 }

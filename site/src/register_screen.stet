@@ -48,10 +48,10 @@ view RegisterScreen(
   live columns = [
     column("code", "No.", cell_class: "card-top"),
     column("name", "Solution", cell_class: "wrap"),
-    column("kind", "Made from", sortable: false, options: kinds),
+    column("kind", "Made from", sortable: false, options: kinds, cell_class: "folds"),
     column("concentration", "Concentration", numeric: true, cell_class: "card-top"),
     column("state", "State", sortable: false, options: states),
-    column("expiry", "Expiry"),
+    column("expiry", "Expiry", cell_class: "folds"),
     column("recorded_at", "Recorded", cell_class: "wide-only"),
   ]
   live table = data_table.table(
