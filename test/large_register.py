@@ -73,13 +73,21 @@ def check_long_chain(admin, ann):
     for _ in range(BOTTLES - 1):
         last = ann.call("bottles/record", recipe=dilution(last, 99.99))
 
-    number = ann.call("corrections/propose", bottle=first, seen_version=1, recipe=stock(50), reason="Half")
+    # By these dates, every link was made after the stock had expired.
+    expired = stock(50) | {"prepared_on": "2020-01-01", "use_by": "2020-02-01"}
+    ann.timed("bottles/dispose", number=first + 1, act="discarded", reason="Used up")
+    ann.timed("corrections/preview", bottle=first, typed=expired)
+    number = ann.call("corrections/propose", bottle=first, seen_version=1, recipe=expired, reason="Half")
     review = admin.timed("corrections/review", number=number)
     assert [effect["generation"] for effect in review["effects"]] == list(range(BOTTLES))
+    assert review["to_check"] == list(range(first + 1, last + 1))
     admin.timed("corrections/decide", number=number, seen=review["fingerprint"], verdict="approved")
 
     # 0.9999 to the power of 9,999 is 0.367898.
-    assert ann.call("bottles/page", number=last)["label"]["concentration"] == "183.95 mg/L"
+    label = ann.timed("bottles/page", number=last)["label"]
+    assert (label["concentration"], label["expiry"], label["expiry_set_by"]) == ("183.95 mg/L", "2020-02-01", first)
+    query = {"filter": "state:expired,mark:check_dates", "sort": "expiry"}
+    assert ann.timed("listing/page", query=query, day=TODAY)["total"] == BOTTLES - 2
 
 
 def open_every_screen(reader, correction):
