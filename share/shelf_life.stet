@@ -9,6 +9,10 @@ pub table BottleState | label: Str {
 }
 
 pub fn state_on(day: time.Date, expiry: Day?, is_discarded: Bool) -> BottleState {
+  // Nobody is told to use a bottle that's gone or is past its date, or to avoid any other.
+  claim (result is :in_use) == (not is_discarded and if expiry is some(last) { day <= last })
+  claim (result is :discarded) == is_discarded
+
   if is_discarded { return :discarded }
   if expiry is some(last) and last < day { :expired } else { :in_use }
 }

@@ -124,6 +124,12 @@ export mutation dispose(
   act: Act,
   reason: Reason,
 ) {
+  // What's saved is what was sent, for that bottle.
+  claim if succeeds and (old db).book(user).disposals.count_under(number) returns count {
+    db.book(user).disposals.row((number, count + 1)) is some(saved)
+      and (saved.act, saved.reason) == (act, reason)
+  }
+
   signed = db.sign(tx)
   edit book = db.book_to_write(user)
   ledger.dispose(edit book, number, act, reason, signed)

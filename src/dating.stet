@@ -6,6 +6,9 @@ import ../share/shelf_life { day_text }
 
 // It's already tomorrow in some time zones, but nowhere is it any later.
 pub fn is_ahead(prepared_on: Day?, now: Moment) -> Bool {
+  // The rules and the mutations both call this, so only a claim would notice a mistake in it.
+  claim result == (prepared_on is some(day) and day.day_number() >= time.date(now).day_number() + 2)
+
   prepared_on is some(day) and time.days_between(time.date(now), day) > 1
 }
 

@@ -1,4 +1,5 @@
-// What it means for a correction to reach only its own bottle's descendants. Only proofs use this.
+// What it means for a correction to reach only its own bottle's descendants, and for an expiry to
+// bind them all. Only proofs use this.
 import ./register { Register }
 import ./soundness
 
@@ -50,5 +51,19 @@ pub proof fn names_true_ancestor(before: Register, after: Register, number: Int,
   if before.corrections.row(cause)?.bottle != number
       and after.bottles.row(number)?.latest().recipe.source() is some(source) {
     names_true_ancestor(before, after, source, cause)
+  }
+}
+
+// However far back an ancestor is, no bottle expires later than it does.
+pub proof fn never_outlasts_ancestor(book: Register, number: Int, ancestor: Int) {
+  require soundness.is_sound(book) and comes_from(book, number, ancestor)
+  decreases max(number, 0)
+
+  claim if book.bottles.row(ancestor)?.latest().contents.expiry is some(last) {
+    book.bottles.row(number)?.latest().contents.expiry is some(day) and day <= last
+  }
+
+  if number != ancestor and book.bottles.row(number)?.latest().recipe.source() is some(source) {
+    never_outlasts_ancestor(book, source, ancestor)
   }
 }

@@ -10,7 +10,7 @@ import ./mixing
 import ./register {
   Act, Bottle, Contents, Correction, Decision, Disposal, Entry, Reason, Register, Signature,
 }
-import ./soundness { is_in_order, is_sound }
+import ./soundness { is_in_order, is_marked, is_sound }
 import ./wording
 
 // Returns the new bottle's number.
@@ -76,6 +76,17 @@ pub fn propose(
 
 // Discards a bottle, or restores it.
 pub fn dispose(edit book: Register, bottle: Int, act: Act, reason: Reason, signed: Signature) {
+  claim succeeds
+    == ((old book).bottles.row(bottle) is not none
+      and (old book).is_discarded(bottle) == (act is :restored))
+  claim if succeeds and book.is_discarded(bottle) returns is_gone { is_gone == (act is :discarded) }
+  claim every other: Int {
+    other == bottle or book.is_discarded(other) == (old book).is_discarded(other)
+  }
+
+  // It leaves every entry, proposal and decision as it was.
+  claim identical(book, Register { ..old book, disposals: book.disposals })
+
   version = book.bottle(bottle).version()
   match (act, book.is_discarded(bottle)) {
     (:discarded, true) => fail calls.invalid("{codes.bottle(bottle)} has already been discarded.")
@@ -103,6 +114,18 @@ pub fn decide(edit book: Register, number: Int, decision: Decision) {
       and (old book).corrections.row(number) is some(proposed) {
     if effects.planned(old book, proposed.bottle, proposed.recipe) returns preview {
       lists_changes(preview, old book, book)
+    }
+  }
+
+  // It brings the mark "Check dates" to just the bottles that it warned of.
+  claim if succeeds
+      and is_sound(old book)
+      and decision.verdict is :approved
+      and (old book).corrections.row(number) is some(proposed) {
+    if clashes.gained(old book, proposed.bottle, proposed.recipe) returns warned {
+      every bottle: Int {
+        warned.has(bottle) == (is_marked(book, bottle) and not is_marked(old book, bottle))
+      }
     }
   }
 

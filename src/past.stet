@@ -60,6 +60,14 @@ pub fn before(book: Register, cutoff: Moment) -> Register {
   }
 
   for row in book.disposals.all() {
+    invariant every key: (Int, Int) {
+      if _rest.rows_left().has(key) {
+        then.disposals.row(key) is none
+      } else {
+        has_past_disposal(book, cutoff, then, key)
+      }
+    }
+
     if row.value().signed.at < cutoff { then.disposals.insert(row.key(), row.value()) }
   }
 

@@ -5,9 +5,9 @@ part of past
 
 // `then` has just what had been signed before `cutoff`.
 pub spec fn is_past_of(book: Register, cutoff: Moment, then: Register) -> Bool {
-  every number: Int {
+  (every number: Int {
     has_past_bottle(book, cutoff, then, number) and has_past_correction(book, cutoff, then, number)
-  }
+  }) and every key: (Int, Int) { has_past_disposal(book, cutoff, then, key) }
 }
 
 // A bottle has its entries up to the first that doesn't count yet.
@@ -48,6 +48,16 @@ pub spec fn has_past_correction(
     and then.decisions.row(number) == (if was_decided { book.decisions.row(number) } else { none })
 }
 
+pub spec fn has_past_disposal(
+  book: Register,
+  cutoff: Moment,
+  then: Register,
+  key: (Int, Int),
+) -> Bool {
+  was_signed = book.disposals.row(key) is some(disposal) and disposal.signed.at < cutoff
+  then.disposals.row(key) == (if was_signed { book.disposals.row(key) } else { none })
+}
+
 // Nothing goes missing: until more is written, the past is the whole register.
 pub proof fn past_is_complete(book: Register, cutoff: Moment, then: Register) {
   require is_sound(book) and soundness.is_in_order(book)
@@ -61,7 +71,11 @@ pub proof fn past_is_complete(book: Register, cutoff: Moment, then: Register) {
 }
 
 pub spec fn is_all_signed_before(book: Register, cutoff: Moment) -> Bool {
-  every number: Int {
+  are_disposals_signed = every key: (Int, Int) {
+    if book.disposals.row(key) is some(it) { it.signed.at < cutoff }
+  }
+
+  are_disposals_signed and every number: Int {
     (if book.bottles.row(number) is some(bottle) {
       every it in bottle.history { it.signed.at < cutoff }
     })
@@ -71,7 +85,9 @@ pub spec fn is_all_signed_before(book: Register, cutoff: Moment) -> Bool {
 }
 
 pub spec fn has_same_rows(one: Register, other: Register) -> Bool {
-  every number: Int {
+  has_same_disposals = every key: (Int, Int) { one.disposals.row(key) == other.disposals.row(key) }
+
+  has_same_disposals and every number: Int {
     one.bottles.row(number) == other.bottles.row(number)
       and one.corrections.row(number) == other.corrections.row(number)
       and one.decisions.row(number) == other.decisions.row(number)
@@ -99,9 +115,9 @@ proof fn bottle_is_complete(book: Register, cutoff: Moment, then: Register, numb
 // `now` has all that `was` has, and the rest was signed at `moment` or after. `State.rules` proves
 // this of each change, with the change's own time.
 pub spec fn is_later_work(was: Register, now: Register, moment: Moment) -> Bool {
-  every number: Int {
+  (every number: Int {
     adds_later_entries(was, now, moment, number) and adds_later_correction(was, now, moment, number)
-  }
+  }) and every key: (Int, Int) { adds_later_disposal(was, now, moment, key) }
 }
 
 pub spec fn adds_later_entries(was: Register, now: Register, moment: Moment, number: Int) -> Bool {
@@ -127,6 +143,18 @@ pub spec fn adds_later_correction(
 
   (is_proposed_later or now.corrections.row(number) == was.corrections.row(number))
     and (is_decided_later or now.decisions.row(number) == was.decisions.row(number))
+}
+
+pub spec fn adds_later_disposal(
+  was: Register,
+  now: Register,
+  moment: Moment,
+  key: (Int, Int),
+) -> Bool {
+  now.disposals.row(key) == was.disposals.row(key)
+    or (was.disposals.row(key) is none
+      and now.disposals.row(key) is some(disposal)
+      and disposal.signed.at >= moment)
 }
 
 pub spec fn is_all_signed_by(book: Register, moment: Moment) -> Bool {

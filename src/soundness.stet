@@ -83,6 +83,10 @@ pub spec fn is_clashing(book: Register, recipe: Recipe) -> Bool {
       or (parent.latest().contents.expiry is some(last) and day > last))
 }
 
+pub spec fn is_marked(book: Register, number: Int) -> Bool {
+  book.bottles.row(number) is some(bottle) and is_clashing(book, bottle.latest().recipe)
+}
+
 // A mass is counted in thousandths of a mg, and a volume in ten-thousandths of a mL.
 pub spec fn is_possible(book: Register, number: Int, recipe: Recipe) -> Bool {
   if (recipe.prepared_on, recipe.use_by) is (some(first), some(last)) and first > last {
