@@ -63,6 +63,7 @@ The register:
 - A past date means the end of that day in the reader's time zone, which the page names. With a time, it means the end of that minute. When summer time ends, a minute that comes twice is taken the first time.
 - A bottle is marked "Under review" while a proposal that could still be approved would change it.
 - A search of over 1,000 characters is refused. A search doesn't look at dates.
+- Prepared, use-by and expiry dates are written as "30 June 2027" for every reader, and as 2027-06-30 in the spreadsheet.
 - The register opens on every bottle. It can be filtered by state and by "Check dates", and sorted by expiry, with none counting as latest.
 - There's no limit on what one account writes. A stock with thousands of descendants can only be corrected so many times (README.md, Size).
 - The spreadsheet has every page of what the register lists, with its search, filter and date. Its times are in UTC, and its last columns are "Prepared on", "Expiry", "State" and "Check dates".
