@@ -40,7 +40,7 @@ These are proved too, and aren't checked as the server runs.
 
 - **The past stays as it was.** The register at a past time has just the entries, proposals, decisions, discards and restorations that it had then, whatever work has been done since. For a time after its newest work, that supposes that the clock isn't set back across it, and that no change was still being saved when it was read. It leaves out loading the sample. Making a screen or a spreadsheet from those rows, with its states and marks, is only tested.
 - **No past time shows part of a change,** or a change without those before it, whatever the clock does. That the sample is dated before later work is only tested, and dates that an earlier release wrote aren't covered.
-- **A fair approval isn't refused.** That's one by a reviewer other than the proposer, who has seen the present preview, of an undecided correction whose bottle hasn't changed. Writing its entries can't overflow or panic, apart from one guard inside the store. That the preview's wording can't panic is only tested, and the store may still refuse a change that's too large (see Size).
+- **A fair approval isn't refused.** That's one by a reviewer other than the proposer, who has seen the present preview, of an undecided correction whose bottle hasn't changed. Writing its entries can't overflow or panic, apart from one guard inside the store. That making the preview can't panic is only tested, and the store may still refuse a change that's too large (see Size).
 - **A preview lists exactly the bottles that an approval would then change,** each with the figure and the expiry that it has before and after. It also names exactly those that would gain "Check dates". How a figure is rounded, the percentages and the order are only tested.
 - **A proposal or a decision is saved as it was sent,** apart from the tidying of a recipe's texts, which is only tested. A proposal has to come with its bottle's present version, and an approval with the present preview's fingerprint. That the fingerprint changes with the preview is only tested.
 - **The ledger accepts every recipe that's possible, and no other,** for a new bottle or for a proposal that changes something. That takes a "Use by" that isn't before "Prepared on", and the rules on dates and sources above. So it refuses no proposal for a clash or a discarded source. The two mutations that pass it a recipe, and that refuse a date after tomorrow, are only tested for that.
