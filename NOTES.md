@@ -2,15 +2,15 @@
 
 ## Open questions
 
-- **May a correction give a "Prepared on" after tomorrow?** The ticket refuses one for a new bottle, and doesn't say about a correction. For now a proposal that changes the date to such a day is refused too. An approval is never refused for its dates.
+- **May a reviewer approve a proposal that they have amended?** The ticket doesn't say. For now they may not, even if it has been amended again since, because they could otherwise put in any value and approve it alone, and SPEC.md says that nobody approves their own correction. They may still reject it. So if every reviewer and admin has proposed or amended it, it has to be rejected or withdrawn, and proposed again.
 
 ## Rules that always hold
 
 Who may do what:
 
 - A visitor sees nothing of the register. People join only by invitation.
-- An **analyst** reads the whole register, for today or any past date, records, discards and restores bottles, proposes a correction to any bottle, and withdraws their own proposals.
-- A **reviewer** also approves or rejects other people's proposals.
+- An **analyst** reads the whole register, for today or any past date, records, discards and restores bottles, proposes a correction to any bottle, and amends or withdraws their own proposals.
+- A **reviewer** also amends, approves or rejects other people's proposals.
 - An **admin** also reviews, invites people, gives out roles, disables accounts and loads the sample laboratory. Only admins see email addresses.
 
 The register:
@@ -18,21 +18,24 @@ The register:
 - Nobody types a concentration. It always follows from the bottle's weighing, or from the bottle that it was diluted from.
 - Nobody types an expiry. It's the earlier of the bottle's own "Use by" and its source's expiry, and with neither there's none.
 - No bottle expires later than any bottle that it came from, even straight after a correction.
-- A new bottle has a "Prepared on" date, which isn't after tomorrow in UTC, and no correction removes one. "Use by" is never before it. Both are from 2000 to 2099.
+- A new bottle has a "Prepared on" date, which isn't after tomorrow in UTC, and no proposal or amendment removes one or moves it past then. "Use by" is never before it. Both are from 2000 to 2099.
 - A dilution isn't recorded if its dates clash or its source is discarded. A correction is never refused for either.
-- Nobody approves their own correction. That goes by account.
-- History is never edited or erased. That covers a bottle's entries, every proposal and decision, and every discard and restoration.
+- Nobody approves their own correction, which is one that they proposed or have ever amended. That goes by account.
+- History is never edited or erased. That covers a bottle's entries, every proposal, amendment and decision, and every discard and restoration.
 - Only a discarded bottle is restored, and only another is discarded.
 - Discarding hides nothing. The bottle stays in the register, and a correction still reaches it and every descendant. Neither a discard nor a restoration touches another bottle or puts a proposal out of date.
-- A past date shows the expiry, state and marks that each bottle had then, whatever has happened since.
+- A past date shows the expiry, state and marks that each bottle had then, whatever has happened since. "Under review" goes by what each proposal said then.
 - No work is dated before earlier work. So any past time gives the register as it really stood once, and never part of an approval.
 - Later work never changes what the register gives for a time before its newest work. Nor does it for any other past time, unless the server's clock is set back across that.
 - Nobody signs in another's name, or for another time.
 - Nobody is given a name that another account has, or that someone else has signed with. That covers invitations, ADMIN_NAME and the sample's people. Only an admin changes a name.
 - Nobody is given a name with a character that doesn't show, apart from spaces and the joiners that Persian and Indic words need.
-- What was typed or worked out for a bottle changes only when a correction is approved. A proposal, a rejection or a withdrawal changes no concentration or date.
-- Any reviewer but the proposer can approve a waiting correction whose bottle hasn't changed.
-- An approval gives the bottle just what was proposed, and updates every descendant together with it.
+- What was typed or worked out for a bottle changes only when a correction is approved. A proposal, an amendment, a rejection or a withdrawal changes no concentration or date.
+- Only a waiting proposal is amended, and not one that's decided or out of date. It keeps its number, proposer and reason.
+- An amendment has a note, changes the proposal, and would be accepted as a new proposal.
+- An amendment is refused if the proposal has been amended since its form was opened.
+- Any reviewer who hasn't proposed or amended it can approve a waiting correction whose bottle hasn't changed.
+- An approval gives the bottle just what the proposal last said, and updates every descendant together with it.
 - An approval adds an entry only to its own bottle, and to descendants whose concentration, substance or expiry changes. So a history never names a false ancestor, and a bottle's first entry names no correction.
 - A proposal is saved with the version that its bottle had at the time.
 - If the bottle has changed since the proposal was made, approval is refused and the difference is shown.
@@ -45,7 +48,7 @@ The register:
 - A concentration is kept to 10⁻¹² mg/L, and shown to five significant figures, with halves rounded up. One below 0.1 ng/L is shown as "< 0.1 ng/L".
 - An aliquot has to be smaller than the final volume, and a weighing can't be over 2,000 mg for each mL.
 - A correction may change anything that was typed, including which bottle a dilution came from. That source has to have a lower number than the dilution, and may be discarded.
-- A correction has to change something. A rejection, a discard and a restoration each need a reason, as a proposal does.
+- A correction has to change something. A rejection, a discard and a restoration each need a reason, as a proposal does. An amendment's note is held to the same length.
 - Spaces at either end of a field are dropped, and a right-to-left override in one is saved as the replacement mark U+FFFD.
 - A doubled space or a hidden character inside a field counts as a correction, though the old and new values read the same.
 - A bottle is "Discarded", or else "Expired" from the day after its expiry, or else "In use". The day is the reader's, or the date that they picked.
@@ -53,14 +56,18 @@ The register:
 - A dilution clashes if it was prepared before its source was, or after its source's expiry. A missing date clashes with nothing. An expired bottle is still offered as a source, since the dilution may have been made in time.
 - A dilution is marked "Check dates" while it clashes, and its page says why. The proposer and the reviewer see which bottles would gain that mark. Gaining it is no entry, and doesn't make a bottle "Under review".
 - "Tomorrow in UTC" goes by the server's clock, even while work is being given a later date.
+- A correction's preview says if it moves "Prepared on" past tomorrow in UTC. A date that's left as the bottle has it isn't checked again, and an approval is never refused for its dates.
 - A bottle that was saved without dates can be corrected without them, or be given either one.
 - Correcting a name reaches no other bottle.
 - A bottle counts as changed when a correction reaches it from an ancestor, and also if it was changed and then changed back.
 - A new dilution doesn't put a proposal out of date. The reviewer is shown it, and the approval reaches it too.
 - Several proposals may wait on one bottle. Approving one puts the rest out of date, and they stay listed until they're rejected or withdrawn.
-- If the bottles that an approval would reach or mark have changed since the reviewer's screen showed them, the first press is refused, and the reviewer may press again.
+- If a proposal has been amended since the reviewer's screen showed it, or the bottles that it would reach or mark have changed, the first press of "Approve" is refused, and the reviewer may press again.
+- An amendment's form that has been overtaken is refused however often it's sent, even if the proposal was amended back. "Start again" fills it in afresh.
+- A proposal's page lists its amendments oldest first, each against what the proposal said just before. A history names each amender once, in the order that they first amended.
 - If the server's clock is set back, work goes on, and takes the date of the newest work before it until the clock has caught up.
 - A past date means the end of that day in the reader's time zone, which the page names. With a time, it means the end of that minute. When summer time ends, a minute that comes twice is taken the first time.
+- On a past date, a bottle that has been corrected since gives today's concentration, and today's expiry too if that differs.
 - A bottle is marked "Under review" while a proposal that could still be approved would change it.
 - A search of over 1,000 characters is refused. A search doesn't look at dates.
 - Prepared, use-by and expiry dates are written as "30 June 2027" for every reader, and as 2027-06-30 in the spreadsheet.
