@@ -2,7 +2,7 @@
 import calls { Seen }
 import codec
 import sha256
-import server/backend { Tx, User }
+import server/backend { Now, Tx, User }
 import ../share/recipe { Recipe }
 import ../share/shelf_life { expiry_text }
 import ./clashes
@@ -19,7 +19,7 @@ import ./wording { Byline, Difference }
 pub data Forecast { differences: List<Difference>, effects: List<Effect>, to_check: List<Int> }
 pub type Preview = unchanged | possible(Forecast) | impossible(Text)
 
-export query preview(user: User, db: State, bottle: Int, typed: Recipe) -> Preview {
+export query preview(user: User, db: State, now: Now, bottle: Int, typed: Recipe) -> Preview {
   claim if succeeds and result is :possible(forecast) {
     forecast.effects == effects.planned(db.book(user), bottle, typed.tidied())
       and forecast.to_check == clashes.gained(db.book(user), bottle, typed.tidied())
@@ -31,6 +31,7 @@ export query preview(user: User, db: State, bottle: Int, typed: Recipe) -> Previ
   differences = wording.typed_differences(entered, recipe)
   if differences.is_empty() { return :unchanged }
   reached = {
+    dating.check_not_moved_ahead(entered, recipe, now)
     dating.check_kept(entered, recipe)
     effects.planned(book, bottle, recipe)
   } catch refusal {

@@ -2,6 +2,7 @@ import test_tabs { css, open_blank_tab, wait }
 import server/scenarios { move_clock }
 import ./account { joined, sign_in_by_form }
 import ./bottles { type_weighing }
+import ./corrections
 import ./fixtures { day, march, stock }
 import ./main { play }
 import ./scenes { analyst_with_bottles, proposal, rows }
@@ -47,6 +48,7 @@ test "a correction's dates are held to the same, and it can't remove one that's 
       (Recipe { ..stock(), use_by: day("2027-02-28") }, "“Use by” can't be before “Prepared on”."),
     )
 
+    expect ann.send(Server.corrections.preview(1, recipe)) is :impossible(why) and why == refusal
     expect proposal(ann, 1, recipe) fails e and e.message == refusal
   })
 }
@@ -55,6 +57,7 @@ test "a clock that's set back stops no correction that leaves the date alone" wi
   play(() => {
     ann = analyst_with_bottles()
     move_clock(-72h)
+    expect ann.send(Server.corrections.preview(1, stock(purity: 95))) is :possible(_)
     expect proposal(ann, 1, stock(purity: 95)) == 1
   })
 }
