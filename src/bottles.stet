@@ -36,7 +36,7 @@ pub data BottlePage {
 }
 
 // The corrections that have reached a bottle since a past date, and where they've left it.
-pub data Since { corrections: List<Int>, concentration: Text }
+pub data Since { corrections: List<Int>, concentration: Text, expiry: Day? }
 
 // `page` is none if the bottle hadn't been recorded by then.
 pub data Dated { page: BottlePage?, since: Since }
@@ -56,7 +56,11 @@ export query dated(user: User, db: State, number: Int, cutoff: Moment?) -> Dated
   corrections = bottle.corrections_since(found?.version else bottle.version())
   Dated {
     page: found,
-    since: Since { corrections, concentration: bottle.latest().concentration_text() },
+    since: Since {
+      corrections,
+      concentration: bottle.latest().concentration_text(),
+      expiry: bottle.latest().contents.expiry,
+    },
   }
 }
 

@@ -2,7 +2,7 @@ import test_tabs { BrowserTab, css, open_blank_tab, wait }
 import server/scenarios { TestClient, move_clock }
 import ./account { sign_in_by_form }
 import ./bottles
-import ./fixtures { dilution, noon, signed_by, stock, two_families }
+import ./fixtures { dilution, march, noon, signed_by, stock, two_families }
 import ./ledger
 import ./main { play }
 import ./scenes {
@@ -87,6 +87,30 @@ test "a bottle that's opened from a past date stays at that date" with scenarios
 
     tab.visit("/bottles/7?day=2027-03-03")
     expect tab.is_visible("This bottle hadn't been recorded by then.")
+  })
+}
+
+test "a past date gives today's expiry too, just when that differs" with scenarios, test_tabs {
+  play(() => {
+    (ann, bo) = (analyst_with_bottles(), reviewer("bo"))
+    for use_by in [march(20), march(9)] {
+      wait(24h)
+      correct(ann, bo, 1, Recipe { ..stock(), use_by })
+    }
+
+    tab = ann.open_tab("/bottles/5?day=2027-03-01")
+    figure = "the register now gives 4.9850 mg/L"
+    expect tab.is_visible(
+      "Corrected since. After C-001, C-002, {figure}, and its expiry is now 9 March 2027."
+    )
+
+    correct(ann, bo, 1, stock())
+    tab.reload()
+    expect tab.is_visible("Corrected since. After C-001, C-002, C-003, {figure}.")
+    tab.visit("/bottles/5?day=2027-03-02")
+    expect tab.is_visible(
+      "Corrected since. After C-002, C-003, {figure}, and it now has no expiry."
+    )
   })
 }
 

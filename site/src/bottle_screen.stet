@@ -5,7 +5,7 @@ import time
 import extra/tree_view
 import extra/viewers/trees
 import ../../share/codes
-import ../../share/shelf_life { state_on }
+import ../../share/shelf_life { day_text, state_on }
 import ../../src/bottles { BottlePage, Since }
 import ../../src/family { Relative }
 import ./as_of { AsOf, AsOfPicker, PastBanner }
@@ -34,7 +34,7 @@ view BottleScreen(
     if @day is none {
       <Actions number={number} is_discarded={bottle.is_discarded}/>
     }
-    <Warnings waiting={bottle.waiting} since={@dated.since} is_past={@day is not none}/>
+    <Warnings bottle={bottle} since={@dated.since} is_past={@day is not none}/>
     if bottle.clash is some(why) {
       <p class="notice clash"><strong>"Check dates. "</strong> {why}</p>
     }
@@ -71,20 +71,28 @@ view Actions(number: Int, is_discarded: Bool) {
   </div>
 }
 
-view Warnings(waiting: [Int], since: Since, is_past: Bool) {
-  if not waiting.is_empty() {
+view Warnings(bottle: BottlePage, since: Since, is_past: Bool) {
+  if not bottle.waiting.is_empty() {
     <p class="notice">
       <strong>
         if is_past { "Under review at the time. " } else { "Under review. " }
       </strong>
-      "This bottle would be changed by " <CorrectionLinks numbers={waiting}/> "."
+      "This bottle would be changed by " <CorrectionLinks numbers={bottle.waiting}/> "."
     </p>
   }
   if not since.corrections.is_empty() {
     <p class="notice">
       <strong>"Corrected since. "</strong>
       "After " <CorrectionLinks numbers={since.corrections}/>
-      ", the register now gives {since.concentration}."
+      ", the register now gives {since.concentration}"
+      if since.expiry != bottle.label.expiry {
+        if since.expiry is some(day) {
+          ", and its expiry is now {day_text(day)}"
+        } else {
+          ", and it now has no expiry"
+        }
+      }
+      "."
     </p>
   }
 }
