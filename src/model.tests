@@ -8,7 +8,7 @@ import ./docket
 import ./effects
 import ./family
 import ./ledger
-import ./moves { Amendment, Move, Pick, amended, recipe_for }
+import ./moves { Tweak, Move, Pick, tweaked, recipe_for }
 import ./past
 import ./register { Act, Correction, Decision, Register, Signature, Verdict }
 
@@ -129,15 +129,15 @@ fn play_move(edit book: Register, edit model: Model, move: Move, now: Moment) {
       model.record(made, signed)
       expect ledger.record(edit book, made, signed) == model.recipes.size
     }
-    :propose(pick, amendment) => _ = propose(edit book, edit model, pick, amendment, now)
+    :propose(pick, tweak) => _ = propose(edit book, edit model, pick, tweak, now)
     :decide(pick, verdict) => {
       open = model.proposals.keys().filter(number => not model.decisions.has(number))
       if not open.is_empty() {
         decide(edit book, edit model, open[pick % open.size], verdict, now)
       }
     }
-    :correct(pick, amendment) => {
-      number = propose(edit book, edit model, pick, amendment, now) else return
+    :correct(pick, tweak) => {
+      number = propose(edit book, edit model, pick, tweak, now) else return
       decide(edit book, edit model, number, :approved, now)
     }
     :dispose(pick, act) => {
@@ -155,15 +155,9 @@ fn play_move(edit book: Register, edit model: Model, move: Move, now: Moment) {
   }
 }
 
-fn propose(
-  edit book: Register,
-  edit model: Model,
-  pick: Pick,
-  amendment: Amendment,
-  now: Moment,
-) -> Int? {
+fn propose(edit book: Register, edit model: Model, pick: Pick, tweak: Tweak, now: Moment) -> Int? {
   (bottle, signed) = (pick % model.recipes.size + 1, signed_by("ann", at: now))
-  made = amended(bottle, model.recipes[bottle - 1], amendment)
+  made = tweaked(bottle, model.recipes[bottle - 1], tweak)
   if made == model.recipes[bottle - 1] {
     expect ledger.propose(edit book, bottle, made, "Misread", signed) fails e
       and e.message == "Nothing has been changed yet."

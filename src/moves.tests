@@ -11,7 +11,7 @@ pub type Making = weigh(is_quinine: Bool, purity: Amount) | dilute(Pick, Amount)
 pub type DayInMarch = Int where 1 <= it <= 4
 
 // `swap_substance` leaves every concentration as it is.
-pub type Amendment =
+pub type Tweak =
   | remake(Making)
   | swap_substance
   | rename(Pick)
@@ -22,9 +22,9 @@ pub type Amendment =
 // `correct` is a proposal that's approved at once, so that more bottles get long histories.
 pub type Move =
   | record(Making)
-  | propose(Pick, Amendment)
+  | propose(Pick, Tweak)
   | decide(Pick, Verdict)
-  | correct(Pick, Amendment)
+  | correct(Pick, Tweak)
   | dispose(Pick, Act)
 
 pub fn recipe_for(number: Int, making: Making) -> Recipe {
@@ -37,8 +37,8 @@ pub fn recipe_for(number: Int, making: Making) -> Recipe {
 }
 
 // A date that would cross the bottle's other date takes that along with it.
-pub fn amended(number: Int, entered: Recipe, amendment: Amendment) -> Recipe {
-  match amendment {
+pub fn tweaked(number: Int, entered: Recipe, tweak: Tweak) -> Recipe {
+  match tweak {
     :remake(making) => recipe_for(number, making)
     :swap_substance => with_other_substance(entered)
     :rename(pick) => Recipe { ..entered, name: "Batch {pick % 2}" }

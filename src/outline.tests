@@ -2,9 +2,9 @@ import ../share/recipe { Recipe }
 import ./cascade
 import ./fixtures { dilution, march, signed_by, stock, two_families }
 import ./ledger
-import ./moves { Amendment, Pick, amended }
+import ./moves { Tweak, Pick, tweaked }
 
-test "an outline finds just what the plan does" (pick: Pick, amendment: Amendment) {
+test "an outline finds just what the plan does" (pick: Pick, tweak: Tweak) {
   // These are so thin that a new purity fades out before the last of them.
   var book = two_families()
   for source in 6..=9 {
@@ -17,7 +17,7 @@ test "an outline finds just what the plan does" (pick: Pick, amendment: Amendmen
   _ = ledger.record(edit book, Recipe { ..dilution(10, 1, 10), use_by: march(2) }, signed_by("ann"))
 
   bottle = pick % book.bottles.size() + 1
-  recipe = amended(bottle, latest(book, bottle).recipe, amendment)
+  recipe = tweaked(bottle, latest(book, bottle).recipe, tweak)
   correction = Correction {
     bottle,
     version: 1,

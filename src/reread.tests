@@ -7,7 +7,7 @@ import ./docket
 import ./fixtures { march }
 import ./listing { Line }
 import ./main { play }
-import ./moves { Move, amended, recipe_for }
+import ./moves { Move, tweaked, recipe_for }
 import ./scenes { analyst_with_bottles, deciding, proposal, reviewer }
 import ./spreadsheet
 
@@ -29,10 +29,10 @@ fn play_move(ann: TestClient, bo: TestClient, move: Move) {
       is_possible = ann.send(Server.bottles.preview(made)) is :possible(_)
       expect (ann.send(Server.bottles.record(made)) fails _) != is_possible
     }
-    :propose(pick, amendment) | :correct(pick, amendment) => {
+    :propose(pick, tweak) | :correct(pick, tweak) => {
       bottle = pick % count + 1
       entered = ann.send(Server.bottles.page(bottle)).recipe
-      made = amended(bottle, entered, amendment)
+      made = tweaked(bottle, entered, tweak)
       if made == entered { return }
       number = proposal(ann, bottle, made)
       if move is :correct(_, _) { bo.send(deciding(bo, number, :approved)) }
