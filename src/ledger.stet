@@ -8,7 +8,8 @@ import ./dating
 import ./effects { Effect }
 import ./mixing
 import ./register {
-  Act, Bottle, Contents, Correction, Decision, Disposal, Entry, Reason, Register, Signature,
+  Act, Amendment, Bottle, Contents, Correction, Decision, Disposal, Entry, Note, Reason, Register,
+  Signature,
 }
 import ./soundness { is_in_order, is_marked, is_sound }
 import ./wording
@@ -63,15 +64,44 @@ pub fn propose(
   }
 
   recipe = typed.tidied()
-  current = book.bottle(bottle)
-  if recipe == current.latest().recipe { fail calls.invalid("Nothing has been changed yet.") }
-  dating.check_kept(current.latest().recipe, recipe)
-  _ = mixing.contents_of(book, bottle, recipe)  // This refuses a recipe that can't be right.
+  check_proposal(book, bottle, recipe, if_unchanged: "Nothing has been changed yet.")
 
   number = book.corrections.size() + 1
-  version = current.version()
+  version = book.bottle(bottle).version()
   book.corrections.insert(number, Correction { bottle, version, recipe, reason, signed })
   number
+}
+
+fn check_proposal(book: Register, bottle: Int, recipe: Recipe, if_unchanged: Str) {
+  entered = book.bottle(bottle).latest().recipe
+  if recipe == entered { fail calls.invalid(if_unchanged) }
+  dating.check_kept(entered, recipe)
+  _ = mixing.contents_of(book, bottle, recipe)  // This refuses a recipe that can't be right.
+}
+
+// Has a waiting proposal say something else. access.stet says who may.
+pub fn amend(edit book: Register, number: Int, typed: Recipe, note: Note, signed: Signature) {
+  recipe = typed.tidied()
+  check_amendable(book, number)
+  correction = book.correction(number)
+  if recipe == correction.recipe { fail calls.invalid("This leaves the proposal as it was.") }
+  check_proposal(
+    book,
+    correction.bottle,
+    recipe,
+    if_unchanged: "The bottle already says this, so there would be nothing left to correct.",
+  )
+
+  key = (number, book.amendments.count_under(number) + 1)
+  book.amendments.insert(key, Amendment { recipe, note, signed })
+}
+
+pub fn check_amendable(book: Register, number: Int) {
+  correction = book.correction(number)
+  check_undecided(book, number)
+  if book.is_out_of_date(correction) {
+    fail calls.invalid("Not amended: {why_out_of_date(book, correction)}")
+  }
 }
 
 // Discards a bottle, or restores it.
@@ -160,21 +190,24 @@ pub fn check_decision(book: Register, number: Int, decision: Decision) {
   claim if decision.verdict is :approved { succeeds == is_waiting(book, number) }
 
   correction = book.correction(number)
-  if book.decisions.get(number) is some(earlier) {
-    fail calls.invalid("This has already been {earlier.verdict.name} by {earlier.signed.name}.")
-  }
-
+  check_undecided(book, number)
   if decision.verdict is :rejected and decision.comment.is_blank() {
     fail calls.invalid("Say why you're rejecting it.", field: "comment")
   }
 
   if decision.verdict is :approved and book.is_out_of_date(correction) {
-    fail calls.invalid(why_out_of_date(book.bottle(correction.bottle), correction))
+    fail calls.invalid("Not approved: {why_out_of_date(book, correction)}")
   }
 }
 
-fn why_out_of_date(bottle: Bottle, correction: Correction) -> Text {
-  changes = wording.changes_since(bottle, correction.version)
+fn check_undecided(book: Register, number: Int) {
+  if book.decisions.get(number) is some(earlier) {
+    fail calls.invalid("This has already been {earlier.verdict.name} by {earlier.signed.name}.")
+  }
+}
+
+fn why_out_of_date(book: Register, correction: Correction) -> Text {
+  changes = wording.changes_since(book.bottle(correction.bottle), correction.version)
   detail = if changes.is_empty() { "It was then changed back." } else { wording.sentences(changes) }
-  "Not approved: {codes.bottle(correction.bottle)} has changed since this was proposed. {detail}"
+  "{codes.bottle(correction.bottle)} has changed since this was proposed. {detail}"
 }

@@ -21,10 +21,12 @@ data Written {
   cause: Int?,
 }
 
+// An amendment replaces the recipe in `proposals`.
 data Model {
   recipes: List<Recipe> = [],
   histories: List<List<Written>> = [],
   proposals: Map<Int, Correction> = Map(),
+  amendments: List<(Int, Recipe, Signature)> = [],
   decisions: Map<Int, Decision> = Map(),
   disposals: List<(Int, Act, Signature)> = [],
   discarded: Set<Int> = Set(),
@@ -130,6 +132,9 @@ fn play_move(edit book: Register, edit model: Model, move: Move, now: Moment) {
       expect ledger.record(edit book, made, signed) == model.recipes.size
     }
     :propose(pick, tweak) => _ = propose(edit book, edit model, pick, tweak, now)
+    :amend(pick, tweak) => if not model.proposals.is_empty() {
+      amend(edit book, edit model, model.proposals.size - pick % model.proposals.size, tweak, now)
+    }
     :decide(pick, verdict) => {
       open = model.proposals.keys().filter(number => not model.decisions.has(number))
       if not open.is_empty() {
@@ -170,6 +175,19 @@ fn propose(edit book: Register, edit model: Model, pick: Pick, tweak: Tweak, now
   number
 }
 
+fn amend(edit book: Register, edit model: Model, number: Int, tweak: Tweak, now: Moment) {
+  (proposal, signed) = (model.proposals[number], signed_by("ed", at: now))
+  made = tweaked(proposal.bottle, proposal.recipe, tweak)
+  is_allowed = not model.decisions.has(number)
+    and proposal.version == model.histories[proposal.bottle - 1].size
+    and made != proposal.recipe
+    and made != model.recipes[proposal.bottle - 1]
+  expect (ledger.amend(edit book, number, made, "Again", signed) fails _) != is_allowed
+  if not is_allowed { return }
+  model.proposals[number] = Correction { ..proposal, recipe: made }
+  model.amendments.push((number, made, signed))
+}
+
 fn decide(edit book: Register, edit model: Model, number: Int, verdict: Verdict, now: Moment) {
   proposal = model.proposals[number]
   signed = signed_by(if verdict is :withdrawn { "ann" } else { "bo" }, at: now)
@@ -197,7 +215,9 @@ fn decide(edit book: Register, edit model: Model, number: Int, verdict: Verdict,
 }
 
 fn expect_agreement(book: Register, model: Model) {
-  expect book.corrections.all().to_map() == model.proposals
+  expect Map.of(book.corrections.all().keys(), it => (it, book.correction(it))) == model.proposals
+  expect book.amendments.all().map(row => (row.key().0, row.value().recipe, row.value().signed))
+    == model.amendments.sorted_by(it => it.0)
   expect book.decisions.all().to_map() == model.decisions
   expect book.disposals.all().map(row => (row.key().0, row.value().act, row.value().signed))
     == model.disposals.sorted_by(it => it.0)
@@ -249,7 +269,9 @@ fn play_history(played: [Move]) {
   expect_true_marks(book, model)
   for i, snapshot in snapshots {
     for since in [1ms, 1h] {
-      expect_agreement(past.before(book, noon + 1h * i + since), snapshot)
+      then = past.before(book, noon + 1h * i + since)
+      expect_agreement(then, snapshot)
+      expect_true_marks(then, snapshot)
     }
   }
 }
@@ -289,5 +311,21 @@ test "it also agrees on a history that's sure to have every kind of move" {
     :correct(5, :remake(:dilute(2, 40))),
     :dispose(2, :restored),
     :dispose(2, :restored),
+  ])
+}
+
+test "it also agrees on a history with amendments that are made and refused" {
+  play_history([
+    :propose(0, :rename(0)),
+    :amend(0, :rename(0)),  // This leaves it as it was.
+    :amend(0, :use_by(2)),  // It now reaches the descendants.
+    :propose(2, :use_by(3)),
+    :amend(0, :use_by(none)),  // This would leave nothing to correct.
+    :amend(0, :remake(:dilute(0, 40))),
+    :amend(1, :use_by(none)),  // It no longer reaches them.
+    :amend(1, :remake(:weigh(true, 50))),
+    :decide(0, :approved),
+    :amend(1, :rename(1)),  // This has been decided.
+    :amend(0, :rename(1)),  // This is out of date.
   ])
 }

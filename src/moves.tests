@@ -23,6 +23,7 @@ pub type Tweak =
 pub type Move =
   | record(Making)
   | propose(Pick, Tweak)
+  | amend(Pick, Tweak)
   | decide(Pick, Verdict)
   | correct(Pick, Tweak)
   | dispose(Pick, Act)

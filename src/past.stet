@@ -71,6 +71,12 @@ pub fn before(book: Register, cutoff: Moment) -> Register {
     if row.value().signed.at < cutoff { then.disposals.insert(row.key(), row.value()) }
   }
 
+  for row in book.amendments.all() {
+    amendment = row.value()
+    if amendment.signed.at >= cutoff or lacks_source(then, amendment.recipe) { continue }
+    then.amendments.insert(row.key(), amendment)
+  }
+
   then
 }
 

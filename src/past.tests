@@ -16,6 +16,16 @@ test "a dilution never appears before its source, even if the clock was set back
   expect before(book, noon + 1ms).bottles.size() == 7
 }
 
+test "nor does an amendment that names that source" {
+  var book = two_families()
+  late = ledger.record(edit book, stock(), signed_by("ann", at: noon + 2h))
+  bottle = ledger.record(edit book, stock(), signed_by("ann"))
+  number = ledger.propose(edit book, bottle, stock(purity: 95), "Misread", signed_by("ann"))
+  ledger.amend(edit book, number, dilution(late, 1, 10), "Not weighed", signed_by("ann"))
+  expect before(book, noon + 1h).correction(number).recipe == stock(purity: 95)
+  expect before(book, noon + 3h).correction(number).recipe == dilution(late, 1, 10)
+}
+
 // Six bottles are recorded on March 1, and a correction is proposed on the 2nd. It's approved on
 // the 3rd at 23:30 UTC, and a seventh bottle is recorded on the 4th.
 fn four_days() -> TestClient {

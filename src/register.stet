@@ -54,6 +54,12 @@ pub type Reason = Text
 // A proposal to give a bottle another recipe. `version` is the bottle's when it was proposed.
 pub data Correction { bottle: Int, version: Int, recipe: Recipe, reason: Reason, signed: Signature }
 
+pub type Note = Text
+  where not it.is_blank() and it.char_count() <= 1_000, "Give a note, in up to 1,000 characters."
+
+// What a waiting proposal says from now on. The proposal's own row stays as it was first written.
+pub data Amendment { recipe: Recipe, note: Note, signed: Signature }
+
 pub type Verdict = approved | rejected | withdrawn
 pub type Comment = Text where it.char_count() <= 1_000, "Keep the comment to 1,000 characters."
 
@@ -73,6 +79,9 @@ pub data Register {
 
   // The key is the bottle's number, and then a count from 1.
   disposals: store.Table<(Int, Int), Disposal> = store.Table(),
+
+  // The key is the correction's number, and then a count from 1.
+  amendments: store.Table<(Int, Int), Amendment> = store.Table(),
 }
 
 pub Register is store.Tables
@@ -88,8 +97,15 @@ pub fn Register.bottle(self, number: Int) -> Bottle {
   @bottles.get(number) else fail calls.not_found("There's no bottle {codes.bottle(number)}.")
 }
 
+// Returns a correction with the recipe that it last said.
+pub fn Register.as_amended(self, number: Int) -> Correction? {
+  correction = try @corrections.get(number)
+  last = @amendments.get((number, @amendments.count_under(number))) else return correction
+  Correction { ..correction, recipe: last.recipe }
+}
+
 pub fn Register.correction(self, number: Int) -> Correction {
-  @corrections.get(number)
+  @as_amended(number)
     else fail calls.not_found("There's no correction {codes.correction(number)}.")
 }
 

@@ -37,6 +37,7 @@ fn play_move(ann: TestClient, bo: TestClient, move: Move) {
       number = proposal(ann, bottle, made)
       if move is :correct(_, _) { bo.send(deciding(bo, number, :approved)) }
     }
+    :amend(_, _) => {}  // The server has no way to amend yet.
     :dispose(pick, act) => {
       bottle = pick % count + 1
       is_allowed = ann.send(Server.bottles.page(bottle)).is_discarded == (act is :restored)
