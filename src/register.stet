@@ -109,6 +109,14 @@ pub fn Register.correction(self, number: Int) -> Correction {
     else fail calls.not_found("There's no correction {codes.correction(number)}.")
 }
 
+pub fn Register.has_amended(self, number: Int, user_id: Str) -> Bool {
+  for row in @amendments.all().under(number) {
+    if row.read(it => it.signed.user_id == user_id) { return true }
+  }
+
+  false
+}
+
 pub fn Register.is_out_of_date(self, correction: Correction) -> Bool {
   @bottles.get(correction.bottle)?.version() != correction.version
 }

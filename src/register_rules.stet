@@ -1,4 +1,5 @@
 // The tests behind State's rules. Each compares the register before a change with the one after.
+import ../share/recipe { Recipe }
 import ./clashes
 import ./dating
 import ./mixing
@@ -8,6 +9,7 @@ import ./roles { Role }
 pub fn keeps_history(before: Register, after: Register) -> Bool {
   after.bottles.all_changes(before.bottles, (_, was, now) => only_grows(was, now))
     and after.corrections.all_old_rows(before.corrections, _ => false)
+    and after.amendments.all_old_rows(before.amendments, _ => false)
     and after.decisions.all_old_rows(before.decisions, _ => false)
     and after.disposals.all_old_rows(before.disposals, _ => false)
 }
@@ -28,6 +30,7 @@ pub fn is_signed_with(before: Register, after: Register, signed: Signature?) -> 
 
   are_entries_signed
     and after.corrections.all_new_values(before.corrections, it => it.signed, it => it == signed)
+    and after.amendments.all_new_values(before.amendments, it => it.signed, it => it == signed)
     and after.decisions.all_new_values(before.decisions, it => it.signed, it => it == signed)
     and after.disposals.all_new_values(before.disposals, it => it.signed, it => it == signed)
 }
@@ -42,6 +45,26 @@ pub fn proposes_from_current(before: Register, after: Register) -> Bool {
   })
 }
 
+pub fn amends_only_waiting(before: Register, after: Register) -> Bool {
+  after.amendments.all_changes(before.amendments, ((number, count), _, now) => {
+    amendment = now else return true
+    before.as_amended(number) is some(correction)
+      and count == before.amendments.count_under(number) + 1
+      and not after.decisions.has(number)
+      and not after.is_out_of_date(correction)
+      and amendment.recipe != correction.recipe
+      and amendment.recipe != before.latest(correction.bottle)?.recipe
+  })
+}
+
+pub fn has_right_amenders(before: Register, after: Register, rank: Int) -> Bool {
+  after.amendments.all_changes(before.amendments, ((number, _), _, now) => {
+    amendment = now else return true
+    rank >= Role.reviewer.rank()
+      or before.corrections.get(number)?.signed.user_id == amendment.signed.user_id
+  })
+}
+
 // An approval gives just what was proposed, to a bottle that hasn't changed, so it needs no test.
 pub fn keeps_dates(before: Register, after: Register, clock: Moment) -> Bool {
   are_bottles_dated = after.bottles.all_new_values(
@@ -50,12 +73,24 @@ pub fn keeps_dates(before: Register, after: Register, clock: Moment) -> Bool {
     day => day is not none and not dating.is_ahead(day, clock),
   )
 
-  are_bottles_dated and after.corrections.all_changes(before.corrections, (_, _, now) => {
+  are_proposals_dated = after.corrections.all_changes(before.corrections, (_, _, now) => {
     correction = now else return true
-    day = correction.recipe.prepared_on
-    day == before.latest(correction.bottle)?.recipe.prepared_on
-      or (day is not none and not dating.is_ahead(day, clock))
+    is_dated(before, correction.bottle, correction.recipe, clock)
   })
+
+  are_amendments_dated = after.amendments.all_changes(before.amendments, ((number, _), _, now) => {
+    amendment = now else return true
+    before.corrections.get(number) is some(correction)
+      and is_dated(before, correction.bottle, amendment.recipe, clock)
+  })
+
+  are_bottles_dated and are_proposals_dated and are_amendments_dated
+}
+
+fn is_dated(book: Register, bottle: Int, proposed: Recipe, clock: Moment) -> Bool {
+  day = proposed.prepared_on
+  day == book.latest(bottle)?.recipe.prepared_on
+    or (day is not none and not dating.is_ahead(day, clock))
 }
 
 // Whether `rule` holds for each decision that the change adds, and the correction that it's about.
@@ -76,6 +111,13 @@ pub fn has_no_own_approval(before: Register, after: Register) -> Bool {
   })
 }
 
+pub fn has_no_amenders_approval(before: Register, after: Register) -> Bool {
+  after.decisions.all_changes(before.decisions, (number, _, now) => {
+    decision = now else return true
+    decision.verdict != :approved or not after.has_amended(number, decision.signed.user_id)
+  })
+}
+
 pub fn has_right_deciders(before: Register, after: Register, rank: Int) -> Bool {
   all_new_decisions(before, after, (correction, decision) => match decision.verdict {
     :approved | :rejected => rank >= Role.reviewer.rank()
@@ -93,7 +135,7 @@ pub fn approves_only_unchanged(before: Register, after: Register) -> Bool {
 pub fn applies_approvals(before: Register, after: Register) -> Bool {
   after.decisions.all_changes(before.decisions, (number, _, now) => {
     if now?.verdict != :approved { return true }
-    before.corrections.get(number) is some(correction)
+    before.as_amended(number) is some(correction)
       and after.latest(correction.bottle) is some(entry)
       and entry.recipe == correction.recipe
       and entry.correction == number

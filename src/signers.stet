@@ -57,6 +57,7 @@ fn signers_in(book: Register) -> Set<Signer> {
   }
 
   for row in book.corrections.all() { _ = found.add(Signer(row.value().signed)) }
+  for row in book.amendments.all() { _ = found.add(Signer(row.value().signed)) }
   for row in book.decisions.all() { _ = found.add(Signer(row.value().signed)) }
   for row in book.disposals.all() { _ = found.add(Signer(row.value().signed)) }
   found

@@ -136,6 +136,12 @@ pub State is saved_state.Stored {
     )
     proved require kept_second_person
 
+    kept_outsider = tx.keeps_rule(
+      "nobody approves a correction that they have amended",
+      register_rules.has_no_amenders_approval(was, now),
+    )
+    proved require kept_outsider
+
     kept_deciders = tx.keeps_rule(
       "only a reviewer approves or rejects, and only the proposer withdraws",
       register_rules.has_right_deciders(was, now, tx.role),
@@ -147,6 +153,18 @@ pub State is saved_state.Stored {
       register_rules.proposes_from_current(was, now),
     )
     proved require kept_version
+
+    kept_waiting = tx.keeps_rule(
+      "an amendment changes a waiting proposal, and leaves it something to correct",
+      register_rules.amends_only_waiting(was, now),
+    )
+    proved require kept_waiting
+
+    kept_amenders = tx.keeps_rule(
+      "only the proposer or a reviewer amends",
+      register_rules.has_right_amenders(was, now, tx.role),
+    )
+    proved require kept_amenders
 
     kept_dates = tx.keeps_rule(
       "a bottle's preparation is given a date that has come, and never loses it",
@@ -161,7 +179,7 @@ pub State is saved_state.Stored {
     proved require kept_unchanged
 
     kept_as_proposed = tx.keeps_rule(
-      "an approval gives the bottle what was proposed",
+      "an approval gives the bottle what the proposal last said",
       register_rules.applies_approvals(was, now),
     )
     proved require kept_as_proposed

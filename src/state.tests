@@ -4,7 +4,7 @@ import ../share/recipe { Day, Recipe }
 import ./fixtures { day, dilution, march, noon, signed_by, stock, two_families }
 import ./ledger
 import ./mixing
-import ./register { Bottle, Decision, Disposal, Entry, Verdict }
+import ./register { Amendment, Bottle, Decision, Disposal, Entry, Verdict }
 import ./sample { sample_book }
 
 // Ann has recorded six bottles, and has proposed a new purity for the first.
@@ -17,6 +17,21 @@ fn laboratory() -> State {
 
 fn propose(edit db: State, signed: Signature) {
   _ = ledger.propose(edit db.register, 1, stock(purity: 95), "Misread", signed)
+}
+
+fn amend(edit db: State, signed: Signature, recipe: Recipe = stock(purity: 96)) {
+  ledger.amend(edit db.register, 1, recipe, "Again", signed)
+}
+
+fn amended_by(name: Str) -> State {
+  var db = laboratory()
+  amend(edit db, signed_by(name))
+  db
+}
+
+// Saves Ann's amendment without asking the ledger.
+fn slip_in_amendment(edit db: State, key: (Int, Int), recipe: Recipe) {
+  db.register.amendments.put(key, Amendment { recipe, note: "Again", signed: signed_by("ann") })
 }
 
 // Returns the name of the first rule that `user_id` would break by making this edit, if any.
@@ -56,13 +71,13 @@ test "nobody is given a name that doesn't show" {
     == "nobody is given a name that doesn't show"
 }
 
-test "a name that has signed an entry, a proposal, a decision or a discard never passes to anyone else" {
-  var departed = laboratory()
+test "a name that has signed anything never passes to anyone else" {
+  var departed = amended_by("gil")
   _ = ledger.record(edit departed.register, stock(), signed_by("cy"))
   propose(edit departed, signed_by("di"))
   decide(edit departed, "ed", :rejected)
   discard(edit departed, signed_by("flo"))
-  name = each("cy", "di", "ed", "flo")
+  name = each("cy", "di", "ed", "flo", "gil")
   expect broken_by("bo", :admin, db => db.names.put("new", name), before: departed) == name_rule
   expect broken_by("bo", :admin, db => db.names.put(name, name), before: departed) is none
 }
@@ -108,6 +123,7 @@ test "nobody signs in another's name, or for another time" {
   )
   expect broken_by("bo", db => { _ = ledger.record(edit db.register, stock(), forged) }) == rule
   expect broken_by("bo", db => propose(edit db, forged)) == rule
+  expect broken_by("bo", db => amend(edit db, forged)) == rule
   expect broken_by("bo", db => discard(edit db, forged)) == rule
 }
 
@@ -207,6 +223,62 @@ test "a proposal is a change to its bottle as that stands" {
     == "a proposal is a change to its bottle as that stands"
 }
 
+test "an amendment is never edited or erased" {
+  (rule, before) = ("history is never edited or erased", amended_by("ann"))
+  expect broken_by("ann", db => db.register.amendments.remove((1, 1)), before: before) == rule
+  expect broken_by(
+    "ann",
+    db => slip_in_amendment(edit db, (1, 1), stock(purity: 97)),
+    before: before,
+  ) == rule
+}
+
+test "an amendment changes a waiting proposal, and leaves it something to correct" {
+  rule = "an amendment changes a waiting proposal, and leaves it something to correct"
+  (waiting, fresh) = (amended_by("ann"), stock(purity: 97))
+  expect broken_by("ann", db => slip_in_amendment(edit db, (1, 2), fresh), before: waiting) is none
+
+  var decided = copy waiting, overtaken = copy waiting
+  decide(edit decided, "bo", :rejected)
+  propose(edit overtaken, signed_by("ann"))
+  ledger.decide(edit overtaken.register, 2, Decision {
+    verdict: :approved,
+    signed: signed_by("bo"),
+  })
+
+  (before, key, recipe) = each(
+    (decided, (1, 2), fresh),
+    (overtaken, (1, 2), fresh),
+    (waiting, (1, 3), fresh),
+    (waiting, (2, 1), fresh),
+    (waiting, (1, 2), stock(purity: 96)),
+    (waiting, (1, 2), stock()),
+  )
+  expect broken_by("ann", db => slip_in_amendment(edit db, key, recipe), before: before) == rule
+}
+
+test "only the proposer or a reviewer amends" {
+  expect broken_by("ann", db => amend(edit db, signed_by("ann"))) is none
+  expect broken_by("bo", each(:reviewer, :admin), db => amend(edit db, signed_by("bo"))) is none
+  expect broken_by("bo", db => amend(edit db, signed_by("bo")))
+    == "only the proposer or a reviewer amends"
+}
+
+test "nobody approves a correction that they have amended" {
+  rule = "nobody approves a correction that they have amended"
+  var before = amended_by("bo")
+  if each(false, true) {
+    amend(edit before, signed_by("ann"), recipe: stock(purity: 97))
+  }
+
+  expect broken_by("bo", :admin, db => decide(edit db, "bo", :approved), before: before) == rule
+  expect broken_by("bo", :admin, db => decide(edit db, "bo", :rejected), before: before) is none
+  expect broken_by("bo", :admin, db => {
+    amend(edit db, signed_by("bo"))
+    decide(edit db, "bo", :approved)
+  }) == rule
+}
+
 test "a bottle's preparation is given a date that has come, and never loses it" {
   rule = "a bottle's preparation is given a date that has come, and never loses it"
   (prepared_on, expected) = each<(Day?, Text?)>((march(2), none), (march(3), rule), (none, rule))
@@ -222,6 +294,7 @@ test "a bottle's preparation is given a date that has come, and never loses it" 
   }
 
   expect broken_by("ann", db => db.register.corrections.put(2, proposed)) == expected
+  expect broken_by("ann", db => slip_in_amendment(edit db, (1, 1), recipe)) == expected
 }
 
 test "no dilution is recorded with dates that clash, or from a discarded bottle" {
@@ -298,10 +371,25 @@ test "a correction isn't approved if its bottle has changed" {
     == "a correction isn't approved if its bottle has changed"
 }
 
-test "an approval gives the bottle what was proposed" {
+test "an approval gives the bottle what the proposal last said" {
   approval = Decision { verdict: :approved, signed: signed_by("bo") }
   expect broken_by("bo", :reviewer, db => db.register.decisions.put(1, approval))
-    == "an approval gives the bottle what was proposed"
+    == "an approval gives the bottle what the proposal last said"
+}
+
+test "an approval doesn't give the bottle what the proposal said earlier" {
+  var twice = amended_by("ann")
+  amend(edit twice, signed_by("ann"), recipe: stock(purity: 97))
+  expect broken_by("bo", :reviewer, db => decide(edit db, "bo", :approved), before: twice) is none
+
+  var earlier = each(laboratory(), amended_by("ann"))
+  decide(edit earlier, "bo", :approved)
+  expect broken_by(
+    "bo",
+    :reviewer,
+    db => catch_up(edit db.register, earlier.register),
+    before: twice,
+  ) == "an approval gives the bottle what the proposal last said"
 }
 
 test "one entry doesn't serve for two approvals" {
@@ -310,7 +398,7 @@ test "one entry doesn't serve for two approvals" {
   expect broken_by("bo", :reviewer, db => {
     decide(edit db, "bo", :approved)
     db.register.decisions.put(2, Decision { verdict: :approved, signed: signed_by("bo") })
-  }, before: rivals) == "an approval gives the bottle what was proposed"
+  }, before: rivals) == "an approval gives the bottle what the proposal last said"
 }
 
 test "an approval leaves no descendant behind" {
@@ -421,6 +509,7 @@ test "each step of the sample's story would have passed the rules" {
 fn catch_up(edit book: Register, later: Register) {
   for row in later.bottles.all() { book.bottles.put(row.key(), row.value()) }
   for row in later.corrections.all() { book.corrections.put(row.key(), row.value()) }
+  for row in later.amendments.all() { book.amendments.put(row.key(), row.value()) }
   for row in later.decisions.all() { book.decisions.put(row.key(), row.value()) }
   for row in later.disposals.all() { book.disposals.put(row.key(), row.value()) }
 }
