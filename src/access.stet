@@ -70,6 +70,21 @@ fn State.signature_if_named(self, tx: saved_state.Tx) -> Signature? {
   Signature { user_id: tx.user_id, name: try @names.get(tx.user_id), at: @signing_time(tx) }
 }
 
+// Signs an amendment, if whoever is making this change may amend that proposal.
+pub fn State.sign_amendment(edit self, tx: saved_state.Tx, number: Int) -> Signature {
+  if amendment_refusal(tx.user_id, tx.role, @register.correction(number)) is some(reason) {
+    fail calls.forbidden(reason)
+  }
+
+  @sign(tx)
+}
+
+// Returns why someone may not amend this proposal, or none if they may.
+pub fn amendment_refusal(user_id: Str, rank: Int, correction: Correction) -> Str? {
+  if correction.signed.user_id == user_id or rank >= Role.reviewer.rank() { return none }
+  "Only a reviewer or the person who proposed this can amend it."
+}
+
 // Returns a signed decision, if whoever is making this change may give that verdict.
 pub fn State.decision(
   edit self,
@@ -78,8 +93,7 @@ pub fn State.decision(
   verdict: Verdict,
   comment: Comment,
 ) -> Decision {
-  correction = @register.correction(number)
-  if verdict_refusal(tx.user_id, tx.role, correction, verdict) is some(reason) {
+  if verdict_refusal(tx.user_id, tx.role, @register, number, verdict) is some(reason) {
     fail calls.forbidden(reason)
   }
 
@@ -88,24 +102,44 @@ pub fn State.decision(
 
 // Returns why someone may not give this verdict, or none if they may. A correction's screen asks
 // this too, so it offers only what the server would allow.
-pub fn verdict_refusal(user_id: Str, rank: Int, correction: Correction, verdict: Verdict) -> Str? {
+pub fn verdict_refusal(
+  user_id: Str,
+  rank: Int,
+  book: Register,
+  number: Int,
+  verdict: Verdict,
+) -> Str? {
   // The rules in state.stet would hold if everything were refused, so this also says who isn't.
-  spec is_own = correction.signed.user_id == user_id
-  claim (result is none)
-    == if verdict is :withdrawn { is_own } else { not is_own and rank >= Role.reviewer.rank() }
+  spec is_own = book.corrections.row(number)?.signed.user_id == user_id
+  spec may_review = not is_own and rank >= Role.reviewer.rank()
+  claim succeeds == (book.corrections.row(number) is not none)
+  claim if succeeds {
+    (result is none) == match verdict {
+      :withdrawn => is_own
+      :rejected => may_review
+      :approved => may_review and not book.has_amended(number, user_id)
+    }
+  }
 
   verdict_rules(
     verdict,
-    is_proposer: correction.signed.user_id == user_id,
+    is_proposer: book.correction(number).signed.user_id == user_id,
     is_reviewer: rank >= Role.reviewer.rank(),
+    is_amender: book.has_amended(number, user_id),
   )
 }
 
 // The first row that matches wins.
-table verdict_rules(verdict: Verdict, is_proposer: Bool, is_reviewer: Bool) -> Str? {
-  :withdrawn | true  | _     => none
-  :withdrawn | false | _     => "Only the person who proposed this can withdraw it."
-  _          | true  | _     => "You proposed this, so someone else has to review it."
-  _          | false | false => "Only a reviewer can approve or reject a correction."
-  _          | false | true  => none
+table verdict_rules(
+  verdict: Verdict,
+  is_proposer: Bool,
+  is_reviewer: Bool,
+  is_amender: Bool,
+) -> Str? {
+  :withdrawn | true  | _     | _    => none
+  :withdrawn | false | _     | _    => "Only the person who proposed this can withdraw it."
+  _          | true  | _     | _    => "You proposed this, so someone else has to review it."
+  _          | false | false | _    => "Only a reviewer can approve or reject a correction."
+  :approved  | false | true  | true => "You amended this, so someone else has to approve it."
+  _          | false | true  | _    => none
 }

@@ -7,7 +7,7 @@ import ./fixtures { dilution, march, stock }
 import ./main { play }
 import ./people { invited }
 import ./register { Act }
-import ./scenes { deciding, proposal }
+import ./scenes { amending, deciding, proposal }
 import ./bottles
 
 // Everyone who is signed in shares one register, so this only tests who is refused. It finds each
@@ -62,7 +62,8 @@ fn set_up_users(name: Str) -> Customer {
   admin.send(Server.people.set_disabled(leaver_id, true))
   bottle = analyst.send(Server.bottles.record(stock()))
   reviewer.send(deciding(reviewer, proposal(analyst, bottle, stock(purity: 95)), :rejected))
-  _ = proposal(analyst, bottle, Recipe { ..stock(purity: 96), use_by: march(31) })
+  waiting = proposal(analyst, bottle, Recipe { ..stock(purity: 96), use_by: march(31) })
+  analyst.send(amending(waiting, seen: 0, Recipe { ..stock(purity: 97), use_by: march(31) }))
   diluted =
     analyst.send(Server.bottles.record(Recipe { ..dilution(bottle, 1, 10), use_by: march(31) }))
   _ = proposal(analyst, diluted, dilution(bottle, 2, 10))

@@ -78,6 +78,9 @@ pub data Drift { differences: List<Difference>, causes: List<Int> }
 
 pub type Stage = waiting | out_of_date(Drift) | decided(Outcome)
 
+// What a decision rests on. An amendment may move no figure, so they're counted too.
+pub data Fingerprint { amendments: Int, reach: Text }
+
 // `verdicts` are those that the reader may give, and `why_not` says why that leaves out approval.
 pub data Review {
   number: Int,
@@ -89,7 +92,7 @@ pub data Review {
   stage: Stage,
   effects: List<Effect>,
   to_check: List<Int>,
-  fingerprint: Text,
+  fingerprint: Fingerprint,
   verdicts: List<Verdict>,
   why_not: Text?,
 }
@@ -98,7 +101,8 @@ export query review(user: User, db: State, number: Int) -> Review {
   claim if succeeds {
     result.effects == effects_of(db.book(user), number)
       and result.to_check == marks_of(db.book(user), number)
-      and result.fingerprint == fingerprint(result.effects, result.to_check)
+      and result.fingerprint.amendments == db.book(user).amendments.count_under(number)
+      and result.fingerprint.reach == digest(result.effects, result.to_check)
   }
 
   book = db.book(user)
@@ -112,13 +116,16 @@ export query review(user: User, db: State, number: Int) -> Review {
     proposed: Byline(correction.signed),
     differences: wording.proposed(book, correction),
     stage: stage_of(book, number, correction),
-    fingerprint: fingerprint(reached, to_check),
+    fingerprint: Fingerprint {
+      amendments: book.amendments.count_under(number),
+      reach: digest(reached, to_check),
+    },
     effects: reached,
     to_check,
     verdicts: Verdict.all.filter(
-      it => state.verdict_refusal(user.id, user.role, correction, it) is none
+      it => state.verdict_refusal(user.id, user.role, book, number, it) is none
     ),
-    why_not: state.verdict_refusal(user.id, user.role, correction, :approved),
+    why_not: state.verdict_refusal(user.id, user.role, book, number, :approved),
   }
 }
 
@@ -165,7 +172,7 @@ fn marks_of(book: Register, number: Int) -> List<Int> {
 }
 
 // Stands for lists that may be too long for the page to send back.
-fn fingerprint(reached: [Effect], to_check: [Int]) -> Text {
+fn digest(reached: [Effect], to_check: [Int]) -> Text {
   lines = reached.map(it => {
     expiries = "{expiry_text(it.old_expiry)} {expiry_text(it.new_expiry)}"
     "{it.number} {it.was} {it.now} {expiries} {it.new_substance else ""}"
@@ -174,13 +181,13 @@ fn fingerprint(reached: [Effect], to_check: [Int]) -> Text {
   codec.hex(sha256.sha256((lines + to_check.map(number => "{number}")).join("\n")))
 }
 
-// `seen` is the fingerprint of the effects and the marks that the reviewer was shown.
+// `seen` is the fingerprint of the review that was shown.
 export mutation decide(
   user: User,
   edit db: State,
   edit tx: Tx,
   number: Int,
-  seen: Seen<Text>,
+  seen: Seen<Fingerprint>,
   verdict: Verdict,
   comment: Comment = "",
 ) {
@@ -192,7 +199,9 @@ export mutation decide(
       and (old tx).role >= Role.reviewer.rank()
       and (old db).names.row((old tx).user_id) is not none
       and was.corrections.row(number)?.signed.user_id != (old tx).user_id
-      and seen.value == fingerprint(effects_of(was, number), marks_of(was, number)) {
+      and not was.has_amended(number, (old tx).user_id)
+      and seen.value.amendments == was.amendments.count_under(number)
+      and seen.value.reach == digest(effects_of(was, number), marks_of(was, number)) {
     succeeds and db.book(user).decisions.row(number)?.verdict == :approved
   }
 
@@ -200,10 +209,11 @@ export mutation decide(
   claim if succeeds {
     db.book(user).decisions.row(number) is some(saved)
       and (saved.verdict, saved.comment) == (verdict, comment)
+      and seen.value.amendments == was.amendments.count_under(number)
   }
 
   claim if succeeds and verdict is :approved {
-    seen.value == fingerprint(effects_of(was, number), marks_of(was, number))
+    seen.value.reach == digest(effects_of(was, number), marks_of(was, number))
   }
 
   decision = db.decision(tx, number, verdict, comment)
@@ -211,9 +221,14 @@ export mutation decide(
 
   // The ledger's refusals say more than this one does, so they come first.
   ledger.check_decision(book, number, decision)
+  Seen.of(seen.value.amendments).check_unchanged(
+    book.amendments.count_under(number),
+    message: "This proposal has been amended. Look it over, and decide again.",
+  )
+
   if verdict is :approved {
-    seen.check_unchanged(
-      fingerprint(effects_of(book, number), marks_of(book, number)),
+    Seen.of(seen.value.reach).check_unchanged(
+      digest(effects_of(book, number), marks_of(book, number)),
       message: "The bottles that this reaches have changed. Look them over, and approve again.",
     )
   }

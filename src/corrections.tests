@@ -82,7 +82,7 @@ test "an approval is refused if it would reach a bottle that the reviewer hasn't
   })
 }
 
-// The claims share `fingerprint` with the code, so they wouldn't notice if it left these out.
+// The claims share `digest` with the code, so they wouldn't notice if it left these out.
 test "an approval is refused if a bottle's figures, substance or expiry aren't as shown" {
   play(() => {
     (ann, bo) = (analyst_with_bottles(), reviewer("bo"))

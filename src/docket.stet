@@ -34,7 +34,7 @@ export query list(user: User, db: State) -> List<Item> {
 export query count_to_review(user: User, db: State) -> Int {
   book = db.book(user)
   approvable(book).count(number => {
-    state.verdict_refusal(user.id, user.role, book.correction(number), :approved) is none
+    state.verdict_refusal(user.id, user.role, book, number, :approved) is none
   })
 }
 

@@ -3,6 +3,7 @@ import server/backend
 import server/http
 import ./account
 import ./account_mail
+import ./amendments
 import ./bottles
 import ./corrections
 import ./docket
@@ -23,6 +24,7 @@ pub fn config() -> http.Config {
 // A file's add_routes serves its queries and mutations.
 pub fn add(edit router: backend.Router) {
   account.add_routes(edit router)
+  amendments.add_routes(edit router)
   bottles.add_routes(edit router)
   corrections.add_routes(edit router)
   docket.add_routes(edit router)

@@ -4,6 +4,7 @@ import test_tabs { BrowserTab, css }
 import extra/data_table { Query }
 import server/scenarios { TestClient }
 import ../share/recipe { Recipe }
+import ./amendments
 import ./bottles
 import ./corrections
 import ./fixtures { march_first, six_recipes }
@@ -31,6 +32,11 @@ pub fn reviewer(name: Str) -> TestClient { invited(name, :reviewer).0 }
 pub fn proposal(analyst: TestClient, bottle: Int, recipe: Recipe) -> Int {
   version = analyst.send(Server.bottles.page(bottle)).version
   analyst.send(Server.corrections.propose(bottle, Seen.of(version), recipe, "Misread"))
+}
+
+// Returns the call that a form would send, if it was opened after `seen` amendments.
+pub fn amending(number: Int, seen: Int, recipe: Recipe) -> ExportCall<()> {
+  Server.amendments.amend(number, Seen.of(seen), recipe, "Misread again")
 }
 
 // Reads a correction as it is now, and returns the call that would decide on it.
