@@ -66,7 +66,8 @@ fn set_up_users(name: Str) -> Customer {
   analyst.send(amending(waiting, seen: 0, Recipe { ..stock(purity: 97), use_by: march(31) }))
   diluted =
     analyst.send(Server.bottles.record(Recipe { ..dilution(bottle, 1, 10), use_by: march(31) }))
-  _ = proposal(analyst, diluted, dilution(bottle, 2, 10))
+  rediluted = proposal(analyst, diluted, dilution(bottle, 2, 10))
+  analyst.send(amending(rediluted, seen: 0, dilution(bottle, 3, 10)))
   for act in Act.all {
     analyst.send(Server.bottles.dispose(diluted, act, "Used up"))
   }

@@ -7,6 +7,26 @@ import ./ledger
 import ./register { Note }
 import ./state { State }
 
+// What a proposal now says. `count` is of its amendments, and `why_not` says why it can't have more.
+pub data Standing { bottle: Int, bottle_name: Text, recipe: Recipe, count: Int, why_not: Text? }
+
+export query standing(user: User, db: State, number: Int) -> Standing {
+  book = db.book(user)
+  correction = book.correction(number)
+  if state.amendment_refusal(user.id, user.role, correction) is some(reason) {
+    fail calls.forbidden(reason)
+  }
+
+  why_not: Text? = { ledger.check_amendable(book, number); none } catch refusal { refusal.message }
+  Standing {
+    bottle: correction.bottle,
+    bottle_name: book.bottle(correction.bottle).latest().recipe.name,
+    recipe: correction.recipe,
+    count: book.amendments.count_under(number),
+    why_not,
+  }
+}
+
 // `seen_count` is how many amendments the proposal had when the form was opened.
 export mutation amend(
   user: User,

@@ -95,6 +95,7 @@ pub data Review {
   fingerprint: Fingerprint,
   verdicts: List<Verdict>,
   why_not: Text?,
+  may_amend: Bool,
 }
 
 export query review(user: User, db: State, number: Int) -> Review {
@@ -107,6 +108,7 @@ export query review(user: User, db: State, number: Int) -> Review {
 
   book = db.book(user)
   correction = book.correction(number)
+  stage = stage_of(book, number, correction)
   (reached, to_check) = (effects_of(book, number), marks_of(book, number))
   Review {
     number,
@@ -115,7 +117,8 @@ export query review(user: User, db: State, number: Int) -> Review {
     reason: correction.reason,
     proposed: Byline(correction.signed),
     differences: wording.proposed(book, correction),
-    stage: stage_of(book, number, correction),
+    may_amend: stage is :waiting and state.amendment_refusal(user.id, user.role, correction) is none,
+    stage,
     fingerprint: Fingerprint {
       amendments: book.amendments.count_under(number),
       reach: digest(reached, to_check),

@@ -100,7 +100,7 @@ pub fn check_amendable(book: Register, number: Int) {
   correction = book.correction(number)
   check_undecided(book, number)
   if book.is_out_of_date(correction) {
-    fail calls.invalid("Not amended: {why_out_of_date(book, correction)}")
+    fail calls.invalid("This can't be amended: {why_out_of_date(book, correction)}")
   }
 }
 

@@ -2,13 +2,14 @@
 // it for what it had said at each time.
 import extra/data_table { Query }
 import server/scenarios { TestClient, checkpoint, kill, move_clock, start, wait }
+import ./amendments
 import ./bottles { BottlePage }
 import ./docket
 import ./fixtures { march }
 import ./listing { Line }
 import ./main { play }
 import ./moves { Move, tweaked, recipe_for }
-import ./scenes { analyst_with_bottles, deciding, proposal, reviewer }
+import ./scenes { amending, analyst_with_bottles, deciding, proposal, reviewer }
 import ./spreadsheet
 
 with scenarios
@@ -37,7 +38,17 @@ fn play_move(ann: TestClient, bo: TestClient, move: Move) {
       number = proposal(ann, bottle, made)
       if move is :correct(_, _) { bo.send(deciding(bo, number, :approved)) }
     }
-    :amend(_, _) => {}  // The server has no way to amend yet.
+    :amend(pick, tweak) => {
+      items = ann.send(Server.docket.list())
+      if items.is_empty() { return }
+      item = items[items.size - 1 - pick % items.size]
+      standing = ann.send(Server.amendments.standing(item.number))
+      made = tweaked(standing.bottle, standing.recipe, tweak)
+      is_allowed = item.status is :waiting
+        and made != standing.recipe
+        and made != ann.send(Server.bottles.page(standing.bottle)).recipe
+      expect (ann.send(amending(item.number, standing.count, made)) fails _) != is_allowed
+    }
     :dispose(pick, act) => {
       bottle = pick % count + 1
       is_allowed = ann.send(Server.bottles.page(bottle)).is_discarded == (act is :restored)

@@ -4,6 +4,7 @@ import calls { CallError }
 import site
 import ./layout { Layout }
 import ./account_screen
+import ./amend_screen
 import ./bottle_screen
 import ./corrections_screen
 import ./people_screen

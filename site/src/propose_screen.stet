@@ -41,19 +41,13 @@ view ProposeScreen(number: Int) at "/bottles/{number}/correct" in Shell {
         </button>
       </footer>
     </form>
-    <aside aria-live="polite">
-      if @draft.value() is some(recipe) {
-        <ReachPreview bottle={number} recipe={recipe}/>
-      } else {
-        <p class="empty">"A field is empty or doesn't fit, so there's nothing to work out yet."</p>
-      }
-    </aside>
+    <PreviewAside bottle={number} typed={@draft.value()}/>
   </div>
 }
 
 // This changes just what each field shows. Giving it new text would count as the analyst's edit,
 // and clash with someone else's correction of that field.
-fn drop_end_zeros(edit draft: Draft<Recipe>) {
+pub fn drop_end_zeros(edit draft: Draft<Recipe>) {
   volume = copy draft.volume.text()
   editing.enter(edit draft.volume, volume, shown: without_end_zeros(volume))
   if draft.method.dilution.is_on() {
@@ -65,6 +59,16 @@ fn drop_end_zeros(edit draft: Draft<Recipe>) {
     editing.enter(edit weighing.mass, mass, shown: without_end_zeros(mass))
     editing.enter(edit weighing.purity, purity, shown: without_end_zeros(purity))
   }
+}
+
+pub view PreviewAside(bottle: Int, typed: Recipe?) {
+  <aside aria-live="polite">
+    if typed is some(recipe) {
+      <ReachPreview bottle={bottle} recipe={recipe}/>
+    } else {
+      <p class="empty">"A field is empty or doesn't fit, so there's nothing to work out yet."</p>
+    }
+  </aside>
 }
 
 // The last answer stays, dimmed, until the next one comes, so the list doesn't jump at each key.

@@ -1,5 +1,6 @@
 // One correction: what it changes, which bottles it reaches, and what was decided.
 import calls
+import icons { Icon }
 import locale
 import ../../share/codes
 import ../../src/corrections { Drift, Outcome, Review }
@@ -36,6 +37,11 @@ view ReviewScreen(number: Int) at "/corrections/{number}" in Shell {
         <blockquote>{@review.reason}</blockquote>
         <figcaption>"{@review.proposed.name}, {locale.date_time(@review.proposed.at)}"</figcaption>
       </figure>
+      if @review.may_amend {
+        <div class="row not-printed">
+          <a class="button" href="/corrections/{number}/amend"><Icon name={icons.pen_line}/>"Amend"</a>
+        </div>
+      }
     </section>
     <section><Reach review={@review}/></section>
   </div>
