@@ -8,6 +8,7 @@ import ../share/shelf_life { expiry_text }
 import ./clashes
 import ./dating
 import ./effects { Effect }
+import ./history { Amended }
 import ./ledger
 import ./register { Comment, Correction, Decision, Reason, Register, Verdict }
 import ./roles { Role }
@@ -89,6 +90,7 @@ pub data Review {
   reason: Text,
   proposed: Byline,
   differences: List<Difference>,
+  amendments: List<Amended>,
   stage: Stage,
   effects: List<Effect>,
   to_check: List<Int>,
@@ -117,6 +119,7 @@ export query review(user: User, db: State, number: Int) -> Review {
     reason: correction.reason,
     proposed: Byline(correction.signed),
     differences: wording.proposed(book, correction),
+    amendments: history.of_proposal(book, number),
     may_amend: stage is :waiting and state.amendment_refusal(user.id, user.role, correction) is none,
     stage,
     fingerprint: Fingerprint {

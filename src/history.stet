@@ -1,12 +1,18 @@
-// A bottle's history, with who changed what and where each change came from.
-import ./register { Act, Bottle, Disposal, Register }
+// A bottle's history, with who changed what and where each change came from, and a proposal's.
+import ./register { Act, Amendment, Bottle, Disposal, Register }
 import ./wording { Byline, Difference }
 
 // The bottle that a correction was made to, and what was corrected there.
 pub data Ancestor { number: Int, name: Text, summary: Text }
 
 // `ancestor` is none if the correction was to this bottle itself.
-pub data Cause { correction: Int, reason: Text, proposed: Byline, ancestor: Ancestor? }
+pub data Cause {
+  correction: Int,
+  reason: Text,
+  proposed: Byline,
+  amenders: List<Text>,
+  ancestor: Ancestor?,
+}
 
 pub type Deed =
   | recorded(concentration: Text)
@@ -49,10 +55,29 @@ fn cause(book: Register, number: Int, reached: Int) -> Cause {
     summary: wording.summary(wording.proposed(book, correction)),
   }
 
+  names = book.amendments.all().under(number).map(row => row.read(it => it.signed.name))
   Cause {
     correction: number,
     reason: correction.reason,
     proposed: Byline(correction.signed),
+    amenders: Set.of(names).keys(),
     ancestor: if correction.bottle == reached { none } else { corrected },
   }
+}
+
+// `differences` are from what the proposal said just before.
+pub data Amended { signed: Byline, note: Text, differences: List<Difference> }
+
+// The oldest amendment comes first.
+pub fn of_proposal(book: Register, number: Int) -> List<Amended> {
+  var said = book.corrections.get(number)?.recipe else return []
+  var found = List<Amended>()
+  for row in book.amendments.all().under(number) {
+    Amendment { recipe, note, signed } = row.value()
+    differences = wording.typed_differences(said, recipe)
+    found.push(Amended { signed: Byline(signed), note, differences })
+    said = recipe
+  }
+
+  found
 }

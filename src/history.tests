@@ -1,9 +1,9 @@
 import test_tabs { css, wait }
 import server/scenarios
-import ../share/recipe { Recipe }
+import ../share/recipe { Percent, Recipe }
 import ./fixtures { dilution, stock }
 import ./main { play }
-import ./scenes { analyst_with_bottles, correct, deciding, proposal, reviewer }
+import ./scenes { amending, analyst_with_bottles, correct, deciding, proposal, reviewer }
 
 with scenarios, test_tabs
 
@@ -33,6 +33,38 @@ test "a history has the old and new values, who proposed and approved, and the a
 
     tab.visit("/bottles/4")
     expect tab.texts(css(".history .changes")) == ["Recorded as 5000.0 µg/L"]
+  })
+}
+
+test "a proposal lists its own amendments, and a history names each amender once" {
+  play(() => {
+    (ann, bo, cy, di) = (analyst_with_bottles(), reviewer("bo"), reviewer("cy"), reviewer("di"))
+    for purity in [59, 60] { _ = proposal(ann, 1, stock(purity: Percent(purity))) }
+    ann.send(amending(2, seen: 0, stock(purity: 61)))
+    steps = [
+      (copy cy, stock(purity: 95)),
+      (copy ann, stock(purity: 95, mass: 102)),
+      (copy cy, stock(purity: 96)),
+      (bo, Recipe { ..stock(purity: 96), name: "Renamed" }),
+    ]
+    for seen, (person, recipe) in steps {
+      wait(1h)
+      person.send(amending(1, seen, recipe))
+    }
+
+    di.send(deciding(di, 1, :approved))
+    tab = ann.open_tab("/corrections/1")
+    expect tab.texts(css(".history li")) == [
+      "Mar 1, 2027 10:00 AM Purity 59 % → 95 % Misread again Amended by cy",
+      "Mar 1, 2027 11:00 AM Mass 100.2 mg → 102 mg Misread again Amended by ann",
+      "Mar 1, 2027 12:00 PM Mass 102 mg → 100.2 mg Purity 95 % → 96 % Misread again Amended by cy",
+      "Mar 1, 2027 1:00 PM Name Caffeine stock → Renamed Misread again Amended by bo",
+    ]
+
+    tab.visit("/bottles/5")
+    expect tab.texts(css(".history .provenance"))[0]
+      == "C-001, inherited from B-001 Renamed (Name Caffeine stock → Renamed; Purity 99.5 % → 96 %) "
+        + "Misread Proposed by ann on Mar 1, 2027, amended by cy, ann and bo, approved by di"
   })
 }
 

@@ -1,16 +1,14 @@
-// A bottle's history, with the newest entry first.
+// A bottle's history, with the newest entry first, and a proposal's amendments in their order.
 import locale
 import ../../share/codes
-import ../../src/history { Cause, Event }
+import ../../src/history { Amended, Cause, Event }
 import ../../src/wording { Difference }
 
 pub view BottleHistory(events: [Event]) {
   <ol class="history">
     for i, event in reverse events key i {
       <li>
-        <p class="when">
-          {locale.moment_date(event.signed.at)} <small>{locale.moment_time(event.signed.at)}</small>
-        </p>
+        <When at={event.signed.at}/>
         match event.deed {
           :recorded(concentration) => {
             <p class="changes">"Recorded as " <span class="figure">{concentration}</span></p>
@@ -33,6 +31,25 @@ pub view BottleHistory(events: [Event]) {
       </li>
     }
   </ol>
+}
+
+pub view AmendmentList(amendments: [Amended]) {
+  <ol class="history">
+    for i, amendment in amendments key i {
+      <li>
+        <When at={amendment.signed.at}/>
+        <Changes differences={amendment.differences}/>
+        <div class="provenance">
+          <p><q>{amendment.note}</q></p>
+          <p>"Amended by " <strong>{amendment.signed.name}</strong></p>
+        </div>
+      </li>
+    }
+  </ol>
+}
+
+view When(at: Moment) {
+  <p class="when">{locale.moment_date(at)} <small>{locale.moment_time(at)}</small></p>
 }
 
 view Changes(differences: [Difference]) {
@@ -63,7 +80,12 @@ view Provenance(cause: Cause, approver: Str) {
     <p><q>{cause.reason}</q></p>
     <p>
       "Proposed by " <strong>{cause.proposed.name}</strong>
-      " on {locale.moment_date(cause.proposed.at)}, approved by " <strong>{approver}</strong>
+      " on {locale.moment_date(cause.proposed.at)}"
+      for i, name in cause.amenders key i {
+        if i == 0 { ", amended by " } else if i == cause.amenders.size - 1 { " and " } else { ", " }
+        <strong>{name}</strong>
+      }
+      ", approved by " <strong>{approver}</strong>
     </p>
   </div>
 }

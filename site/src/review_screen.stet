@@ -4,6 +4,7 @@ import icons { Icon }
 import locale
 import ../../share/codes
 import ../../src/corrections { Drift, Outcome, Review }
+import ./bottle_history { AmendmentList }
 import ./change_tables { DifferenceTable, EffectTable, NewClashes, reach_text }
 import ./layout { Shell }
 import ./parts { CorrectionLinks }
@@ -45,6 +46,9 @@ view ReviewScreen(number: Int) at "/corrections/{number}" in Shell {
     </section>
     <section><Reach review={@review}/></section>
   </div>
+  if not @review.amendments.is_empty() {
+    <section><h2>"Amendments"</h2><AmendmentList amendments={@review.amendments}/></section>
+  }
   if @review.stage is not :decided(_) {
     <section class="not-printed"><h2>"Decision"</h2><DecisionForm review={@review}/></section>
   }
