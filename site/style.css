@@ -113,6 +113,7 @@ ins { color: var(--red-ink); font-weight: 600; text-decoration: none }
 .reached.descendant::before { content: "↳"; position: absolute; left: -16px; color: var(--muted-foreground) }
 
 .reason { margin: 0 }
+.reason + .row { margin-top: 1rem }
 .reason blockquote { margin: 0; padding: 0; border: 0; color: inherit }
 .reason figcaption::before { content: "— " }
 .reason blockquote, q { font: italic 1.1rem / 1.4 var(--font-heading); white-space: pre-line; overflow-wrap: anywhere }
