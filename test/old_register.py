@@ -39,6 +39,11 @@ def check():
     assert deeds(ann, 1) == [{"recorded": "1000.0 mg/L"}]
     assert deeds(ann, 2) == [{"recorded": "100.00 mg/L"}]
 
+    # The old proposal can be amended, and amended back, without being given dates.
+    proposed = ann.call("amendments/standing", number=1)["recipe"]
+    for seen, recipe in enumerate([proposed | {"name": "Amended"}, proposed]):
+        ann.call("amendments/amend", number=1, seen_count=seen, recipe=recipe, note="Misread")
+
     approve(admin, 1)
     assert ann.call("bottles/page", number=2)["label"]["concentration"] == "98.000 mg/L"
     correct(ann, admin, 2, name="Corrected without dates")
