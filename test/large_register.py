@@ -121,4 +121,5 @@ def check():
     check_many_proposals(ann)
 
 
-with_server(check)
+if __name__ == "__main__":
+    with_server(check)
