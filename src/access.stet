@@ -81,6 +81,8 @@ pub fn State.sign_amendment(edit self, tx: saved_state.Tx, number: Int) -> Signa
 
 // Returns why someone may not amend this proposal, or none if they may.
 pub fn amendment_refusal(user_id: Str, rank: Int, correction: Correction) -> Str? {
+  claim (result is none) == (correction.signed.user_id == user_id or rank >= Role.reviewer.rank())
+
   if correction.signed.user_id == user_id or rank >= Role.reviewer.rank() { return none }
   "Only a reviewer or the person who proposed this can amend it."
 }

@@ -7,7 +7,8 @@ import ./ledger
 import ./register { Note }
 import ./state { State }
 
-// What a proposal now says. `count` is of its amendments, and `why_not` says why it can't have more.
+// What a proposal now says. `count` is of its amendments, and `why_not` says why it can't have
+// more.
 pub data Standing { bottle: Int, bottle_name: Text, recipe: Recipe, count: Int, why_not: Text? }
 
 export query standing(user: User, db: State, number: Int) -> Standing {
@@ -17,7 +18,13 @@ export query standing(user: User, db: State, number: Int) -> Standing {
     fail calls.forbidden(reason)
   }
 
-  why_not: Text? = { ledger.check_amendable(book, number); none } catch refusal { refusal.message }
+  why_not: Text? = {
+    ledger.check_amendable(book, number)
+    none
+  } catch refusal {
+    refusal.message
+  }
+
   Standing {
     bottle: correction.bottle,
     bottle_name: book.bottle(correction.bottle).latest().recipe.name,
@@ -37,6 +44,13 @@ export mutation amend(
   recipe: Recipe,
   note: Note,
 ) {
+  // What's saved is what was sent, straight after the last amendment that the form had seen.
+  claim if succeeds {
+    seen_count.value == (old db).book(user).amendments.count_under(number)
+      and db.book(user).amendments.row((number, seen_count.value + 1)) is some(saved)
+      and (saved.recipe, saved.note) == (recipe.tidied(), note)
+  }
+
   signed = db.sign_amendment(tx, number)
   edit book = db.book_to_write(user)
 

@@ -85,7 +85,7 @@ pub fn apply(edit book: Register, number: Int, signed: Signature) {
   }
 
   // It writes just what the plan says.
-  claim if succeeds and (old book).corrections.row(number) is some(proposed) {
+  claim if succeeds and (old book).as_amended(number) is some(proposed) {
     is_applied(old book, book, proposed, plan(old book, proposed.bottle, proposed.recipe))
   }
 

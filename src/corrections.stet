@@ -120,7 +120,8 @@ export query review(user: User, db: State, number: Int) -> Review {
     proposed: Byline(correction.signed),
     differences: wording.proposed(book, correction),
     amendments: history.of_proposal(book, number),
-    may_amend: stage is :waiting and state.amendment_refusal(user.id, user.role, correction) is none,
+    may_amend: stage is :waiting
+      and state.amendment_refusal(user.id, user.role, correction) is none,
     stage,
     fingerprint: Fingerprint {
       amendments: book.amendments.count_under(number),
@@ -150,9 +151,7 @@ fn stage_of(book: Register, number: Int, correction: Correction) -> Stage {
 
 fn effects_of(book: Register, number: Int) -> List<Effect> {
   // A waiting correction shows the preview that `ledger.decide` is proved to carry out.
-  claim if succeeds
-      and ledger.is_waiting(book, number)
-      and book.corrections.row(number) is some(it) {
+  claim if succeeds and ledger.is_waiting(book, number) and book.as_amended(number) is some(it) {
     result == effects.planned(book, it.bottle, it.recipe)
   }
 
@@ -166,9 +165,7 @@ fn effects_of(book: Register, number: Int) -> List<Effect> {
 
 // Returns the bottles that a waiting correction would mark "Check dates".
 fn marks_of(book: Register, number: Int) -> List<Int> {
-  claim if succeeds
-      and ledger.is_waiting(book, number)
-      and book.corrections.row(number) is some(it) {
+  claim if succeeds and ledger.is_waiting(book, number) and book.as_amended(number) is some(it) {
     result == clashes.gained(book, it.bottle, it.recipe)
   }
 

@@ -63,6 +63,10 @@ pub fn propose(
       and (saved.bottle, saved.recipe, saved.reason) == (bottle, typed.tidied(), reason)
   }
 
+  claim if succeeds and is_in_order(old book) {
+    book.as_amended(result) == book.corrections.row(result)
+  }
+
   recipe = typed.tidied()
   check_proposal(book, bottle, recipe, if_unchanged: "Nothing has been changed yet.")
 
@@ -81,6 +85,32 @@ fn check_proposal(book: Register, bottle: Int, recipe: Recipe, if_unchanged: Str
 
 // Has a waiting proposal say something else. access.stet says who may.
 pub fn amend(edit book: Register, number: Int, typed: Recipe, note: Note, signed: Signature) {
+  claim if succeeds and is_in_order(old book) { is_in_order(book) }
+  claim succeeds
+    == (is_waiting(old book, number)
+      and (old book).as_amended(number) is some(proposed)
+      and (old book).bottles.row(proposed.bottle) is some(found)
+      and typed.tidied() != proposed.recipe
+      and typed.tidied() != found.latest().recipe
+      and (typed.prepared_on is not none or found.latest().recipe.prepared_on is none)
+      and soundness.is_possible(old book, proposed.bottle, typed))
+
+  // The proposal now says this, and keeps its bottle, version, reason and proposer.
+  claim if succeeds and (old book).corrections.row(number) is some(first) {
+    if book.as_amended(number) returns now { now == Correction { ..first, recipe: typed.tidied() } }
+  }
+
+  // No other proposal says anything else, and no bottle changes.
+  claim every other: Int {
+    if other != number
+        and book.as_amended(other) returns now
+        and (old book).as_amended(other) returns was {
+      now == was
+    }
+  }
+
+  claim identical(book, Register { ..old book, amendments: book.amendments })
+
   recipe = typed.tidied()
   check_amendable(book, number)
   correction = book.correction(number)
@@ -141,7 +171,7 @@ pub fn decide(edit book: Register, number: Int, decision: Decision) {
   // It does just what its preview showed.
   claim if succeeds
       and decision.verdict is :approved
-      and (old book).corrections.row(number) is some(proposed) {
+      and (old book).as_amended(number) is some(proposed) {
     if effects.planned(old book, proposed.bottle, proposed.recipe) returns preview {
       lists_changes(preview, old book, book)
     }
@@ -151,7 +181,7 @@ pub fn decide(edit book: Register, number: Int, decision: Decision) {
   claim if succeeds
       and is_sound(old book)
       and decision.verdict is :approved
-      and (old book).corrections.row(number) is some(proposed) {
+      and (old book).as_amended(number) is some(proposed) {
     if clashes.gained(old book, proposed.bottle, proposed.recipe) returns warned {
       every bottle: Int {
         warned.has(bottle) == (is_marked(book, bottle) and not is_marked(old book, bottle))

@@ -72,6 +72,14 @@ pub fn before(book: Register, cutoff: Moment) -> Register {
   }
 
   for row in book.amendments.all() {
+    invariant every key: (Int, Int) {
+      if _rest.rows_left().has(key) {
+        then.amendments.row(key) is none
+      } else {
+        has_past_amendment(book, cutoff, then, key)
+      }
+    }
+
     amendment = row.value()
     if amendment.signed.at >= cutoff or lacks_source(then, amendment.recipe) { continue }
     then.amendments.insert(row.key(), amendment)

@@ -7,7 +7,10 @@ part of past
 pub spec fn is_past_of(book: Register, cutoff: Moment, then: Register) -> Bool {
   (every number: Int {
     has_past_bottle(book, cutoff, then, number) and has_past_correction(book, cutoff, then, number)
-  }) and every key: (Int, Int) { has_past_disposal(book, cutoff, then, key) }
+  })
+    and every key: (Int, Int) {
+      has_past_disposal(book, cutoff, then, key) and has_past_amendment(book, cutoff, then, key)
+    }
 }
 
 // A bottle has its entries up to the first that doesn't count yet.
@@ -58,6 +61,18 @@ pub spec fn has_past_disposal(
   then.disposals.row(key) == (if was_signed { book.disposals.row(key) } else { none })
 }
 
+pub spec fn has_past_amendment(
+  book: Register,
+  cutoff: Moment,
+  then: Register,
+  key: (Int, Int),
+) -> Bool {
+  was_signed = book.amendments.row(key) is some(amendment)
+    and amendment.signed.at < cutoff
+    and if amendment.recipe.source() is some(source) { then.bottles.row(source) is not none }
+  then.amendments.row(key) == (if was_signed { book.amendments.row(key) } else { none })
+}
+
 // Nothing goes missing: until more is written, the past is the whole register.
 pub proof fn past_is_complete(book: Register, cutoff: Moment, then: Register) {
   require is_sound(book) and soundness.is_in_order(book)
@@ -75,7 +90,11 @@ pub spec fn is_all_signed_before(book: Register, cutoff: Moment) -> Bool {
     if book.disposals.row(key) is some(it) { it.signed.at < cutoff }
   }
 
-  are_disposals_signed and every number: Int {
+  are_amendments_signed = every key: (Int, Int) {
+    if book.amendments.row(key) is some(it) { it.signed.at < cutoff }
+  }
+
+  are_disposals_signed and are_amendments_signed and every number: Int {
     (if book.bottles.row(number) is some(bottle) {
       every it in bottle.history { it.signed.at < cutoff }
     })
@@ -86,8 +105,11 @@ pub spec fn is_all_signed_before(book: Register, cutoff: Moment) -> Bool {
 
 pub spec fn has_same_rows(one: Register, other: Register) -> Bool {
   has_same_disposals = every key: (Int, Int) { one.disposals.row(key) == other.disposals.row(key) }
+  has_same_amendments = every key: (Int, Int) {
+    one.amendments.row(key) == other.amendments.row(key)
+  }
 
-  has_same_disposals and every number: Int {
+  has_same_disposals and has_same_amendments and every number: Int {
     one.bottles.row(number) == other.bottles.row(number)
       and one.corrections.row(number) == other.corrections.row(number)
       and one.decisions.row(number) == other.decisions.row(number)
@@ -117,7 +139,10 @@ proof fn bottle_is_complete(book: Register, cutoff: Moment, then: Register, numb
 pub spec fn is_later_work(was: Register, now: Register, moment: Moment) -> Bool {
   (every number: Int {
     adds_later_entries(was, now, moment, number) and adds_later_correction(was, now, moment, number)
-  }) and every key: (Int, Int) { adds_later_disposal(was, now, moment, key) }
+  })
+    and every key: (Int, Int) {
+      adds_later_disposal(was, now, moment, key) and adds_later_amendment(was, now, moment, key)
+    }
 }
 
 pub spec fn adds_later_entries(was: Register, now: Register, moment: Moment, number: Int) -> Bool {
@@ -155,6 +180,18 @@ pub spec fn adds_later_disposal(
     or (was.disposals.row(key) is none
       and now.disposals.row(key) is some(disposal)
       and disposal.signed.at >= moment)
+}
+
+pub spec fn adds_later_amendment(
+  was: Register,
+  now: Register,
+  moment: Moment,
+  key: (Int, Int),
+) -> Bool {
+  now.amendments.row(key) == was.amendments.row(key)
+    or (was.amendments.row(key) is none
+      and now.amendments.row(key) is some(amendment)
+      and amendment.signed.at >= moment)
 }
 
 pub spec fn is_all_signed_by(book: Register, moment: Moment) -> Bool {

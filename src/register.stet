@@ -105,11 +105,15 @@ pub fn Register.as_amended(self, number: Int) -> Correction? {
 }
 
 pub fn Register.correction(self, number: Int) -> Correction {
-  @as_amended(number)
-    else fail calls.not_found("There's no correction {codes.correction(number)}.")
+  @as_amended(number) else fail calls.not_found("There's no correction {codes.correction(number)}.")
 }
 
 pub fn Register.has_amended(self, number: Int, user_id: Str) -> Bool {
+  // The rules and the mutations both call this, so only a claim would notice a mistake in it.
+  claim result == any key: (Int, Int) {
+    key.0 == number and @amendments.row(key)?.signed.user_id == user_id
+  }
+
   for row in @amendments.all().under(number) {
     if row.read(it => it.signed.user_id == user_id) { return true }
   }

@@ -55,12 +55,18 @@ pub spec fn holds(contents: Contents, volume: Volume, amount: Int) -> Bool {
   -volume.units < 2 * (contents.concentration.units * volume.units - amount) <= volume.units
 }
 
-// Every recipe that was entered or proposed could be made up, and each decision has its proposal.
-// That's why nothing can stop an approval halfway.
+// Every recipe that was entered or proposed could be made up, and each decision or amendment has
+// its proposal. That's why nothing can stop an approval halfway.
 pub spec fn is_in_order(book: Register) -> Bool {
-  every number: Int {
+  (every number: Int {
     has_possible_entries(book, number) and has_possible_correction(book, number)
-  }
+  }) and every key: (Int, Int) { has_possible_amendment(book, key) }
+}
+
+pub spec fn has_possible_amendment(book: Register, key: (Int, Int)) -> Bool {
+  amendment = book.amendments.row(key) else return true
+  book.corrections.row(key.0) is some(correction)
+    and is_possible(book, correction.bottle, amendment.recipe)
 }
 
 pub spec fn has_possible_entries(book: Register, number: Int) -> Bool {

@@ -23,7 +23,9 @@ view AmendScreen(number: Int) at "/corrections/{number}/amend" in Shell {
       "Amend {codes.correction(number)}, "
       "for {codes.bottle(@proposal.bottle)} {@proposal.bottle_name}"
     </h1>
-    <p>"The proposal goes on waiting. Someone who hasn't proposed or amended it has to approve it."</p>
+    <p>
+      "The proposal goes on waiting. Someone who hasn't proposed or amended it has to approve it."
+    </p>
   </hgroup>
   if @proposal.why_not is some(reason) {
     <p class="notice" role="status">{reason}</p>
@@ -38,6 +40,7 @@ view AmendScreen(number: Int) at "/corrections/{number}/amend" in Shell {
       edits={edit @draft}
       key={@opened.count}
       on.submit={
+        // allow(unchecked-edit): No refresh changes `opened`, and a second press mustn't pass.
         await Server.amendments.amend(number, Seen.of(@opened.count), form)
         @opened = @proposal  // Or else the notice would show until the next screen came.
         router.push("/corrections/{number}")

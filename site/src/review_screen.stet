@@ -40,7 +40,9 @@ view ReviewScreen(number: Int) at "/corrections/{number}" in Shell {
       </figure>
       if @review.may_amend {
         <div class="row not-printed">
-          <a class="button" href="/corrections/{number}/amend"><Icon name={icons.pen_line}/>"Amend"</a>
+          <a class="button" href="/corrections/{number}/amend">
+            <Icon name={icons.pen_line}/>"Amend"
+          </a>
         </div>
       }
     </section>
