@@ -66,12 +66,14 @@ pub fn planned(book: Register, corrected: Int, recipe: Recipe) -> List<Effect> {
   }
 
   var found = List<Effect>()
-  for number, contents in cascade.plan(book, corrected, recipe) {
+  changes = cascade.plan(book, corrected, recipe)
+  for number, contents in changes {
     bottle = book.bottle(number)
     next = if number == corrected { recipe } else { bottle.latest().recipe }
     found.push(effect(number, bottle.recorded().at, bottle.latest(), next, contents))
   }
 
+  prove shows_plan(found, book, corrected, recipe, changes)
   in_family_order(found)
 }
 
