@@ -62,7 +62,8 @@ The register:
 - A bottle counts as changed when a correction reaches it from an ancestor, and also if it was changed and then changed back.
 - A new dilution doesn't put a proposal out of date. The reviewer is shown it, and the approval reaches it too.
 - Several proposals may wait on one bottle. Approving one puts the rest out of date, and they stay listed until they're rejected or withdrawn.
-- If a proposal has been amended since the reviewer's screen showed it, or the bottles that it would reach or mark have changed, the first press of "Approve" is refused, and the reviewer may press again.
+- If the bottles that an approval would reach or mark have changed since the reviewer's screen showed them, the first press is refused, and the reviewer may press again. So is the first press of "Approve", "Reject" or "Withdraw" after an amendment that the screen didn't open with.
+- A proposal that's out of date has no "Amend" button. Its page shows the difference, and so does a form that's already open.
 - An amendment's form that has been overtaken is refused however often it's sent, even if the proposal was amended back. "Start again" fills it in afresh.
 - A proposal's page lists its amendments oldest first, each against what the proposal said just before. A history names each amender once, in the order that they first amended.
 - If the server's clock is set back, work goes on, and takes the date of the newest work before it until the clock has caught up.

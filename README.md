@@ -1,6 +1,6 @@
 # Standard Solutions Register
 
-A laboratory's shared register of stock solutions and their dilutions. Analysts record each bottle as a weighing or as a dilution, and its concentration and its expiry are worked out for them. To mend a wrong entry, one proposes a correction and sees every descendant that it would change. Once a reviewer approves, each of those bottles' histories shows the old and new values, both people, and the ancestor that the change came from. Each bottle is "In use", "Expired" or "Discarded", and anyone can discard or restore one, with a reason. The register can be read, or downloaded as a spreadsheet, as it stood on any past date.
+A laboratory's shared register of stock solutions and their dilutions. Analysts record each bottle as a weighing or as a dilution, and its concentration and its expiry are worked out for them. To mend a wrong entry, one proposes a correction and sees every descendant that it would change. While it waits, the proposer or a reviewer can amend it, with a note. Once a reviewer who has neither proposed nor amended it approves, each of those bottles' histories shows the old and new values, all of those people, and the ancestor that the change came from. Each bottle is "In use", "Expired" or "Discarded", and anyone can discard or restore one, with a reason. The register can be read, or downloaded as a spreadsheet, as it stood on any past date.
 
 NOTES.md has the rules, and any open question.
 
@@ -19,31 +19,33 @@ Open http://127.0.0.1:8081 and sign in. As the admin, you can load the sample la
 
 These are proved of every mutation, including any that's added later. The server also checks them at each save.
 
-- No entry, proposal, decision, discard or restoration is ever edited or erased.
+- No entry, proposal, amendment, decision, discard or restoration is ever edited or erased.
 - Every bottle's current concentration is what its weighing or its source gives, to the last digit that's kept. Its expiry is the earlier of its own "Use by" and its source's expiry. So an approval leaves no descendant behind, whatever has been discarded, and no bottle expires later than any that it came from. No bottle descends from itself.
 - Only an admin loads the sample, and only into an empty register.
 - No account is given a name that another has, or one with a hidden character, and only an admin changes a name. Which spellings count as the same name is only tested.
 
 So are these, apart from the one change that loads the sample.
 
-- No account approves its own correction. Only a reviewer or an admin approves or rejects, and only the proposer withdraws.
-- A bottle gets an entry only along with an approval. So a rejection, a discard or a restoration changes no concentration or date, and puts no proposal out of date.
-- An approval gives its bottle the recipe that was proposed, and changes no other bottle's recipe.
+- No account approves a correction that it proposed or has ever amended. Only a reviewer or an admin approves or rejects, and only the proposer withdraws.
+- Only the proposer, a reviewer or an admin amends, and only a proposal that's undecided and isn't out of date. An amendment differs both from what the proposal said and from what the bottle has.
+- A bottle gets an entry only along with an approval. So an amendment, a rejection, a discard or a restoration changes no concentration or date, and puts no proposal out of date.
+- An approval gives its bottle the recipe that the proposal last said, and changes no other bottle's recipe.
 - An approval adds an entry to another bottle only if that descends from the corrected one, and its concentration, substance or expiry changes. A bottle's first entry names no correction.
 - A proposal is saved with its bottle's version at the time, and isn't approved if that bottle has had a new entry since.
-- A new bottle has a "Prepared on" that isn't after tomorrow in UTC, by the server's clock. No proposal removes that date, or moves it past then.
+- A new bottle has a "Prepared on" that isn't after tomorrow in UTC, by the server's clock. No proposal or amendment removes that date, or moves it past then.
 - No dilution is recorded with dates that clash, or from a discarded bottle.
 - Only a discarded bottle is restored, and only another is discarded.
 - Whatever is written is signed with the caller's own account and name, and the server's time. If that clock has been set back, it takes the time of the newest work before it.
 
 These are proved too, and aren't checked as the server runs.
 
-- **The past stays as it was.** The register at a past time has just the entries, proposals, decisions, discards and restorations that it had then, whatever work has been done since. For a time after its newest work, that supposes that the clock isn't set back across it, and that no change was still being saved when it was read. It leaves out loading the sample. Making a screen or a spreadsheet from those rows, with its states and marks, is only tested.
+- **The past stays as it was.** The register at a past time has just the entries, proposals, amendments, decisions, discards and restorations that it had then, whatever work has been done since. For a time after its newest work, that supposes that the clock isn't set back across it, and that no change was still being saved when it was read. It leaves out loading the sample. Making a screen or a spreadsheet from those rows, with its states and marks, is only tested.
 - **No past time shows part of a change,** or a change without those before it, whatever the clock does. That the sample is dated before later work is only tested, and dates that an earlier release wrote aren't covered.
-- **A fair approval isn't refused.** That's one by a reviewer other than the proposer, who has seen the present preview, of an undecided correction whose bottle hasn't changed. Writing its entries can't overflow or panic, apart from one guard inside the store. That making the preview can't panic is only tested, and the store may still refuse a change that's too large (see Size).
+- **A fair approval isn't refused.** That's one by a reviewer who hasn't proposed or amended it, and has seen the last amendment and the present preview, of an undecided correction whose bottle hasn't changed. Writing its entries can't overflow or panic, apart from one guard inside the store. That making the preview can't panic is only tested, and the store may still refuse a change that's too large (see Size).
 - **A preview lists exactly the bottles that an approval would then change,** each with the figure and the expiry that it has before and after. It also names exactly those that would gain "Check dates". How a figure is rounded, the percentages and the order are only tested.
-- **A proposal or a decision is saved as it was sent,** apart from the tidying of a recipe's texts, which is only tested. A proposal has to come with its bottle's present version, and an approval with the present preview's fingerprint. That the fingerprint changes with the preview is only tested.
-- **The ledger accepts every recipe that's possible, and no other,** for a new bottle or for a proposal that changes something. That takes a "Use by" that isn't before "Prepared on", and the rules on dates and sources above. So it refuses no proposal for a clash or a discarded source. The two mutations that pass it a recipe, and that refuse a date after tomorrow, are only tested for that.
+- **A proposal, an amendment or a decision is saved as it was sent,** apart from the tidying of a recipe's texts, which is only tested. A proposal has to come with its bottle's present version, an amendment or a decision with the proposal's present count of amendments, and an approval with the present preview's digest too. That the digest changes with the preview is only tested, and so is that a form sends the count from when it was opened.
+- **The ledger accepts every recipe that's possible, and no other,** for a new bottle, for a proposal that changes something, or for an amendment that changes a waiting proposal and leaves it something to correct. That takes a "Use by" that isn't before "Prepared on", and the rules on dates and sources above. So it refuses no proposal for a clash or a discarded source. The three mutations that pass it a recipe, and that refuse a date after tomorrow, are only tested for that.
+- **After an amendment, the proposal says just what was sent,** and keeps its bottle, version, reason and proposer. No other proposal says anything new, and no bottle, decision or discard changes.
 - **A fair discard or restoration isn't refused by the ledger,** is saved as it was sent, and changes whether that bottle is discarded and nothing else. That its mutation refuses nothing more is only tested.
 - **A bottle is "In use" just when it isn't discarded or past its expiry,** and a dilution's dates are found to clash just when they do. Giving those tests the right day and the right bottle is only tested.
 
@@ -51,31 +53,31 @@ The proofs take Stet's store on trust, and can't stop someone who has the data f
 
 ## What's only tested
 
-- That a fair rejection, withdrawal or invitation goes through, and that the rules let fair work pass.
+- That a fair amendment, rejection, withdrawal or invitation goes through, and that the rules let fair work pass.
 - That a name which has signed anything never goes to someone else, and that the sample signs in no account's name. Every change is proved to pass those checks, but their search of the register is only tested.
 - That the sample's story keeps the rules that it's let off. A test replays it a step at a time.
-- That whole histories agree with a plain model, now and at every past time. These are random, with two substances, changes of name, unit or date alone, rejections, withdrawals, discards and restorations. Others go through the server, which has to repeat what its list, its bottles' pages and its spreadsheet said at each time.
-- All that the page and the spreadsheet show, including the rounding to five figures, the units, the filters, the reader's day, which bottle is named as setting an expiry, and the difference that comes with a proposal or a refused approval.
+- That whole histories agree with a plain model, now and at every past time. These are random, with two substances, changes of name, unit or date alone, amendments, rejections, withdrawals, discards and restorations. Others go through the server, which has to repeat what its list, its bottles' pages and its spreadsheet said at each time.
+- All that the page and the spreadsheet show, including the rounding to five figures, the units, the filters, the reader's day, which bottle is named as setting an expiry, who is named as amending, a proposal's list of amendments, and the difference that comes with a proposal or a refusal.
 - Which bottles are marked "Under review", and how many the list of corrections says that each reaches. src/outline.stet finds those by a quicker way than a preview does, and tests compare the two.
 - That visitors and people who have left see nothing, and that only admins see email addresses. Everyone who is signed in may read every row, so no row is `Private`. The register is instead a private field of State, which src/access.stet hands out.
-- That a register from before bottles had dates still opens and can be corrected. test/old_register.py starts on one that the release of that time saved.
+- That a register from before bottles had dates still opens, and can be corrected and amended. test/old_register.py starts on one that the release of that time saved.
 - Stale screens, two people acting at once, lost replies, crashes and restarts.
-- Size. test/large_register.py corrects two stocks that have 9,999 descendants each, one of them in a single chain, and opens the screens with 4,500 proposals waiting. Most screens scan the whole register, and a past date copies it. Tried by hand, each answered within a second with 100,000 bottles in small families, half of them discarded. An approval saves each bottle's whole history again. So a stock with 9,999 descendants takes about 33 corrections if it has both dates, or 3 if their texts are as large as can be. The next is refused, and nothing is saved.
+- Size. test/large_register.py corrects two stocks that have 9,999 descendants each, one of them in a single chain, and opens the screens with 4,500 proposals waiting. test/many_amendments.py amends one such correction 2,000 times. Most screens scan the whole register, and a past date copies it. Tried by hand, each answered within a second with 100,000 bottles in small families, half of them discarded. An approval saves each bottle's whole history again. So a stock with 9,999 descendants takes about 33 corrections if it has both dates, or 3 if their texts are as large as can be. The next is refused, and nothing is saved.
 
 ## Limits
 
-The owner has accepted these.
+The owner has accepted these, but hasn't yet seen what "No quota" says of amendments.
 
 - **A fast clock.** No work is dated before earlier work. So if anything is signed while the server's clock is a year fast, the next year's work all gets that date, and no earlier date shows it. A time after the newest work can also gain entries, if the clock is set back across it.
 - **An admin's second account.** "Their own correction" goes by account, so an admin who invites a second address of their own can approve their own work under another name.
-- **No quota.** One account may write any amount, and nothing can be erased. A script that sends 60,000 proposals of the greatest length makes every later date too large to read as a past date, for good. The present can still be read. 40,000 such discards and restorations of one bottle also make that bottle's own page and its correction form too large to open, though the register still lists it and an ancestor's correction still reaches it.
+- **No quota.** One account may write any amount, and nothing can be erased. A script that sends 60,000 proposals of the greatest length makes every later date too large to read as a past date, for good. The present can still be read. 40,000 such discards and restorations of one bottle also make that bottle's own page and its correction form too large to open, though the register still lists it and an ancestor's correction still reaches it. Between 15,000 and 20,000 amendments of the greatest length make that proposal's page too large to open, so it can't be decided on there. About 45,000 do to past dates what those proposals do.
 - **A source recorded late.** A dilution can't be corrected to a source that was recorded after it. It has to be recorded again, and the first can then be discarded.
 
 ## Reading the code
 
 Start with src/register.stet, which is what's saved, and src/state.stet, which has its rules. src/ledger.stet writes in the register, src/cascade.stet carries a correction down to the descendants, src/clashes.stet finds dates that clash, and src/past.stet turns the clock back. src/routes.stet lists the files that the screens in site/src/ call. src/soundness.stet, src/descent.stet and the three files that end in _proof.stet say what the claims mean, and never run.
 
-The page uses Stet's look, data_table, tree_view, combobox, menus, dialog and toasts. It leaves out diff_view, which compares lines and paragraphs, since a correction changes named fields and those read better as a table. A bottle's history is a list and not a data_table, since each entry is a few sentences.
+The page uses Stet's look, data_table, tree_view, combobox, menus, dialog and toasts. It leaves out diff_view, which compares lines and paragraphs, since a correction changes named fields and those read better as a table. A bottle's history and a proposal's amendments are lists and not data_tables, since each entry is a few sentences.
 
 ## Putting it online
 Stet's pages are experimental, and `stet doc KNOWN.pages` lists their known bugs.
@@ -83,6 +85,6 @@ Stet's pages are experimental, and `stet doc KNOWN.pages` lists their known bugs
 For a hosting service, run `stet release --verify --target x86_64-linux-gnu` and then `stet deploy docker`, which adds a Dockerfile and out/backup. Ship everything in out/, and give it these settings. `stet doc DEPLOY BACKUPS` has the rest.
 - HOST=0.0.0.0 serves other machines, and PORT is 8080 by default. HOSTS lists the names that people call it by, separated by commas, such as notes.example.com or a router's nas.lan or nas.fritz.box. The server refuses any other, apart from an address or a local name such as localhost.
 - STET_BEHIND_PROXY=https says that a proxy in front of it handles TLS. With no proxy, as on a local network, set it to `none`. Passwords and cookies then travel unencrypted.
-- DATA is the folder that it saves in, which has to be on a disk that lasts. After the first start, set DATA_THERE=1, so that it won't start empty if that disk is missing. Back it up with `out/backup --from FOLDER --to NEW_FOLDER`, and never with cp. Do that before an upgrade too, since a release from before bottles had dates won't start on what this one has saved.
+- DATA is the folder that it saves in, which has to be on a disk that lasts. After the first start, set DATA_THERE=1, so that it won't start empty if that disk is missing. Back it up with `out/backup --from FOLDER --to NEW_FOLDER`, and never with cp. Do that before an upgrade too, since a release from before amendments won't start on what this one has saved.
 - ADMIN_EMAIL and ADMIN_PASSWORD add an admin, and ADMIN_NAME is the name that they sign with. Any admin can demote or disable another. Use an address that's yours, since its mail can reset the password. If no admin can sign in, a new address adds another. That takes an ADMIN_NAME that nobody else has, or else nobody is added and the log says why. A server whose first admin's name is refused doesn't start.
 - SMTP is the mail relay's HOST:PORT, and SMTP_LOGIN is user:password@HOST if it needs a login. MAIL_FROM is the sender's address, and SITE_URL is where a mail's links lead.
