@@ -31,11 +31,20 @@ pub spec fn shows_plan(
   recipe: Recipe,
   changes: Map<Int, Contents>,
 ) -> Bool {
-  is_permutation(preview.map(it => it.number), changes.keys()) and every it in preview {
-    shows_change(it.number, it.was, it.now, book, corrected, recipe, changes)
-      and it.old_expiry == book.bottles.row(it.number)?.latest().contents.expiry
-      and it.new_expiry == changes.get(it.number)?.expiry
-  }
+  is_permutation(preview.map(it => it.number), changes.keys())
+    and every it in preview { shows_line(it, book, corrected, recipe, changes) }
+}
+
+pub spec fn shows_line(
+  it: Effect,
+  book: Register,
+  corrected: Int,
+  recipe: Recipe,
+  changes: Map<Int, Contents>,
+) -> Bool {
+  shows_change(it.number, it.was, it.now, book, corrected, recipe, changes)
+    and it.old_expiry == book.bottles.row(it.number)?.latest().contents.expiry
+    and it.new_expiry == changes.get(it.number)?.expiry
 }
 
 pub spec fn shows_change(
@@ -68,6 +77,8 @@ pub fn planned(book: Register, corrected: Int, recipe: Recipe) -> List<Effect> {
   var found = List<Effect>()
   changes = cascade.plan(book, corrected, recipe)
   for number, contents in changes {
+    invariant every it in found { shows_line(it, book, corrected, recipe, changes) }
+
     bottle = book.bottle(number)
     next = if number == corrected { recipe } else { bottle.latest().recipe }
     found.push(effect(number, bottle.recorded().at, bottle.latest(), next, contents))
