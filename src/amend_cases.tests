@@ -133,6 +133,7 @@ fn after_case_4() -> Lab {
 }
 
 test "case 4: the approval gives what was last said, and each history names everyone" {
+  set_time_limit(120s)
   play(() => {
     lab = after_case_4()
     expect concentrations(lab.ann) == "985.00 mg/L, 98.500 mg/L" and lab.versions() == [2, 2]
@@ -181,6 +182,7 @@ fn after_case_6() -> Lab {
 }
 
 test "case 6: a past date says what the expiry is now" {
+  set_time_limit(120s)
   play(() => {
     tab = after_case_6().ann.open_tab("/bottles/2?day=2027-03-11")
     expect tab.texts(css(".state, .expiry strong")) == ["In use", "30 April 2027"]

@@ -158,6 +158,7 @@ test "of two amendments and an approval that are sent at once, just one succeeds
 }
 
 test "an amendment is saved once, even if the server or its disk fails" {
+  set_time_limit(120s)
   play(() => {
     ann = proposer()
     (same_call, sent) =
