@@ -15,6 +15,8 @@ Open http://127.0.0.1:8081 and sign in. As the admin, you can load the sample la
     stet accept            # records the saved types, after they change
     stet release           # writes the server, with the page in it, to out/
 
+No command runs the script in slow/, which takes over a minute. After `stet build`, run it in an empty folder, with PROGRAM set to the whole path of tmp/main, PORT to a free port and URL to that port's http address.
+
 ## What's proved
 
 These are proved of every mutation, including any that's added later. The server also checks them at each save.
@@ -62,7 +64,7 @@ The proofs take Stet's store on trust, and can't stop someone who has the data f
 - That visitors and people who have left see nothing, and that only admins see email addresses. Everyone who is signed in may read every row, so no row is `Private`. The register is instead a private field of State, which src/access.stet hands out.
 - That a register from before bottles had dates still opens, and can be corrected and amended. test/old_register.py starts on one that the release of that time saved.
 - Stale screens, two people acting at once, lost replies, crashes and restarts.
-- Size. test/large_register.py corrects two stocks that have 9,999 descendants each, one of them in a single chain, and opens the screens with 4,500 proposals waiting. test/many_amendments.py amends one such correction 2,000 times. Most screens scan the whole register, and a past date copies it. Tried by hand, each answered within a second with 100,000 bottles in small families, half of them discarded. An approval saves each bottle's whole history again. So a stock with 9,999 descendants takes about 33 corrections if it has both dates, or 3 if their texts are as large as can be. The next is refused, and nothing is saved.
+- Size. test/large_register.py corrects two stocks that have 9,999 descendants each, one of them in a single chain, and slow/many_proposals.py then opens the screens with 4,500 proposals waiting. test/many_amendments.py amends one such correction 2,000 times. Most screens scan the whole register, and a past date copies it. Tried by hand, each answered within a second with 100,000 bottles in small families, half of them discarded. An approval saves each bottle's whole history again. So a stock with 9,999 descendants takes about 33 corrections if it has both dates, or 3 if their texts are as large as can be. The next is refused, and nothing is saved.
 
 ## Limits
 
