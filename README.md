@@ -19,39 +19,46 @@ No command runs the script in slow/, which takes over a minute. After `stet buil
 
 ## What's proved
 
-These are proved of every mutation, including any that's added later. The server also checks them at each save.
+A bottle's *recipe* is all that was typed for it, and its *entries* are its first record and each correction that has reached it. The proofs don't cover the screens, so what those show and send is only tested.
+
+These hold for every change to the register, including any kind that's added later. The server also checks them at each save.
 
 - No entry, proposal, amendment, decision, discard or restoration is ever edited or erased.
-- Every bottle's current concentration is what its weighing or its source gives, to the last digit that's kept. Its expiry is the earlier of its own "Use by" and its source's expiry. So an approval leaves no descendant behind, whatever has been discarded, and no bottle expires later than any that it came from. No bottle descends from itself.
+- Every bottle's current concentration is what its weighing or its source gives, to the last digit that's kept. Its expiry is the earlier of its own "Use by" and its source's expiry. So an approval leaves no descendant behind, even a discarded one, and no bottle expires later than any that it came from.
+- No bottle descends from itself.
 - Only an admin loads the sample, and only into an empty register.
-- No account is given a name that another has, or one with a hidden character, and only an admin changes a name. Which spellings count as the same name is only tested.
+- No account is given a name that another has, or one with a hidden character, and only an admin changes a name. Which spellings count as the same name, and which characters count as hidden, is only tested.
 
-So are these, apart from the one change that loads the sample.
+So do these, for every change but the one that loads the sample.
 
 - No account approves a correction that it proposed or has ever amended. Only a reviewer or an admin approves or rejects, and only the proposer withdraws.
 - Only the proposer, a reviewer or an admin amends, and only a proposal that's undecided and isn't out of date. An amendment differs both from what the proposal said and from what the bottle has.
-- A bottle gets an entry only along with an approval. So an amendment, a rejection, a discard or a restoration changes no concentration or date, and puts no proposal out of date.
+- Once a bottle is recorded, only an approval gives it an entry. So an amendment, a rejection, a discard or a restoration changes no concentration or date, and puts no proposal out of date.
 - An approval gives its bottle the recipe that the proposal last said, and changes no other bottle's recipe.
 - An approval adds an entry to another bottle only if that descends from the corrected one, and its concentration, substance or expiry changes. A bottle's first entry names no correction.
-- A proposal is saved with its bottle's version at the time, and isn't approved if that bottle has had a new entry since.
+- A proposal isn't approved if its bottle has had a new entry since it was proposed.
 - A new bottle has a "Prepared on" that isn't after tomorrow in UTC, by the server's clock. No proposal or amendment removes that date, or moves it past then.
-- No dilution is recorded with dates that clash, or from a discarded bottle.
-- Only a discarded bottle is restored, and only another is discarded.
-- Whatever is written is signed with the caller's own account and name, and the server's time. If that clock has been set back, it takes the time of the newest work before it.
+- No dilution is recorded with dates that clash with its source's, or from a discarded bottle.
+- Only a discarded bottle is restored, and none is discarded twice in a row.
+- Whatever is written is signed with the writer's own account and name, and the server's time. If that clock has been set back, it takes the time of the newest work before it.
 
 These are proved too, and aren't checked as the server runs.
 
-- **The past stays as it was.** The register at a past time has just the entries, proposals, amendments, decisions, discards and restorations that it had then, whatever work has been done since. For a time after its newest work, that supposes that the clock isn't set back across it, and that no change was still being saved when it was read. It leaves out loading the sample. Making a screen or a spreadsheet from those rows, with its states and marks, is only tested.
+- **The past stays as it was.** Whatever is done later, the register at a past time has just the entries, proposals, amendments, decisions, discards and restorations that it had then. Loading the sample is an exception. A time after the newest work can also change, if the clock is set back across it, or if a change was still being saved when it was read. Working out a past date's states and marks for a screen or a spreadsheet is only tested.
 - **No past time shows part of a change,** or a change without those before it, whatever the clock does. That the sample is dated before later work is only tested, and dates that an earlier release wrote aren't covered.
-- **A fair approval isn't refused.** That's one by a reviewer who hasn't proposed or amended it, and has seen the last amendment and the present preview, of an undecided correction whose bottle hasn't changed. Writing its entries can't overflow or panic, apart from one guard inside the store. That making the preview can't panic is only tested, and the store may still refuse a change that's too large (see Size).
-- **A preview lists exactly the bottles that an approval would then change,** each with the figure and the expiry that it has before and after. It also names exactly those that would gain "Check dates". How a figure is rounded, the percentages and the order are only tested.
-- **A proposal, an amendment or a decision is saved as it was sent,** apart from the tidying of a recipe's texts, which is only tested. A proposal has to come with its bottle's present version, an amendment or a decision with the proposal's present count of amendments, and an approval with the present preview's digest too. That the digest changes with the preview is only tested, and so is that a form sends the count from when it was opened.
-- **The ledger accepts every recipe that's possible, and no other,** for a new bottle, for a proposal that changes something, or for an amendment that changes a waiting proposal and leaves it something to correct. That takes a "Use by" that isn't before "Prepared on", and the rules on dates and sources above. So it refuses no proposal for a clash or a discarded source. The three mutations that pass it a recipe, and that refuse a date after tomorrow, are only tested for that.
-- **After an amendment, the proposal says just what was sent,** and keeps its bottle, version, reason and proposer. No other proposal says anything new, and no bottle, decision or discard changes.
-- **A fair discard or restoration isn't refused by the ledger,** is saved as it was sent, and changes whether that bottle is discarded and nothing else. That its mutation refuses nothing more is only tested.
-- **A bottle is "In use" just when it isn't discarded or past its expiry,** and a dilution's dates are found to clash just when they do. Giving those tests the right day and the right bottle is only tested.
+- **A preview lists exactly the bottles that an approval would then change,** each with its concentration and expiry before and after. It also names exactly those that would gain "Check dates". That a form gets a preview whenever it should is only tested, as are the rounding, the percentages and the order.
+- **A proposal, an amendment, a decision, a discard or a restoration is saved as it was sent,** except that a recipe is tidied first, as by dropping stray spaces. That tidying alters nothing else, such as a purity, is only tested.
+- **An amendment replaces what its proposal says, and nothing else.** The proposal keeps its bottle, reason and proposer, and no other proposal, bottle, decision or discard changes.
+- **A proposal, an amendment or a decision is refused if it's behind.** A proposal has to come with its bottle's present count of entries, and an amendment or a decision with the proposal's present count of amendments. An approval also has to come with a checksum of the present preview. That the checksum changes with the preview is only tested, and so is that a screen sends what it showed.
+- **A bottle is "In use" just when it isn't discarded or past its expiry,** and a dilution's dates are found to clash just when they do. That each screen asks about the right day and the right bottle is only tested.
 
-The proofs take Stet's store on trust, and can't stop someone who has the data folder or sets the server's clock. They're about this release's changes, and suppose that earlier rows kept the rules. Of those rows, a new release checks just the concentrations, so two accounts that already share a name go on sharing it.
+Fair work is proved to get through src/ledger.stet, which writes in the register. It could still be refused on its way there, or by the checks at each save, and that it isn't is only tested. A change can also be too large to save (see Size).
+
+- **An approval** is accepted if the correction is undecided, its bottle hasn't changed, and the reviewer hasn't proposed or amended it and has seen its last amendment and present preview. For an approval, the way there is proved too. Writing its entries can't overflow or crash, apart from one check inside Stet's store. That making the preview can't crash is only tested.
+- **A recipe** is accepted just if it's possible: the amounts fit the flask, any source was recorded earlier, and "Use by" isn't before "Prepared on". The rules above on dates and sources apply too. A proposal also has to change the bottle, and an amendment to change a waiting proposal and leave it something to correct. Neither is refused for a clash or a discarded source.
+- **A discard or a restoration** is accepted whenever it would change whether the bottle is discarded, and it changes nothing else.
+
+The proofs take Stet's store on trust, and can't stop someone who has the data folder or sets the server's clock. They're about this release's changes, and suppose that what earlier releases saved kept the rules. Of that, a new release checks just the concentrations and expiries, so two accounts that already share a name go on sharing it.
 
 ## What's only tested
 
