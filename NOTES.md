@@ -2,7 +2,7 @@
 
 ## Open questions
 
-- **May a reviewer approve a proposal that they have amended?** The ticket doesn't say. For now they may not, even if it has been amended again since, because they could otherwise put in any value and approve it alone, and SPEC.md says that nobody approves their own correction. They may still reject it. So if every reviewer and admin has proposed or amended it, it has to be rejected or withdrawn, and proposed again.
+None.
 
 ## Rules that always hold
 
@@ -20,7 +20,7 @@ The register:
 - No bottle expires later than any bottle that it came from, even straight after a correction.
 - A new bottle has a "Prepared on" date, which isn't after tomorrow in UTC, and no proposal or amendment removes one or moves it past then. "Use by" is never before it. Both are from 2000 to 2099.
 - A dilution isn't recorded if its dates clash or its source is discarded. A correction is never refused for either.
-- Nobody approves their own correction, which is one that they proposed or have ever amended. That goes by account.
+- Nobody approves their own correction, which is one that they proposed or have ever amended. That goes by account. A reviewer who has amended it may still reject it.
 - History is never edited or erased. That covers a bottle's entries, every proposal, amendment and decision, and every discard and restoration.
 - Only a discarded bottle is restored, and only another is discarded.
 - Discarding hides nothing. The bottle stays in the register, and a correction still reaches it and every descendant. Neither a discard nor a restoration touches another bottle or puts a proposal out of date.
@@ -63,6 +63,7 @@ The register:
 - A new dilution doesn't put a proposal out of date. The reviewer is shown it, and the approval reaches it too.
 - Several proposals may wait on one bottle. Approving one puts the rest out of date, and they stay listed until they're rejected or withdrawn.
 - If the bottles that an approval would reach or mark have changed since the reviewer's screen showed them, the first press is refused, and the reviewer may press again. So is the first press of "Approve", "Reject" or "Withdraw" after an amendment that the screen didn't open with.
+- If every reviewer and admin has proposed or amended a correction, it has to be rejected or withdrawn, and proposed again.
 - A proposal that's out of date has no "Amend" button. Its page shows the difference, and so does a form that's already open.
 - An amendment's form that has been overtaken is refused however often it's sent, even if the proposal was amended back. "Start again" fills it in afresh.
 - A proposal's page lists its amendments oldest first, each against what the proposal said just before. A history names each amender once, in the order that they first amended.

@@ -75,7 +75,7 @@ The proofs take Stet's store on trust, and can't stop someone who has the data f
 
 ## Limits
 
-The owner has accepted these, but hasn't yet seen what "No quota" says of amendments.
+The owner has accepted these.
 
 - **A fast clock.** No work is dated before earlier work. So if anything is signed while the server's clock is a year fast, the next year's work all gets that date, and no earlier date shows it. A time after the newest work can also gain entries, if the clock is set back across it.
 - **An admin's second account.** "Their own correction" goes by account, so an admin who invites a second address of their own can approve their own work under another name.
