@@ -25,6 +25,7 @@ The register:
 - Only a discarded bottle is restored, and only another is discarded.
 - Discarding hides nothing. The bottle stays in the register, and a correction still reaches it and every descendant. Neither a discard nor a restoration touches another bottle or puts a proposal out of date.
 - A past date shows the expiry, state and marks that each bottle had then, whatever has happened since. "Under review" goes by what each proposal said then.
+- A bottle's page never shows one date's figures or state as another's, and nor does the register's list.
 - No work is dated before earlier work. So any past time gives the register as it really stood once, and never part of an approval.
 - Later work never changes what the register gives for a time before its newest work. Nor does it for any other past time, unless the server's clock is set back across that.
 - Nobody signs in another's name, or for another time.
@@ -69,6 +70,7 @@ The register:
 - A proposal's page lists its amendments oldest first, each against what the proposal said just before. A history names each amender once, in the order that they first amended.
 - If the server's clock is set back, work goes on, and takes the date of the newest work before it until the clock has caught up.
 - A past date means the end of that day in the reader's time zone, which the page names. With a time, it means the end of that minute. When summer time ends, a minute that comes twice is taken the first time.
+- Until the server has answered for the date that's asked, a bottle's page withholds its name, figures, state, family, history and buttons, and says why, in print too. The list withholds its rows. The date can still be changed, and the answer comes by itself.
 - On a past date, a bottle that has been corrected since gives today's concentration, and today's expiry too if that differs.
 - A bottle is marked "Under review" while a proposal that could still be approved would change it.
 - A search of over 1,000 characters is refused. A search doesn't look at dates.

@@ -38,8 +38,8 @@ pub data BottlePage {
 // The corrections that have reached a bottle since a past date, and where they've left it.
 pub data Since { corrections: List<Int>, concentration: Text, expiry: Day? }
 
-// `page` is none if the bottle hadn't been recorded by then.
-pub data Dated { page: BottlePage?, since: Since }
+// `cutoff` is the one that was asked for. `page` is none if the bottle wasn't yet recorded then.
+pub data Dated { cutoff: Moment?, page: BottlePage?, since: Since }
 
 export query page(user: User, db: State, number: Int) -> BottlePage {
   page_in(db.book(user), db.book(user), number)
@@ -55,6 +55,7 @@ export query dated(user: User, db: State, number: Int, cutoff: Moment?) -> Dated
 
   corrections = bottle.corrections_since(found?.version else bottle.version())
   Dated {
+    cutoff,
     page: found,
     since: Since {
       corrections,

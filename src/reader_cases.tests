@@ -1,5 +1,6 @@
 // The ticket's cases of what could mislead a reader. Each begins where the one before it ended. Ann
 // is the analyst, and Bo is the reviewer.
+import test_server
 import test_tabs { css, wait }
 import server/scenarios { TestClient }
 import ../share/recipe { Mass, Name, Purity, Recipe, Volume, Weighing }
@@ -60,6 +61,23 @@ test "case 1: today's figure isn't given as a past date's while the server can't
     wait(10s)
     expect tab.texts(css(".bottle-label .figure")) == ["100.00 mg/L"]
     expect not tab.has_text(css("main"), "hasn't answered")
+  })
+}
+
+test "case 1: nor while a server that hangs hasn't answered" {
+  set_time_limit(120s)
+  play(() => {
+    tab = three_days().0.open_tab("/bottles/2")
+    tab.set_network(:lost_reply(test_server.every_time), only: "/_calls/")
+    tab.type("As it stood on", "2027-03-10")
+    for pause in [1s, 10s, 1m] {
+      wait(pause)
+      expect not tab.has_text(css("main"), "mg/L") and tab.has_text(css("main"), "hasn't answered")
+    }
+
+    tab.set_network(:ok)
+    wait(10s)
+    expect tab.texts(css(".bottle-label .figure")) == ["100.00 mg/L"]
   })
 }
 

@@ -38,14 +38,15 @@ pub view AsOfPicker(edit day: time.Date?, edit minute: time.TimeOfDay?) {
   </div>
 }
 
-pub view PastBanner(as_of: AsOf, on.leave) {
+pub view PastBanner(as_of: AsOf, is_answered: Bool, on.leave) {
   live is_over = Server.listing.has_passed(as_of.cutoff())
 
   if as_of.cutoff() is none { return }
   <div class="notice past row" role="status">
     <Icon name={icons.history}/>
     <p>
-      "This is what the register said " <strong>{as_of.words()}</strong>
+      if is_answered { "This is" } else { "Waiting for" }
+      " what the register said " <strong>{as_of.words()}</strong>
       " ({locale.zone_name() else "local"} time)."
       if @is_over == false { " That isn't over yet, so it may still change." }
     </p>

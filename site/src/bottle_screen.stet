@@ -22,15 +22,29 @@ view BottleScreen(
 ) at "/bottles/{number}" in Shell {
   live dated = await Server.bottles.dated(number, AsOf { day: @day, minute: @minute }.cutoff())
   live when = AsOf { day: @day, minute: @minute }
-  live name = @dated.page?.recipe.name else "Not yet recorded"
+
+  // When the date is changed, `dated` is still the last date's answer until the next one comes.
+  live is_answered = @dated.cutoff == @when.cutoff()
+  live name = if @is_answered {
+    @dated.page?.recipe.name else "Not yet recorded"
+  } else {
+    "Waiting for the server"
+  }
 
   <title>"{codes.bottle(number)} {@name}"</title>
   <header>
     <hgroup><p class="code">{codes.bottle(number)}</p><h1>{@name}</h1></hgroup>
     <AsOfPicker day={edit @day} minute={edit @minute}/>
   </header>
-  <PastBanner as_of={@when} on.leave={(@day, @minute) = (none, none)}/>
-  if @dated.page is some(bottle) {
+  <PastBanner as_of={@when} is_answered={@is_answered} on.leave={(@day, @minute) = (none, none)}/>
+  if not @is_answered {
+    <div class="notice" role="status">
+      <p>
+        "The server hasn't answered for this date yet, so nothing is shown for it. "
+        "The answer will appear by itself."
+      </p>
+    </div>
+  } else if @dated.page is some(bottle) {
     if @day is none {
       <Actions number={number} is_discarded={bottle.is_discarded}/>
     }

@@ -43,7 +43,14 @@ view RegisterScreen(
   // This isn't awaited, since an awaited query can't be given today's date.
   live read_on = @day else today.date
   live latest = Server.listing.page(@query, @read_on, @when.cutoff())
-  live found = calls.keep_previous(@latest)
+
+  // The last rows stay while a search or a page is on its way, but never under another date.
+  live kept = calls.keep_previous(@latest.map(answer => (@when.cutoff(), answer)))
+  live found = if @kept.value is some((cutoff, answer)) and cutoff == @when.cutoff() {
+    some(answer)
+  } else {
+    none
+  }
 
   live columns = [
     column("code", "No.", cell_class: "card-top"),
@@ -55,12 +62,12 @@ view RegisterScreen(
     column("recorded_at", "Recorded", cell_class: "wide-only"),
   ]
   live table = data_table.table(
-    @found.value?.rows,
+    @found?.rows,
     line => "{line.number}",
     @columns,
     @query,
     default_sort: "-code",
-    server_total: @found.value?.total else 0,
+    server_total: @found?.total else 0,
     is_loading: @latest is none,
     own_filters: ["mark"],
     on.query: (@search, @filter, @sort, @page, @page_size) = value.parts(),
@@ -92,7 +99,11 @@ view RegisterScreen(
     </label>
     <AsOfPicker day={edit @day} minute={edit @minute}/>
   </div>
-  <PastBanner as_of={@when} on.leave={(@day, @minute) = (none, none)}/>
+  <PastBanner
+    as_of={@when}
+    is_answered={@found is not none}
+    on.leave={(@day, @minute) = (none, none)}
+  />
   if @latest.failure is some(error) {
     <p class="alert warning" role="alert">{error.message}</p>
     return
