@@ -1,7 +1,7 @@
 // The ticket's cases of what could mislead a reader. Each begins where the one before it ended. Ann
 // is the analyst, and Bo is the reviewer.
 import test_server
-import test_tabs { css, wait }
+import test_tabs { BrowserTab, css, wait }
 import server/scenarios { TestClient }
 import ../share/recipe { Mass, Name, Purity, Recipe, Volume, Weighing }
 import ./account { joined }
@@ -94,5 +94,55 @@ test "case 2: nor is a past date's state given as today's" {
     tab.set_network(:ok)
     wait(10s)
     expect tab.texts(css(".state")) == ["Discarded"]
+  })
+}
+
+test "case 3: Enter leaves the source alone, unless the arrow keys have moved to another" {
+  set_time_limit(120s)
+  play(() => {
+    tab = three_days().0.open_tab("/bottles/2")
+    tab.click("Dilute")
+    tab.type("Name", "Check")
+    tab.type("Aliquot (mL)", "1")
+    tab.type("Final volume (mL)", "10")
+    tab.type("Solvent", "Water")
+    tab.click("Diluted from")
+    tab.press("enter")
+    expect tab.address() == "/bottles/5"
+    expect tab.texts(css(".bottle-label p"))
+      == ["Caffeine in Water", "9.8000 mg/L", "98.000 mg/L × 1 mL ÷ 10 mL"]
+
+    tab.visit("/bottles/new?source=2")
+    tab.click("Diluted from")
+    for key in ["down", "down", "enter"] { tab.press(key) }
+    expect tab.value("Diluted from") == "B-004 · Dilution · 50.000 mg/L"
+  })
+}
+
+pub fn after_case_3() -> (TestClient, TestClient) {
+  (ann, bo) = three_days()
+  record(ann, [dilution(2, 1, 10)])
+  (ann, bo)
+}
+
+// Returns what the field then holds, and what's said under it.
+fn enter_source(tab: BrowserTab, typed: Str) -> (Text, List<Text>) {
+  tab.type("Diluted from", typed)
+  tab.press("enter")
+  (tab.value("Diluted from"), tab.texts(css(".unusable")))
+}
+
+test "case 4: a whole code picks that bottle, or none and says why" {
+  set_time_limit(120s)
+  play(() => {
+    tab = after_case_3().0.open_tab("/bottles/new?source=2")
+    expect enter_source(tab, "B-003") == ("B-003", ["B-003 is discarded, so it can't be diluted."])
+    expect enter_source(tab, "B-099") == ("B-099", ["No bottle matches that code."])
+    expect enter_source(tab, "b-001") == ("B-001 · Stock · 980.00 mg/L", [])
+    tab.visit("/bottles/5/correct")
+    expect enter_source(tab, "B-003") == ("B-003 · Stock · 500.00 mg/L", [])
+    tab.visit("/bottles/2/correct")
+    expect enter_source(tab, "B-004")
+      == ("B-004", ["B-004 can't be used, since the source has to be recorded before B-002."])
   })
 }
