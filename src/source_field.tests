@@ -1,0 +1,76 @@
+// "Diluted from" changes only to a bottle that the user asked for, on each form that has it.
+import test_tabs { BrowserTab, css, wait }
+import server/scenarios
+import ../share/codes
+import ./bottles
+import ./fixtures { dilution }
+import ./main { play }
+import ./scenes { analyst_with_bottles, proposal }
+
+with scenarios, test_tabs
+
+// Each form opens with B-003 as its source. B-002 is discarded, and the last two are for B-005.
+table Form | address: Str            | usable: List<Int> {
+  record   | "/bottles/new?source=3" | [1, 3, 4, 5, 6, 7]
+  correct  | "/bottles/5/correct"    | [1, 2, 3, 4]
+  amend    | "/corrections/1/amend"  | [1, 2, 3, 4]
+}
+
+// B-007's name has the code of every bottle, and of one that there isn't.
+fn open(form: Form) -> BrowserTab {
+  ann = analyst_with_bottles()
+  every_code = "B-001 B-002 B-003 B-004 B-005 B-006 B-008"
+  _ = ann.send(Server.bottles.record(dilution(1, 1, 10, name: every_code)))
+  ann.send(Server.bottles.dispose(2, :discarded, "Used up"))
+  _ = proposal(ann, 5, dilution(3, 5, 50))
+  ann.open_tab(form.address)
+}
+
+// Returns the code of the bottle that the field has chosen.
+fn source(tab: BrowserTab) -> Text? {
+  (code, rest) = tab.value("Diluted from").cut_text(" · ")
+  if rest is none { none } else { Text(code) }
+}
+
+// This makes just one search, where typing makes one for each key.
+fn paste_over(tab: BrowserTab, text: Str) {
+  tab.press_in("Diluted from", "ctrl+a")
+  tab.paste("Diluted from", text)
+}
+
+test "with nothing typed, Enter changes no source" {
+  set_time_limit(120s)
+  play(() => {
+    tab = open(each(Form.all))
+    for _ in 0..2 {
+      tab.click("Diluted from")
+      tab.press("enter")
+      expect source(tab) == "B-003"
+    }
+
+    for blank in ["", " "] {
+      tab.type("Diluted from", blank)
+      tab.press("enter")
+      expect source(tab) is none
+    }
+  })
+}
+
+test "after any whole code, Enter picks that bottle or says why not, however late the answer" {
+  set_time_limit(5m)
+  (form, is_slow) = (each(Form.all), each(false, true))
+  play(() => {
+    tab = open(form)
+    for number in 1..=8 {
+      code = codes.bottle(number)
+      if is_slow { tab.set_network(:late_reply(1s), only: "listing/sources") }
+      paste_over(tab, if number % 2 == 0 { code } else { " {code.lower_ascii()} " })
+      tab.press("enter")
+      expect source(tab) is none or source(tab) == code
+      wait(2s)
+      is_usable = form.usable.has(number)
+      expect source(tab) == if is_usable { some(code) } else { none }
+      expect tab.is_visible(css(".unusable")) != is_usable
+    }
+  })
+}
