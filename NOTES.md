@@ -19,6 +19,7 @@ The register:
 - Nobody types an expiry. It's the earlier of the bottle's own "Use by" and its source's expiry, and with neither there's none.
 - No bottle expires later than any bottle that it came from, even straight after a correction.
 - A new bottle has a "Prepared on" date, which isn't after tomorrow in UTC, and no proposal or amendment removes one or moves it past then. "Use by" is never before it. Both are from 2000 to 2099.
+- A form's source changes only to a bottle that the user asked for.
 - A dilution isn't recorded if its dates clash or its source is discarded. A correction is never refused for either.
 - Nobody approves their own correction, which is one that they proposed or have ever amended. That goes by account. A reviewer who has amended it may still reject it.
 - History is never edited or erased. That covers a bottle's entries, every proposal, amendment and decision, and every discard and restoration.
@@ -49,6 +50,7 @@ The register:
 - A concentration is kept to 10⁻¹² mg/L, and shown to five significant figures, with halves rounded up. One below 0.1 ng/L is shown as "< 0.1 ng/L".
 - An aliquot has to be smaller than the final volume, and a weighing can't be over 2,000 mg for each mL.
 - A correction may change anything that was typed, including which bottle a dilution came from. That source has to have a lower number than the dilution, and may be discarded.
+- In "Diluted from", Enter with nothing typed leaves the source alone, and sends the form as it does in any other field. After a whole code, such as "B-008" or "b-008" but not "B-8", it picks that bottle once the server has answered, or else the field says why that can't be used. After other words it picks the first match. The arrow keys and a click pick any that's listed.
 - A correction has to change something. A rejection, a discard and a restoration each need a reason, as a proposal does. An amendment's note is held to the same length.
 - Spaces at either end of a field are dropped, and a right-to-left override in one is saved as the replacement mark U+FFFD.
 - A doubled space or a hidden character inside a field counts as a correction, though the old and new values read the same.

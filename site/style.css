@@ -164,6 +164,7 @@ aside .empty { max-width: none; border: 2px dashed var(--rule); border-radius: 8
 .dimmed { opacity: .6; transition: opacity 150ms 150ms }
 form > footer { justify-content: start; border: 0; padding-top: 0 }
 [role=option] small { display: block; color: var(--muted-foreground) }
+.unusable { color: var(--red-ink) }
 .method { --gap: 1.5rem }
 
 /* Signing in */

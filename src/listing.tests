@@ -141,3 +141,10 @@ test "a bottle expires at the reader's midnight, even on a screen that was left 
     expect tab.texts(css(".state")) == ["Expired"]
   })
 }
+
+test "just a bottle's whole code is taken for one" (number: u32) {
+  code = codes.bottle(number)
+  expect codes.bottle_number(each(code, code.lower_ascii(), " {code}\u{a0}")) == Int(number)
+  expect codes.bottle_number(each("", "B-", "B-08", "B-0008", "C-008", "B-008 spike", "B--08"))
+    is none
+}

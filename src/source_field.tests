@@ -74,3 +74,30 @@ test "after any whole code, Enter picks that bottle or says why not, however lat
     }
   })
 }
+
+test "an Enter that's waiting for its answer is taken back by more typing" {
+  play(() => {
+    tab = open(:record)
+    tab.set_network(:late_reply(1s), only: "listing/sources")
+    paste_over(tab, "B-001")
+    tab.press("enter")
+    paste_over(tab, "B-004")
+    wait(2s)
+    expect source(tab) is none
+  })
+}
+
+test "words still pick their first match, and the arrow keys go beyond a code's own bottle" {
+  set_time_limit(120s)
+  play(() => {
+    tab = open(:record)
+    for (typed, moves, picked) in [
+      ("quinine", 0, "B-004"), ("B-001", 2, "B-006"), ("B-002", 2, "B-004"),
+    ] {
+      tab.type("Diluted from", typed)
+      for _ in 0..moves { tab.press("down") }
+      tab.press("enter")
+      expect source(tab) == picked
+    }
+  })
+}
