@@ -1,5 +1,6 @@
 // The ticket's cases of what could mislead a reader. Each begins where the one before it ended. Ann
 // is the analyst, and Bo is the reviewer.
+import csv
 import test_server
 import test_tabs { BrowserTab, css, wait }
 import server/scenarios { TestClient }
@@ -8,7 +9,7 @@ import ./account { joined }
 import ./bottles
 import ./fixtures { dilution, stock }
 import ./main { play }
-import ./scenes { correct, reviewer }
+import ./scenes { correct, is_left_of, reviewer }
 
 with scenarios, test_tabs
 
@@ -144,5 +145,44 @@ test "case 4: a whole code picks that bottle, or none and says why" {
     tab.visit("/bottles/2/correct")
     expect enter_source(tab, "B-004")
       == ("B-004", ["B-004 can't be used, since the source has to be recorded before B-002."])
+  })
+}
+
+const caffeine = "كافيين"
+const atrazine = "أترازين"
+
+fn after_case_5() -> (TestClient, TestClient) {
+  (ann, bo) = after_case_3()
+  record(ann, [weighing(caffeine, 100, 100, 100), dilution(6, 1, 10)])
+  correct(ann, bo, 6, weighing(atrazine, 100, 100, 100))
+  (ann, bo)
+}
+
+data Substance { substance: Text }
+
+Substance is csv.Csv { substance as "Substance" }
+
+test "case 5: an Arabic change has its old value on the left, and is searched as it was typed" {
+  set_time_limit(120s)
+  play(() => {
+    tab = after_case_5().0.open_tab("/")
+    for number in [6, 7] {
+      tab.visit("/bottles/{number}")
+      expect is_left_of(tab, css("del", text: caffeine), css("ins", text: atrazine))
+    }
+
+    expect tab.has_text(css(".provenance"), "B-006 Stock (Substance {caffeine} → {atrazine})")
+    (was, now) = (css(".summary bdi", text: caffeine), css(".summary bdi", text: atrazine))
+    expect is_left_of(tab, was, now)
+    tab.visit("/corrections")
+    tab.type("Search", "{caffeine} → {atrazine}")
+    wait(1s)
+    expect tab.texts(css("tbody .code")) == ["C-002"] and is_left_of(tab, was, now)
+
+    tab.visit("/?search={atrazine}")
+    expect tab.texts(css("tbody .code")) == ["B-007", "B-006"]
+    tab.click("Download")
+    expect csv.decode<Substance>(tab.downloads()[0].text(), ',').map(it => it.substance)
+      == [atrazine, atrazine]
   })
 }

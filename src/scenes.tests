@@ -55,6 +55,16 @@ pub fn concentrations(reader: TestClient) -> Text {
   lines.map(line => line.concentration).join(", ")
 }
 
+// Whether each match of `earlier` is drawn to the left of that of `later`, and level with it.
+pub fn is_left_of(tab: BrowserTab, earlier: Str, later: Str) -> Bool {
+  (lefts, rights) = (tab.bounding_boxes(earlier), tab.bounding_boxes(later))
+  lefts.size == rights.size and every i, left in lefts {
+    left.x + left.width < rights[i].x
+      and left.y < rights[i].y + rights[i].height
+      and rights[i].y < left.y + left.height
+  }
+}
+
 // Returns the text of each row of the table that has this label.
 pub fn rows(tab: BrowserTab, label: Str) -> List<Text> {
   tab.texts(css("table[aria-label='{label}'] tbody tr"))
