@@ -1,0 +1,69 @@
+// Wherever a screen has an arrow from an old value to a new one, the old one is on its left.
+import test_tabs { BrowserTab, css }
+import server/scenarios
+import ../share/recipe { Name, Recipe, Weighing }
+import ./account { joined }
+import ./bottles
+import ./fixtures { dilution, stock }
+import ./main { play }
+import ./scenes { amending, correct, is_left_of, proposal, reviewer }
+
+with scenarios, test_tabs
+
+const scripts: List<Name> = ["كافيين", "אטרזין", "Caffeine", "2,4 د", "١٢٣"]
+
+// These open or close a run of right-to-left text, or are too long for a line.
+const awkward: List<Name> = [
+  "\u{202b}קפאין",
+  "\u{2067}קפאין",
+  "\u{2069}\u{202b}كافيين",
+  "(أ) 5",
+  "أترازين ".repeat(9),
+]
+
+fn weighed(name: Name, substance: Name) -> Recipe {
+  Recipe { ..stock(), name, method: :weighing(Weighing { substance, mass: 1, purity: 100 }) }
+}
+
+// Each of a list's five texts is followed by each of the others.
+fn recipes() -> List<Recipe> {
+  turns = List.filled_by(21, turn => turn * (turn / 5 + 1) % 5)
+  turns.map(i => weighed(awkward[i], scripts[i]))
+}
+
+// Counting the arrows shows that none has been drawn in some other way, and so not measured.
+fn expect_forward_arrows(tab: BrowserTab, count: Int) {
+  olds = css(".history del, .summary bdi:first-child")
+  expect is_left_of(tab, olds, css(".history ins, .summary bdi:last-child"))
+  expect tab.count(olds) == count
+  expect tab.texts(css("main"))[0].split_text("→").list().size - 1 == count
+  expect not tab.overflows_horizontally(css("html"))
+}
+
+test "every arrow points from the old value to the new, in any script and on any screen" {
+  set_time_limit(5m)
+  play(() => {
+    (ann, bo) = (joined("ann"), reviewer("bo"))
+    (first, later) = (recipes()[0], recipes()[1..].map(it => it))
+    for recipe in [first, dilution(1, 1, 10), stock()] {
+      _ = ann.send(Server.bottles.record(recipe))
+    }
+
+    amended = proposal(ann, 3, first)
+    for seen, recipe in later {
+      correct(ann, bo, 1, recipe)
+      ann.send(amending(amended, seen, recipe))
+    }
+
+    tab = ann.open_tab("/")
+    for width in [1280, 390] {
+      tab.resize(width, 800)
+      for (address, count) in [
+        ("/bottles/1", 40), ("/bottles/2", 60), ("/corrections", 45), ("/corrections/1", 40),
+      ] {
+        tab.visit(address)
+        expect_forward_arrows(tab, count)
+      }
+    }
+  })
+}
