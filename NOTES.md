@@ -69,6 +69,7 @@ The register:
 - If every reviewer and admin has proposed or amended a correction, it has to be rejected or withdrawn, and proposed again.
 - A proposal that's out of date has no "Amend" button. Its page shows the difference, and so does a form that's already open.
 - An amendment's form that has been overtaken is refused however often it's sent, even if the proposal was amended back. "Start again" fills it in afresh.
+- In a history, a proposal's amendments and the list of corrections, the old value is on the left of its arrow and the new one on the right, in any script. A long one wraps on its own side. Nothing is added to the text for that.
 - A proposal's page lists its amendments oldest first, each against what the proposal said just before. A history names each amender once, in the order that they first amended.
 - If the server's clock is set back, work goes on, and takes the date of the newest work before it until the clock has caught up.
 - A past date means the end of that day in the reader's time zone, which the page names. With a time, it means the end of that minute. When summer time ends, a minute that comes twice is taken the first time.

@@ -100,12 +100,18 @@ td small { display: block; color: var(--muted-foreground) }
 .history small { display: block; color: var(--muted-foreground) }
 
 @media (width >= 48rem) {
-  .history li { grid-template-columns: 7rem minmax(0, 3fr) minmax(0, 6fr) }
+  .history li { grid-template-columns: 7rem minmax(15rem, 3fr) minmax(0, 6fr) }
 }
 
 /* Corrections */
 del, del.figure { color: inherit; font-weight: normal; text-decoration-color: color-mix(in srgb, var(--red-ink) 55%, transparent) }
 ins { color: var(--red-ink); font-weight: 600; text-decoration: none }
+
+/* Each value is a box, which no mark typed in it can reach out of. A long one wraps on its own side of the arrow. */
+.change { white-space: nowrap }
+.change > bdi { display: inline-block; max-width: calc(50% - 1em); vertical-align: top; white-space: normal; overflow-wrap: anywhere }
+.ancestor { display: inline-block }
+td:has(.summary) { flex-basis: 100% } /* on a phone's card */
 
 .reached :is(del, ins) { white-space: nowrap }
 .reached { position: relative }

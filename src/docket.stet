@@ -5,7 +5,7 @@ import ../share/codes
 import ./outline { Outline }
 import ./register { Correction, Register }
 import ./state { State }
-import ./wording
+import ./wording { Difference }
 
 pub type Status = waiting | out_of_date | approved | rejected | withdrawn
 
@@ -14,7 +14,8 @@ pub data Item {
   key number: Int,
   code: Text,
   bottle: Text,
-  summary: Text,
+  differences: List<Difference>,
+  summary: Text,  // the differences as one text, for the search
   status: Status,
   reached: Int,
   proposed_by: Text,
@@ -91,11 +92,13 @@ fn reach_counts(book: Register) -> Map<Int, Int> {
 fn item(book: Register, number: Int, reached: Int) -> Item {
   correction = book.correction(number)
   name = book.bottle(correction.bottle).latest().recipe.name
+  differences = wording.proposed(book, correction)
   Item {
     number,
     code: codes.correction(number),
     bottle: "{codes.bottle(correction.bottle)} {name}",
-    summary: wording.summary(wording.proposed(book, correction)),
+    summary: wording.summary(differences),
+    differences,
     status: status(book, number, correction),
     reached,
     proposed_by: correction.signed.name,

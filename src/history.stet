@@ -3,7 +3,7 @@ import ./register { Act, Amendment, Bottle, Disposal, Register }
 import ./wording { Byline, Difference }
 
 // The bottle that a correction was made to, and what was corrected there.
-pub data Ancestor { number: Int, name: Text, summary: Text }
+pub data Ancestor { number: Int, name: Text, differences: List<Difference> }
 
 // `ancestor` is none if the correction was to this bottle itself.
 pub data Cause {
@@ -52,7 +52,7 @@ fn cause(book: Register, number: Int, reached: Int) -> Cause {
   corrected = Ancestor {
     number: correction.bottle,
     name: correction.recipe.name,
-    summary: wording.summary(wording.proposed(book, correction)),
+    differences: wording.proposed(book, correction),
   }
 
   names = book.amendments.all().under(number).map(row => row.read(it => it.signed.name))

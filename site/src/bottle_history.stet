@@ -3,6 +3,7 @@ import locale
 import ../../share/codes
 import ../../src/history { Amended, Cause, Event }
 import ../../src/wording { Difference }
+import ./parts { Change, Summary }
 
 pub view BottleHistory(events: [Event]) {
   <ol class="history">
@@ -57,7 +58,7 @@ view Changes(differences: [Difference]) {
     for difference in differences {
       <p>
         <small>{difference.label}</small>
-        <del>{difference.was}</del> " → " <ins>{difference.now}</ins>
+        <Change difference={difference} is_marked={true}/>
       </p>
     }
   </div>
@@ -71,8 +72,10 @@ view Provenance(cause: Cause, approver: Str) {
       </a>
       if cause.ancestor is some(ancestor) {
         ", inherited from "
-        <a href="/bottles/{ancestor.number}">"{codes.bottle(ancestor.number)} {ancestor.name}"</a>
-        " ({ancestor.summary})"
+        <a class="ancestor" href="/bottles/{ancestor.number}">
+          "{codes.bottle(ancestor.number)} {ancestor.name}"
+        </a>
+        " (" <Summary differences={ancestor.differences}/> ")"
       } else {
         ", a correction to this bottle"
       }

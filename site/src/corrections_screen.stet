@@ -3,6 +3,7 @@ import locale
 import extra/data_table { FilterOption, column }
 import ../../src/docket { Item, Status }
 import ./layout { Shell }
+import ./parts { Summary }
 
 table words_for(status: Status) -> Str {
   :waiting     => "Waiting"
@@ -55,7 +56,7 @@ view CorrectionsScreen() at "/corrections" in Shell {
 view ItemCell(item: Item, field: Str) {
   match field {
     "code" => <a class="code row-link" href="/corrections/{item.number}">{item.code}</a>
-    "bottle" => <div>{item.bottle} <small>{item.summary}</small></div>
+    "bottle" => <div>{item.bottle} <small><Summary differences={item.differences}/></small></div>
     "reached" => "{item.reached}"
     "proposed_at" => <div>
       {locale.moment_date(item.proposed_at)} <small>{item.proposed_by}</small>
