@@ -5,10 +5,11 @@ import test_server
 import test_tabs { BrowserTab, css, wait }
 import server/scenarios { TestClient }
 import ../share/recipe { Mass, Name, Purity, Recipe, Volume, Weighing }
-import ./account { joined }
+import ./account { joined, signed_in }
 import ./bottles
 import ./fixtures { dilution, stock }
 import ./main { play }
+import ./sample
 import ./scenes { correct, is_left_of, reviewer }
 
 with scenarios, test_tabs
@@ -184,5 +185,36 @@ test "case 5: an Arabic change has its old value on the left, and is searched as
     tab.click("Download")
     expect csv.decode<Substance>(tab.downloads()[0].text(), ',').map(it => it.substance)
       == [atrazine, atrazine]
+  })
+}
+
+data Marked { mark: Text }
+
+Marked is csv.Csv { mark as "Sample" }
+
+// Returns the spreadsheet that this address downloads.
+fn download(reader: TestClient, address: Str) -> Text {
+  tab = reader.open_tab(address)
+  tab.click("Download")
+  tab.downloads()[0].text()
+}
+
+pub fn sample_cells(sheet: Str) -> List<Text> { csv.decode<Marked>(sheet, ',').map(it => it.mark) }
+
+test "case 8: the spreadsheet's last column says which bottles are made up" {
+  play(() => {
+    signed_in("admin").send(Server.sample.load())
+    (ann, bo) = (joined("ann"), reviewer("bo"))
+    record(ann, [dilution(2, 1, 10)])
+    correct(ann, bo, 1, Recipe { ..ann.send(Server.bottles.page(1)).recipe, name: "Renamed" })
+
+    sheet = download(ann, "/?sort=code")
+    expect sample_cells(sheet) == List<Text>.filled(17, "Yes") + ["No"]
+    expect sheet.lines()[0].ends_with(
+      "No.,Name,Substance,Solvent,Made from,Concentration,Unit,Recorded by,Recorded at,"
+        + "Prepared on,Expiry,State,Check dates,Sample"
+    )
+
+    expect sample_cells(download(ann, "/?day=2027-01-20")) == List<Text>.filled(10, "Yes")
   })
 }
