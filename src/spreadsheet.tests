@@ -1,7 +1,12 @@
 import test_tabs { wait }
-import server/scenarios
-import ./fixtures { stock }
+import server/scenarios { TestClient }
+import ../share/recipe { Recipe }
+import ./account { joined, signed_in }
+import ./bottles
+import ./fixtures { dilution, march_first, noon, stock }
 import ./main { play }
+import ./moves { Pick }
+import ./sample
 import ./scenes { analyst_with_bottles, correct, reviewer }
 
 data Exported { code: Text, figure: Text, unit: Text }
@@ -23,5 +28,51 @@ test "the download has the bottles that are listed, at the chosen date" with sce
     expect file.name == "register-2027-03-01.csv"
     expect csv.decode<Exported>(file.text(), ',').map(it => "{it.code} {it.figure} {it.unit}")
       == ["B-006 19.940 mg/L", "B-005 4.9850 mg/L", "B-004 5000.0 µg/L", "B-003 99.699 mg/L"]
+  })
+}
+
+data Marked { code: Text, mark: Text }
+
+Marked is csv.Csv {
+  code as "No."
+  mark as "Sample"
+}
+
+type Work = copied | diluted | renamed | discarded
+type Works = List<(Work, Pick)> where it.size <= 8
+
+// Does this to one of the bottles, unless that would be refused.
+fn work_on(ann: TestClient, bo: TestClient, work: Work, pick: Pick) {
+  number = pick % ann.send(Server.listing.page(Query {}, march_first)).total + 1
+  recipe = ann.send(Server.bottles.page(number)).recipe
+  _ = match work {
+    :copied => { _ = ann.send(Server.bottles.record(recipe)) }
+    :diluted => { _ = ann.send(Server.bottles.record(dilution(number, 1, 10))) }
+    :renamed => correct(ann, bo, number, Recipe { ..recipe, name: "Sample" })
+    :discarded => ann.send(Server.bottles.dispose(number, :discarded, "Used up"))
+  } catch refusal {
+    expect refusal.kind is :invalid
+  }
+}
+
+test "just the bottles that the sample loaded are marked, whatever is done" (
+  has_sample: Bool,
+  works: Works,
+) with scenarios {
+  play(() => {
+    if has_sample { signed_in("admin").send(Server.sample.load()) }
+    (ann, bo) = (joined("sample"), reviewer("bo"))
+    first_real = ann.send(Server.bottles.record(stock()))
+    made_up = List.filled_by(first_real - 1, i => codes.bottle(i + 1))
+    for (work, pick) in works { work_on(ann, bo, work, pick) }
+
+    for cutoff in [none, some(noon - 720h), some(noon)] {
+      for query in [Query {}, Query { filter: "kind:dilution", sort: "name" }] {
+        sheet = ann.send(Server.spreadsheet.text(query, march_first, cutoff))
+        for row in csv.decode<Marked>(sheet, ',') {
+          expect row.mark == if made_up.has(row.code) { "Yes" } else { "No" }
+        }
+      }
+    }
   })
 }
