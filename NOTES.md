@@ -80,8 +80,8 @@ The register:
 - Prepared, use-by and expiry dates are written as "30 June 2027" for every reader, and as 2027-06-30 in the spreadsheet.
 - The register opens on every bottle. It can be filtered by state and by "Check dates", and sorted by expiry, with none counting as latest.
 - There's no limit on what one account writes. A stock with thousands of descendants can only be corrected so many times (README.md, Size).
-- The spreadsheet has every page of what the register lists, with its search, filter and date. Its times are in UTC, and its last columns are "Prepared on", "Expiry", "State" and "Check dates".
+- The spreadsheet has every page of what the register lists, with its search, filter and date. Its times are in UTC, and its last columns are "Prepared on", "Expiry", "State", "Check dates" and "Sample".
 - Two names count as the same if they differ only in case, in spacing or in marks that don't show. Letters that only look alike, such as a Latin and a Cyrillic A, count as different.
 - A name stays with its account, even a disabled one, so someone who comes back by a new address adds an initial. No screen renames anyone who has joined.
 - The sample is refused if one of its people has an account's name. It has a bottle in each state.
-- Real work may follow the sample. Only the first screen says that the sample is made up, and not the spreadsheet.
+- Real work may follow the sample. The first screen says that the sample is made up. The spreadsheet's "Sample" is "Yes" for just the bottles that it loaded, even once they're corrected, and "No" for the rest, even their dilutions.

@@ -12,6 +12,7 @@ import ./clashes
 import ./docket
 import ./past
 import ./register { Bottle, Entry, Register, Signature }
+import ./sample_story
 import ./state { State }
 import ./wording
 
@@ -32,6 +33,7 @@ pub data Line {
   recorded_at: Moment,
   is_corrected: Bool,
   has_clash: Bool,
+  is_sample: Bool,
   is_under_review: Bool = false,
   changed_to: Text? = none,  // its concentration today, if it has been corrected since this line
 }
@@ -198,5 +200,6 @@ fn line(book: Register, listed: Listed) -> Line {
     recorded_at: listed.recorded.at,
     is_corrected: listed.entry.correction is not none,
     has_clash: clashes.has_clash(book, recipe),
+    is_sample: sample_story.is_made_up(listed.recorded),
   }
 }

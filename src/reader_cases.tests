@@ -28,7 +28,7 @@ fn record(analyst: TestClient, recipes: [Recipe]) {
 }
 
 // Returns Ann and Bo, on 12 March.
-pub fn three_days() -> (TestClient, TestClient) {
+fn three_days() -> (TestClient, TestClient) {
   wait(24h * 9)
   (ann, bo) = (joined("ann"), reviewer("bo"))
   record(ann, [weighing("Caffeine", 100, 100, 100), dilution(1, 10, 100)])
@@ -121,7 +121,7 @@ test "case 3: Enter leaves the source alone, unless the arrow keys have moved to
   })
 }
 
-pub fn after_case_3() -> (TestClient, TestClient) {
+fn after_case_3() -> (TestClient, TestClient) {
   (ann, bo) = three_days()
   record(ann, [dilution(2, 1, 10)])
   (ann, bo)
@@ -196,10 +196,10 @@ Marked is csv.Csv { mark as "Sample" }
 fn download(reader: TestClient, address: Str) -> Text {
   tab = reader.open_tab(address)
   tab.click("Download")
-  tab.downloads()[0].text()
+  tab.downloads().last()?.text() else panic("nothing was downloaded")
 }
 
-pub fn sample_cells(sheet: Str) -> List<Text> { csv.decode<Marked>(sheet, ',').map(it => it.mark) }
+fn sample_cells(sheet: Str) -> List<Text> { csv.decode<Marked>(sheet, ',').map(it => it.mark) }
 
 test "case 8: the spreadsheet's last column says which bottles are made up" {
   play(() => {

@@ -30,7 +30,7 @@ fn write_story(edit book: Register, now: Moment) {
   morning = zone.Zone.new_utc().start_of_day(time.date(now)) + 9h
   for i, step in sample_story.steps() {
     signed = Signature {
-      user_id: "sample {step.person.name}",
+      user_id: step.person.user_id(),
       name: step.person.full_name,
       at: morning - 24h * step.days_ago + 13m * i,
     }

@@ -1,6 +1,6 @@
 // The sample: two months in a laboratory that tests drinking water. Its people are made up.
 import ../share/recipe { Dilution, Mass, Name, Purity, Recipe, Unit, Volume, Weighing }
-import ./register { Comment, Reason, Verdict }
+import ./register { Comment, Reason, Signature, Verdict }
 
 pub table Person | full_name: Str {
   priya          | "Priya Nair"
@@ -9,6 +9,12 @@ pub table Person | full_name: Str {
   grace          | "Grace Okafor"
   martin         | "Martin Lindqvist"
 }
+
+// No account's id begins with this. It's in saved registers, so it mustn't change.
+const id_prefix = "sample "
+
+pub fn Person.user_id(self) -> Text { "{id_prefix}{@name}" }
+pub fn is_made_up(signed: Signature) -> Bool { signed.user_id.starts_with(id_prefix) }
 
 // A bottle is prepared on the day that it's recorded, and `keeps_days` gives its "Use by". No
 // proposal changes those dates.

@@ -236,7 +236,7 @@ fn last_cells(tab: BrowserTab) -> List<Text> {
   file = tab.downloads().last() else panic("nothing was downloaded")
   file.text().trim().lines().map(line => {
     cells = line.split(',').list()
-    "{cells[0]} {cells[cells.size - 4..].join("|")}"
+    "{cells[0]} {cells[cells.size - 5..].join("|")}"
   })
 }
 
@@ -255,13 +255,15 @@ test "case 7: a past date shows the expiry, state and marks of that day" {
 
     tab.visit("/?sort=code&day=2027-03-14&filter=state:in_use")
     expect last_cells(tab) == [
-      "No. Prepared on|Expiry|State|Check dates",
-      "B-001 2027-03-01|2027-04-30|In use|No",
-      "B-003 2027-03-08|2027-04-30|In use|No",
+      "No. Prepared on|Expiry|State|Check dates|Sample",
+      "B-001 2027-03-01|2027-04-30|In use|No|No",
+      "B-003 2027-03-08|2027-04-30|In use|No|No",
     ]
 
     tab.visit("/?filter=mark:check_dates")
-    expect last_cells(tab)[1..]
-      == ["B-005 2027-03-12|2027-03-05|Expired|Yes", "B-003 2027-03-08|2027-03-05|Expired|Yes"]
+    expect last_cells(tab)[1..] == [
+      "B-005 2027-03-12|2027-03-05|Expired|Yes|No",
+      "B-003 2027-03-08|2027-03-05|Expired|Yes|No",
+    ]
   })
 }

@@ -12,7 +12,7 @@ import ./state { State }
 
 const headings: List<Text> = [
   "No.", "Name", "Substance", "Solvent", "Made from", "Concentration", "Unit", "Recorded by",
-  "Recorded at", "Prepared on", "Expiry", "State", "Check dates",
+  "Recorded at", "Prepared on", "Expiry", "State", "Check dates", "Sample",
 ]
 
 // This has every page of what the register's screen lists for the same arguments.
@@ -41,8 +41,13 @@ fn cells(line: Line, day: time.Date) -> List<Text> {
     date_cell(line.prepared_on),
     date_cell(line.expiry),
     state_on(day, line.expiry, line.is_discarded).label,
-    if line.has_clash { "Yes" } else { "No" },
+    yes_or_no(line.has_clash),
+    yes_or_no(line.is_sample),
   ]
+}
+
+fn yes_or_no(is_so: Bool) -> Text {
+  if is_so { "Yes" } else { "No" }
 }
 
 fn date_cell(date: Day?) -> Text { "{date else return ""}" }

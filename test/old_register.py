@@ -12,9 +12,9 @@ TODAY = "2027-01-08"
 
 
 def last_cells(reader):
-    """Returns each bottle's "Prepared on", "Expiry", "State" and "Check dates"."""
+    """Returns each bottle's "Prepared on", "Expiry", "State", "Check dates" and "Sample"."""
     sheet = reader.call("spreadsheet/text", query={"sort": "code"}, day=TODAY, cutoff=None)
-    return [line.split(",")[-4:] for line in sheet.splitlines()[1:]]
+    return [line.split(",")[-5:] for line in sheet.splitlines()[1:]]
 
 
 def deeds(reader, bottle):
@@ -35,7 +35,7 @@ def correct(analyst, reviewer, bottle, **changes):
 
 def check():
     admin, ann = signed_in("admin@example.com"), signed_in("ann@example.com")
-    assert last_cells(ann) == [["", "", "In use", "No"]] * 2
+    assert last_cells(ann) == [["", "", "In use", "No", "No"]] * 2
     assert deeds(ann, 1) == [{"recorded": "1000.0 mg/L"}]
     assert deeds(ann, 2) == [{"recorded": "100.00 mg/L"}]
 
@@ -50,7 +50,7 @@ def check():
 
     correct(ann, admin, 1, prepared_on="2026-12-01", use_by="2026-12-31")
     assert deeds(ann, 2)[-1]["corrected"][0] == [{"label": "Expiry", "was": "none", "now": "31 December 2026"}]
-    assert last_cells(ann) == [["2026-12-01", "2026-12-31", "Expired", "No"], ["", "2026-12-31", "Expired", "No"]]
+    assert last_cells(ann) == [["2026-12-01", "2026-12-31", "Expired", "No", "No"], ["", "2026-12-31", "Expired", "No", "No"]]
 
 
 with tarfile.open(pathlib.Path(__file__).parent / "data" / "before_shelf_life.tar.gz") as saved:
