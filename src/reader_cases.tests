@@ -10,7 +10,7 @@ import ./bottles
 import ./fixtures { dilution, stock }
 import ./main { play }
 import ./sample
-import ./scenes { correct, is_left_of, reviewer }
+import ./scenes { correct, deciding, is_left_of, proposal, reviewer, rows }
 
 with scenarios, test_tabs
 
@@ -200,6 +200,58 @@ fn download(reader: TestClient, address: Str) -> Text {
 }
 
 fn sample_cells(sheet: Str) -> List<Text> { csv.decode<Marked>(sheet, ',').map(it => it.mark) }
+
+// Also returns the number of the proposal to rename B-009.
+fn after_case_6() -> (TestClient, TestClient, Int) {
+  (ann, bo) = after_case_5()
+  record(ann, [weighing("Caffeine", 1000, 100, 1000), dilution(8, 1, 10)])
+  renaming = proposal(ann, 9, dilution(8, 1, 10, name: "Renamed"))
+  correct(ann, bo, 8, weighing("Caffeine", 1000.001, 100, 1000))
+  (ann, bo, renaming)
+}
+
+fn last_change(tab: BrowserTab, number: Int) -> Text {
+  tab.visit("/bottles/{number}")
+  tab.texts(css(".history .changes"))[0]
+}
+
+test "case 6: two concentrations that would read alike get the figures that tell them apart" {
+  set_time_limit(120s)
+  play(() => {
+    (ann, bo, renaming) = after_case_6()
+    expect bo.send(deciding(bo, renaming, :approved)) fails e
+      and e.message.ends_with(". Concentration was 100.0000 mg/L, and is now 100.0001 mg/L.")
+
+    tab = ann.open_tab("/corrections/{renaming}")
+    expect rows(tab, "Changed since") == ["Concentration 100.0000 mg/L 100.0001 mg/L"]
+    expect last_change(tab, 8)
+      == "Mass 1000 mg → 1000.001 mg Concentration 1000.000 mg/L → 1000.001 mg/L"
+    expect last_change(tab, 9) == "Concentration 100.0000 mg/L → 100.0001 mg/L"
+    expect tab.texts(css(".figure")) == ["100.00 mg/L", "100.00 mg/L"]
+    expect last_change(tab, 2) == "Concentration 100.00 mg/L → 98.000 mg/L"
+    tab.visit("/")
+    expect tab.texts(css("tbody .figure"))[0] == "100.00 mg/L"
+  })
+}
+
+test "case 7: a change between two traces is put in words" {
+  set_time_limit(120s)
+  play(() => {
+    (ann, bo, _) = after_case_6()
+    trace = weighing("Caffeine", 0.001, 0.5, 100_000)
+    record(ann, [trace])
+    renaming = proposal(ann, 10, Recipe { ..trace, name: "Renamed" })
+    correct(ann, bo, 10, weighing("Caffeine", 0.001, 0.4, 100_000))
+
+    words = "changed and is still below 0.1 ng/L"
+    tab = ann.open_tab("/corrections/{renaming}")
+    expect rows(tab, "Changed since") == ["Purity 0.5 % 0.4 %", "Concentration < 0.1 ng/L {words}"]
+    expect last_change(tab, 10) == "Purity 0.5 % → 0.4 % Concentration {words}"
+    expect bo.send(deciding(bo, renaming, :approved)) fails e
+      and e.message.ends_with(". Concentration {words}.")
+    expect sample_cells(download(ann, "/")) == List<Text>.filled(10, "No")
+  })
+}
 
 test "case 8: the spreadsheet's last column says which bottles are made up" {
   play(() => {
