@@ -48,6 +48,7 @@ The register:
 
 - Masses are in mg, volumes in mL and purity in percent. The analyst chooses the unit that a bottle's concentration is shown in.
 - A concentration is kept to 10⁻¹² mg/L, and shown to five significant figures, with halves rounded up. One below 0.1 ng/L is shown as "< 0.1 ng/L".
+- In a history, a refusal or an out-of-date proposal's difference, two concentrations that differ but round alike both get the fewest further figures that tell them apart, even if the unit changes too. If both are below 0.1 ng/L, it says "changed and is still below 0.1 ng/L". Everything else keeps five figures, including the table of bottles that a correction reaches.
 - An aliquot has to be smaller than the final volume, and a weighing can't be over 2,000 mg for each mL.
 - A correction may change anything that was typed, including which bottle a dilution came from. That source has to have a lower number than the dilution, and may be discarded.
 - In "Diluted from", Enter with nothing typed leaves the source alone, and sends the form as it does in any other field. After a whole code, such as "B-008" or "b-008" but not "B-8", it picks that bottle once the server has answered, or else the field says why that can't be used. After other words it picks the first match. The arrow keys and a click pick any that's listed.

@@ -4,10 +4,13 @@ import ../share/codes
 import ../share/figures { without_end_zeros }
 import ../share/recipe { Recipe }
 import ../share/shelf_life { day_text, expiry_text }
+import ./concentration
 import ./register { Bottle, Correction, Entry, Register, Signature }
 
 pub data Fact { key label: Text, value: Text }
-pub data Difference { key label: Text, was: Text, now: Text }
+
+// If it's in words, `now` says what happened, and follows the label with no need for `was`.
+pub data Difference { key label: Text, was: Text, now: Text, is_in_words: Bool = false }
 
 pub Difference is fields.Fields
 
@@ -84,8 +87,7 @@ pub fn differences(earlier: Entry, later: Entry) -> List<Difference> {
 
   // This goes by value, since a small change may not show in five figures.
   if later.contents.concentration != earlier.contents.concentration {
-    (was, now) = (earlier.concentration_text(), later.concentration_text())
-    found.push(Difference { label: "Concentration", was, now })
+    found.push(concentration_difference(earlier, later))
   }
 
   if later.contents.expiry != earlier.contents.expiry {
@@ -94,6 +96,14 @@ pub fn differences(earlier: Entry, later: Entry) -> List<Difference> {
   }
 
   found
+}
+
+fn concentration_difference(earlier: Entry, later: Entry) -> Difference {
+  (first, second) = (earlier.contents.concentration, later.contents.concentration)
+  (was, now) = concentration.texts_apart((first, earlier.recipe.unit), (second, later.recipe.unit))
+  in_figures = Difference { label: "Concentration", was, now }
+  if not concentration.is_trace(max(first, second)) { return in_figures }
+  Difference { ..in_figures, now: "changed and is still below 0.1 ng/L", is_in_words: true }
 }
 
 pub fn changes_since(bottle: Bottle, version: Int) -> List<Difference> {
@@ -122,8 +132,11 @@ fn shown(value: Text?) -> Text {
   if typed == blank { "“{blank}”" } else { typed }
 }
 
-pub fn sentences(found: [Difference]) -> Text {
-  found.map(it => "{it.label} was {it.was}, and is now {it.now}.").join(" ")
+pub fn sentences(found: [Difference]) -> Text { found.map(sentence).join(" ") }
+
+fn sentence(it: Difference) -> Text {
+  if it.is_in_words { return "{it.label} {it.now}." }
+  "{it.label} was {it.was}, and is now {it.now}."
 }
 
 pub fn summary(found: [Difference]) -> Text {

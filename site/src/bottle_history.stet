@@ -58,7 +58,11 @@ view Changes(differences: [Difference]) {
     for difference in differences {
       <p>
         <small>{difference.label}</small>
-        <Change difference={difference} is_marked={true}/>
+        if difference.is_in_words {
+          <ins>{difference.now}</ins>
+        } else {
+          <Change difference={difference} is_marked={true}/>
+        }
       </p>
     }
   </div>
