@@ -20,11 +20,11 @@ def dilution(source, aliquot):
     return {"name": "Dilution", "method": method} | FLASK
 
 
-def fill(analyst):
+def fill(analyst, bottles=BOTTLES):
     analyst.call("bottles/record", recipe=stock(100))
     for source in range(1, CHAIN):
         analyst.call("bottles/record", recipe=dilution(source, 99))
-    recipes = [dilution(i % CHAIN + 1, 10) for i in range(BOTTLES - CHAIN)]
+    recipes = [dilution(i % CHAIN + 1, 10) for i in range(bottles - CHAIN)]
     with ThreadPoolExecutor(8) as pool:
         list(pool.map(lambda recipe: analyst.call("bottles/record", recipe=recipe), recipes))
 
