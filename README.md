@@ -15,7 +15,7 @@ Open http://127.0.0.1:8081 and sign in. As the admin, you can load the sample la
     stet accept            # records the saved types, after they change
     stet release           # writes the server, with the page in it, to out/
 
-No command runs the script in slow/, which takes over a minute. After `stet build`, run it in an empty folder, with PROGRAM set to the whole path of tmp/main, PORT to a free port and URL to that port's http address.
+No command runs the script in slow/, which can take over a minute. After `stet build`, run it in an empty folder, with PROGRAM set to the whole path of tmp/main, PORT to a free port and URL to that port's http address.
 
 ## What's proved
 
@@ -66,12 +66,15 @@ The proofs take Stet's store on trust, and can't stop someone who has the data f
 - That a name which has signed anything never goes to someone else, and that the sample signs in no account's name. Every change is proved to pass those checks, but their search of the register is only tested.
 - That the sample's story keeps the rules that it's let off. A test replays it a step at a time.
 - That whole histories agree with a plain model, now and at every past time. These are random, with two substances, changes of name, unit or date alone, amendments, rejections, withdrawals, discards and restorations. Others go through the server, which has to repeat what its list, its bottles' pages and its spreadsheet said at each time.
-- All that the page and the spreadsheet show, including the rounding to five figures, the units, the filters, the reader's day, which bottle is named as setting an expiry, who is named as amending, a proposal's list of amendments, and the difference that comes with a proposal or a refusal.
+- All that the page and the spreadsheet show, including the rounding to five figures, the further figures that tell two concentrations apart, which bottles are marked "Sample", the units, the filters, the reader's day, which bottle is named as setting an expiry, who is named as amending, a proposal's list of amendments, and the difference that comes with a proposal or a refusal.
+- That a bottle's page and the list show nothing of one date under another, offline or with a server that hangs.
+- That Enter in "Diluted from" picks only a bottle that was asked for, on each form and on a slow network.
+- That an arrow has the old value on its left in any script. That's measured in Chromium.
 - Which bottles are marked "Under review", and how many the list of corrections says that each reaches. src/outline.stet finds those by a quicker way than a preview does, and tests compare the two.
 - That visitors and people who have left see nothing, and that only admins see email addresses. Everyone who is signed in may read every row, so no row is `Private`. The register is instead a private field of State, which src/access.stet hands out.
-- That a register from before bottles had dates still opens, and can be corrected and amended. test/old_register.py starts on one that the release of that time saved.
+- That a register from before bottles had dates still opens, and can be corrected and amended. test/old_register.py starts on one that the release of that time saved. test/old_sample.py starts on one from before the "Sample" column, and checks that each bottle and correction reads as it did.
 - Stale screens, two people acting at once, lost replies, crashes and restarts.
-- Size. test/large_register.py corrects two stocks that have 9,999 descendants each, one of them in a single chain, and slow/many_proposals.py then opens the screens with 4,500 proposals waiting. test/many_amendments.py amends one such correction 2,000 times. Most screens scan the whole register, and a past date copies it. Tried by hand, each answered within a second with 100,000 bottles in small families, half of them discarded. An approval saves each bottle's whole history again. So a stock with 9,999 descendants takes about 33 corrections if it has both dates, or 3 if their texts are as large as can be. The next is refused, and nothing is saved.
+- Size. test/large_register.py corrects two stocks that have 9,999 descendants each, one of them in a single chain, and slow/many_proposals.py then asks for every screen's data with 4,500 proposals waiting. test/waiting_proposals.py does that with 4,125 proposals, in families of 2,500. test/many_amendments.py amends one such correction 2,000 times. Most screens scan the whole register, and a past date copies it. Tried by hand, each answered within a second with 100,000 bottles in small families, half of them discarded. An approval saves each bottle's whole history again. So a stock with 9,999 descendants takes about 33 corrections if it has both dates, or 3 if their texts are as large as can be. The next is refused, and nothing is saved.
 
 ## Limits
 
