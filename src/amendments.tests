@@ -25,7 +25,8 @@ fn proposer() -> TestClient {
 }
 
 fn summaries(reader: TestClient) -> List<Text> {
-  reader.send(Server.docket.list()).map(it => it.summary)
+  reader.send(Server.docket.list())
+    .map(item => item.differences.map(it => "{it.label} {it.was} → {it.now}").join("; "))
 }
 
 test "the proposer, a reviewer or an admin amends, and an approval gives what was last said" {

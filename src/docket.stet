@@ -15,7 +15,6 @@ pub data Item {
   code: Text,
   bottle: Text,
   differences: List<Difference>,
-  summary: Text,  // the differences as one text, for the search
   status: Status,
   reached: Int,
   proposed_by: Text,
@@ -92,13 +91,11 @@ fn reach_counts(book: Register) -> Map<Int, Int> {
 fn item(book: Register, number: Int, reached: Int) -> Item {
   correction = book.correction(number)
   name = book.bottle(correction.bottle).latest().recipe.name
-  differences = wording.proposed(book, correction)
   Item {
     number,
     code: codes.correction(number),
     bottle: "{codes.bottle(correction.bottle)} {name}",
-    summary: wording.summary(differences),
-    differences,
+    differences: wording.proposed(book, correction),
     status: status(book, number, correction),
     reached,
     proposed_by: correction.signed.name,

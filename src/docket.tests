@@ -1,4 +1,4 @@
-import test_tabs { css }
+import test_tabs { BrowserTab, css, wait }
 import server/scenarios { TestClient }
 import ./account { joined }
 import ./fixtures { dilution, stock }
@@ -29,6 +29,30 @@ test "corrections are listed with how far they reach, and the undecided ones com
       "C-004 B-001 Caffeine stock Purity 95 % → 90 % 0 Mar 1, 2027 ann Rejected by bo",
       "C-002 B-001 Caffeine stock Purity 99.5 % → 95 % 4 Mar 1, 2027 ann Approved by bo",
     ]
+  })
+}
+
+fn listed_codes(tab: BrowserTab) -> Text {
+  wait(1s)  // A search waits for a pause in the typing.
+  tab.texts(css("tbody .code")).join(" ")
+}
+
+test "corrections are searched by all that's shown, sorted, and filtered by status" {
+  play(() => {
+    tab = busy_laboratory().0.open_tab("/corrections")
+    for (search, found) in [
+      ("aliquot → 10", "C-003"), ("spike", "C-001"), ("bo", "C-006 C-004 C-002"),
+    ] {
+      tab.type("Search", search)
+      expect listed_codes(tab) == found
+    }
+
+    tab.type("Search", "")
+    tab.click("No.")
+    expect listed_codes(tab) == "C-001 C-002 C-003 C-004 C-005 C-006"
+    tab.click(css(".toolbar button", text: "Status"))
+    tab.click(css("[popover] label", showing: "Waiting"))
+    expect listed_codes(tab) == "C-003 C-006"
   })
 }
 

@@ -138,7 +138,3 @@ fn sentence(it: Difference) -> Text {
   if it.is_in_words { return "{it.label} {it.now}." }
   "{it.label} was {it.was}, and is now {it.now}."
 }
-
-pub fn summary(found: [Difference]) -> Text {
-  found.map(it => "{it.label} {it.was} → {it.now}").join("; ")
-}

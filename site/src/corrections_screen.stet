@@ -1,4 +1,5 @@
 // Every correction that has ever been proposed, with those that are waiting first.
+import fields
 import locale
 import extra/data_table { FilterOption, column }
 import ../../src/docket { Item, Status }
@@ -20,20 +21,30 @@ table tone_for(status: Status) -> Literal {
   :out_of_date or :withdrawn => "muted"
 }
 
+// The search reads `summary`, which is the text that's drawn for the differences.
+data Row { item: Item, summary: Text }
+
+Row is fields.Fields
+
+fn Row.new(item: Item) -> Row {
+  Row { item, summary: item.differences.map(it => "{it.label} {it.was} → {it.now}").join("; ") }
+}
+
 view CorrectionsScreen() at "/corrections" in Shell {
   live items = await Server.docket.list()
-  live open_first = @items.sorted_by(it => (it.decided_by is not none, -it.number))
+  live open_first =
+    @items.sorted_by(it => (it.decided_by is not none, -it.number)).map(it => Row(it))
   live statuses = Status.all.map(it => FilterOption { value: it.name, label: words_for(it) })
   live columns = [
-    column("code", "No.", cell_class: "card-top"),
-    column("bottle", "Correction", cell_class: "wrap", also_shows: ["summary"]),
-    column("reached", "Bottles reached"),
-    column("proposed_at", "Proposed", also_shows: ["proposed_by"]),
-    column("status", "Status", options: @statuses, cell_class: "card-top", also_shows: [
-      "decided_by",
+    column("item.code", "No.", cell_class: "card-top"),
+    column("item.bottle", "Correction", cell_class: "wrap", also_shows: ["summary"]),
+    column("item.reached", "Bottles reached"),
+    column("item.proposed_at", "Proposed", also_shows: ["item.proposed_by"]),
+    column("item.status", "Status", options: @statuses, cell_class: "card-top", also_shows: [
+      "item.decided_by",
     ]),
   ]
-  live table = data_table.table(@open_first, it => it.code, @columns)
+  live table = data_table.table(@open_first, it => it.item.code, @columns)
 
   <title>"Corrections"</title>
   <hgroup>
@@ -41,24 +52,26 @@ view CorrectionsScreen() at "/corrections" in Shell {
   </hgroup>
   <div class="row toolbar">
     <data_table.Search table={@table}/>
-    <data_table.Filter table={@table} field="status"/>
+    <data_table.Filter table={@table} field="item.status"/>
   </div>
   <data_table.Table
     table={@table}
     label="Corrections"
     empty="No corrections yet. To propose one, open a bottle in the register."
   >
-    view cell(item, field) { <ItemCell item={item} field={field}/> }
+    view cell(row, field) { <ItemCell item={row.item} field={field}/> }
   </data_table.Table>
   <data_table.Footer table={@table}/>
 }
 
 view ItemCell(item: Item, field: Str) {
   match field {
-    "code" => <a class="code row-link" href="/corrections/{item.number}">{item.code}</a>
-    "bottle" => <div>{item.bottle} <small><Summary differences={item.differences}/></small></div>
-    "reached" => "{item.reached}"
-    "proposed_at" => <div>
+    "item.code" => <a class="code row-link" href="/corrections/{item.number}">{item.code}</a>
+    "item.bottle" => <div>
+      {item.bottle} <small><Summary differences={item.differences}/></small>
+    </div>
+    "item.reached" => "{item.reached}"
+    "item.proposed_at" => <div>
       {locale.moment_date(item.proposed_at)} <small>{item.proposed_by}</small>
     </div>
     else => <div>
