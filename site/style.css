@@ -182,7 +182,6 @@ form > footer { justify-content: start; border: 0; padding-top: 0 }
 .sign-in-again[open] { display: grid; gap: 1rem }
 .sign-in-again > .row { order: -1 }
 .sign-in-again::backdrop { background: var(--background) }
-fieldset[name=code] { display: contents }
 
 @media print {
   .not-printed, .toolbar { display: none }

@@ -2,10 +2,10 @@ import server/access_test { Customer }
 import server/scenarios { anonymous }
 import server/two_worlds
 import ../share/recipe { Recipe }
-import ./account { joined, signed_in }
+import ./account { signed_in }
 import ./fixtures { dilution, march, stock }
 import ./main { play }
-import ./people { invited }
+import ./people { id_of, invited }
 import ./register { Act }
 import ./scenes { amending, deciding, proposal }
 import ./bottles
@@ -24,7 +24,7 @@ test "each route refuses those who may not use it" with scenarios {
 test "only admins can tell what someone's email address is" with scenarios {
   set_time_limit(5m)
   two_worlds.run(play, worlds => {
-    (admin, (bo, _)) = (signed_in("admin"), invited("bo"))
+    (admin, bo) = (signed_in("admin"), invited("bo"))
     _ = worlds.secretly_either(
       owner: admin,
       outsiders: [bo, anonymous()],
@@ -37,7 +37,7 @@ test "only admins can tell what someone's email address is" with scenarios {
 test "a visitor can't tell what's in the register" with scenarios {
   set_time_limit(5m)
   two_worlds.run(play, worlds => {
-    ann = joined("ann")
+    ann = invited("ann")
     _ = worlds.secretly(
       owner: ann,
       outsiders: [anonymous()],
@@ -55,11 +55,11 @@ const closed_to_visitors = """
 // This is called for each of two users, on one server. If the test can't make an export work, it
 // prints a line to add here, and a release waits for that.
 fn set_up_users(name: Str) -> Customer {
-  (analyst, signed_out, admin) = (joined(name), joined("old-{name}"), signed_in("admin"))
+  (analyst, signed_out, admin) = (invited(name), invited("old-{name}"), signed_in("admin"))
   expect signed_out.post("/_calls/sign_out", "").status() == 204
-  (reviewer, _) = invited("reviewer-{name}", :reviewer)
-  (leaver, leaver_id) = invited("left-{name}", :admin)
-  admin.send(Server.people.set_disabled(leaver_id, true))
+  reviewer = invited("reviewer-{name}", :reviewer)
+  leaver = invited("left-{name}", :admin)
+  admin.send(Server.people.set_disabled(id_of(admin, "left-{name}"), true))
   bottle = analyst.send(Server.bottles.record(stock()))
   reviewer.send(deciding(reviewer, proposal(analyst, bottle, stock(purity: 95)), :rejected))
   waiting = proposal(analyst, bottle, Recipe { ..stock(purity: 96), use_by: march(31) })

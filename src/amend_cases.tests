@@ -3,11 +3,11 @@
 import test_tabs { BrowserTab, css, wait }
 import server/scenarios { TestClient }
 import ../share/recipe { Day, Purity, Recipe }
-import ./account { joined }
 import ./amendments
 import ./bottles
 import ./fixtures { day, dilution, march, stock }
 import ./main { play }
+import ./people { invited }
 import ./scenes { amending, concentrations, correct, deciding, proposal, reviewer, rows }
 
 with scenarios, test_tabs
@@ -44,7 +44,7 @@ const second_amendment = "Mar 10, 2027 9:00 AM Purity 98 % → 98.5 % "
 // This and the next are on 10 March.
 fn after_case_1() -> Lab {
   wait(24h * 9)
-  lab = Lab { ann: joined("ann"), al: joined("al"), bo: reviewer("bo"), cy: reviewer("cy") }
+  lab = Lab { ann: invited("ann"), al: invited("al"), bo: reviewer("bo"), cy: reviewer("cy") }
   for recipe in [weighed(100, june_end), Recipe { ..dilution(1, 10, 100), prepared_on: march(2) }] {
     _ = lab.ann.send(Server.bottles.record(recipe))
   }

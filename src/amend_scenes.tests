@@ -2,10 +2,11 @@
 import test_tabs { css, wait }
 import server/scenarios
 import ../share/recipe { Percent, Recipe }
-import ./account { joined, signed_in }
+import ./account { signed_in }
 import ./amendments
 import ./fixtures { dilution, stock }
 import ./main { play }
+import ./people { invited }
 import ./scenes { amending, analyst_with_bottles, deciding, proposal, reviewer, rows }
 
 with scenarios, test_tabs
@@ -38,7 +39,7 @@ test "the form opens on what's now proposed, with its preview, and any field can
 
 test "only a waiting proposal offers \"Amend\", to its proposer, reviewers and admins" {
   play(() => {
-    (ann, bo, cy) = (analyst_with_bottles(), reviewer("bo"), joined("cy"))
+    (ann, bo, cy) = (analyst_with_bottles(), reviewer("bo"), invited("cy"))
     for purity in [95, 96] { _ = proposal(ann, 1, stock(purity: Percent(purity))) }
     expect [copy ann, copy bo, copy cy, signed_in("admin")].map(it => {
       it.open_tab("/corrections/1").is_visible("Amend")

@@ -2,7 +2,6 @@
 import tasks
 import server/scenarios { TestClient, kill, start, wait }
 import ../share/recipe { Percent }
-import ./account { joined }
 import ./bottles
 import ./corrections
 import ./docket
@@ -32,12 +31,12 @@ fn summaries(reader: TestClient) -> List<Text> {
 test "the proposer, a reviewer or an admin amends, and an approval gives what was last said" {
   play(() => {
     ann = proposer()
-    amenders = [copy ann, reviewer("bo"), invited("di", :admin).0]
+    amenders = [copy ann, reviewer("bo"), invited("di", :admin)]
     for i, purity in [93, 94, 95] {
       amenders[i].send(amending(1, seen: i, stock(purity: Percent(purity))))
     }
 
-    expect joined("ed").send(amending(1, seen: 3, stock(purity: 96))) fails e
+    expect invited("ed").send(amending(1, seen: 3, stock(purity: 96))) fails e
       and e.kind is :forbidden
     expect summaries(ann) == ["Purity 99.5 % → 95 %"] and concentrations(ann) == as_recorded
     cy = reviewer("cy")

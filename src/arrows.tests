@@ -2,10 +2,10 @@
 import test_tabs { BrowserTab, css }
 import server/scenarios
 import ../share/recipe { Name, Recipe, Weighing }
-import ./account { joined }
 import ./bottles
 import ./fixtures { dilution, stock }
 import ./main { play }
+import ./people { invited }
 import ./scenes { amending, correct, is_left_of, proposal, reviewer }
 
 with scenarios, test_tabs
@@ -43,7 +43,7 @@ fn expect_forward_arrows(tab: BrowserTab, count: Int) {
 test "every arrow points from the old value to the new, in any script and on any screen" {
   set_time_limit(5m)
   play(() => {
-    (ann, bo) = (joined("ann"), reviewer("bo"))
+    (ann, bo) = (invited("ann"), reviewer("bo"))
     (first, later) = (recipes()[0], recipes()[1..].map(it => it))
     for recipe in [first, dilution(1, 1, 10), stock()] {
       _ = ann.send(Server.bottles.record(recipe))

@@ -1,30 +1,30 @@
 import test_tabs { BrowserTab, css, wait }
 import server/scenarios { anonymous }
-import ./account { joined }
 import ./fixtures { dilution, stock }
 import ./main { play }
+import ./people { invited }
 import ./scenes { analyst_with_bottles }
 
 with scenarios
 
 test "bottles are numbered in the order that they're recorded" {
   play(() => {
-    expect joined("ann").send(Server.bottles.record(stock())) == 1
-    expect joined("bo").send(Server.bottles.record(stock())) == 2
+    expect invited("ann").send(Server.bottles.record(stock())) == 1
+    expect invited("bo").send(Server.bottles.record(stock())) == 2
     expect anonymous().send(Server.bottles.record(stock())) fails e and e.kind is :signed_out
   })
 }
 
 test "a weighing that no flask could hold is refused" {
   play(() => {
-    expect joined("ann").send(Server.bottles.record(stock(mass: 200_001))) fails e
+    expect invited("ann").send(Server.bottles.record(stock(mass: 200_001))) fails e
       and e.message == "That's over 2,000 mg in each mL. Check the mass and the volume."
   })
 }
 
 test "a dilution needs a source that exists, and an aliquot that's less than its volume" {
   play(() => {
-    ann = joined("ann")
+    ann = invited("ann")
     _ = ann.send(Server.bottles.record(stock()))
     expect ann.send(Server.bottles.record(dilution(2, 10, 100))) fails e
       and e.message == "There's no bottle B-002 to dilute."
@@ -73,7 +73,7 @@ pub fn type_weighing(tab: BrowserTab) {
 
 test "an analyst sees a weighing's concentration, records it and dilutes it" with test_tabs {
   play(() => {
-    tab = joined("ann").open_tab("/")
+    tab = invited("ann").open_tab("/")
     tab.click("Record a bottle")
     type_weighing(tab)
     expect tab.texts(css(".bottle-label .figure")) == ["1227.0 mg/L"]
@@ -116,7 +116,7 @@ test "a source is picked by searching, and typing over it takes the choice back"
 
 test "a mistake is explained, and what was typed stays" with test_tabs {
   play(() => {
-    tab = joined("ann").open_tab("/bottles/new")
+    tab = invited("ann").open_tab("/bottles/new")
     type_weighing(tab)
     tab.type("Purity (%)", "980")
     tab.click("Record")
@@ -130,7 +130,7 @@ test "a mistake is explained, and what was typed stays" with test_tabs {
 
 test "a bottle is recorded once, whatever the network does" with test_tabs {
   play(() => {
-    ann = joined("ann")
+    ann = invited("ann")
     tab = ann.open_tab("/bottles/new")
     type_weighing(tab)
     tab.set_network(each(:lost_request(1), :lost_reply(1), :repeat(5s)))

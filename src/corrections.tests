@@ -43,7 +43,7 @@ test "a review offers each person just the verdicts that the server takes from t
 
 test "an admin can't approve their own correction either" {
   play(() => {
-    (ann, (di, _)) = (analyst_with_bottles(), invited("di", :admin))
+    (ann, di) = (analyst_with_bottles(), invited("di", :admin))
     number = proposal(di, 1, stock(purity: 95))
     expect di.send(deciding(di, number, :approved)) fails e
       and e.message == "You proposed this, so someone else has to review it."

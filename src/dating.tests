@@ -1,10 +1,11 @@
 import test_tabs { css, open_blank_tab, wait }
 import server/scenarios { move_clock }
-import ./account { joined, sign_in_by_form }
+import ./account { sign_in_by_form }
 import ./bottles { type_weighing }
 import ./corrections
 import ./fixtures { day, march, stock }
 import ./main { play }
+import ./people { invited }
 import ./scenes { analyst_with_bottles, proposal, rows }
 
 test "tomorrow in UTC has come, from the first moment of today to the last" {
@@ -15,7 +16,7 @@ test "tomorrow in UTC has come, from the first moment of today to the last" {
 
 test "a new bottle needs a date that has come, and can't be used up before it" with scenarios {
   play(() => {
-    ann = joined("ann")
+    ann = invited("ann")
     (recipe, refusal) = each(
       (Recipe { ..stock(), prepared_on: none }, "Enter the date that it was prepared on."),
       (
@@ -80,7 +81,7 @@ test "the form starts at the reader's today, which the server takes" with scenar
 
 test "a date is from 2000 to 2099" with scenarios, test_tabs {
   play(() => {
-    tab = joined("ann").open_tab("/bottles/new")
+    tab = invited("ann").open_tab("/bottles/new")
     type_weighing(tab)
     tab.type("Prepared on", "1999-12-31")
     tab.type("Use by (optional)", "2100-01-01")

@@ -1,8 +1,8 @@
 import test_tabs { BrowserTab, css, wait }
 import server/scenarios { TestClient }
-import ./account { joined }
 import ./fixtures { dilution, stock }
 import ./main { play }
+import ./people { invited }
 import ./scenes { analyst_with_bottles, correct, deciding, proposal, reviewer, rows }
 
 with scenarios, test_tabs
@@ -77,6 +77,6 @@ test "a bottle is marked if it has been corrected, or if a waiting correction wo
 
 test "with no corrections, the list says how to propose one" {
   play(() => {
-    expect joined("ann").open_tab("/corrections").has_text(css("main"), "No corrections yet.")
+    expect invited("ann").open_tab("/corrections").has_text(css("main"), "No corrections yet.")
   })
 }

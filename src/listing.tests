@@ -1,10 +1,11 @@
 import test_tabs { BrowserTab, css, open_blank_tab, wait }
 import server/scenarios { TestClient }
 import ../share/recipe { Recipe }
-import ./account { joined, sign_in_by_form }
+import ./account { sign_in_by_form }
 import ./bottles
 import ./fixtures { day, dilution, march, march_first, six_recipes, stock }
 import ./main { play }
+import ./people { invited }
 import ./scenes { analyst_with_bottles, correct, reviewer, rows }
 
 with scenarios, test_tabs
@@ -59,7 +60,7 @@ test "a search may have 1,000 characters, and no more" {
 
 test "an empty register says so, and a long one comes in pages" {
   play(() => {
-    ann = joined("ann")
+    ann = invited("ann")
     tab = ann.open_tab("/")
     expect tab.is_visible("No bottles have been recorded yet.")
     for _ in 0..27 { _ = ann.send(Server.bottles.record(stock())) }

@@ -5,10 +5,11 @@ import test_server
 import test_tabs { BrowserTab, css, wait }
 import server/scenarios { TestClient }
 import ../share/recipe { Mass, Name, Purity, Recipe, Volume, Weighing }
-import ./account { joined, signed_in }
+import ./account { signed_in }
 import ./bottles
 import ./fixtures { dilution, stock }
 import ./main { play }
+import ./people { invited }
 import ./sample
 import ./scenes { correct, deciding, is_left_of, proposal, reviewer, rows }
 
@@ -30,7 +31,7 @@ fn record(analyst: TestClient, recipes: [Recipe]) {
 // Returns Ann and Bo, on 12 March.
 fn three_days() -> (TestClient, TestClient) {
   wait(24h * 9)
-  (ann, bo) = (joined("ann"), reviewer("bo"))
+  (ann, bo) = (invited("ann"), reviewer("bo"))
   record(ann, [weighing("Caffeine", 100, 100, 100), dilution(1, 10, 100)])
   record(ann, [weighing("Atrazine", 50, 100, 100), dilution(3, 1, 10)])
   wait(24h)
@@ -256,7 +257,7 @@ test "case 7: a change between two traces is put in words" {
 test "case 8: the spreadsheet's last column says which bottles are made up" {
   play(() => {
     signed_in("admin").send(Server.sample.load())
-    (ann, bo) = (joined("ann"), reviewer("bo"))
+    (ann, bo) = (invited("ann"), reviewer("bo"))
     record(ann, [dilution(2, 1, 10)])
     correct(ann, bo, 1, Recipe { ..ann.send(Server.bottles.page(1)).recipe, name: "Renamed" })
 

@@ -1,10 +1,10 @@
 // Deciding on a correction, through the page.
 import test_tabs { becomes_true, css, wait }
 import server/scenarios
-import ./account { joined }
 import ./bottles
 import ./fixtures { dilution, stock }
 import ./main { play }
+import ./people { invited }
 import ./scenes {
   analyst_with_bottles, as_recorded, concentrations, correct, deciding, proposal, reviewer, rows,
   with_new_purity,
@@ -62,7 +62,7 @@ test "the proposer can only withdraw, and another analyst can only read" {
   play(() => {
     ann = analyst_with_bottles()
     _ = proposal(ann, 1, stock(purity: 95))
-    other = joined("cy").open_tab("/corrections/1")
+    other = invited("cy").open_tab("/corrections/1")
     expect other.is_visible("Only a reviewer can approve or reject a correction.")
     expect other.count(css(".decision")) == 0
 

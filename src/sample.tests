@@ -1,11 +1,11 @@
 import test_tabs { css }
 import server/scenarios { move_clock }
-import ./account { joined, signed_in }
+import ./account { signed_in }
 import ./bottles
 import ./docket
 import ./fixtures { day, noon, stock }
 import ./main { play }
-import ./people
+import ./people { invited }
 import ./scenes { analyst_with_bottles, reviewer }
 
 test "an admin loads the sample laboratory, once" with scenarios, test_tabs {
@@ -25,7 +25,7 @@ test "an admin loads the sample laboratory, once" with scenarios, test_tabs {
 
 test "the sample is only for an admin, and only for an empty register" with scenarios, test_tabs {
   play(() => {
-    for person in [joined("cy"), reviewer("bo")] {
+    for person in [invited("cy"), reviewer("bo")] {
       expect not person.open_tab("/").is_visible("Load the sample laboratory")
       expect person.send(Server.sample.load()) fails e and e.kind is :forbidden
     }

@@ -21,12 +21,12 @@ pub const with_new_purity =
 
 // Returns an analyst, Ann, who has recorded the fixtures' six bottles.
 pub fn analyst_with_bottles() -> TestClient {
-  (ann, _) = invited("ann")
+  ann = invited("ann")
   for recipe in six_recipes() { _ = ann.send(Server.bottles.record(recipe)) }
   ann
 }
 
-pub fn reviewer(name: Str) -> TestClient { invited(name, :reviewer).0 }
+pub fn reviewer(name: Str) -> TestClient { invited(name, :reviewer) }
 
 // Proposes a correction, and returns its number.
 pub fn proposal(analyst: TestClient, bottle: Int, recipe: Recipe) -> Int {

@@ -41,7 +41,7 @@ const marked = "tr:has(.check-dates) .row-link"
 // This and the next two are on 10 March.
 fn after_case_1() -> Lab {
   wait(24h * 9)
-  lab = Lab { ann: invited("ann").0, bo: reviewer("bo") }
+  lab = Lab { ann: invited("ann"), bo: reviewer("bo") }
   _ = lab.record(Recipe { ..stock(purity: 100, mass: 100), use_by: day("2027-06-30") })
   _ = lab.record(made(1, 10, 100, march(2), day("2027-12-31")))
   _ = lab.record(made(2, 1, 100, march(8), none))

@@ -1,11 +1,12 @@
 import test_tabs { wait }
 import server/scenarios { TestClient }
 import ../share/recipe { Recipe }
-import ./account { joined, signed_in }
+import ./account { signed_in }
 import ./bottles
 import ./fixtures { dilution, march_first, noon, stock }
 import ./main { play }
 import ./moves { Pick }
+import ./people { invited }
 import ./sample
 import ./scenes { analyst_with_bottles, correct, reviewer }
 
@@ -61,7 +62,7 @@ test "just the bottles that the sample loaded are marked, whatever is done" (
 ) with scenarios {
   play(() => {
     if has_sample { signed_in("admin").send(Server.sample.load()) }
-    (ann, bo) = (joined("sample"), reviewer("bo"))
+    (ann, bo) = (invited("sample"), reviewer("bo"))
     first_real = ann.send(Server.bottles.record(stock()))
     made_up = List.filled_by(first_real - 1, i => codes.bottle(i + 1))
     for (work, pick) in works { work_on(ann, bo, work, pick) }
