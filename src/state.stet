@@ -20,7 +20,7 @@ pub type UserName = Text
   where not it.is_blank() and it.char_count() <= 100, "Enter a name of up to 100 characters."
 
 pub type State {
-  // By user id. Show these to others, and not email addresses.
+  // By user id. Others see these, and only admins see email addresses.
   pub names: store.Table<Text, UserName> = store.Table(),
   register: Register = Register {},
   pub readonly has_sample: Bool = false,
@@ -37,7 +37,7 @@ pub const store_options: saved_state.Options = saved_state.Options {
     token_transport: :cookie,
     names: :confirmed_emails,
     // So that an admin who leaves can be removed by another. Any admin can then demote or disable
-    // the rest, so say that in your README.
+    // the rest.
     top_role: Role.admin.rank(),
   },
 }
