@@ -1,13 +1,12 @@
 import server/access_test { Customer }
 import server/scenarios { anonymous }
 import server/two_worlds
-import ../share/recipe { Recipe }
 import ./account { signed_in }
 import ./fixtures { dilution, march, stock }
 import ./main { play }
 import ./people { id_of, invited }
 import ./register { Act }
-import ./scenes { amending, deciding, proposal }
+import ./scenes { amending, deciding, dispose, proposal }
 import ./bottles
 
 // Everyone who is signed in shares one register, so this only tests who is refused. It finds each
@@ -61,15 +60,12 @@ fn set_up_users(name: Str) -> Customer {
   admin.send(Server.people.set_disabled(id_of(admin, "left-{name}"), true))
   bottle = analyst.send(Server.bottles.record(stock()))
   reviewer.send(deciding(reviewer, proposal(analyst, bottle, stock(purity: 95)), :rejected))
-  waiting = proposal(analyst, bottle, Recipe { ..stock(purity: 96), use_by: march(31) })
-  analyst.send(amending(waiting, seen: 0, Recipe { ..stock(purity: 97), use_by: march(31) }))
-  diluted =
-    analyst.send(Server.bottles.record(Recipe { ..dilution(bottle, 1, 10), use_by: march(31) }))
+  waiting = proposal(analyst, bottle, stock(purity: 96, use_by: march(31)))
+  analyst.send(amending(waiting, seen: 0, stock(purity: 97, use_by: march(31))))
+  diluted = analyst.send(Server.bottles.record(dilution(bottle, 1, 10, use_by: march(31))))
   rediluted = proposal(analyst, diluted, dilution(bottle, 2, 10))
   analyst.send(amending(rediluted, seen: 0, dilution(bottle, 3, 10)))
-  for act in Act.all {
-    analyst.send(Server.bottles.dispose(diluted, act, "Used up"))
-  }
+  for act in Act.all { dispose(analyst, diluted, act) }
 
   Customer {
     people: [copy reviewer, copy analyst],

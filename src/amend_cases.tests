@@ -20,10 +20,6 @@ fn Lab.versions(self) -> List<Int> { [1, 2].map(it => @ann.send(Server.bottles.p
 const april_end = day("2027-04-30")
 const june_end = day("2027-06-30")
 
-fn weighed(purity: Purity, use_by: Day) -> Recipe {
-  Recipe { ..stock(purity: purity, mass: 100), use_by }
-}
-
 fn amend_form(person: TestClient, number: Int = 1) -> BrowserTab {
   tab = person.open_tab("/corrections/{number}")
   tab.click("Amend")
@@ -45,11 +41,14 @@ const second_amendment = "Mar 10, 2027 9:00 AM Purity 98 % → 98.5 % "
 fn after_case_1() -> Lab {
   wait(24h * 9)
   lab = Lab { ann: invited("ann"), al: invited("al"), bo: reviewer("bo"), cy: reviewer("cy") }
-  for recipe in [weighed(100, june_end), Recipe { ..dilution(1, 10, 100), prepared_on: march(2) }] {
+  for recipe in [
+    stock(purity: 100, mass: 100, use_by: june_end),
+    dilution(1, 10, 100, prepared_on: march(2)),
+  ] {
     _ = lab.ann.send(Server.bottles.record(recipe))
   }
 
-  tab = amend_form(lab.ann, proposal(lab.ann, 1, weighed(89, june_end)))
+  tab = amend_form(lab.ann, proposal(lab.ann, 1, stock(purity: 89, mass: 100, use_by: june_end)))
   send(tab, "98", "Digits swapped")
   tab.close()
   lab
@@ -103,8 +102,9 @@ test "case 3: an amendment that isn't fit saves nothing" {
   play(() => {
     lab = after_case_2()
     expect not lab.al.open_tab("/corrections/1").is_visible("Amend")
-    expect lab.al.send(amending(1, seen: 2, weighed(97, april_end))) fails e
-      and e.kind is :forbidden
+    expect lab.al.send(
+      amending(1, seen: 2, stock(purity: 97, mass: 100, use_by: april_end))
+    ) fails e and e.kind is :forbidden
 
     tab = amend_form(lab.ann)
     send(tab, "97", " ")
@@ -120,7 +120,8 @@ test "case 3: an amendment that isn't fit saves nothing" {
     )
 
     standing = lab.ann.send(Server.amendments.standing(1))
-    expect (standing.count, standing.recipe) == (2, weighed(98.5, april_end))
+    expect (standing.count, standing.recipe)
+      == (2, stock(purity: 98.5, mass: 100, use_by: april_end))
   })
 }
 
@@ -155,7 +156,7 @@ test "case 4: the approval gives what was last said, and each history names ever
 fn after_case_5() -> Lab {
   lab = after_case_4()
   _ = proposal(lab.ann, 2, Recipe { ..lab.recipe(2), name: "Renamed" })
-  correct(lab.ann, lab.cy, 1, Recipe { ..stock(purity: 98.5, mass: 102), use_by: april_end })
+  correct(lab.ann, lab.cy, 1, stock(purity: 98.5, mass: 102, use_by: april_end))
   lab
 }
 

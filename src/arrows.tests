@@ -2,11 +2,10 @@
 import test_tabs { BrowserTab, css }
 import server/scenarios
 import ../share/recipe { Name, Recipe, Weighing }
-import ./bottles
-import ./fixtures { dilution, stock }
+import ./fixtures { dilution, stock, weighing }
 import ./main { play }
 import ./people { invited }
-import ./scenes { amending, correct, is_left_of, proposal, reviewer }
+import ./scenes { amending, correct, is_left_of, proposal, record_all, reviewer }
 
 with scenarios, test_tabs
 
@@ -21,14 +20,10 @@ const awkward: List<Name> = [
   "أترازين ".repeat(9),
 ]
 
-fn weighed(name: Name, substance: Name) -> Recipe {
-  Recipe { ..stock(), name, method: :weighing(Weighing { substance, mass: 1, purity: 100 }) }
-}
-
 // Each of a list's five texts is followed by each of the others.
 fn recipes() -> List<Recipe> {
   turns = List.filled_by(21, turn => turn * (turn / 5 + 1) % 5)
-  turns.map(i => weighed(awkward[i], scripts[i]))
+  turns.map(i => Recipe { ..weighing(scripts[i], 1, 100, 100), name: awkward[i] })
 }
 
 // Counting the arrows shows that none has been drawn in some other way, and so not measured.
@@ -45,10 +40,7 @@ test "every arrow points from the old value to the new, in any script and on any
   play(() => {
     (ann, bo) = (invited("ann"), reviewer("bo"))
     (first, later) = (recipes()[0], recipes()[1..].map(it => it))
-    for recipe in [first, dilution(1, 1, 10), stock()] {
-      _ = ann.send(Server.bottles.record(recipe))
-    }
-
+    record_all(ann, [first, dilution(1, 1, 10), stock()])
     amended = proposal(ann, 3, first)
     for seen, recipe in later {
       correct(ann, bo, 1, recipe)

@@ -23,7 +23,7 @@ test "a new bottle needs a date that has come, and can't be used up before it" w
         Recipe { ..stock(), prepared_on: march(3) },
         "“Prepared on” can't be 3 March 2027, which hasn't come yet.",
       ),
-      (Recipe { ..stock(), use_by: day("2027-02-28") }, "“Use by” can't be before “Prepared on”."),
+      (stock(use_by: day("2027-02-28")), "“Use by” can't be before “Prepared on”."),
     )
 
     expect ann.send(Server.bottles.preview(recipe)) is :impossible(reason) and reason == refusal
@@ -46,7 +46,7 @@ test "a correction's dates are held to the same, and it can't remove one that's 
         Recipe { ..stock(), prepared_on: march(3) },
         "“Prepared on” can't be 3 March 2027, which hasn't come yet.",
       ),
-      (Recipe { ..stock(), use_by: day("2027-02-28") }, "“Use by” can't be before “Prepared on”."),
+      (stock(use_by: day("2027-02-28")), "“Use by” can't be before “Prepared on”."),
     )
 
     expect ann.send(Server.corrections.preview(1, recipe)) is :impossible(why) and why == refusal

@@ -6,14 +6,9 @@ import ./bottles
 import ./fixtures { dilution, stock }
 import ./listing
 import ./main { play }
-import ./register { Act }
-import ./scenes { analyst_with_bottles, correct, reviewer }
+import ./scenes { analyst_with_bottles, correct, dispose, reviewer }
 
 with scenarios, test_tabs
-
-fn dispose(person: TestClient, number: Int, act: Act) {
-  person.send(Server.bottles.dispose(number, act, "Used up"))
-}
 
 test "a bottle is discarded and restored with a reason, and its history says who and when" {
   play(() => {

@@ -1,9 +1,9 @@
-import test_tabs { BrowserTab, css, wait }
+import test_tabs { css }
 import server/scenarios { TestClient }
 import ./fixtures { dilution, stock }
 import ./main { play }
 import ./people { invited }
-import ./scenes { analyst_with_bottles, correct, deciding, proposal, reviewer, rows }
+import ./scenes { analyst_with_bottles, correct, deciding, listed_codes, proposal, reviewer, rows }
 
 with scenarios, test_tabs
 
@@ -30,11 +30,6 @@ test "corrections are listed with how far they reach, and the undecided ones com
       "C-002 B-001 Caffeine stock Purity 99.5 % → 95 % 4 Mar 1, 2027 ann Approved by bo",
     ]
   })
-}
-
-fn listed_codes(tab: BrowserTab) -> Text {
-  wait(1s)  // A search waits for a pause in the typing.
-  tab.texts(css("tbody .code")).join(" ")
 }
 
 test "corrections are searched by all that's shown, sorted, and filtered by status" {

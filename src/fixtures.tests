@@ -1,6 +1,6 @@
 // Recipes and signatures that the tests share.
 import time
-import ../share/recipe { Day, Dilution, Mass, Name, Purity, Recipe, Volume, Weighing }
+import ../share/recipe { Day, Dilution, Mass, Method, Name, Purity, Recipe, Volume, Weighing }
 import ./ledger
 import ./register { Register, Signature }
 
@@ -18,25 +18,38 @@ pub fn signed_by(name: Str, at: Moment = noon) -> Signature {
   Signature { user_id: name, name, at }
 }
 
-// With the defaults, this comes to 996.99 mg/L.
-pub fn stock(purity: Purity = 99.5, mass: Mass = 100.2) -> Recipe {
+pub fn weighing(substance: Name, mass: Mass, purity: Purity, volume: Volume) -> Recipe {
+  Recipe {
+    name: "Stock",
+    method: :weighing(Weighing { substance, mass, purity }),
+    volume,
+    solvent: "Methanol",
+    prepared_on: march_first,
+  }
+}
+
+// The stock that most tests use, which has a lot. With the defaults, it comes to 996.99 mg/L.
+pub fn stock(purity: Purity = 99.5, mass: Mass = 100.2, use_by: Day? = none) -> Recipe {
   Recipe {
     name: "Caffeine stock",
     method: :weighing(Weighing { substance: "Caffeine", lot: "K-77", mass, purity }),
     volume: 100,
     solvent: "Methanol",
     prepared_on: march_first,
+    use_by,
   }
 }
 
-pub fn dilution(source: Int, aliquot: Volume, volume: Volume, name: Name = "Dilution") -> Recipe {
-  Recipe {
-    name,
-    method: :dilution(Dilution { source, aliquot }),
-    volume,
-    solvent: "Water",
-    prepared_on: march_first,
-  }
+pub fn dilution(
+  source: Int,
+  aliquot: Volume,
+  volume: Volume,
+  name: Name = "Dilution",
+  prepared_on: Day = march_first,
+  use_by: Day? = none,
+) -> Recipe {
+  method = Method.dilution(Dilution { source, aliquot })
+  Recipe { name, method, volume, solvent: "Water", prepared_on, use_by }
 }
 
 // Two families whose numbers are interleaved:
@@ -46,16 +59,9 @@ pub fn dilution(source: Int, aliquot: Volume, volume: Volume, name: Name = "Dilu
 //         5 Working standard, 4.98495 mg/L
 //       6 Spike, 19.9398 mg/L
 pub fn six_recipes() -> List<Recipe> {
-  quinine = Weighing { substance: "Quinine", mass: 25, purity: 100 }
   [
     stock(),
-    Recipe {
-      name: "Quinine stock",
-      method: :weighing(quinine),
-      volume: 50,
-      solvent: "Ethanol",
-      prepared_on: march_first,
-    },
+    Recipe { ..weighing("Quinine", 25, 100, 50), name: "Quinine stock", solvent: "Ethanol" },
     dilution(1, 10, 100, name: "Intermediate"),
     Recipe { ..dilution(2, 1, 100, name: "Quinine check"), unit: :ug_per_l },
     dilution(3, 2.5, 50, name: "Working standard"),

@@ -1,4 +1,4 @@
-import test_tabs { BrowserTab, css, open_blank_tab, wait }
+import test_tabs { css, open_blank_tab, wait }
 import server/scenarios { TestClient }
 import ../share/recipe { Recipe }
 import ./account { sign_in_by_form }
@@ -6,14 +6,9 @@ import ./bottles
 import ./fixtures { day, dilution, march, march_first, six_recipes, stock }
 import ./main { play }
 import ./people { invited }
-import ./scenes { analyst_with_bottles, correct, reviewer, rows }
+import ./scenes { analyst_with_bottles, correct, dispose, listed_codes, reviewer, rows }
 
 with scenarios, test_tabs
-
-fn listed_codes(tab: BrowserTab) -> Text {
-  wait(1s)  // A search waits for a pause in the typing.
-  tab.texts(css("tbody .code")).join(" ")
-}
 
 test "the register lists each bottle and its concentration, newest first" {
   play(() => {
@@ -95,7 +90,7 @@ fn aging_laboratory() -> TestClient {
   correct(ann, bo, 2, Recipe { ..six_recipes()[1], use_by: march(2) })
   correct(ann, bo, 5, Recipe { ..six_recipes()[4], use_by: march(9) })
   correct(ann, bo, 6, Recipe { ..six_recipes()[5], prepared_on: day("2027-02-28") })
-  ann.send(Server.bottles.dispose(4, :discarded, "Used up"))
+  dispose(ann, 4, :discarded)
   ann
 }
 

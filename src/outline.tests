@@ -1,4 +1,3 @@
-import ../share/recipe { Recipe }
 import ./cascade
 import ./fixtures { dilution, march, signed_by, stock, two_families }
 import ./ledger
@@ -14,7 +13,7 @@ test "an outline finds just what the plan does" (pick: Pick, tweak: Tweak) {
   expect cascade.plan(book, 1, stock(purity: 95)).keys() == [1, 3, 5, 6, 7, 8]
 
   // A new expiry reaches this one only if it's earlier than its own.
-  _ = ledger.record(edit book, Recipe { ..dilution(10, 1, 10), use_by: march(2) }, signed_by("ann"))
+  _ = ledger.record(edit book, dilution(10, 1, 10, use_by: march(2)), signed_by("ann"))
 
   bottle = pick % book.bottles.size() + 1
   recipe = tweaked(bottle, latest(book, bottle).recipe, tweak)

@@ -1,42 +1,30 @@
 // The ticket's cases of what could mislead a reader. Each begins where the one before it ended. Ann
 // is the analyst, and Bo is the reviewer.
-import csv
 import test_server
 import test_tabs { BrowserTab, css, wait }
 import server/scenarios { TestClient }
 import ../share/recipe { Mass, Name, Purity, Recipe, Volume, Weighing }
 import ./account { signed_in }
-import ./bottles
-import ./fixtures { dilution, stock }
+import ./fixtures { dilution, weighing }
 import ./main { play }
 import ./people { invited }
 import ./sample
-import ./scenes { correct, deciding, is_left_of, proposal, reviewer, rows }
+import ./scenes {
+  correct, deciding, dispose, download, is_left_of, proposal, recipe_of, record_all, reviewer, rows,
+  sheet_rows,
+}
 
 with scenarios, test_tabs
-
-fn weighing(substance: Name, mass: Mass, purity: Purity, volume: Volume) -> Recipe {
-  Recipe {
-    ..stock(),
-    name: "Stock",
-    method: :weighing(Weighing { substance, mass, purity }),
-    volume,
-  }
-}
-
-fn record(analyst: TestClient, recipes: [Recipe]) {
-  for recipe in recipes { _ = analyst.send(Server.bottles.record(recipe)) }
-}
 
 // Returns Ann and Bo, on 12 March.
 fn three_days() -> (TestClient, TestClient) {
   wait(24h * 9)
   (ann, bo) = (invited("ann"), reviewer("bo"))
-  record(ann, [weighing("Caffeine", 100, 100, 100), dilution(1, 10, 100)])
-  record(ann, [weighing("Atrazine", 50, 100, 100), dilution(3, 1, 10)])
+  record_all(ann, [weighing("Caffeine", 100, 100, 100), dilution(1, 10, 100)])
+  record_all(ann, [weighing("Atrazine", 50, 100, 100), dilution(3, 1, 10)])
   wait(24h)
   correct(ann, bo, 1, weighing("Caffeine", 100, 98, 100))
-  ann.send(Server.bottles.dispose(3, :discarded, "Used up"))
+  dispose(ann, 3, :discarded)
   wait(24h)
   (ann, bo)
 }
@@ -124,7 +112,7 @@ test "case 3: Enter leaves the source alone, unless the arrow keys have moved to
 
 fn after_case_3() -> (TestClient, TestClient) {
   (ann, bo) = three_days()
-  record(ann, [dilution(2, 1, 10)])
+  record_all(ann, [dilution(2, 1, 10)])
   (ann, bo)
 }
 
@@ -155,14 +143,10 @@ const atrazine = "أترازين"
 
 fn after_case_5() -> (TestClient, TestClient) {
   (ann, bo) = after_case_3()
-  record(ann, [weighing(caffeine, 100, 100, 100), dilution(6, 1, 10)])
+  record_all(ann, [weighing(caffeine, 100, 100, 100), dilution(6, 1, 10)])
   correct(ann, bo, 6, weighing(atrazine, 100, 100, 100))
   (ann, bo)
 }
-
-data Substance { substance: Text }
-
-Substance is csv.Csv { substance as "Substance" }
 
 test "case 5: an Arabic change has its old value on the left, and is searched as it was typed" {
   set_time_limit(120s)
@@ -183,29 +167,14 @@ test "case 5: an Arabic change has its old value on the left, and is searched as
 
     tab.visit("/?search={atrazine}")
     expect tab.texts(css("tbody .code")) == ["B-007", "B-006"]
-    tab.click("Download")
-    expect csv.decode<Substance>(tab.downloads()[0].text(), ',').map(it => it.substance)
-      == [atrazine, atrazine]
+    expect sheet_rows(download(tab), ["Substance"]) == [atrazine, atrazine]
   })
 }
-
-data Marked { mark: Text }
-
-Marked is csv.Csv { mark as "Sample" }
-
-// Returns the spreadsheet that this address downloads.
-fn download(reader: TestClient, address: Str) -> Text {
-  tab = reader.open_tab(address)
-  tab.click("Download")
-  tab.downloads().last()?.text() else panic("nothing was downloaded")
-}
-
-fn sample_cells(sheet: Str) -> List<Text> { csv.decode<Marked>(sheet, ',').map(it => it.mark) }
 
 // Also returns the number of the proposal to rename B-009.
 fn after_case_6() -> (TestClient, TestClient, Int) {
   (ann, bo) = after_case_5()
-  record(ann, [weighing("Caffeine", 1000, 100, 1000), dilution(8, 1, 10)])
+  record_all(ann, [weighing("Caffeine", 1000, 100, 1000), dilution(8, 1, 10)])
   renaming = proposal(ann, 9, dilution(8, 1, 10, name: "Renamed"))
   correct(ann, bo, 8, weighing("Caffeine", 1000.001, 100, 1000))
   (ann, bo, renaming)
@@ -240,7 +209,7 @@ test "case 7: a change between two traces is put in words" {
   play(() => {
     (ann, bo, _) = after_case_6()
     trace = weighing("Caffeine", 0.001, 0.5, 100_000)
-    record(ann, [trace])
+    record_all(ann, [trace])
     renaming = proposal(ann, 10, Recipe { ..trace, name: "Renamed" })
     correct(ann, bo, 10, weighing("Caffeine", 0.001, 0.4, 100_000))
 
@@ -250,7 +219,7 @@ test "case 7: a change between two traces is put in words" {
     expect last_change(tab, 10) == "Purity 0.5 % → 0.4 % Concentration {words}"
     expect bo.send(deciding(bo, renaming, :approved)) fails e
       and e.message.ends_with(". Concentration {words}.")
-    expect sample_cells(download(ann, "/")) == List<Text>.filled(10, "No")
+    expect sheet_rows(download(ann.open_tab("/")), ["Sample"]) == List<Text>.filled(10, "No")
   })
 }
 
@@ -258,16 +227,17 @@ test "case 8: the spreadsheet's last column says which bottles are made up" {
   play(() => {
     signed_in("admin").send(Server.sample.load())
     (ann, bo) = (invited("ann"), reviewer("bo"))
-    record(ann, [dilution(2, 1, 10)])
-    correct(ann, bo, 1, Recipe { ..ann.send(Server.bottles.page(1)).recipe, name: "Renamed" })
+    record_all(ann, [dilution(2, 1, 10)])
+    correct(ann, bo, 1, Recipe { ..recipe_of(ann, 1), name: "Renamed" })
 
-    sheet = download(ann, "/?sort=code")
-    expect sample_cells(sheet) == List<Text>.filled(17, "Yes") + ["No"]
+    sheet = download(ann.open_tab("/?sort=code"))
+    expect sheet_rows(sheet, ["Sample"]) == List<Text>.filled(17, "Yes") + ["No"]
     expect sheet.lines()[0].ends_with(
       "No.,Name,Substance,Solvent,Made from,Concentration,Unit,Recorded by,Recorded at,"
         + "Prepared on,Expiry,State,Check dates,Sample"
     )
 
-    expect sample_cells(download(ann, "/?day=2027-01-20")) == List<Text>.filled(10, "Yes")
+    expect sheet_rows(download(ann.open_tab("/?day=2027-01-20")), ["Sample"])
+      == List<Text>.filled(10, "Yes")
   })
 }

@@ -9,7 +9,7 @@ import ./fixtures { march }
 import ./listing { Line }
 import ./main { play }
 import ./moves { Move, tweaked, recipe_for }
-import ./scenes { amending, analyst_with_bottles, deciding, proposal, reviewer }
+import ./scenes { amending, analyst_with_bottles, deciding, dispose, proposal, recipe_of, reviewer }
 import ./spreadsheet
 
 with scenarios
@@ -32,7 +32,7 @@ fn play_move(ann: TestClient, bo: TestClient, move: Move) {
     }
     :propose(pick, tweak) | :correct(pick, tweak) => {
       bottle = pick % count + 1
-      entered = ann.send(Server.bottles.page(bottle)).recipe
+      entered = recipe_of(ann, bottle)
       made = tweaked(bottle, entered, tweak)
       if made == entered { return }
       number = proposal(ann, bottle, made)
@@ -46,13 +46,13 @@ fn play_move(ann: TestClient, bo: TestClient, move: Move) {
       made = tweaked(standing.bottle, standing.recipe, tweak)
       is_allowed = item.status is :waiting
         and made != standing.recipe
-        and made != ann.send(Server.bottles.page(standing.bottle)).recipe
+        and made != recipe_of(ann, standing.bottle)
       expect (ann.send(amending(item.number, standing.count, made)) fails _) != is_allowed
     }
     :dispose(pick, act) => {
       bottle = pick % count + 1
       is_allowed = ann.send(Server.bottles.page(bottle)).is_discarded == (act is :restored)
-      expect (bo.send(Server.bottles.dispose(bottle, act, "Used up")) fails _) != is_allowed
+      expect (dispose(bo, bottle, act) fails _) != is_allowed
     }
     :decide(pick, verdict) => {
       open = ann.send(Server.docket.list()).filter(it => it.decided_by is none)

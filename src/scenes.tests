@@ -1,6 +1,7 @@
 // What the scenes share.
 import calls { ExportCall, Seen }
-import test_tabs { BrowserTab, css }
+import csv
+import test_tabs { BrowserTab, css, wait }
 import extra/data_table { Query }
 import server/scenarios { TestClient }
 import ../share/recipe { Recipe }
@@ -10,7 +11,7 @@ import ./corrections
 import ./fixtures { march_first, six_recipes }
 import ./listing
 import ./people { invited }
-import ./register { Verdict }
+import ./register { Act, Verdict }
 
 // The six bottles' concentrations, before and after the first one's purity is corrected to 95 %.
 pub const as_recorded =
@@ -19,14 +20,24 @@ pub const as_recorded =
 pub const with_new_purity =
   "951.90 mg/L, 500.00 mg/L, 95.190 mg/L, 5000.0 µg/L, 4.7595 mg/L, 19.038 mg/L"
 
+// ## Working through the server
+
 // Returns an analyst, Ann, who has recorded the fixtures' six bottles.
 pub fn analyst_with_bottles() -> TestClient {
   ann = invited("ann")
-  for recipe in six_recipes() { _ = ann.send(Server.bottles.record(recipe)) }
+  record_all(ann, six_recipes())
   ann
 }
 
 pub fn reviewer(name: Str) -> TestClient { invited(name, :reviewer) }
+
+pub fn record_all(analyst: TestClient, recipes: [Recipe]) {
+  for recipe in recipes { _ = analyst.send(Server.bottles.record(recipe)) }
+}
+
+pub fn dispose(person: TestClient, bottle: Int, act: Act) {
+  person.send(Server.bottles.dispose(bottle, act, "Used up"))
+}
 
 // Proposes a correction, and returns its number.
 pub fn proposal(analyst: TestClient, bottle: Int, recipe: Recipe) -> Int {
@@ -49,11 +60,17 @@ pub fn correct(analyst: TestClient, approver: TestClient, bottle: Int, recipe: R
   approver.send(deciding(approver, proposal(analyst, bottle, recipe), :approved))
 }
 
+pub fn recipe_of(reader: TestClient, bottle: Int) -> Recipe {
+  reader.send(Server.bottles.page(bottle)).recipe
+}
+
 // Returns every bottle's, in the order of their numbers.
 pub fn concentrations(reader: TestClient) -> Text {
   lines = reader.send(Server.listing.page(Query { sort: "code" }, march_first)).rows
   lines.map(line => line.concentration).join(", ")
 }
+
+// ## Reading a screen or a spreadsheet
 
 // Whether each match of `earlier` is drawn to the left of that of `later`, and level with it.
 pub fn is_left_of(tab: BrowserTab, earlier: Str, later: Str) -> Bool {
@@ -68,4 +85,26 @@ pub fn is_left_of(tab: BrowserTab, earlier: Str, later: Str) -> Bool {
 // Returns the text of each row of the table that has this label.
 pub fn rows(tab: BrowserTab, label: Str) -> List<Text> {
   tab.texts(css("table[aria-label='{label}'] tbody tr"))
+}
+
+// Returns the codes in a list of bottles or of corrections.
+pub fn listed_codes(tab: BrowserTab) -> Text {
+  wait(1s)  // A search waits for a pause in the typing.
+  tab.texts(css("tbody .code")).join(" ")
+}
+
+// Returns the spreadsheet of what the register's screen lists.
+pub fn download(tab: BrowserTab) -> Text {
+  tab.click("Download")
+  tab.downloads().last()?.text() else panic("nothing was downloaded")
+}
+
+// Returns each row's cells under these headings, joined by "|".
+pub fn sheet_rows(sheet: Str, headings: [Str]) -> List<Text> {
+  var reader = csv.named_reader(sheet, ','), found = List<Text>()
+  while reader.next() {
+    found.push(headings.map(it => Text(reader.get(it) else panic("no such heading"))).join("|"))
+  }
+
+  found
 }

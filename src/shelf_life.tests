@@ -7,7 +7,7 @@ import ./fixtures { day, dilution, march, stock }
 import ./listing
 import ./main { play }
 import ./people { invited }
-import ./scenes { concentrations, deciding, proposal, reviewer, rows }
+import ./scenes { concentrations, deciding, download, proposal, reviewer, rows, sheet_rows }
 
 with scenarios, test_tabs
 
@@ -16,10 +16,6 @@ data Lab { ann: TestClient, bo: TestClient }
 fn Lab.record(self, recipe: Recipe) -> Int { @ann.send(Server.bottles.record(recipe)) }
 fn Lab.recipe(self, number: Int) -> Recipe { @ann.send(Server.bottles.page(number)).recipe }
 fn Lab.approve(self, number: Int) { @bo.send(deciding(@bo, number, :approved)) }
-
-fn made(source: Int, aliquot: Volume, volume: Volume, prepared_on: Day, use_by: Day?) -> Recipe {
-  Recipe { ..dilution(source, aliquot, volume), prepared_on, use_by }
-}
 
 // Returns what each of these bottles' pages has in one place.
 fn on_pages(tab: BrowserTab, numbers: [Int], selector: Str) -> List<Text> {
@@ -42,10 +38,10 @@ const marked = "tr:has(.check-dates) .row-link"
 fn after_case_1() -> Lab {
   wait(24h * 9)
   lab = Lab { ann: invited("ann"), bo: reviewer("bo") }
-  _ = lab.record(Recipe { ..stock(purity: 100, mass: 100), use_by: day("2027-06-30") })
-  _ = lab.record(made(1, 10, 100, march(2), day("2027-12-31")))
-  _ = lab.record(made(2, 1, 100, march(8), none))
-  _ = lab.record(made(2, 5, 100, march(3), march(12)))
+  _ = lab.record(stock(purity: 100, mass: 100, use_by: day("2027-06-30")))
+  _ = lab.record(dilution(1, 10, 100, prepared_on: march(2), use_by: day("2027-12-31")))
+  _ = lab.record(dilution(2, 1, 100, prepared_on: march(8)))
+  _ = lab.record(dilution(2, 5, 100, prepared_on: march(3), use_by: march(12)))
   lab
 }
 
@@ -82,7 +78,7 @@ test "the form shows the expiry before the bottle is recorded" {
 test "case 2: a bottle with impossible dates isn't saved" {
   play(() => {
     lab = after_case_1()
-    expect lab.record(made(2, 1, 100, march(1), none)) fails e
+    expect lab.record(dilution(2, 1, 100, prepared_on: march(1))) fails e
       and e.message
         == "“Prepared on” is 1 March 2027, which is before B-002 was prepared on 2 March 2027."
     dates: List<(Day?, Day?)> = [(march(12), none), (march(10), march(9)), (none, none)]
@@ -152,10 +148,10 @@ fn after_case_3() -> Lab {
 fn after_case_4() -> Lab {
   lab = after_case_3()
   wait(24h * 3)
-  expect lab.record(made(4, 1, 10, march(13), none)) fails e
+  expect lab.record(dilution(4, 1, 10, prepared_on: march(13))) fails e
     and e.message
       == "“Prepared on” is 13 March 2027, which is after B-004's expiry on 12 March 2027."
-  expect lab.record(made(4, 1, 10, march(12), march(12))) == 5
+  expect lab.record(dilution(4, 1, 10, prepared_on: march(12), use_by: march(12))) == 5
   lab
 }
 
@@ -184,7 +180,7 @@ fn after_case_5() -> Lab {
   discarding = Server.bottles.dispose(2, :discarded, "Used up")
   lab.ann.send(discarding)
   expect lab.ann.send(discarding) fails e and e.message == "B-002 has already been discarded."
-  expect lab.record(made(2, 1, 10, march(14), none)) fails e
+  expect lab.record(dilution(2, 1, 10, prepared_on: march(14))) fails e
     and e.message == "B-002 has been discarded, so it can't be diluted."
 
   lab.approve(number)
@@ -231,15 +227,6 @@ test "case 6: a correction that makes dates clash says so first, and goes throug
   })
 }
 
-fn last_cells(tab: BrowserTab) -> List<Text> {
-  tab.click("Download")
-  file = tab.downloads().last() else panic("nothing was downloaded")
-  file.text().trim().lines().map(line => {
-    cells = line.split(',').list()
-    "{cells[0]} {cells[cells.size - 5..].join("|")}"
-  })
-}
-
 test "case 7: a past date shows the expiry, state and marks of that day" {
   play(() => {
     lab = after_case_5()
@@ -254,16 +241,14 @@ test "case 7: a past date shows the expiry, state and marks of that day" {
       == ["In use", "Discarded", "In use", "Expired", "Expired"]
 
     tab.visit("/?sort=code&day=2027-03-14&filter=state:in_use")
-    expect last_cells(tab) == [
-      "No. Prepared on|Expiry|State|Check dates|Sample",
-      "B-001 2027-03-01|2027-04-30|In use|No|No",
-      "B-003 2027-03-08|2027-04-30|In use|No|No",
-    ]
+    headings = ["No.", "Prepared on", "Expiry", "State", "Check dates", "Sample"]
+    expect sheet_rows(download(tab), headings)
+      == ["B-001|2027-03-01|2027-04-30|In use|No|No", "B-003|2027-03-08|2027-04-30|In use|No|No"]
 
     tab.visit("/?filter=mark:check_dates")
-    expect last_cells(tab)[1..] == [
-      "B-005 2027-03-12|2027-03-05|Expired|Yes|No",
-      "B-003 2027-03-08|2027-03-05|Expired|Yes|No",
+    expect sheet_rows(download(tab), headings) == [
+      "B-005|2027-03-12|2027-03-05|Expired|Yes|No",
+      "B-003|2027-03-08|2027-03-05|Expired|Yes|No",
     ]
   })
 }

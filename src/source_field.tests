@@ -5,7 +5,7 @@ import ../share/codes
 import ./bottles
 import ./fixtures { dilution }
 import ./main { play }
-import ./scenes { analyst_with_bottles, proposal }
+import ./scenes { analyst_with_bottles, dispose, proposal }
 
 with scenarios, test_tabs
 
@@ -21,7 +21,7 @@ fn open(form: Form) -> BrowserTab {
   ann = analyst_with_bottles()
   every_code = "B-001 B-002 B-003 B-004 B-005 B-006 B-008"
   _ = ann.send(Server.bottles.record(dilution(1, 1, 10, name: every_code)))
-  ann.send(Server.bottles.dispose(2, :discarded, "Used up"))
+  dispose(ann, 2, :discarded)
   _ = proposal(ann, 5, dilution(3, 5, 50))
   ann.open_tab(form.address)
 }

@@ -8,14 +8,8 @@ import ./main { play }
 import ./moves { Pick }
 import ./people { invited }
 import ./sample
-import ./scenes { analyst_with_bottles, correct, reviewer }
-
-data Exported { code: Text, figure: Text, unit: Text }
-
-Exported is csv.Csv {
-  code as "No."
-  figure as "Concentration"
-  unit as "Unit"
+import ./scenes {
+  analyst_with_bottles, correct, dispose, download, recipe_of, reviewer, sheet_rows,
 }
 
 test "the download has the bottles that are listed, at the chosen date" with scenarios, test_tabs {
@@ -24,19 +18,10 @@ test "the download has the bottles that are listed, at the chosen date" with sce
     wait(24h)
     correct(ann, reviewer("bo"), 1, stock(purity: 95))
     tab = ann.open_tab("/?day=2027-03-01&filter=kind:dilution&page_size=2")
-    tab.click("Download")
-    file = copy tab.downloads()[0]
-    expect file.name == "register-2027-03-01.csv"
-    expect csv.decode<Exported>(file.text(), ',').map(it => "{it.code} {it.figure} {it.unit}")
-      == ["B-006 19.940 mg/L", "B-005 4.9850 mg/L", "B-004 5000.0 µg/L", "B-003 99.699 mg/L"]
+    expect sheet_rows(download(tab), ["No.", "Concentration", "Unit"])
+      == ["B-006|19.940|mg/L", "B-005|4.9850|mg/L", "B-004|5000.0|µg/L", "B-003|99.699|mg/L"]
+    expect tab.downloads().map(it => it.name) == ["register-2027-03-01.csv"]
   })
-}
-
-data Marked { code: Text, mark: Text }
-
-Marked is csv.Csv {
-  code as "No."
-  mark as "Sample"
 }
 
 type Work = copied | diluted | renamed | discarded
@@ -45,12 +30,12 @@ type Works = List<(Work, Pick)> where it.size <= 8
 // Does this to one of the bottles, unless that would be refused.
 fn work_on(ann: TestClient, bo: TestClient, work: Work, pick: Pick) {
   number = pick % ann.send(Server.listing.page(Query {}, march_first)).total + 1
-  recipe = ann.send(Server.bottles.page(number)).recipe
+  recipe = recipe_of(ann, number)
   _ = match work {
     :copied => { _ = ann.send(Server.bottles.record(recipe)) }
     :diluted => { _ = ann.send(Server.bottles.record(dilution(number, 1, 10))) }
     :renamed => correct(ann, bo, number, Recipe { ..recipe, name: "Sample" })
-    :discarded => ann.send(Server.bottles.dispose(number, :discarded, "Used up"))
+    :discarded => dispose(ann, number, :discarded)
   } catch refusal {
     expect refusal.kind is :invalid
   }
@@ -70,9 +55,8 @@ test "just the bottles that the sample loaded are marked, whatever is done" (
     for cutoff in [none, some(noon - 720h), some(noon)] {
       for query in [Query {}, Query { filter: "kind:dilution", sort: "name" }] {
         sheet = ann.send(Server.spreadsheet.text(query, march_first, cutoff))
-        for row in csv.decode<Marked>(sheet, ',') {
-          expect row.mark == if made_up.has(row.code) { "Yes" } else { "No" }
-        }
+        expect sheet_rows(sheet, ["Sample"]) == sheet_rows(sheet, ["No."])
+          .map(code => Text(if made_up.has(code) { "Yes" } else { "No" }))
       }
     }
   })

@@ -306,7 +306,7 @@ test "no dilution is recorded with dates that clash, or from a discarded bottle"
     before: with_first_discarded(),
   ) == rule
   expect broken_by("ann", db => {
-    slip_in(edit db, Recipe { ..dilution(1, 1, 10), prepared_on: day("2027-02-28") })
+    slip_in(edit db, dilution(1, 1, 10, prepared_on: day("2027-02-28")))
   }) == rule
 }
 

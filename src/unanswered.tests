@@ -1,11 +1,9 @@
 // What a screen shows between a date being picked and the server's answer for it.
 import test_tabs { BrowserTab, css, wait }
 import server/scenarios { TestClient }
-import ../share/recipe { Recipe }
-import ./bottles
 import ./fixtures { dilution, march }
 import ./main { play }
-import ./scenes { analyst_with_bottles, correct, reviewer }
+import ./scenes { analyst_with_bottles, correct, dispose, reviewer }
 
 with scenarios, test_tabs
 
@@ -15,10 +13,10 @@ const dates: List<Text> = ["2027-02-28", "2027-03-01", "2027-03-02", ""]
 fn changing_register() -> TestClient {
   (ann, bo) = (analyst_with_bottles(), reviewer("bo"))
   wait(24h)
-  correct(ann, bo, 5, Recipe { ..dilution(3, 5, 50, name: "Renamed"), use_by: march(1) })
+  correct(ann, bo, 5, dilution(3, 5, 50, name: "Renamed", use_by: march(1)))
   wait(24h)
   correct(ann, bo, 5, dilution(3, 10, 50, name: "Renamed again"))
-  ann.send(Server.bottles.dispose(5, :discarded, "Used up"))
+  dispose(ann, 5, :discarded)
   ann
 }
 
