@@ -8,7 +8,7 @@ import ./bottles
 import ./fixtures { day, dilution, march, stock }
 import ./main { play }
 import ./people { invited }
-import ./scenes { amending, concentrations, correct, deciding, proposal, reviewer, rows }
+import ./scenes { amending, approve, concentrations, correct, proposal, reviewer, rows }
 
 with scenarios, test_tabs
 
@@ -129,7 +129,7 @@ test "case 3: an amendment that isn't fit saves nothing" {
 fn after_case_4() -> Lab {
   lab = after_case_2()
   wait(24h)
-  lab.cy.send(deciding(lab.cy, 1, :approved))
+  approve(lab.cy, 1)
   lab
 }
 

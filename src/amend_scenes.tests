@@ -7,7 +7,7 @@ import ./amendments
 import ./fixtures { dilution, stock }
 import ./main { play }
 import ./people { invited }
-import ./scenes { amending, analyst_with_bottles, deciding, proposal, reviewer, rows }
+import ./scenes { amending, analyst_with_bottles, approve, proposal, reviewer, rows }
 
 with scenarios, test_tabs
 
@@ -48,7 +48,7 @@ test "only a waiting proposal offers \"Amend\", to its proposer, reviewers and a
     expect cy.open_tab("/corrections/1/amend").texts(css("h1"))
       == ["Only a reviewer or the person who proposed this can amend it."]
 
-    bo.send(deciding(bo, 1, :approved))
+    approve(bo, 1)
     for number in [1, 2] {
       expect not ann.open_tab("/corrections/{number}").is_visible("Amend")
     }

@@ -10,8 +10,8 @@ import ./main { play }
 import ./people { invited }
 import ./register { Verdict }
 import ./scenes {
-  amending, analyst_with_bottles, as_recorded, concentrations, deciding, proposal, reviewer,
-  with_new_purity,
+  amending, analyst_with_bottles, approve, as_recorded, concentrations, deciding, proposal,
+  reviewer, with_new_purity,
 }
 
 with scenarios
@@ -40,7 +40,7 @@ test "the proposer, a reviewer or an admin amends, and an approval gives what wa
       and e.kind is :forbidden
     expect summaries(ann) == ["Purity 99.5 % → 95 %"] and concentrations(ann) == as_recorded
     cy = reviewer("cy")
-    cy.send(deciding(cy, 1, :approved))
+    approve(cy, 1)
     expect concentrations(ann) == with_new_purity
   })
 }
@@ -104,12 +104,12 @@ test "a reviewer who has amended a proposal may reject it, but never approve it"
     ann.send(amending(1, seen: 1, stock(purity: 96)))
     expect bo.send(Server.corrections.review(1)).verdicts == [:rejected]
     expect bo.send(Server.docket.count_to_review()) == 0
-    expect bo.send(deciding(bo, 1, :approved)) fails e
+    expect approve(bo, 1) fails e
       and e.message == "You amended this, so someone else has to approve it."
     bo.send(deciding(bo, 1, :rejected))
 
     // That's only for the proposal that they amended.
-    bo.send(deciding(bo, proposal(ann, 1, stock(purity: 95)), :approved))
+    approve(bo, proposal(ann, 1, stock(purity: 95)))
     expect concentrations(ann) == with_new_purity
   })
 }

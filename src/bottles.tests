@@ -1,9 +1,9 @@
-import test_tabs { BrowserTab, css, wait }
+import test_tabs { css, wait }
 import server/scenarios { anonymous }
 import ./fixtures { dilution, stock }
 import ./main { play }
 import ./people { invited }
-import ./scenes { analyst_with_bottles }
+import ./scenes { analyst_with_bottles, type_dilution, type_weighing }
 
 with scenarios
 
@@ -62,15 +62,6 @@ test "a bottle's screen shows its sum, what was typed, and just its own family" 
   })
 }
 
-pub fn type_weighing(tab: BrowserTab) {
-  tab.type("Name", "Salt stock")
-  tab.type("Substance", "Sodium chloride")
-  tab.type("Mass (mg)", "250.4")
-  tab.type("Purity (%)", "98")
-  tab.type("Final volume (mL)", "200")
-  tab.type("Solvent", "Water")
-}
-
 test "an analyst sees a weighing's concentration, records it and dilutes it" with test_tabs {
   play(() => {
     tab = invited("ann").open_tab("/")
@@ -83,10 +74,7 @@ test "an analyst sees a weighing's concentration, records it and dilutes it" wit
     tab.click("Dilute")
     expect tab.value("Diluted from") == "B-001 · Salt stock · 1227.0 mg/L"
     expect tab.texts(css(".fitness")) == ["In use, no expiry"]
-    tab.type("Name", "Salt check")
-    tab.type("Aliquot (mL)", "0.05")
-    tab.type("Final volume (mL)", "100")
-    tab.type("Solvent", "Water")
+    type_dilution(tab, "0.05", "100")
     tab.type("Show concentration in", "µg/L")
     tab.click("Record")
     expect tab.address() == "/bottles/2"
@@ -97,10 +85,7 @@ test "an analyst sees a weighing's concentration, records it and dilutes it" wit
 test "a source is picked by searching, and typing over it takes the choice back" with test_tabs {
   play(() => {
     tab = analyst_with_bottles().open_tab("/bottles/new?source=1")
-    tab.type("Name", "Check")
-    tab.type("Aliquot (mL)", "5")
-    tab.type("Final volume (mL)", "20")
-    tab.type("Solvent", "Water")
+    type_dilution(tab, "5", "20")
     tab.type("Diluted from", "quinine")
     tab.press("escape")
     tab.click("Record")

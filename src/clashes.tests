@@ -4,7 +4,7 @@ import ./bottles
 import ./corrections
 import ./fixtures { day, dilution, march, six_recipes, stock }
 import ./main { play }
-import ./scenes { analyst_with_bottles, correct, deciding, proposal, reviewer }
+import ./scenes { analyst_with_bottles, approve, correct, deciding, proposal, reviewer }
 
 with scenarios, test_tabs
 
@@ -55,6 +55,6 @@ test "an approval is refused if it would mark a bottle that the reviewer wasn't 
     _ = ann.send(Server.bottles.record(dilution(1, 1, 10)))
     expect bo.send(behind) fails e and e.message.starts_with("The bottles that this reaches")
     expect bo.send(Server.corrections.review(number)).to_check == [3, 6, 7]
-    bo.send(deciding(bo, number, :approved))
+    approve(bo, number)
   })
 }

@@ -6,7 +6,7 @@ import ./fixtures { dilution, march, six_recipes, stock }
 import ./main { play }
 import ./people { invited }
 import ./scenes {
-  analyst_with_bottles, as_recorded, concentrations, correct, deciding, proposal, reviewer,
+  analyst_with_bottles, approve, as_recorded, concentrations, correct, deciding, proposal, reviewer,
   with_new_purity,
 }
 
@@ -17,7 +17,7 @@ test "a reviewer's approval updates the stock and all of its descendants" {
     (ann, bo) = (analyst_with_bottles(), reviewer("bo"))
     number = proposal(ann, 1, stock(purity: 95))
     expect concentrations(ann) == as_recorded
-    bo.send(deciding(bo, number, :approved))
+    approve(bo, number)
     expect concentrations(ann) == with_new_purity
   })
 }
@@ -45,7 +45,7 @@ test "an admin can't approve their own correction either" {
   play(() => {
     (ann, di) = (analyst_with_bottles(), invited("di", :admin))
     number = proposal(di, 1, stock(purity: 95))
-    expect di.send(deciding(di, number, :approved)) fails e
+    expect approve(di, number) fails e
       and e.message == "You proposed this, so someone else has to review it."
     expect concentrations(ann) == as_recorded
   })
@@ -77,7 +77,7 @@ test "an approval is refused if it would reach a bottle that the reviewer hasn't
     behind = deciding(bo, number, :approved)
     _ = ann.send(Server.bottles.record(dilution(5, 1, 10)))
     expect bo.send(behind) fails e and e.message.starts_with("The bottles that this reaches")
-    bo.send(deciding(bo, number, :approved))
+    approve(bo, number)
     expect concentrations(ann) == "{with_new_purity}, 0.47595 mg/L"
   })
 }

@@ -1,12 +1,12 @@
 import test_tabs { css, open_blank_tab, wait }
 import server/scenarios { move_clock }
 import ./account { sign_in_by_form }
-import ./bottles { type_weighing }
+import ./bottles
 import ./corrections
-import ./fixtures { day, march, stock }
+import ./fixtures { day, dilution, march, stock }
 import ./main { play }
 import ./people { invited }
-import ./scenes { analyst_with_bottles, proposal, rows }
+import ./scenes { analyst_with_bottles, concentrations, proposal, record_all, rows, type_weighing }
 
 test "tomorrow in UTC has come, from the first moment of today to the last" {
   now = march(10).start_of_day() + each(0ms, 24h - 1ms)
@@ -33,6 +33,24 @@ test "a new bottle needs a date that has come, and can't be used up before it" w
       prepared_on: march(2),
       use_by: march(2),
     })) == 1
+  })
+}
+
+test "a bottle with impossible dates isn't saved" with test_tabs, scenarios {
+  play(() => {
+    wait(24h * 9)
+    ann = invited("ann")
+    record_all(ann, [stock(), dilution(1, 10, 100, prepared_on: march(2))])
+    expect ann.send(Server.bottles.record(dilution(2, 1, 100, prepared_on: march(1)))) fails e
+      and e.message
+        == "“Prepared on” is 1 March 2027, which is before B-002 was prepared on 2 March 2027."
+    dates: List<(Day?, Day?)> = [(march(12), none), (march(10), march(9)), (none, none)]
+    for (prepared_on, use_by) in dates {
+      expect ann.send(Server.bottles.record(Recipe { ..stock(), prepared_on, use_by })) fails e
+        and e.kind is :invalid
+    }
+
+    expect concentrations(ann) == "996.99 mg/L, 99.699 mg/L"
   })
 }
 

@@ -3,7 +3,7 @@ import server/scenarios
 import ../share/recipe { Percent, Recipe }
 import ./fixtures { dilution, stock }
 import ./main { play }
-import ./scenes { amending, analyst_with_bottles, correct, deciding, proposal, reviewer }
+import ./scenes { amending, analyst_with_bottles, approve, correct, proposal, reviewer }
 
 with scenarios, test_tabs
 
@@ -12,7 +12,7 @@ test "a history has the old and new values, who proposed and approved, and the a
     (ann, bo, cy) = (analyst_with_bottles(), reviewer("bo"), reviewer("cy"))
     number = proposal(ann, 1, stock(purity: 95))
     wait(24h)
-    bo.send(deciding(bo, number, :approved))
+    approve(bo, number)
     wait(25h)
     correct(bo, cy, 5, dilution(3, 5, 50, name: "Working standard"))
 
@@ -52,7 +52,7 @@ test "a proposal lists its own amendments, and a history names each amender once
       person.send(amending(1, seen, recipe))
     }
 
-    di.send(deciding(di, 1, :approved))
+    approve(di, 1)
     tab = ann.open_tab("/corrections/1")
     expect tab.texts(css(".history li")) == [
       "Mar 1, 2027 10:00 AM Purity 59 % → 95 % Misread again Amended by cy",

@@ -6,7 +6,7 @@ import ./fixtures { dilution, march, noon, signed_by, stock, two_families }
 import ./ledger
 import ./main { play }
 import ./scenes {
-  analyst_with_bottles, as_recorded, correct, deciding, proposal, reviewer, with_new_purity,
+  analyst_with_bottles, approve, as_recorded, correct, proposal, reviewer, with_new_purity,
 }
 
 test "a dilution never appears before its source, even if the clock was set back" {
@@ -33,7 +33,7 @@ fn four_days() -> TestClient {
   wait(24h)
   number = proposal(ann, 1, stock(purity: 95))
   wait(38h + 30m)
-  bo.send(deciding(bo, number, :approved))
+  approve(bo, number)
   wait(12h)
   _ = ann.send(Server.bottles.record(dilution(1, 1, 10)))
   ann

@@ -10,8 +10,8 @@ import ./main { play }
 import ./people { invited }
 import ./sample
 import ./scenes {
-  correct, deciding, dispose, download, is_left_of, proposal, recipe_of, record_all, reviewer, rows,
-  sheet_rows,
+  approve, correct, dispose, download, is_left_of, proposal, recipe_of, record_all, reviewer, rows,
+  sheet_rows, type_dilution,
 }
 
 with scenarios, test_tabs
@@ -93,10 +93,7 @@ test "case 3: Enter leaves the source alone, unless the arrow keys have moved to
   play(() => {
     tab = three_days().0.open_tab("/bottles/2")
     tab.click("Dilute")
-    tab.type("Name", "Check")
-    tab.type("Aliquot (mL)", "1")
-    tab.type("Final volume (mL)", "10")
-    tab.type("Solvent", "Water")
+    type_dilution(tab, "1", "10")
     tab.click("Diluted from")
     tab.press("enter")
     expect tab.address() == "/bottles/5"
@@ -189,7 +186,7 @@ test "case 6: two concentrations that would read alike get the figures that tell
   set_time_limit(120s)
   play(() => {
     (ann, bo, renaming) = after_case_6()
-    expect bo.send(deciding(bo, renaming, :approved)) fails e
+    expect approve(bo, renaming) fails e
       and e.message.ends_with(". Concentration was 100.0000 mg/L, and is now 100.0001 mg/L.")
 
     tab = ann.open_tab("/corrections/{renaming}")
@@ -217,8 +214,7 @@ test "case 7: a change between two traces is put in words" {
     tab = ann.open_tab("/corrections/{renaming}")
     expect rows(tab, "Changed since") == ["Purity 0.5 % 0.4 %", "Concentration < 0.1 ng/L {words}"]
     expect last_change(tab, 10) == "Purity 0.5 % → 0.4 % Concentration {words}"
-    expect bo.send(deciding(bo, renaming, :approved)) fails e
-      and e.message.ends_with(". Concentration {words}.")
+    expect approve(bo, renaming) fails e and e.message.ends_with(". Concentration {words}.")
     expect sheet_rows(download(ann.open_tab("/")), ["Sample"]) == List<Text>.filled(10, "No")
   })
 }

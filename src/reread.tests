@@ -9,7 +9,9 @@ import ./fixtures { march }
 import ./listing { Line }
 import ./main { play }
 import ./moves { Move, tweaked, recipe_for }
-import ./scenes { amending, analyst_with_bottles, deciding, dispose, proposal, recipe_of, reviewer }
+import ./scenes {
+  amending, analyst_with_bottles, approve, deciding, dispose, proposal, recipe_of, reviewer,
+}
 import ./spreadsheet
 
 with scenarios
@@ -36,7 +38,7 @@ fn play_move(ann: TestClient, bo: TestClient, move: Move) {
       made = tweaked(bottle, entered, tweak)
       if made == entered { return }
       number = proposal(ann, bottle, made)
-      if move is :correct(_, _) { bo.send(deciding(bo, number, :approved)) }
+      if move is :correct(_, _) { approve(bo, number) }
     }
     :amend(pick, tweak) => {
       items = ann.send(Server.docket.list())

@@ -6,7 +6,7 @@ import ./fixtures { dilution, stock }
 import ./main { play }
 import ./people { invited }
 import ./scenes {
-  analyst_with_bottles, as_recorded, concentrations, correct, deciding, proposal, reviewer, rows,
+  analyst_with_bottles, approve, as_recorded, concentrations, correct, proposal, reviewer, rows,
   with_new_purity,
 }
 
@@ -80,7 +80,7 @@ test "an approval that another overtakes is refused, and the difference is shown
     tab = reviewer("bo").open_tab("/corrections/{slow}")
     tab.set_network(:late_request(2s))
     tab.click("Approve")
-    cy.send(deciding(cy, quick, :approved))
+    approve(cy, quick)
     expect becomes_true(20s, () => tab.is_visible("This can't be approved."))
     expect tab.has_text(css("body"), "Not approved: B-001 has changed since this was proposed.")
     expect rows(tab, "Changed since")

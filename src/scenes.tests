@@ -56,8 +56,12 @@ pub fn deciding(person: TestClient, number: Int, verdict: Verdict) -> ExportCall
   Server.corrections.decide(number, seen, verdict, "Checked")
 }
 
+pub fn approve(approver: TestClient, number: Int) {
+  approver.send(deciding(approver, number, :approved))
+}
+
 pub fn correct(analyst: TestClient, approver: TestClient, bottle: Int, recipe: Recipe) {
-  approver.send(deciding(approver, proposal(analyst, bottle, recipe), :approved))
+  approve(approver, proposal(analyst, bottle, recipe))
 }
 
 pub fn recipe_of(reader: TestClient, bottle: Int) -> Recipe {
@@ -68,6 +72,25 @@ pub fn recipe_of(reader: TestClient, bottle: Int) -> Recipe {
 pub fn concentrations(reader: TestClient) -> Text {
   lines = reader.send(Server.listing.page(Query { sort: "code" }, march_first)).rows
   lines.map(line => line.concentration).join(", ")
+}
+
+// ## Filling in the form for a new bottle
+
+pub fn type_weighing(tab: BrowserTab) {
+  tab.type("Name", "Salt stock")
+  tab.type("Substance", "Sodium chloride")
+  tab.type("Mass (mg)", "250.4")
+  tab.type("Purity (%)", "98")
+  tab.type("Final volume (mL)", "200")
+  tab.type("Solvent", "Water")
+}
+
+// This leaves the source as it is.
+pub fn type_dilution(tab: BrowserTab, aliquot: Str, volume: Str) {
+  tab.type("Name", "Check")
+  tab.type("Aliquot (mL)", aliquot)
+  tab.type("Final volume (mL)", volume)
+  tab.type("Solvent", "Water")
 }
 
 // ## Reading a screen or a spreadsheet

@@ -1,21 +1,38 @@
-// The ticket's cases for shelf life. Each begins where the one before it ended.
+// A bottle's expiry, and the state and the marks that follow from it, as a family ages.
 import test_tabs { BrowserTab, css, wait }
 import server/scenarios { TestClient }
-import ../share/recipe { Day, Recipe, Volume }
+import ../share/recipe { Day, Recipe }
 import ./bottles
 import ./fixtures { day, dilution, march, stock }
 import ./listing
 import ./main { play }
 import ./people { invited }
-import ./scenes { concentrations, deciding, download, proposal, reviewer, rows, sheet_rows }
+import ./scenes {
+  approve, concentrations, dispose, download, proposal, recipe_of, record_all, reviewer, rows,
+  sheet_rows, type_dilution,
+}
 
 with scenarios, test_tabs
 
-data Lab { ann: TestClient, bo: TestClient }
+// Returns the analyst Ann and the reviewer Bo, on 10 March, with these bottles:
+//
+//     B-001, prepared on 1 March, to use by 30 June
+//       B-002, prepared on 2 March, to use by 31 December
+//         B-003, prepared on 8 March
+//         B-004, prepared on 3 March, to use by 12 March
+fn dated_family() -> (TestClient, TestClient) {
+  wait(24h * 9)
+  (ann, bo) = (invited("ann"), reviewer("bo"))
+  record_all(ann, [
+    stock(purity: 100, mass: 100, use_by: day("2027-06-30")),
+    dilution(1, 10, 100, prepared_on: march(2), use_by: day("2027-12-31")),
+    dilution(2, 1, 100, prepared_on: march(8)),
+    dilution(2, 5, 100, prepared_on: march(3), use_by: march(12)),
+  ])
+  (ann, bo)
+}
 
-fn Lab.record(self, recipe: Recipe) -> Int { @ann.send(Server.bottles.record(recipe)) }
-fn Lab.recipe(self, number: Int) -> Recipe { @ann.send(Server.bottles.page(number)).recipe }
-fn Lab.approve(self, number: Int) { @bo.send(deciding(@bo, number, :approved)) }
+const first_concentrations = "1000.0 mg/L, 100.00 mg/L, 1.0000 mg/L, 5.0000 mg/L"
 
 // Returns what each of these bottles' pages has in one place.
 fn on_pages(tab: BrowserTab, numbers: [Int], selector: Str) -> List<Text> {
@@ -34,24 +51,13 @@ fn listed(tab: BrowserTab, picked_day: Str, selector: Str) -> List<Text> {
 const expiries = "td:nth-child(6)"
 const marked = "tr:has(.check-dates) .row-link"
 
-// This and the next two are on 10 March.
-fn after_case_1() -> Lab {
-  wait(24h * 9)
-  lab = Lab { ann: invited("ann"), bo: reviewer("bo") }
-  _ = lab.record(stock(purity: 100, mass: 100, use_by: day("2027-06-30")))
-  _ = lab.record(dilution(1, 10, 100, prepared_on: march(2), use_by: day("2027-12-31")))
-  _ = lab.record(dilution(2, 1, 100, prepared_on: march(8)))
-  _ = lab.record(dilution(2, 5, 100, prepared_on: march(3), use_by: march(12)))
-  lab
-}
+// ## Expiries
 
-const first_concentrations = "1000.0 mg/L, 100.00 mg/L, 1.0000 mg/L, 5.0000 mg/L"
-
-test "case 1: a bottle expires by its own date or its source's, whichever is earlier" {
+test "a bottle expires by its own date or its source's, whichever is earlier" {
   play(() => {
-    lab = after_case_1()
-    expect concentrations(lab.ann) == first_concentrations
-    tab = lab.ann.open_tab("/")
+    (ann, _) = dated_family()
+    expect concentrations(ann) == first_concentrations
+    tab = ann.open_tab("/")
     expect listed(tab, "", ".state") == ["In use", "In use", "In use", "In use"]
     expect on_pages(tab, [1, 2, 3, 4], ".expiry") == [
       "Expiry 30 June 2027, set by this bottle",
@@ -64,35 +70,17 @@ test "case 1: a bottle expires by its own date or its source's, whichever is ear
 
 test "the form shows the expiry before the bottle is recorded" {
   play(() => {
-    tab = after_case_1().ann.open_tab("/bottles/new?source=3")
-    tab.type("Name", "Check")
-    tab.type("Aliquot (mL)", "5")
-    tab.type("Final volume (mL)", "20")
-    tab.type("Solvent", "Water")
+    tab = dated_family().0.open_tab("/bottles/new?source=3")
+    type_dilution(tab, "5", "20")
     expect tab.texts(css(".expiry")) == ["Expiry 30 June 2027, set by B-001"]
     tab.type("Use by (optional)", "2027-06-29")
     expect tab.texts(css(".expiry")) == ["Expiry 29 June 2027, set by this bottle"]
   })
 }
 
-test "case 2: a bottle with impossible dates isn't saved" {
-  play(() => {
-    lab = after_case_1()
-    expect lab.record(dilution(2, 1, 100, prepared_on: march(1))) fails e
-      and e.message
-        == "“Prepared on” is 1 March 2027, which is before B-002 was prepared on 2 March 2027."
-    dates: List<(Day?, Day?)> = [(march(12), none), (march(10), march(9)), (none, none)]
-    for (prepared_on, use_by) in dates {
-      expect lab.record(Recipe { ..stock(), prepared_on, use_by }) fails e and e.kind is :invalid
-    }
-
-    expect concentrations(lab.ann) == first_concentrations
-  })
-}
-
 test "the correction form shows the expiry, whether or not it would change" {
   play(() => {
-    tab = after_case_1().ann.open_tab("/bottles/4/correct")
+    tab = dated_family().0.open_tab("/bottles/4/correct")
     tab.type("Name", "Renamed")
     expect tab.texts(css(".reached")) == ["B-004 Renamed Expiry 12 March 2027"]
     tab.type("Use by (optional)", "")
@@ -100,64 +88,65 @@ test "the correction form shows the expiry, whether or not it would change" {
   })
 }
 
-fn propose_case_3(lab: Lab) {
-  for number in [3, 4] {
-    _ = proposal(lab.ann, number, Recipe { ..lab.recipe(number), name: "Renamed" })
-  }
-
-  _ = proposal(lab.ann, 1, Recipe { ..lab.recipe(1), use_by: day("2027-04-30") })
+// Proposes to have the stock used by this day, and returns the correction's number.
+fn use_by_proposal(ann: TestClient, use_by: Day) -> Int {
+  proposal(ann, 1, Recipe { ..recipe_of(ann, 1), use_by })
 }
 
-test "case 3: a new date reaches just the descendants whose expiry it changes" {
+const april_end = day("2027-04-30")
+
+test "a new date reaches just the descendants whose expiry it changes" {
   play(() => {
-    lab = after_case_1()
-    propose_case_3(lab)
-    tab = lab.bo.open_tab("/corrections/3")
+    (ann, bo) = dated_family()
+    for number in [3, 4] {
+      _ = proposal(ann, number, Recipe { ..recipe_of(ann, number), name: "Renamed" })
+    }
+
+    tab = bo.open_tab("/corrections/{use_by_proposal(ann, april_end)}")
     expect rows(tab, "Bottles reached") == [
       "B-001 Caffeine stock Expiry 30 June 2027 → 30 April 2027 1000.0 mg/L 1000.0 mg/L none",
       "B-002 Dilution Expiry 30 June 2027 → 30 April 2027 100.00 mg/L 100.00 mg/L none",
       "B-003 Dilution Expiry 30 June 2027 → 30 April 2027 1.0000 mg/L 1.0000 mg/L none",
     ]
-    expect [1, 2, 3, 4].map(it => lab.ann.send(Server.bottles.page(it)).waiting)
+    expect [1, 2, 3, 4].map(it => ann.send(Server.bottles.page(it)).waiting)
       == [[3], [3], [1, 3], [2]]
 
     tab.click("Approve")
-    expect concentrations(lab.ann) == first_concentrations
+    expect concentrations(ann) == first_concentrations
     tab.visit("/bottles/3")
     expect tab.texts(css(".history .changes"))[0] == "Expiry 30 June 2027 → 30 April 2027"
     expect tab.texts(css(".history .provenance"))[0]
       == "C-003, inherited from B-001 Caffeine stock (Use by 30 June 2027 → 30 April 2027) Misread "
         + "Proposed by ann on Mar 10, 2027, approved by bo"
 
-    expect lab.approve(1) fails e
+    expect approve(bo, 1) fails e
       and e.message.ends_with("proposed. Expiry was 30 June 2027, and is now 30 April 2027.")
-    expect lab.ann.send(Server.bottles.page(4)).version == 1
-    lab.approve(2)
-    expect lab.recipe(4).name == "Renamed"
+    expect ann.send(Server.bottles.page(4)).version == 1
+    approve(bo, 2)
+    expect recipe_of(ann, 4).name == "Renamed"
   })
 }
 
-fn after_case_3() -> Lab {
-  lab = after_case_1()
-  propose_case_3(lab)
-  for number in [3, 2] { lab.approve(number) }
-  lab
-}
+// ## States and marks
 
-// This ends on 13 March.
-fn after_case_4() -> Lab {
-  lab = after_case_3()
+// The stock's "Use by" is corrected to 30 April, and B-005 is diluted from B-004 on that one's last
+// day. This returns on 13 March, when both of those have expired.
+fn family_with_two_expired() -> (TestClient, TestClient) {
+  (ann, bo) = dated_family()
+  approve(bo, use_by_proposal(ann, april_end))
   wait(24h * 3)
-  expect lab.record(dilution(4, 1, 10, prepared_on: march(13))) fails e
-    and e.message
-      == "“Prepared on” is 13 March 2027, which is after B-004's expiry on 12 March 2027."
-  expect lab.record(dilution(4, 1, 10, prepared_on: march(12), use_by: march(12))) == 5
-  lab
+  record_all(ann, [dilution(4, 1, 10, prepared_on: march(12), use_by: march(12))])
+  (ann, bo)
 }
 
-test "case 4: a bottle is expired from the day after its expiry" {
+test "a bottle is expired from the day after its expiry, and can't have been diluted since" {
   play(() => {
-    tab = after_case_4().ann.open_tab("/bottles/4?day=2027-03-12")
+    (ann, _) = family_with_two_expired()
+    expect ann.send(Server.bottles.record(dilution(4, 1, 10, prepared_on: march(13)))) fails e
+      and e.message
+        == "“Prepared on” is 13 March 2027, which is after B-004's expiry on 12 March 2027."
+
+    tab = ann.open_tab("/bottles/4?day=2027-03-12")
     expect tab.texts(css(".state")) == ["In use"]
     expect on_pages(tab, [4, 5], ".state") == ["Expired", "Expired"]
     expect tab.texts(css(".bottle-label .figure, .expiry"))
@@ -167,36 +156,34 @@ test "case 4: a bottle is expired from the day after its expiry" {
   })
 }
 
-fn Lab.offers(self, number: Int) -> Bool {
-  @ann.send(Server.listing.sources("", none)).any(it => it.number == number)
+// On 14 March, B-002 is discarded while a purity of 98 % waits for the stock. That's then approved.
+fn family_with_one_discarded() -> (TestClient, TestClient) {
+  (ann, bo) = family_with_two_expired()
+  wait(24h)
+  number = proposal(ann, 1, stock(purity: 98, mass: 100, use_by: april_end))
+  dispose(ann, 2, :discarded)
+  approve(bo, number)
+  (ann, bo)
 }
 
-// This ends on 15 March.
-fn after_case_5() -> Lab {
-  lab = after_case_4()
-  wait(24h)
-  purer = Recipe { ..lab.recipe(1), method: stock(purity: 98, mass: 100).method }
-  number = proposal(lab.ann, 1, purer)
-  discarding = Server.bottles.dispose(2, :discarded, "Used up")
-  lab.ann.send(discarding)
-  expect lab.ann.send(discarding) fails e and e.message == "B-002 has already been discarded."
-  expect lab.record(dilution(2, 1, 10, prepared_on: march(14))) fails e
-    and e.message == "B-002 has been discarded, so it can't be diluted."
-
-  lab.approve(number)
-  expect concentrations(lab.ann)
-    == "980.00 mg/L, 98.000 mg/L, 0.98000 mg/L, 4.9000 mg/L, 0.49000 mg/L"
-  expect not lab.offers(2)
-  wait(24h)
-  lab.bo.send(Server.bottles.dispose(2, :restored, "Found"))
-  lab
+fn is_offered(reader: TestClient, number: Int) -> Bool {
+  reader.send(Server.listing.sources("", none)).any(it => it.number == number)
 }
 
-test "case 5: a correction goes through a discarded bottle, which can be restored" {
+test "a correction goes through a discarded bottle, which can be restored" {
   play(() => {
-    lab = after_case_5()
-    expect lab.offers(2)
-    tab = lab.ann.open_tab("/bottles/2?day=2027-03-14")
+    (ann, bo) = family_with_one_discarded()
+    expect concentrations(ann)
+      == "980.00 mg/L, 98.000 mg/L, 0.98000 mg/L, 4.9000 mg/L, 0.49000 mg/L"
+    expect dispose(ann, 2, :discarded) fails e and e.message == "B-002 has already been discarded."
+    expect ann.send(Server.bottles.record(dilution(2, 1, 10, prepared_on: march(14)))) fails e
+      and e.message == "B-002 has been discarded, so it can't be diluted."
+    expect not is_offered(ann, 2)
+
+    wait(24h)
+    dispose(bo, 2, :restored)
+    expect is_offered(ann, 2)
+    tab = ann.open_tab("/bottles/2?day=2027-03-14")
     expect tab.texts(css(".state, .bottle-label .figure")) == ["98.000 mg/L", "Discarded"]
     expect on_pages(tab, [3, 2], ".state") == ["In use", "In use"]
     expect tab.texts(css(".history .changes")) == [
@@ -209,15 +196,19 @@ test "case 5: a correction goes through a discarded bottle, which can be restore
   })
 }
 
-fn propose_case_6(lab: Lab) -> Int {
+// B-002 is restored on 15 March, and this returns on the 16th.
+fn family_with_one_restored() -> (TestClient, TestClient) {
+  (ann, bo) = family_with_one_discarded()
   wait(24h)
-  proposal(lab.ann, 1, Recipe { ..lab.recipe(1), use_by: march(5) })
+  dispose(bo, 2, :restored)
+  wait(24h)
+  (ann, bo)
 }
 
-test "case 6: a correction that makes dates clash says so first, and goes through" {
+test "a correction that makes dates clash says so first, and goes through" {
   play(() => {
-    lab = after_case_5()
-    tab = lab.bo.open_tab("/corrections/{propose_case_6(lab)}")
+    (ann, bo) = family_with_one_restored()
+    tab = bo.open_tab("/corrections/{use_by_proposal(ann, march(5))}")
     expect tab.is_visible("Would reach B-001 and 4 descendants")
     expect tab.texts(css(".clash")) == ["Would be marked Check dates: B-003, B-005"]
     tab.click("Approve")
@@ -227,12 +218,12 @@ test "case 6: a correction that makes dates clash says so first, and goes throug
   })
 }
 
-test "case 7: a past date shows the expiry, state and marks of that day" {
+test "a past date shows the expiry, state and marks of that day" {
   play(() => {
-    lab = after_case_5()
-    lab.approve(propose_case_6(lab))
+    (ann, bo) = family_with_one_restored()
+    approve(bo, use_by_proposal(ann, march(5)))
     wait(24h)
-    tab = lab.ann.open_tab("/")
+    tab = ann.open_tab("/")
     expect listed(tab, "2027-03-11", ".state") == List.filled(4, "In use")
     expect listed(tab, "2027-03-11", marked) == []
     expect listed(tab, "2027-03-11", expiries)
@@ -240,8 +231,8 @@ test "case 7: a past date shows the expiry, state and marks of that day" {
     expect listed(tab, "2027-03-14", ".state")
       == ["In use", "Discarded", "In use", "Expired", "Expired"]
 
-    tab.visit("/?sort=code&day=2027-03-14&filter=state:in_use")
     headings = ["No.", "Prepared on", "Expiry", "State", "Check dates", "Sample"]
+    tab.visit("/?sort=code&day=2027-03-14&filter=state:in_use")
     expect sheet_rows(download(tab), headings)
       == ["B-001|2027-03-01|2027-04-30|In use|No|No", "B-003|2027-03-08|2027-04-30|In use|No|No"]
 
