@@ -6,7 +6,10 @@ import ./corrections
 import ./fixtures { day, dilution, march, stock }
 import ./main { play }
 import ./people { invited }
-import ./scenes { analyst_with_bottles, concentrations, proposal, record_all, rows, type_weighing }
+import ./scenes {
+  analyst_with_bottles, concentrations, correct, proposal, record_all, reviewer, rows,
+  type_weighing,
+}
 
 test "tomorrow in UTC has come, from the first moment of today to the last" {
   now = march(10).start_of_day() + each(0ms, 24h - 1ms)
@@ -126,5 +129,19 @@ test "the correction form starts at the bottle's dates, and shows their change"
     tab.type("Use by (optional)", "2027-06-30")
     expect rows(tab, "Proposal")
       == ["Prepared on 1 March 2027 27 February 2027", "Use by — 30 June 2027"]
+  })
+}
+
+test "a correction's preview says that a date hasn't come yet, but takes tomorrow"
+    with scenarios, test_tabs {
+  play(() => {
+    ann = analyst_with_bottles()
+    correct(ann, reviewer("bo"), 1, stock(use_by: march(1)))
+    tab = ann.open_tab("/bottles/6/correct")
+    tab.type("Prepared on", "2027-03-03")
+    expect tab.texts(css("aside"))
+      == ["“Prepared on” can't be 3 March 2027, which hasn't come yet."]
+    tab.type("Prepared on", "2027-03-02")
+    expect tab.texts(css(".clash")) == ["Would be marked Check dates: B-006"]
   })
 }

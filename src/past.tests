@@ -124,6 +124,22 @@ test "a past date gives today's expiry too, just when that differs" with scenari
   })
 }
 
+test "a past date keeps its own expiry, and says what that is now" with scenarios, test_tabs {
+  set_time_limit(120s)
+  play(() => {
+    (ann, bo) = (analyst_with_bottles(), reviewer("bo"))
+    correct(ann, bo, 1, stock(use_by: march(30)))
+    wait(24h * 11)
+    correct(ann, bo, 1, stock(use_by: march(5)))
+    tab = ann.open_tab("/bottles/3?day=2027-03-11")
+    expect tab.texts(css(".state, .expiry strong")) == ["In use", "30 March 2027"]
+    expect tab.is_visible(
+      "Corrected since. After C-002, the register now gives 99.699 mg/L, "
+        + "and its expiry is now 5 March 2027."
+    )
+  })
+}
+
 test "no date shows half of an approval, even if the clock was set back" with scenarios, test_tabs {
   play(() => {
     (ann, bo) = (analyst_with_bottles(), reviewer("bo"))
