@@ -5,9 +5,38 @@ import ../share/recipe { Name, Recipe, Weighing }
 import ./fixtures { dilution, stock, weighing }
 import ./main { play }
 import ./people { invited }
-import ./scenes { amending, correct, is_left_of, proposal, record_all, reviewer }
+import ./scenes {
+  amending, correct, download, is_left_of, listed_codes, proposal, record_all, reviewer, sheet_rows,
+}
 
 with scenarios, test_tabs
+
+test "an Arabic change has its old value on the left, and is searched as it was typed" {
+  set_time_limit(120s)
+  play(() => {
+    (ann, caffeine, atrazine) = (invited("ann"), "كافيين", "أترازين")
+    record_all(ann, [weighing(caffeine, 100, 100, 100), dilution(1, 1, 10), stock()])
+    _ = proposal(ann, 3, stock(purity: 95))
+    correct(ann, reviewer("bo"), 1, weighing(atrazine, 100, 100, 100))
+
+    tab = ann.open_tab("/")
+    for number in [1, 2] {
+      tab.visit("/bottles/{number}")
+      expect is_left_of(tab, css("del", text: caffeine), css("ins", text: atrazine))
+    }
+
+    expect tab.has_text(css(".provenance"), "B-001 Stock (Substance {caffeine} → {atrazine})")
+    (was, now) = (css(".summary bdi", text: caffeine), css(".summary bdi", text: atrazine))
+    expect is_left_of(tab, was, now)
+    tab.visit("/corrections")
+    tab.type("Search", "{caffeine} → {atrazine}")
+    expect listed_codes(tab) == "C-002" and is_left_of(tab, was, now)
+
+    tab.visit("/?search={atrazine}")
+    expect listed_codes(tab) == "B-002 B-001"
+    expect sheet_rows(download(tab), ["Substance"]) == [atrazine, atrazine]
+  })
+}
 
 const scripts: List<Name> = ["كافيين", "אטרזין", "Caffeine", "2,4 د", "١٢٣"]
 

@@ -5,7 +5,7 @@ import ../share/codes
 import ./bottles
 import ./fixtures { dilution }
 import ./main { play }
-import ./scenes { analyst_with_bottles, dispose, proposal }
+import ./scenes { analyst_with_bottles, dispose, proposal, type_dilution }
 
 with scenarios, test_tabs
 
@@ -53,6 +53,47 @@ test "with nothing typed, Enter changes no source" {
       tab.press("enter")
       expect source(tab) is none
     }
+  })
+}
+
+test "with nothing typed, Enter sends the form, unless the arrow keys have moved to a bottle" {
+  set_time_limit(120s)
+  play(() => {
+    tab = open(:record)
+    tab.visit("/bottles/3")
+    tab.click("Dilute")
+    type_dilution(tab, "1", "10")
+    tab.click("Diluted from")
+    tab.press("enter")
+    expect tab.address() == "/bottles/8"
+    expect tab.texts(css(".bottle-label p"))
+      == ["Caffeine in Water", "9.9699 mg/L", "99.699 mg/L × 1 mL ÷ 10 mL"]
+
+    tab.visit(Form.record.address)
+    tab.click("Diluted from")
+    for key in ["down", "down", "down", "enter"] { tab.press(key) }
+    expect tab.value("Diluted from") == "B-006 · Spike · 19.940 mg/L"
+  })
+}
+
+// Returns what the field then holds, and what's said under it.
+fn enter_source(tab: BrowserTab, typed: Str) -> (Text, List<Text>) {
+  tab.type("Diluted from", typed)
+  tab.press("enter")
+  (tab.value("Diluted from"), tab.texts(css(".unusable")))
+}
+
+test "a whole code picks that bottle, or none and says why" {
+  set_time_limit(120s)
+  play(() => {
+    tab = open(:record)
+    expect enter_source(tab, "B-002") == ("B-002", ["B-002 is discarded, so it can't be diluted."])
+    expect enter_source(tab, "B-099") == ("B-099", ["No bottle matches that code."])
+    expect enter_source(tab, "b-001") == ("B-001 · Caffeine stock · 996.99 mg/L", [])
+    tab.visit(Form.correct.address)
+    expect enter_source(tab, "B-002") == ("B-002 · Quinine stock · 500.00 mg/L", [])
+    expect enter_source(tab, "B-006")
+      == ("B-006", ["B-006 can't be used, since the source has to be recorded before B-005."])
   })
 }
 

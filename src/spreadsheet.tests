@@ -9,7 +9,7 @@ import ./moves { Pick }
 import ./people { invited }
 import ./sample
 import ./scenes {
-  analyst_with_bottles, correct, dispose, download, recipe_of, reviewer, sheet_rows,
+  analyst_with_bottles, correct, dispose, download, recipe_of, record_all, reviewer, sheet_rows,
 }
 
 test "the download has the bottles that are listed, at the chosen date" with scenarios, test_tabs {
@@ -21,6 +21,33 @@ test "the download has the bottles that are listed, at the chosen date" with sce
     expect sheet_rows(download(tab), ["No.", "Concentration", "Unit"])
       == ["B-006|19.940|mg/L", "B-005|4.9850|mg/L", "B-004|5000.0|µg/L", "B-003|99.699|mg/L"]
     expect tab.downloads().map(it => it.name) == ["register-2027-03-01.csv"]
+  })
+}
+
+test "the spreadsheet's last column says which bottles are made up" with scenarios, test_tabs {
+  play(() => {
+    signed_in("admin").send(Server.sample.load())
+    (ann, bo) = (invited("ann"), reviewer("bo"))
+    record_all(ann, [dilution(2, 1, 10)])
+    correct(ann, bo, 1, Recipe { ..recipe_of(ann, 1), name: "Renamed" })
+
+    sheet = download(ann.open_tab("/?sort=code"))
+    expect sheet_rows(sheet, ["Sample"]) == List<Text>.filled(17, "Yes") + ["No"]
+    expect sheet.lines()[0].ends_with(
+      "No.,Name,Substance,Solvent,Made from,Concentration,Unit,Recorded by,Recorded at,"
+        + "Prepared on,Expiry,State,Check dates,Sample"
+    )
+
+    expect sheet_rows(download(ann.open_tab("/?day=2027-01-20")), ["Sample"])
+      == List<Text>.filled(10, "Yes")
+  })
+}
+
+test "without the sample, no bottle is marked as made up" with scenarios, test_tabs {
+  play(() => {
+    ann = analyst_with_bottles()
+    correct(ann, reviewer("bo"), 1, stock(purity: 95))
+    expect sheet_rows(download(ann.open_tab("/")), ["Sample"]) == List<Text>.filled(6, "No")
   })
 }
 
