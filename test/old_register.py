@@ -1,36 +1,24 @@
 #!/usr/bin/env python3
-"""Opens a register that the release before shelf life saved, and plays the ticket's case 8.
+"""Opens a register that was saved before bottles had dates, and amends and corrects it.
 
 In it, Ann has recorded a stock and its dilution, and has proposed a purity of 98 % for the stock.
 """
-import pathlib
-import tarfile
-
-from served import signed_in, with_server
-
-TODAY = "2027-01-08"
+from laboratory import approve, propose, sheet_rows
+from served import signed_in, unpack, with_server
 
 
 def last_cells(reader):
     """Returns each bottle's "Prepared on", "Expiry", "State", "Check dates" and "Sample"."""
-    sheet = reader.call("spreadsheet/text", query={"sort": "code"}, day=TODAY, cutoff=None)
-    return [line.split(",")[-5:] for line in sheet.splitlines()[1:]]
+    return [cells[-5:] for cells in sheet_rows(reader)[1:]]
 
 
 def deeds(reader, bottle):
     return [event["deed"] for event in reader.call("bottles/page", number=bottle)["history"]]
 
 
-def approve(reviewer, number):
-    seen = reviewer.call("corrections/review", number=number)["fingerprint"]
-    reviewer.call("corrections/decide", number=number, seen=seen, verdict="approved")
-
-
 def correct(analyst, reviewer, bottle, **changes):
     page = analyst.call("bottles/page", number=bottle)
-    recipe = page["recipe"] | changes
-    number = analyst.call("corrections/propose", bottle=bottle, seen_version=page["version"], recipe=recipe, reason="Misread")
-    approve(reviewer, number)
+    approve(reviewer, propose(analyst, bottle, page["recipe"] | changes, page["version"]))
 
 
 def check():
@@ -54,6 +42,5 @@ def check():
     assert last_cells(ann) == [["2026-12-01", "2026-12-31", "Expired", "No", "No"], ["", "2026-12-31", "Expired", "No", "No"]]
 
 
-with tarfile.open(pathlib.Path(__file__).parent / "data" / "before_shelf_life.tar.gz") as saved:
-    saved.extractall()
+unpack("before_shelf_life.tar.gz")
 with_server(check)

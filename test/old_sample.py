@@ -6,9 +6,9 @@ release gave for the spreadsheet, and for each bottle and correction.
 """
 import json
 import pathlib
-import tarfile
 
-from served import signed_in, with_server
+from laboratory import parsed_sheet, sheet_rows
+from served import signed_in, unpack, with_server
 
 
 def check_same(was, now):
@@ -32,11 +32,9 @@ def check():
     check_same(said["bottles"], [ann.call("bottles/page", number=n) for n in range(1, 19)])
     check_same(said["corrections"], [ann.call("corrections/review", number=n) for n in range(1, 8)])
 
-    sheet = ann.call("spreadsheet/text", query={"sort": "code"}, day="2027-01-08", cutoff=None)
     marks = ["Sample"] + ["Yes"] * 17 + ["No"]
-    check_same([f"{line},{mark}" for line, mark in zip(said["sheet"].splitlines(), marks)], sheet.splitlines())
+    assert sheet_rows(ann) == [cells + [mark] for cells, mark in zip(parsed_sheet(said["sheet"]), marks)]
 
 
-with tarfile.open(pathlib.Path(__file__).parent / "data" / "before_sample_column.tar.gz") as saved:
-    saved.extractall()
+unpack("before_sample_column.tar.gz")
 with_server(check)

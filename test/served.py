@@ -1,12 +1,15 @@
-"""What the scripts share: starting the built server, and calling it."""
+"""Starts the built server for a script, and calls it."""
 import json
 import os
+import pathlib
 import subprocess
+import tarfile
 import time
 import urllib.error
 import urllib.request
 
 PATIENCE = 5  # seconds, for calls that take well under one
+WORTH_PRINTING = 0.02  # seconds
 PASSWORD = "a-password"
 
 
@@ -28,7 +31,8 @@ class Client:
             return self.call(export, **arguments)
         finally:
             took = time.monotonic() - began
-            print(f"{export}: {took * 1000:.0f} ms")
+            if took >= WORTH_PRINTING:
+                print(f"{export}: {took * 1000:.0f} ms")
             assert took < PATIENCE, f"{export} took {took:.0f} s"
 
     def timed_or_refused(self, export, **arguments):
@@ -53,6 +57,12 @@ def signed_in(email):
     client = Client()
     client.call("account/sign_in", email=email, password=PASSWORD)
     return client
+
+
+def unpack(archive):
+    """Puts what an earlier release saved where the server will start on it."""
+    with tarfile.open(pathlib.Path(__file__).parent / "data" / archive) as saved:
+        saved.extractall()
 
 
 def with_server(check):
