@@ -1,9 +1,12 @@
 // Proposing a correction, through the page.
 import test_tabs { css, wait }
 import server/scenarios
+import ./docket
 import ./fixtures { stock }
 import ./main { play }
-import ./scenes { analyst_with_bottles, as_recorded, concentrations, correct, reviewer, rows }
+import ./scenes {
+  analyst_with_bottles, as_recorded, concentrations, correct, reviewer, rows, two_round_stocks,
+}
 
 with scenarios, test_tabs
 
@@ -38,6 +41,25 @@ test "a proposal needs a change and a reason" {
     tab.type("Reason", " ")
     tab.click("Send for review")
     expect tab.is_visible("Give a reason, in up to 1,000 characters.")
+  })
+}
+
+test "of two mistakes, the preview and the refusal give the same one" {
+  play(() => {
+    (ann, _) = two_round_stocks()
+    tab = ann.open_tab("/bottles/2/correct")
+    tab.type("Aliquot (mL)", "10")
+    tab.type("Reason", "A slip")
+    for (prepared_on, refusal) in [
+      ("2027-03-09", "“Prepared on” can't be 9 March 2027, which hasn't come yet."),
+      ("2027-03-01", "The aliquot has to be less than the final volume."),
+    ] {
+      tab.type("Prepared on", prepared_on)
+      tab.click("Send for review")
+      expect tab.texts(css("aside, .form-error")) == [refusal, refusal]
+    }
+
+    expect ann.send(Server.docket.list()).is_empty()
   })
 }
 

@@ -1,13 +1,14 @@
 // Deciding on a correction, through the page.
 import test_tabs { becomes_true, css, wait }
 import server/scenarios
+import ../share/recipe { Percent, Recipe }
 import ./bottles
-import ./fixtures { dilution, stock }
+import ./fixtures { dilution, stock, weighing }
 import ./main { play }
 import ./people { invited }
 import ./scenes {
-  analyst_with_bottles, approve, as_recorded, concentrations, correct, proposal, reviewer, rows,
-  with_new_purity,
+  analyst_with_bottles, approve, as_recorded, concentrations, correct, proposal, recipe_of,
+  reviewer, rows, two_round_stocks, with_new_purity,
 }
 
 with scenarios, test_tabs
@@ -88,6 +89,28 @@ test "an approval that another overtakes is refused, and the difference is shown
     expect tab.texts(css(".notice .code")) == ["C-002"]
     expect tab.texts(css(".decision footer button")) == ["Reject"]
     expect concentrations(ann) == with_new_purity
+  })
+}
+
+test "a proposal is out of date even if its bottle was changed back" {
+  set_time_limit(120s)
+  play(() => {
+    (ann, bo) = two_round_stocks()
+    _ = proposal(ann, 2, Recipe { ..recipe_of(ann, 2), name: "Renamed" })
+    for purity in [98, 100] {
+      correct(ann, bo, 1, weighing("Caffeine", 1000, Percent(purity), 1000))
+    }
+
+    tab = ann.open_tab("/corrections")
+    expect rows(tab, "Corrections")[0]
+      == "C-001 B-002 Dilution Name Dilution → Renamed 0 Mar 2, 2027 ann Out of date"
+    tab.click("C-001")
+    expect tab.has_text(css(".notice"), "B-002 has been changed by C-002, C-003.")
+    expect tab.is_visible("Those changes cancel out.")
+    tab.visit("/corrections/1/amend")
+    expect tab.texts(css(".notice")) == [
+      "This can't be amended: B-002 has changed since this was proposed. It was then changed back.",
+    ]
   })
 }
 

@@ -8,7 +8,7 @@ import ../share/recipe { Recipe }
 import ./amendments
 import ./bottles
 import ./corrections
-import ./fixtures { march_first, six_recipes }
+import ./fixtures { dilution, march_first, six_recipes, weighing }
 import ./listing
 import ./people { invited }
 import ./register { Act, Verdict }
@@ -27,6 +27,18 @@ pub fn analyst_with_bottles() -> TestClient {
   ann = invited("ann")
   record_all(ann, six_recipes())
   ann
+}
+
+// Returns the analyst Ann and the reviewer Bo, on 2 March. The day before, she recorded these:
+//
+//     1 Caffeine, 1000 mg/L          3 Atrazine, 500 mg/L
+//       2 its dilution, 100 mg/L       4 its dilution, 50 mg/L
+pub fn two_round_stocks() -> (TestClient, TestClient) {
+  (ann, bo) = (invited("ann"), reviewer("bo"))
+  record_all(ann, [weighing("Caffeine", 1000, 100, 1000), dilution(1, 1, 10)])
+  record_all(ann, [weighing("Atrazine", 50, 100, 100), dilution(3, 1, 10)])
+  wait(24h)
+  (ann, bo)
 }
 
 pub fn reviewer(name: Str) -> TestClient { invited(name, :reviewer) }

@@ -5,7 +5,7 @@ import ../share/codes
 import ./bottles
 import ./fixtures { dilution }
 import ./main { play }
-import ./scenes { analyst_with_bottles, dispose, proposal, type_dilution }
+import ./scenes { analyst_with_bottles, dispose, proposal, two_round_stocks, type_dilution }
 
 with scenarios, test_tabs
 
@@ -140,5 +140,26 @@ test "words still pick their first match, and the arrow keys go beyond a code's 
       tab.press("enter")
       expect source(tab) == picked
     }
+  })
+}
+
+test "a source that's discarded while the form is open stays chosen, and serves once restored" {
+  set_time_limit(120s)
+  play(() => {
+    (ann, bo) = two_round_stocks()
+    tab = ann.open_tab("/bottles/3")
+    tab.click("Dilute")
+    type_dilution(tab, "1", "10")
+    dispose(bo, 3, :discarded)
+    wait(15s)
+    expect tab.texts(css(".fitness, .unusable")) == ["Discarded, no expiry"]
+    tab.click("Record")
+    expect tab.texts(css("aside .alert, .form-error"))
+      == List.filled(2, "B-003 has been discarded, so it can't be diluted.")
+
+    dispose(bo, 3, :restored)
+    tab.click("Record")
+    expect tab.address() == "/bottles/5"
+      and tab.texts(css(".bottle-label .figure")) == ["50.000 mg/L"]
   })
 }
