@@ -3,8 +3,7 @@ import tasks
 import test_tabs { css, wait }
 import server/scenarios { TestClient, move_clock }
 import ./bottles
-import ./fixtures { dilution, stock }
-import ./listing
+import ./fixtures { stock }
 import ./main { play }
 import ./scenes { analyst_with_bottles, correct, dispose, reviewer }
 
@@ -53,17 +52,6 @@ test "a dialog that was left open doesn't undo someone else's discard" {
     wait(15s)
     tab.click("Discard B-003")
     expect tab.is_visible("B-003 has already been discarded.")
-  })
-}
-
-test "a discarded bottle is a source only in a correction" {
-  play(() => {
-    ann = analyst_with_bottles()
-    dispose(ann, 2, :discarded)
-    expect ann.send(Server.listing.sources("quinine", none)).map(it => it.number) == [4]
-    expect ann.send(Server.listing.sources("quinine", 5)).map(it => it.number) == [4, 2]
-    correct(ann, reviewer("bo"), 5, dilution(2, 1, 10))
-    expect ann.send(Server.bottles.page(5)).label.concentration == "50.000 mg/L"
   })
 }
 

@@ -12,6 +12,7 @@ import ./register {
   Signature,
 }
 import ./soundness { is_in_order, is_marked, is_sound }
+import ./sources
 import ./wording
 
 // Returns the new bottle's number.
@@ -34,8 +35,9 @@ pub fn record(edit book: Register, typed: Recipe, signed: Signature) -> Int {
 
 // Works out what a new bottle would hold, or fails with why it can't be recorded.
 pub fn contents_if_recorded(book: Register, recipe: Recipe) -> Contents {
-  if recipe.source() is some(source) and book.is_discarded(source) {
-    fail calls.invalid("{codes.bottle(source)} has been discarded, so it can't be diluted.")
+  // `contents_of` raises the objections that hold for a correction too.
+  if recipe.source() is some(source) and sources.objection(book, source, none) == :discarded {
+    fail sources.Objection.discarded.refusal(source)
   }
 
   dating.check_given(recipe)

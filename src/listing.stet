@@ -82,41 +82,9 @@ fn marked_lines(found: [Listed], then: Register, today: Register) -> List<Line> 
   })
 }
 
-const max_sources = 20
-
-// The newest matches that a dilution may come from. `bottle` is its number, if it has one yet.
-export query sources(user: User, db: State, search: Text, bottle: Int?) -> List<Line> {
-  book = db.book(user)
-  var found = matching(book, Query { search })
-  found.retain(it => source_refusal(book, it.number, bottle) is none)
-
-  // A code also matches all of that bottle's dilutions, which mustn't crowd it out.
-  named = codes.bottle_number(search)
-  found.sort_by(it => it.number != named)
-  found.truncate(max_sources)
-  found.map(it => line(book, it))
-}
-
-// Says why `sources` doesn't offer the bottle whose code was typed, or is none if it does.
-export query why_not_source(user: User, db: State, source: Int?, bottle: Int?) -> Text? {
-  book = db.book(user)
-  if not book.bottles.has(try source) { return "No bottle matches that code." }
-  source_refusal(book, try source, bottle)
-}
-
-// Only a correction may name a source that has been discarded.
-fn source_refusal(book: Register, source: Int, bottle: Int?) -> Text? {
-  match bottle {
-    some(number) if source >= number => "{codes.bottle(source)} can't be used, "
-      + "since the source has to be recorded before {codes.bottle(number)}."
-    none if book.is_discarded(source) =>
-      "{codes.bottle(source)} is discarded, so it can't be diluted."
-    else => none
-  }
-}
-
-export query one(user: User, db: State, number: Int?) -> Line? {
-  line(db.book(user), Listed(try number, try db.book(user).bottles.get(try number)))
+// Returns the bottles that a search would list, with the newest first.
+pub fn numbers_matching(book: Register, search: Str) -> List<Int> {
+  matching(book, Query { search }).map(it => it.number)
 }
 
 pub fn lines(book: Register, query: Query, day: time.Date) -> List<Line> {

@@ -3,7 +3,7 @@ import server/scenarios { TestClient }
 import ../share/recipe { Recipe }
 import ./account { sign_in_by_form }
 import ./bottles
-import ./fixtures { day, dilution, march, march_first, six_recipes, stock }
+import ./fixtures { day, march, march_first, six_recipes, stock }
 import ./main { play }
 import ./people { invited }
 import ./scenes { analyst_with_bottles, correct, dispose, listed_codes, reviewer, rows }
@@ -61,15 +61,6 @@ test "an empty register says so, and a long one comes in pages" {
     for _ in 0..27 { _ = ann.send(Server.bottles.record(stock())) }
     tab.visit("/?page=2")
     expect listed_codes(tab) == "B-002 B-001"
-  })
-}
-
-test "a bottle is offered as a source by its code, however many dilutions it has" {
-  play(() => {
-    ann = analyst_with_bottles()
-    for _ in 0..max_sources { _ = ann.send(Server.bottles.record(dilution(1, 1, 10))) }
-    expect ann.send(Server.listing.sources("b-001", none))[0].number == 1
-    expect ann.send(Server.listing.sources("", 3)).map(it => it.number) == [2, 1]
   })
 }
 
@@ -136,11 +127,4 @@ test "a bottle expires at the reader's midnight, even on a screen that was left 
     tab.click("B-002")
     expect tab.texts(css(".state")) == ["Expired"]
   })
-}
-
-test "just a bottle's whole code is taken for one" (number: u32) {
-  code = codes.bottle(number)
-  expect codes.bottle_number(each(code, code.lower_ascii(), " {code}\u{a0}")) == Int(number)
-  expect codes.bottle_number(each("", "B-", "B-08", "B-0008", "C-008", "B-008 spike", "B--08"))
-    is none
 }

@@ -1,12 +1,12 @@
 // What a recipe puts in a bottle.
 import calls
-import ../share/codes
 import ../share/recipe { Recipe, Volume, Weighing }
 import ../share/shelf_life
 import ./concentration
 import ./dating
 import ./register { Contents, Register }
 import ./soundness
+import ./sources
 
 // Works out what bottle `number` holds if this is its recipe. It fails, in words for the analyst,
 // if the recipe can't be right.
@@ -24,17 +24,8 @@ pub fn contents_of(book: Register, number: Int, recipe: Recipe) -> Contents {
 }
 
 fn source_contents(book: Register, number: Int, source: Int) -> Contents {
-  entry = book.latest(source)
-    else fail calls.invalid("There's no bottle {codes.bottle(source)} to dilute.")
-
-  // Since every source has a lower number than its dilutions, no bottle descends from itself.
-  if source >= number {
-    fail calls.invalid(
-      "{codes.bottle(number)} has to come from a bottle that was recorded before it."
-    )
-  }
-
-  entry.contents
+  if sources.objection(book, source, number) is some(found) { fail found.refusal(source) }
+  book.bottle(source).latest().contents
 }
 
 fn dissolved(weighing: Weighing, recipe: Recipe) -> Contents {

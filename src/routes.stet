@@ -11,6 +11,7 @@ import ./listing
 import ./people
 import ./reset
 import ./sample
+import ./sources
 import ./spreadsheet
 import ./state { database }
 
@@ -31,6 +32,7 @@ pub fn add(edit router: backend.Router) {
   people.add_routes(edit router)
   reset.add_routes(edit router)
   sample.add_routes(edit router)
+  sources.add_routes(edit router)
   spreadsheet.add_routes(edit router)
   backend.add_sign_out(edit router, database)
   router.background(() => account_mail.send_links(database))

@@ -4,13 +4,13 @@ import server/scenarios { TestClient }
 import ../share/recipe { Day, Recipe }
 import ./bottles
 import ./fixtures { day, dilution, march, stock }
-import ./listing
 import ./main { play }
 import ./people { invited }
 import ./scenes {
   approve, concentrations, dispose, download, proposal, recipe_of, record_all, reviewer, rows,
   sheet_rows, type_dilution,
 }
+import ./sources
 
 with scenarios, test_tabs
 
@@ -167,7 +167,7 @@ fn family_with_one_discarded() -> (TestClient, TestClient) {
 }
 
 fn is_offered(reader: TestClient, number: Int) -> Bool {
-  reader.send(Server.listing.sources("", none)).any(it => it.number == number)
+  reader.send(Server.sources.offered("", none)).any(it => it.number == number)
 }
 
 test "a correction goes through a discarded bottle, which can be restored" {

@@ -104,7 +104,7 @@ test "after any whole code, Enter picks that bottle or says why not, however lat
     tab = open(form)
     for number in 1..=8 {
       code = codes.bottle(number)
-      if is_slow { tab.set_network(:late_reply(1s), only: "listing/sources") }
+      if is_slow { tab.set_network(:late_reply(1s), only: "sources/offered") }
       paste_over(tab, if number % 2 == 0 { code } else { " {code.lower_ascii()} " })
       tab.press("enter")
       expect source(tab) is none or source(tab) == code
@@ -119,7 +119,7 @@ test "after any whole code, Enter picks that bottle or says why not, however lat
 test "an Enter that's waiting for its answer is taken back by more typing" {
   play(() => {
     tab = open(:record)
-    tab.set_network(:late_reply(1s), only: "listing/sources")
+    tab.set_network(:late_reply(1s), only: "sources/offered")
     paste_over(tab, "B-001")
     tab.press("enter")
     paste_over(tab, "B-004")

@@ -19,8 +19,8 @@ def open_every_screen(reader, family, correction):
     reader.timed("bottles/page", number=family)
     reader.timed("amendments/standing", number=correction)
     reader.timed("corrections/preview", bottle=1, typed=stock(60))
-    reader.timed("listing/sources", search="B-001", bottle=None)
-    reader.timed("listing/why_not_source", source=1, bottle=None)
+    reader.timed("sources/offered", search="B-001", bottle=None)
+    reader.timed("sources/look_up", source=1, bottle=None)
 
 
 def check_backlog(family):

@@ -33,7 +33,7 @@ def check_long_searches(ann):
             for field in ["filter", "search", "sort"]:
                 for export in ["listing/page", "spreadsheet/text"]:
                     ann.timed_or_refused(export, query={field: text[:size]}, day=TODAY, cutoff=None)
-            ann.timed_or_refused("listing/sources", search=text[:size], bottle=None)
+            ann.timed_or_refused("sources/offered", search=text[:size], bottle=None)
 
 
 def check_long_chain(admin, ann):
