@@ -10,7 +10,7 @@ import ./dating
 import ./effects { Effect }
 import ./history { Amended }
 import ./ledger
-import ./register { Comment, Correction, Decision, Reason, Register, Verdict }
+import ./register { Comment, Correction, Decision, Reason, Register, Status, Verdict }
 import ./roles { Role }
 import ./soundness { is_in_order }
 import ./state { State }
@@ -77,6 +77,7 @@ pub data Outcome { verdict: Verdict, comment: Text, byline: Byline }
 // How a bottle has changed since a proposal was made, and which corrections changed it.
 pub data Drift { differences: List<Difference>, causes: List<Int> }
 
+// A correction's Status, with what its screen says about that.
 pub type Stage = waiting | out_of_date(Drift) | decided(Outcome)
 
 // What a decision rests on. An amendment may move no figure, so they're counted too.
@@ -101,17 +102,24 @@ pub data Review {
 }
 
 export query review(user: User, db: State, number: Int) -> Review {
+  spec saved = db.book(user)
   claim if succeeds {
-    result.effects == effects_of(db.book(user), number)
-      and result.to_check == marks_of(db.book(user), number)
-      and result.fingerprint.amendments == db.book(user).amendments.count_under(number)
-      and result.fingerprint.reach == digest(result.effects, result.to_check)
+    shown = Reach { effects: result.effects, to_check: result.to_check }
+    shown == reach_of(saved, number, saved.status(number, saved.correction(number)))
+      and result.fingerprint.amendments == saved.amendments.count_under(number)
+      and result.fingerprint.reach == digest(shown)
+  }
+
+  // A waiting correction shows the preview that `ledger.decide` is proved to carry out.
+  claim if succeeds and ledger.is_waiting(saved, number) and saved.as_amended(number) is some(it) {
+    result.effects == effects.planned(saved, it.bottle, it.recipe)
+      and result.to_check == clashes.gained(saved, it.bottle, it.recipe)
   }
 
   book = db.book(user)
   correction = book.correction(number)
-  stage = stage_of(book, number, correction)
-  (reached, to_check) = (effects_of(book, number), marks_of(book, number))
+  status = book.status(number, correction)
+  reach = reach_of(book, number, status)
   Review {
     number,
     bottle: correction.bottle,
@@ -120,15 +128,15 @@ export query review(user: User, db: State, number: Int) -> Review {
     proposed: Byline(correction.signed),
     differences: wording.proposed(book, correction),
     amendments: history.of_proposal(book, number),
-    may_amend: stage is :waiting
+    may_amend: status is :waiting
       and state.amendment_refusal(user.id, user.role, correction) is none,
-    stage,
+    stage: stage_of(book, number, status),
     fingerprint: Fingerprint {
       amendments: book.amendments.count_under(number),
-      reach: digest(reached, to_check),
+      reach: digest(reach),
     },
-    effects: reached,
-    to_check,
+    effects: reach.effects,
+    to_check: reach.to_check,
     verdicts: Verdict.all.filter(
       it => state.verdict_refusal(user.id, user.role, book, number, it) is none
     ),
@@ -136,52 +144,55 @@ export query review(user: User, db: State, number: Int) -> Review {
   }
 }
 
-fn stage_of(book: Register, number: Int, correction: Correction) -> Stage {
-  if book.decisions.get(number) is some(Decision { verdict, comment, signed }) {
-    return :decided(Outcome { verdict, comment, byline: Byline(signed) })
+fn stage_of(book: Register, number: Int, status: Status) -> Stage {
+  match status {
+    :waiting => :waiting
+    :out_of_date => :out_of_date(drift_since(book, book.correction(number)))
+    :approved | :rejected | :withdrawn => {
+      Decision { verdict, comment, signed } = book.decisions.get(number) else panic("it's decided")
+      :decided(Outcome { verdict, comment, byline: Byline(signed) })
+    }
   }
+}
 
-  if not book.is_out_of_date(correction) { return :waiting }
+fn drift_since(book: Register, correction: Correction) -> Drift {
   bottle = book.bottle(correction.bottle)
-  :out_of_date(Drift {
+  Drift {
     differences: wording.changes_since(bottle, correction.version),
     causes: bottle.corrections_since(correction.version),
-  })
-}
-
-fn effects_of(book: Register, number: Int) -> List<Effect> {
-  // A waiting correction shows the preview that `ledger.decide` is proved to carry out.
-  claim if succeeds and ledger.is_waiting(book, number) and book.as_amended(number) is some(it) {
-    result == effects.planned(book, it.bottle, it.recipe)
-  }
-
-  correction = book.correction(number)
-  match stage_of(book, number, correction) {
-    :waiting => effects.planned(book, correction.bottle, correction.recipe)
-    :decided(outcome) if outcome.verdict is :approved => effects.applied(book, number)
-    else => []
   }
 }
 
-// Returns the bottles that a waiting correction would mark "Check dates".
-fn marks_of(book: Register, number: Int) -> List<Int> {
-  claim if succeeds and ledger.is_waiting(book, number) and book.as_amended(number) is some(it) {
-    result == clashes.gained(book, it.bottle, it.recipe)
+// The bottles that a correction changed or would change, and those that it would mark.
+data Reach { effects: List<Effect> = [], to_check: List<Int> = [] }
+
+fn reach_of(book: Register, number: Int, status: Status) -> Reach {
+  claim if succeeds and status is :waiting and book.as_amended(number) is some(it) {
+    result.effects == effects.planned(book, it.bottle, it.recipe)
+      and result.to_check == clashes.gained(book, it.bottle, it.recipe)
   }
 
-  correction = book.correction(number)
-  if stage_of(book, number, correction) is not :waiting { return [] }
-  clashes.gained(book, correction.bottle, correction.recipe)
+  match status {
+    :waiting => {
+      Correction { bottle, recipe, .. } = book.correction(number)
+      Reach {
+        effects: effects.planned(book, bottle, recipe),
+        to_check: clashes.gained(book, bottle, recipe),
+      }
+    }
+    :approved => Reach { effects: effects.applied(book, number) }
+    :out_of_date | :rejected | :withdrawn => Reach {}
+  }
 }
 
 // Stands for lists that may be too long for the page to send back.
-fn digest(reached: [Effect], to_check: [Int]) -> Text {
-  lines = reached.map(it => {
+fn digest(reach: Reach) -> Text {
+  lines = reach.effects.map(it => {
     expiries = "{expiry_text(it.old_expiry)} {expiry_text(it.new_expiry)}"
     "{it.number} {it.was} {it.now} {expiries} {it.new_substance else ""}"
   })
 
-  codec.hex(sha256.sha256((lines + to_check.map(number => "{number}")).join("\n")))
+  codec.hex(sha256.sha256((lines + reach.to_check.map(number => "{number}")).join("\n")))
 }
 
 // `seen` is the fingerprint of the review that was shown.
@@ -204,7 +215,7 @@ export mutation decide(
       and was.corrections.row(number)?.signed.user_id != (old tx).user_id
       and not was.has_amended(number, (old tx).user_id)
       and seen.value.amendments == was.amendments.count_under(number)
-      and seen.value.reach == digest(effects_of(was, number), marks_of(was, number)) {
+      and seen.value.reach == digest(reach_of(was, number, :waiting)) {
     succeeds and db.book(user).decisions.row(number)?.verdict == :approved
   }
 
@@ -216,7 +227,7 @@ export mutation decide(
   }
 
   claim if succeeds and verdict is :approved {
-    seen.value.reach == digest(effects_of(was, number), marks_of(was, number))
+    seen.value.reach == digest(reach_of(was, number, :waiting))
   }
 
   decision = db.decision(tx, number, verdict, comment)
@@ -231,7 +242,7 @@ export mutation decide(
 
   if verdict is :approved {
     Seen.of(seen.value.reach).check_unchanged(
-      digest(effects_of(book, number), marks_of(book, number)),
+      digest(reach_of(book, number, :waiting)),
       message: "The bottles that this reaches have changed. Look them over, and approve again.",
     )
   }

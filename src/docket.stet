@@ -3,11 +3,9 @@ import fields
 import server/backend { User }
 import ../share/codes
 import ./outline { Outline }
-import ./register { Correction, Register }
+import ./register { Register, Status }
 import ./state { State }
 import ./wording { Difference }
-
-pub type Status = waiting | out_of_date | approved | rejected | withdrawn
 
 // `reached` counts the bottles that it changed, or would change if it were approved now.
 pub data Item {
@@ -58,19 +56,10 @@ pub fn under_review(book: Register, bottles: [Int]) -> List<Int> {
 fn approvable(book: Register) -> List<Int> {
   var found = List<Int>()
   for row in book.corrections.all() {
-    if status(book, row.key(), row.value()) is :waiting { found.push(row.key()) }
+    if book.status(row.key(), row.value()) is :waiting { found.push(row.key()) }
   }
 
   found
-}
-
-fn status(book: Register, number: Int, correction: Correction) -> Status {
-  match book.decisions.get(number)?.verdict {
-    some(:approved) => :approved
-    some(:rejected) => :rejected
-    some(:withdrawn) => :withdrawn
-    none => if book.is_out_of_date(correction) { :out_of_date } else { :waiting }
-  }
 }
 
 fn reach_counts(book: Register) -> Map<Int, Int> {
@@ -96,7 +85,7 @@ fn item(book: Register, number: Int, reached: Int) -> Item {
     code: codes.correction(number),
     bottle: "{codes.bottle(correction.bottle)} {name}",
     differences: wording.proposed(book, correction),
-    status: status(book, number, correction),
+    status: book.status(number, correction),
     reached,
     proposed_by: correction.signed.name,
     proposed_at: correction.signed.at,

@@ -125,6 +125,17 @@ pub fn Register.is_out_of_date(self, correction: Correction) -> Bool {
   @bottles.get(correction.bottle)?.version() != correction.version
 }
 
+pub type Status = waiting | out_of_date | approved | rejected | withdrawn
+
+pub fn Register.status(self, number: Int, correction: Correction) -> Status {
+  match @decisions.get(number)?.verdict {
+    some(:approved) => :approved
+    some(:rejected) => :rejected
+    some(:withdrawn) => :withdrawn
+    none => if @is_out_of_date(correction) { :out_of_date } else { :waiting }
+  }
+}
+
 pub fn Register.is_discarded(self, number: Int) -> Bool {
   @disposals.get((number, @disposals.count_under(number)))?.act == :discarded
 }

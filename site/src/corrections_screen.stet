@@ -2,7 +2,8 @@
 import fields
 import locale
 import extra/data_table { FilterOption, column }
-import ../../src/docket { Item, Status }
+import ../../src/docket { Item }
+import ../../src/register { Status }
 import ./layout { Shell }
 import ./parts { Summary }
 
