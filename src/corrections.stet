@@ -29,19 +29,17 @@ export query preview(user: User, db: State, now: Now, bottle: Int, typed: Recipe
   book = db.book(user)
   recipe = typed.tidied()
   entered = book.bottle(bottle).latest().recipe
-  differences = wording.typed_differences(entered, recipe)
-  if differences.is_empty() { return :unchanged }
-  reached = {
+  proposed = {
     dating.check_not_moved_ahead(entered, recipe, now)
-    dating.check_kept(entered, recipe)
-    effects.planned(book, bottle, recipe)
+    ledger.check_proposal(book, bottle, recipe)
   } catch refusal {
     return :impossible(refusal.message)
   }
 
+  if proposed is :unchanged { return :unchanged }
   :possible(Forecast {
-    differences,
-    effects: reached,
+    differences: wording.typed_differences(entered, recipe),
+    effects: effects.planned(book, bottle, recipe),
     to_check: clashes.gained(book, bottle, recipe),
   })
 }

@@ -60,6 +60,21 @@ test "a proposal from a form that's behind is refused" {
   })
 }
 
+test "a preview calls a recipe unchanged just if a proposal would be refused as that" {
+  play(() => {
+    ann = analyst_with_bottles()
+    for same in [stock(), Recipe { ..stock(), solvent: " Methanol" }] {
+      expect ann.send(Server.corrections.preview(1, same)) is :unchanged
+      expect proposal(ann, 1, same) fails e and e.message == "Nothing has been changed yet."
+    }
+
+    doubled = Recipe { ..stock(), name: "Caffeine  stock" }
+    expect ann.send(Server.corrections.preview(1, doubled)) is :possible(_)
+    expect proposal(ann, 1, doubled) == 1
+    expect ann.send(Server.corrections.preview(7, stock())) fails e and e.kind is :not_found
+  })
+}
+
 test "a dash that's typed in an empty field shows as a change" {
   play(() => {
     (ann, dashed) = (analyst_with_bottles(), Recipe { ..stock(), notebook: "—" })

@@ -70,7 +70,9 @@ pub fn propose(
   }
 
   recipe = typed.tidied()
-  check_proposal(book, bottle, recipe, if_unchanged: "Nothing has been changed yet.")
+  if check_proposal(book, bottle, recipe) is :unchanged {
+    fail calls.invalid("Nothing has been changed yet.")
+  }
 
   number = book.corrections.size() + 1
   version = book.bottle(bottle).version()
@@ -78,11 +80,16 @@ pub fn propose(
   number
 }
 
-fn check_proposal(book: Register, bottle: Int, recipe: Recipe, if_unchanged: Str) {
+pub type Proposed = unchanged | changed
+
+// Fails if a bottle can't be given this recipe. A proposal, an amendment and their preview all ask
+// this, and each has its own answer to a recipe that changes nothing.
+pub fn check_proposal(book: Register, bottle: Int, recipe: Recipe) -> Proposed {
   entered = book.bottle(bottle).latest().recipe
-  if recipe == entered { fail calls.invalid(if_unchanged) }
+  if recipe == entered { return :unchanged }
   dating.check_kept(entered, recipe)
   _ = mixing.contents_of(book, bottle, recipe)  // This refuses a recipe that can't be right.
+  :changed
 }
 
 // Has a waiting proposal say something else. access.stet says who may.
@@ -117,12 +124,9 @@ pub fn amend(edit book: Register, number: Int, typed: Recipe, note: Note, signed
   check_amendable(book, number)
   correction = book.correction(number)
   if recipe == correction.recipe { fail calls.invalid("This leaves the proposal as it was.") }
-  check_proposal(
-    book,
-    correction.bottle,
-    recipe,
-    if_unchanged: "The bottle already says this, so there would be nothing left to correct.",
-  )
+  if check_proposal(book, correction.bottle, recipe) is :unchanged {
+    fail calls.invalid("The bottle already says this, so there would be nothing left to correct.")
+  }
 
   key = (number, book.amendments.count_under(number) + 1)
   book.amendments.insert(key, Amendment { recipe, note, signed })
