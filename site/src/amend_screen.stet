@@ -5,8 +5,8 @@ import router
 import ../../share/codes
 import ../../src/amendments
 import ./layout { Shell }
-import ./propose_screen { PreviewAside, drop_end_zeros }
-import ./recipe_fields { RecipeFields }
+import ./reach_preview { PreviewAside }
+import ./recipe_fields { RecipeFields, drop_end_zeros }
 
 view AmendScreen(number: Int) at "/corrections/{number}/amend" in Shell {
   live proposal = await Server.amendments.standing(number)

@@ -1,9 +1,9 @@
-// A bottle's history, with the newest entry first, and a proposal's amendments in their order.
+// A bottle's history, with the newest entry first.
 import locale
 import ../../share/codes
-import ../../src/history { Amended, Cause, Event }
-import ../../src/wording { Difference }
-import ./parts { Change, Summary }
+import ../../src/history { Cause, Event }
+import ./changes { Changes, Summary }
+import ./parts { When }
 
 pub view BottleHistory(events: [Event]) {
   <ol class="history">
@@ -32,40 +32,6 @@ pub view BottleHistory(events: [Event]) {
       </li>
     }
   </ol>
-}
-
-pub view AmendmentList(amendments: [Amended]) {
-  <ol class="history">
-    for i, amendment in amendments key i {
-      <li>
-        <When at={amendment.signed.at}/>
-        <Changes differences={amendment.differences}/>
-        <div class="provenance">
-          <p><q>{amendment.note}</q></p>
-          <p>"Amended by " <strong>{amendment.signed.name}</strong></p>
-        </div>
-      </li>
-    }
-  </ol>
-}
-
-view When(at: Moment) {
-  <p class="when">{locale.moment_date(at)} <small>{locale.moment_time(at)}</small></p>
-}
-
-view Changes(differences: [Difference]) {
-  <div class="changes">
-    for difference in differences {
-      <p>
-        <small>{difference.label}</small>
-        if difference.is_in_words {
-          <ins>{difference.now}</ins>
-        } else {
-          <Change difference={difference} is_marked={true}/>
-        }
-      </p>
-    }
-  </div>
 }
 
 view Provenance(cause: Cause, approver: Str) {

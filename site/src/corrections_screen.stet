@@ -4,8 +4,8 @@ import locale
 import extra/data_table { FilterOption, column }
 import ../../src/docket { Item }
 import ../../src/register { Status }
+import ./changes { Summary }
 import ./layout { Shell }
-import ./parts { Summary }
 
 table words_for(status: Status) -> Str {
   :waiting     => "Waiting"

@@ -1,8 +1,8 @@
 // Small views that several screens use.
+import locale
 import ../../share/codes
 import ../../share/shelf_life { BottleState, day_text }
 import ../../src/bottles { Label }
-import ../../src/wording { Difference }
 import ./as_of { AsOf }
 
 pub view BottleLabel(label: Label) {
@@ -45,24 +45,6 @@ pub view CorrectionLinks(numbers: [Int]) {
   }
 }
 
-// In plain text, an arrow between two right-to-left values would point at the old one.
-pub view Change(difference: Difference, is_marked: Bool = false) {
-  <span class="change" dir="ltr">
-    <bdi>
-      if is_marked { <del>{difference.was}</del> } else { {difference.was} }
-    </bdi>
-    " → "
-    <bdi>
-      if is_marked { <ins>{difference.now}</ins> } else { {difference.now} }
-    </bdi>
-  </span>
-}
-
-pub view Summary(differences: [Difference]) {
-  <span class="summary">
-    for i, difference in differences {
-      if i > 0 { "; " }
-      "{difference.label} " <Change difference={difference}/>
-    }
-  </span>
+pub view When(at: Moment) {
+  <p class="when">{locale.moment_date(at)} <small>{locale.moment_time(at)}</small></p>
 }

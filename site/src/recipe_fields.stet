@@ -1,5 +1,6 @@
 // The fields of a recipe, for recording a bottle and for correcting one.
 import editing { Draft }
+import ../../share/figures { without_end_zeros }
 import ../../share/recipe { Dilution, Recipe, Unit, Weighing }
 import ./layout { Field }
 import ./source_field { SourceField }
@@ -48,4 +49,20 @@ view WeighingFields(edit weighing: Draft<Weighing>) {
 view DilutionFields(edit dilution: Draft<Dilution>, bottle: Int?) {
   <div class="both"><SourceField source={edit @dilution.source} bottle={bottle}/></div>
   <Field label="Aliquot (mL)" inputmode="decimal" value={edit @dilution.aliquot} required/>
+}
+
+// This changes just what each field shows. Giving it new text would count as the analyst's edit,
+// and clash with someone else's correction of that field.
+pub fn drop_end_zeros(edit draft: Draft<Recipe>) {
+  volume = copy draft.volume.text()
+  editing.enter(edit draft.volume, volume, shown: without_end_zeros(volume))
+  if draft.method.dilution.is_on() {
+    aliquot = copy draft.method.dilution.aliquot.text()
+    editing.enter(edit draft.method.dilution.aliquot, aliquot, shown: without_end_zeros(aliquot))
+  } else {
+    edit weighing = draft.method.weighing
+    (mass, purity) = (copy weighing.mass.text(), copy weighing.purity.text())
+    editing.enter(edit weighing.mass, mass, shown: without_end_zeros(mass))
+    editing.enter(edit weighing.purity, purity, shown: without_end_zeros(purity))
+  }
 }

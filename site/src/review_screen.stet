@@ -4,7 +4,7 @@ import icons { Icon }
 import locale
 import ../../share/codes
 import ../../src/corrections { Drift, Outcome, Review }
-import ./bottle_history { AmendmentList }
+import ./amendment_list { AmendmentList }
 import ./change_tables { DifferenceTable, EffectTable, NewClashes, reach_text }
 import ./layout { Shell }
 import ./parts { CorrectionLinks }
