@@ -113,7 +113,9 @@ ins { color: var(--red-ink); font-weight: 600; text-decoration: none }
 .ancestor { display: inline-block }
 td:has(.summary) { flex-basis: 100% } /* on a phone's card */
 
-.reached :is(del, ins) { white-space: nowrap }
+/* Two expiries wrap at their arrow instead, so that each date stays whole. */
+.reached .change { white-space: normal }
+.reached .change > bdi { display: inline; vertical-align: baseline; white-space: nowrap }
 .reached { position: relative }
 .reached small.warning { color: var(--red-ink) }
 .reached.descendant::before { content: "↳"; position: absolute; left: -16px; color: var(--muted-foreground) }

@@ -9,6 +9,7 @@ const significant_figures = 5
 
 // Below this, too few digits are kept to show five that can be trusted.
 const least_shown: Concentration = 0.000_000_1
+pub const least_shown_text = "0.1 ng/L"
 
 // No flask holds more than 2,000 mg for each mL, so that much is a slip in the units.
 pub fn fits_flask(mass: Mass, volume: Volume) -> Bool { mass.units <= 200 * volume.units }
@@ -55,7 +56,7 @@ pub fn texts_apart(was: (Concentration, Unit), now: (Concentration, Unit)) -> (T
 }
 
 fn text_to(count: Int, value: Concentration, unit: Unit) -> Text {
-  if is_trace(value) { return "< 0.1 ng/L" }
+  if is_trace(value) { return "< {least_shown_text}" }
   (figures, dropped) = leading_figures(value.units, count)
   places = MilligramsPerLiter.places + unit.power - dropped
   "{with_places(figures, places)} {unit.symbol}"

@@ -9,8 +9,9 @@ import ./register { Bottle, Correction, Entry, Register, Signature }
 
 pub data Fact { key label: Text, value: Text }
 
-// If it's in words, `now` says what happened, and follows the label with no need for `was`.
-pub data Difference { key label: Text, was: Text, now: Text, is_in_words: Bool = false }
+// `was` and `now` are always values. Two traces read alike, so then `in_words` says what happened,
+// and is shown in place of `now`. Nothing that was typed needs it.
+pub data Difference { key label: Text, was: Text, now: Text, in_words: Text? = none }
 
 pub Difference is fields.Fields
 
@@ -101,9 +102,13 @@ pub fn differences(earlier: Entry, later: Entry) -> List<Difference> {
 fn concentration_difference(earlier: Entry, later: Entry) -> Difference {
   (first, second) = (earlier.contents.concentration, later.contents.concentration)
   (was, now) = concentration.texts_apart((first, earlier.recipe.unit), (second, later.recipe.unit))
-  in_figures = Difference { label: "Concentration", was, now }
-  if not concentration.is_trace(max(first, second)) { return in_figures }
-  Difference { ..in_figures, now: "changed and is still below 0.1 ng/L", is_in_words: true }
+  in_words: Text? = if concentration.is_trace(max(first, second)) {
+    "changed and is still below {concentration.least_shown_text}"
+  } else {
+    none
+  }
+
+  Difference { label: "Concentration", was, now, in_words }
 }
 
 pub fn changes_since(bottle: Bottle, version: Int) -> List<Difference> {
@@ -135,6 +140,6 @@ fn shown(value: Text?) -> Text {
 pub fn sentences(found: [Difference]) -> Text { found.map(sentence).join(" ") }
 
 fn sentence(it: Difference) -> Text {
-  if it.is_in_words { return "{it.label} {it.now}." }
+  if it.in_words is some(words) { return "{it.label} {words}." }
   "{it.label} was {it.was}, and is now {it.now}."
 }

@@ -93,8 +93,10 @@ fn expect_told_apart(was: Int, now: Int, was_in: Unit, now_in: Unit) {
     .filter(it => it.label == "Concentration")
   expect found.is_empty() == (was == now)
   [shown] = found else return
-  expect shown.was != shown.now
+  expect shown.was != (shown.in_words else shown.now)
+  expect (shown.in_words is not none) == (max(was, now) < least_figure)
   if max(was, now) < least_figure {
+    expect shown.was == "< 0.1 ng/L" and shown.now == "< 0.1 ng/L"
     expect sentences(found) == "Concentration changed and is still below 0.1 ng/L."
     return
   }

@@ -4,9 +4,11 @@ import ../../share/codes
 import ../../share/shelf_life { expiry_text }
 import ../../src/effects { Effect }
 import ../../src/wording { Difference }
+import ./changes { Change }
 
 const usual_page_size = data_table.Query {}.page_size
 
+// A difference that's in words still has its old value here, so that its column has no gap.
 pub view DifferenceTable(differences: List<Difference>, label: Str, was: Str, now: Str) {
   live columns = [
     column("label", "Field", sortable: false),
@@ -19,7 +21,7 @@ pub view DifferenceTable(differences: List<Difference>, label: Str, was: Str, no
     view cell(difference, field) {
       match field {
         "was" => <del>{difference.was}</del>
-        "now" => <ins>{difference.now}</ins>
+        "now" => <ins>{difference.in_words else difference.now}</ins>
         else => "{difference.label}"
       }
     }
@@ -61,8 +63,12 @@ view ReachedBottle(effect: Effect, proposed_at: Moment?) {
     if effect.new_substance is some(substance) { <small>"Becomes {substance}"</small> }
     if effect.old_expiry != effect.new_expiry {
       <small>
-        "Expiry " <del>{expiry_text(effect.old_expiry)}</del> " → "
-        <ins>{expiry_text(effect.new_expiry)}</ins>
+        "Expiry "
+        <Change
+          was={expiry_text(effect.old_expiry)}
+          now={expiry_text(effect.new_expiry)}
+          is_marked={true}
+        />
       </small>
     } else if effect.new_expiry is not none {
       <small>"Expiry {expiry_text(effect.new_expiry)}"</small>

@@ -4,7 +4,7 @@ import locale
 import extra/data_table { FilterOption, column }
 import ../../src/docket { Item }
 import ../../src/register { Status }
-import ./changes { Summary }
+import ./changes { Summary, summary_text }
 import ./layout { Shell }
 
 table words_for(status: Status) -> Str {
@@ -27,9 +27,7 @@ data Row { item: Item, summary: Text }
 
 Row is fields.Fields
 
-fn Row.new(item: Item) -> Row {
-  Row { item, summary: item.differences.map(it => "{it.label} {it.was} → {it.now}").join("; ") }
-}
+fn Row.new(item: Item) -> Row { Row { item, summary: summary_text(item.differences) } }
 
 view CorrectionsScreen() at "/corrections" in Shell {
   live items = await Server.docket.list()
