@@ -37,7 +37,7 @@ def check():
     correct(ann, admin, 2, name="Corrected without dates")
 
     correct(ann, admin, 1, prepared_on="2026-12-01", use_by="2026-12-31")
-    expiry = {"label": "Expiry", "was": "none", "now": "31 December 2026", "in_words": None}
+    expiry = {"label": "Expiry", "was": "none", "now": "31 December 2026"}
     assert deeds(ann, 2)[-1]["corrected"][0] == [expiry]
     assert last_cells(ann) == [["2026-12-01", "2026-12-31", "Expired", "No", "No"], ["", "2026-12-31", "Expired", "No", "No"]]
 
