@@ -12,7 +12,10 @@ import ./state { State }
 pub type Objection = missing | not_before(bottle: Int) | discarded
 
 pub fn objection(book: Register, source: Int, bottle: Int?) -> Objection? {
-  if not book.bottles.has(source) { return :missing }
+  if book.bottles.has(source) { objection_to_recorded(book, source, bottle) } else { :missing }
+}
+
+fn objection_to_recorded(book: Register, source: Int, bottle: Int?) -> Objection? {
   match bottle {
     // Since every source has a lower number than its dilutions, no bottle descends from itself.
     some(number) if source >= number => :not_before(number)
@@ -76,7 +79,7 @@ export query offered(user: User, db: State, search: Text, bottle: Int?) -> List<
   var allowed = List<Int>()
   for number in found {
     if allowed.size == max_offered { break }
-    if objection(book, number, bottle) is none { allowed.push(number) }
+    if objection_to_recorded(book, number, bottle) is none { allowed.push(number) }
   }
 
   allowed.filter_map(number => described(book, number))
