@@ -5,7 +5,7 @@ import ../share/recipe { Percent, Recipe }
 import ./account { signed_in }
 import ./amendments
 import ./bottles
-import ./fixtures { day, dilution, march, stock }
+import ./fixtures { april_end, dilution, june_end, march, stock }
 import ./main { play }
 import ./people { invited }
 import ./scenes {
@@ -124,9 +124,6 @@ test "a reviewer whose screen has just been amended is stopped once" {
 }
 
 // ## One proposal, from its first amendment to its approval
-
-const april_end = day("2027-04-30")
-const june_end = day("2027-06-30")
 
 // Ann records a stock and its dilution, proposes a purity of 89 % for the stock, and amends that to
 // 98 %. This returns her, on 10 March.

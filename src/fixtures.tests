@@ -8,6 +8,9 @@ import ./register { Register, Signature }
 pub const march_first = march(1)
 pub const noon = march_first.start_of_day() + 12h
 
+pub const april_end = day("2027-04-30")
+pub const june_end = day("2027-06-30")
+
 pub fn day(text: Str) -> Day {
   Day.of(time.Date.parse(text) else panic("a date")) else panic("in range")
 }

@@ -3,7 +3,7 @@ import test_tabs { BrowserTab, css, wait }
 import server/scenarios { TestClient }
 import ../share/recipe { Day, Recipe }
 import ./bottles
-import ./fixtures { day, dilution, march, stock }
+import ./fixtures { april_end, day, dilution, june_end, march, stock }
 import ./main { play }
 import ./people { invited }
 import ./scenes {
@@ -24,7 +24,7 @@ fn dated_family() -> (TestClient, TestClient) {
   wait(24h * 9)
   (ann, bo) = (invited("ann"), reviewer("bo"))
   record_all(ann, [
-    stock(purity: 100, mass: 100, use_by: day("2027-06-30")),
+    stock(purity: 100, mass: 100, use_by: june_end),
     dilution(1, 10, 100, prepared_on: march(2), use_by: day("2027-12-31")),
     dilution(2, 1, 100, prepared_on: march(8)),
     dilution(2, 5, 100, prepared_on: march(3), use_by: march(12)),
@@ -92,8 +92,6 @@ test "the correction form shows the expiry, whether or not it would change" {
 fn use_by_proposal(ann: TestClient, use_by: Day) -> Int {
   proposal(ann, 1, Recipe { ..recipe_of(ann, 1), use_by })
 }
-
-const april_end = day("2027-04-30")
 
 test "a new date reaches just the descendants whose expiry it changes" {
   play(() => {
